@@ -1,0 +1,32 @@
+# Notes
+
+## Open questions
+The brief leaves these open. Each says what the app does today.
+
+- **How long is a cue?** It's the last ten words of the speech before. So rewriting the start of a long speech doesn't reset the next one.
+- **Does a cue cross from one scene to the next?** No. A scene's first speech has no cue, so moving or cutting a scene resets nothing in the others.
+- **Does a later mistake undo "learned"?** No, since students would then be afraid to practice. Only a director's edit does.
+- **If a director changes a speech and then changes it back, does progress return?** No. Each change is a reset.
+- **Do accents count?** Yes, since the brief only excuses capitals and punctuation. "Beloved" isn't "belovèd".
+- **May a student read the script?** Yes, as he could on paper. "No prompt" means that the rehearsal screen showed none. The app can't tell what else he's looking at.
+
+## Rules that must always hold
+
+### Who may see and do what
+- Anyone who is signed in can start a play, and is its director for good.
+- Only a play's company can see it. People join the company with a code, which only the director is shown.
+- Only its director can change a play, its script or its casting.
+- A student's progress is seen only by him and by the play's director.
+- Staff and admins look after accounts. That gives them no way into a play.
+
+### Learning
+- Only a student who is cast in a speech's part can practice it, and nobody can practice for someone else.
+- A speech counts as learned only when it's typed whole and correctly with no prompt.
+- Capitals and punctuation never make an attempt wrong.
+- Each success hides more of the prompt, until there's none.
+- An attempt at the old wording never counts toward the new.
+
+### Editing
+- A director's edit resets the speeches whose words or cues it changes, and no others.
+- Apart from that, nobody loses what he has learned while the speech is in the play and he's in the company.
+- A scene is ready only when it has speeches, each of its parts is cast, and everyone who is cast has learned all of his speeches in it.
