@@ -1,0 +1,24 @@
+// The rules run after every change, whichever mutation made it. If one is broken, nothing is saved.
+// A `proved require` also has `stet prove` show that no mutation can break that rule.
+part of state
+
+pub State is saved_state.Stored {
+  keeps_members = true
+  keeps_jobs = true
+  staff_role = Role.staff.rank()  // The lowest rank for an export that takes `Staff`.
+
+  fn rules(before: State, after: State, edit tx: saved_state.Tx) {
+    State { names, plays } = after
+
+    only_own_name = names.all_changes(before.names, (user_id, _, _) => user_id == tx.user_id)
+    tx.guard_rule(
+      "only staff can set someone else's name",
+      only_own_name or tx.role >= Role.staff.rank(),
+    )
+
+    only_own_plays = plays.all_old_rows(before.plays, play => play.director_id == tx.user_id)
+      and plays.all_new_values(before.plays, play => play.director_id, id => id == tx.user_id)
+    kept_plays = tx.keeps_rule("only its director can change a play", only_own_plays)
+    proved require kept_plays
+  }
+}
