@@ -1,0 +1,58 @@
+fn marked(speech: Str, attempt: Str) -> Text {
+  pieces = mark(speech, attempt).map(piece => match piece {
+    :right(text) => "{text}"
+    :dropped(word) => "[-{word}]"
+    :added(word) => "[+{word}]"
+    :changed(scripted, typed) => "[{typed}>{scripted}]"
+  })
+
+  pieces.join("")
+}
+
+test "dropped, added and changed words are marked in the script's own text" {
+  speech = "Ill met by moonlight, proud Titania."
+  expect marked(speech, "ill met by moonlight proud titania") == speech
+  expect marked(speech, "ill met by moonlight titania") == "Ill met by moonlight, [-proud] Titania."
+  expect marked(speech, "well met by the moonlight proud")
+    == "[well>Ill] met by [+the]moonlight, proud [-Titania]."
+  expect marked("No.", "oh no sir") == "[+oh]No.[+sir]"
+  expect marked("No, sir.", "?") == "[-No], [-sir]."
+}
+
+test "a misspelled word is paired with the one that was meant" {
+  expect marked("my proud Titania", "my titanya") == "my [-proud] [titanya>Titania]"
+  expect marked("my Titania", "my proud titanya") == "my [+proud][titanya>Titania]"
+}
+
+test "a hyphen isn't marked, even beside a real mistake" {
+  expect marked("Come to-morrow night", "come tomorrow") == "Come to-morrow [-night]"
+  expect marked("Come here to-morrow", "come tomorrow") == "Come [-here] to-morrow"
+  expect marked("Come tomorrow", "go to-morrow") == "[go>Come] tomorrow"
+}
+
+const fragments: [Str] = ["to", "morrow", "To", "é", "a", " ", " ", ", ", "-", "'"]
+
+fn written(choices: [u8]) -> Text {
+  choices.map(choice => Text(fragments[Int(choice) % fragments.size])).join("")
+}
+
+fn check_marks(speech: Str, attempt: Str) {
+  marks = mark(speech, attempt)
+  expect marks.all(piece => piece is :right(_)) == words.are_same(speech, attempt)
+
+  scripted = marks.map(piece => match piece {
+    :right(text) | :dropped(text) | :changed(text, _) => "{text}"
+    :added(_) => ""
+  })
+
+  expect scripted.join("") == speech
+}
+
+test "the marks spell out the speech, and show a mistake just when there is one" (
+  speech: List<u8>,
+  attempt: List<u8>,
+) {
+  check_marks(written(speech), written(attempt))
+}
+
+test "any two texts can be marked" (speech: Text, attempt: Text) { check_marks(speech, attempt) }
