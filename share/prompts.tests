@@ -1,0 +1,40 @@
+// All that a student is shown if he never makes a mistake.
+fn ladder(speech: Str) -> List<Text> {
+  var prompt = Prompt.whole, shown: List<Text> = [prompt.show(speech)]
+  while prompt is not :off_book {
+    prompt = prompt.after_success(speech)
+    shown.push(prompt.show(speech))
+  }
+
+  shown
+}
+
+test "a prompt fades in four steps" {
+  expect ladder("What, jealous Oberon? I'll go.") == [
+    "What, jealous Oberon? I'll go.",
+    "What, j______ Oberon? I'__ go.",
+    "W___, j______ O_____? I'__ g_.",
+    "____, _______ ______? _'__ __.",
+    "",
+  ]
+}
+
+test "a short speech skips the steps that would hide nothing more" {
+  expect ladder("No.") == ["No.", "N_.", "__.", ""]
+  expect ladder("O!") == ["O!", "_!", ""]
+}
+
+fn letters_in(text: Str) -> Int {
+  var count = 0
+  for c in text.chars {
+    if words.is_letter(c) { count += 1 }
+  }
+
+  count
+}
+
+test "each success shows fewer letters, until not even the blanks are left" (speech: Text) {
+  shown = ladder(speech)
+  expect shown[0] == speech and shown[shown.size - 1] == ""
+  for at in 1..shown.size - 1 { expect letters_in(shown[at]) < letters_in(shown[at - 1]) }
+}
