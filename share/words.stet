@@ -18,11 +18,21 @@ pub fn is_letter(c: Char) -> Bool {
 
 fn is_apostrophe(c: Char) -> Bool { c is '\'' | '’' | '‘' | 'ʼ' }
 
+pub fn has_any(text: Str) -> Bool {
+  for c in text.chars {
+    if is_letter(c) { return true }
+  }
+
+  false
+}
+
 pub fn find_all(text: Str) -> List<Word> {
+  claim every word in result { word.start <= text.size and text.is_boundary(word.start) }
+
   var found = List<Word>(), is_in_word = false
   for (at, c) in unicode.char_indices(text) {
     if is_letter(c) {
-      end = at + "{c}".size
+      end = at + c.utf8_size()
       if is_in_word { found[found.size - 1].end = end } else { found.push(Word { start: at, end }) }
       is_in_word = true
     } else if not is_apostrophe(c) {
@@ -46,6 +56,8 @@ pub fn key(text: Str) -> Text {
 // "tomorrow" and "to morrow". Those two don't match each other.
 pub fn are_same(a: Str, b: Str) -> Bool {
   claim if a == b { result }
+  claim never panics
+  claim terminates
 
   if a == b { return true }
   (first, second) = (spell(a), spell(b))
