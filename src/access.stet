@@ -1,8 +1,78 @@
 // Who may see and do what. Queries and mutations get their rows from these functions, and don't
 // test the user themselves.
+import calls
 import server/backend { User }
-import ./state { State }
+import ./state { Membership, Play, State }
 
-pub fn own_play_ids(db: State, user: User) -> List<Text> {
-  db.plays.all().keys().filter(id => db.directs(user.id, id))
+// A caller who is in a play's company. Only this module can make one, so nothing can skip the
+// check.
+pub check Member {
+  pub readonly play_id: Text,
+  pub readonly user_id: Text,
+  pub readonly is_director: Bool,
 }
+
+// The same for a caller who directs the play.
+pub check Director { pub readonly play_id: Text, pub readonly member: Member }
+
+// A stranger can't tell a play that exists from one that doesn't.
+pub fn member(db: State, user: User, play_id: Str) -> Member {
+  claim succeeds == db.company.has((play_id, user.id))
+  claim if succeeds {
+    result.play_id == play_id
+      and result.user_id == user.id
+      and result.is_director == db.directs(user.id, play_id)
+  }
+
+  if not db.company.has((play_id, user.id)) {
+    fail calls.not_found("That play has been deleted, or you aren't in its company.")
+  }
+
+  Member { play_id, user_id: user.id, is_director: db.directs(user.id, play_id) }
+}
+
+pub fn director(db: State, user: User, play_id: Str) -> Director {
+  claim if succeeds { db.directs(user.id, play_id) and result.play_id == play_id }
+
+  caller = member(db, user, play_id)
+  if not caller.is_director {
+    fail calls.forbidden("Only the play's director can do that.")
+  }
+
+  Director { play_id, member: caller }
+}
+
+// The user's place in each of their plays, newest first.
+pub fn memberships(db: State, user: User) -> List<Member> {
+  keys = db.company.all_with_key(it => it.user, user.id).keys()
+  keys.reversed().map(((play_id, _)) => member(db, user, play_id))
+}
+
+// A director can remove anyone else from her company, and anyone else can remove himself.
+pub fn check_may_remove(db: State, user: User, play_id: Str, leaver_id: Str) {
+  if leaver_id != user.id { _ = director(db, user, play_id) }
+  if member(db, user, play_id).is_director and leaver_id == user.id {
+    fail calls.forbidden("A director can't leave the play, but can delete it.")
+  }
+}
+
+// ## What the whole company may see
+
+pub fn Member.title(self, db: State) -> Text { @play(db).title }
+pub fn Member.director_id(self, db: State) -> Text { @play(db).director_id }
+
+// By user id.
+pub fn Member.company(self, db: State) -> Map<Text, Membership> {
+  var company = Map<Text, Membership>()
+  for row in db.company.all().under(@play_id) { company[row.key().1] = row.value() }
+  company
+}
+
+fn Member.play(self, db: State) -> Play {
+  db.plays.get(@play_id) else panic("a company is deleted with its play")
+}
+
+// ## What only the director may see
+
+// This has the code to join.
+pub fn Director.play(self, db: State) -> Play { @member.play(db) }

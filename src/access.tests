@@ -13,6 +13,9 @@ test "each route keeps users apart" with scenarios {
   access_test.run(with_server, set_up_users, [
     :shared("/_calls/account/join"),
     :shared("/_calls/reset/*"),
+    // A code is an invitation, so it works for whoever has it.
+    :shared_input("POST /_calls/company/join", "code"),
+    :grants_access("POST /_calls/company/join"),
   ])
 }
 

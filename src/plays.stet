@@ -1,19 +1,66 @@
-// Starting plays, and listing them.
-import server/backend { Tx, User }
+// Starting, listing, renaming and deleting plays.
+import calls { Edit, Seen }
+import server/backend { After, Tx, User }
 import ./access
-import ./state { Play, State }
+import ./access { Member }
+import ./account
+import ./join_codes
+import ./state { Membership, Play, State }
 
 pub type Title = state.Title
 
-pub data ListedPlay { key id: Text, title: Title }
-
-export query mine(user: User, db: State) -> List<ListedPlay> {
-  access.own_play_ids(db, user)
-    .filter_map(id => ListedPlay { id, title: (try db.plays.get(id)).title })
+// What's shown at the top of a play's screens. `parts` are those that the user plays.
+pub data Billing {
+  key id: Text,
+  title: Title,
+  director: Text,
+  is_directing: Bool,
+  parts: List<Text>,
 }
 
-export mutation start(edit db: State, edit tx: Tx, title: Title) -> Text {
-  id = tx.new_id()
-  db.plays.insert(id, Play { title, director_id: tx.user_id })
-  id
+fn Billing.new(db: State, member: Member) -> Billing {
+  Billing {
+    id: member.play_id,
+    title: member.title(db),
+    director: account.name_of(db, member.director_id(db)),
+    is_directing: member.is_director,
+    parts: db.parts_of(member.user_id, member.play_id),
+  }
+}
+
+export query mine(user: User, db: State) -> List<Billing> {
+  access.memberships(db, user).map(member => Billing(db, member))
+}
+
+export query billing(user: User, db: State, play_id: Text) -> Billing {
+  Billing(db, access.member(db, user, play_id))
+}
+
+// Returns the play's id. A transaction can't draw random numbers, so the code is made first.
+export mutation start(_user: User, title: Title) -> After<NewPlay, Text> {
+  After(NewPlay { title, join_code: join_codes.random() })
+}
+
+data NewPlay { title: Title, join_code: Text }
+
+NewPlay is backend.Change {
+  fn save(self, user: User, edit db: State, edit tx: Tx) -> Text {
+    id = tx.new_id()
+    db.plays.insert(id, Play { title: @title, director_id: user.id, join_code: @join_code })
+    db.company.insert((id, user.id), Membership {})
+    id
+  }
+}
+
+export mutation rename(user: User, edit db: State, play_id: Text, title: Edit<Title>) -> Title {
+  var play = access.director(db, user, play_id).play(db)
+  play.title = title.over(play.title)
+  db.plays.put(play_id, play)
+  play.title
+}
+
+export mutation delete(user: User, edit db: State, play_id: Text, title: Seen<Title>) {
+  title.check_unchanged(access.director(db, user, play_id).play(db).title)
+  _ = db.company.remove_range(:under(play_id))
+  db.plays.remove(play_id)
 }

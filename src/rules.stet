@@ -8,7 +8,7 @@ pub State is saved_state.Stored {
   staff_role = Role.staff.rank()  // The lowest rank for an export that takes `Staff`.
 
   fn rules(before: State, after: State, edit tx: saved_state.Tx) {
-    State { names, plays } = after
+    State { names, plays, company } = after
 
     only_own_name = names.all_changes(before.names, (user_id, _, _) => user_id == tx.user_id)
     tx.guard_rule(
@@ -20,5 +20,16 @@ pub State is saved_state.Stored {
       and plays.all_new_values(before.plays, play => play.director_id, id => id == tx.user_id)
     kept_plays = tx.keeps_rule("only its director can change a play", only_own_plays)
     proved require kept_plays
+
+    // Anyone else can only join with no parts, or leave.
+    only_director_casts = company.all_changes(
+      before.company,
+      ((play_id, user_id), _, membership) => {
+        before.directs(tx.user_id, play_id)
+          or (user_id == tx.user_id and (membership?.parts.is_empty() else true))
+      },
+    )
+    kept_casting = tx.keeps_rule("only the director casts a play", only_director_casts)
+    proved require kept_casting
   }
 }

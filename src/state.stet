@@ -13,12 +13,29 @@ pub type UserName = Text
 pub type Title = Text
   where not it.is_blank() and it.char_count() <= 100, "Enter a title of up to 100 characters."
 
-pub data Play { title: Title, director_id: Text }
+pub data Play { title: Title, director_id: Text, join_code: Text }
+pub data PlayIndexes { join_code: store.Index<Text> }
+
+pub PlayIndexes is store.Indexes<Text, Play> {
+  fn add_keys(edit self, _id: Text, play: Play) { @join_code.add_unique(play.join_code) }
+}
+
+// Someone's place in a play's company. The director has one too, so she can take a part.
+pub data Membership { parts: List<Text> = [] }
+pub data CompanyIndexes { user: store.Index<Text> }
+
+pub CompanyIndexes is store.Indexes<(Text, Text), Membership> {
+  fn add_keys(edit self, key: (Text, Text), _membership: Membership) { @user.add(key.1) }
+}
 
 pub type State {
   // By user id. Show these to others, and not email addresses.
   pub names: store.Table<Text, UserName> = store.Table(),
-  pub plays: store.Table<Text, Play> = store.Table(),
+  pub plays: store.Table<Text, Play, store.InMemory, PlayIndexes> = store.Table(),
+
+  // By play and user.
+  pub company: store.Table<(Text, Text), Membership, store.InMemory, CompanyIndexes> =
+    store.Table(),
 }
 
 pub State is store.Tables
@@ -36,4 +53,12 @@ pub const store_options: saved_state.Options = saved_state.Options {
 
 pub fn State.directs(self, user_id: Str, play_id: Str) -> Bool {
   @plays.get(play_id) is some(play) and play.director_id == user_id
+}
+
+pub fn State.parts_of(self, user_id: Str, play_id: Str) -> List<Text> {
+  @company.get((play_id, user_id))?.parts else []
+}
+
+pub fn State.remove_player(edit self, play_id: Str, user_id: Str) {
+  @company.remove((play_id, user_id))
 }

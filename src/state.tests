@@ -2,10 +2,11 @@
 // would notice if a rule were weakened or removed. The same works for a rule that you add.
 
 // Returns whether the rules let `user_id` make this edit, starting from a State in which Dee
-// directs a play.
+// directs Ann as Hamlet.
 fn is_allowed(user_id: Str, role: Int = 0, make_edit: fn(edit State)) -> Bool {
   var before = State {}
-  before.plays.insert("play", Play { title: "Hamlet", director_id: "dee" })
+  before.plays.insert("play", Play { title: "Hamlet", director_id: "dee", join_code: "A" })
+  before.company.insert(("play", "ann"), Membership { parts: ["HAMLET"] })
   var after = copy before, tx = saved_state.fake_tx(user_id, Moment.epoch(), role)
   make_edit(edit after)
   saved_state.run_rules(before, after, edit tx)
@@ -19,11 +20,20 @@ test "only staff can set someone else's name" {
 }
 
 test "only its director can change a play" {
-  renamed = Play { title: "Macbeth", director_id: "dee" }
+  renamed = Play { title: "Macbeth", director_id: "dee", join_code: "B" }
   expect is_allowed("dee", current => current.plays.put("play", renamed))
   expect not is_allowed("ann", current => current.plays.put(each("play", "new"), renamed))
   expect not is_allowed("ann", current => current.plays.remove("play"))
 
   taken_over = Play { ..renamed, director_id: "ann" }
   expect not is_allowed(each("ann", "dee"), current => current.plays.put("play", taken_over))
+}
+
+test "only the director casts a play" {
+  lead = Membership { parts: ["HAMLET"] }
+  expect is_allowed("dee", current => current.company.put(("play", "bo"), lead))
+  expect not is_allowed(each("ann", "bo"), current => current.company.put(("play", "bo"), lead))
+  expect is_allowed("bo", current => current.company.put(("play", "bo"), Membership {}))
+  expect is_allowed(each("ann", "dee"), current => current.company.remove(("play", "ann")))
+  expect not is_allowed("bo", current => current.company.remove(("play", "ann")))
 }

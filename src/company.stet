@@ -1,0 +1,57 @@
+// Who is in a play's company, and the parts that they're cast in.
+import calls
+import server/backend { After, Tx, User }
+import ./access
+import ./account
+import ./join_codes
+import ./state { Membership, State }
+
+pub data Player { key id: Text, name: Text, parts: List<Text>, is_director: Bool }
+pub data CastList { join_code: Text, players: List<Player> }
+
+export query cast_list(user: User, db: State, play_id: Text) -> CastList {
+  director = access.director(db, user, play_id)
+  play = director.play(db)
+  players = director.member.company(db).map((id, membership) => Player {
+    id,
+    name: account.name_of(db, id),
+    parts: membership.parts,
+    is_director: id == play.director_id,
+  })
+
+  CastList { join_code: play.join_code, players: players.sorted_by(player => player.name[..]) }
+}
+
+// Returns the play's id. Someone who is in the company already keeps his parts.
+export mutation join(user: User, edit db: State, code: Text) -> Text {
+  (play_id, _) = db.plays.find(it => it.join_code, join_codes.tidy(code))
+    else fail calls.invalid("No play has that code. Check it with your director.", field: "code")
+
+  if not db.company.has((play_id, user.id)) { db.company.insert((play_id, user.id), Membership {}) }
+  play_id
+}
+
+export mutation remove(user: User, edit db: State, play_id: Text, player_id: Text) {
+  access.check_may_remove(db, user, play_id, player_id)
+  db.remove_player(play_id, player_id)
+}
+
+export mutation leave(user: User, edit db: State, play_id: Text) {
+  access.check_may_remove(db, user, play_id, user.id)
+  db.remove_player(play_id, user.id)
+}
+
+// For a code that has got out. Those who have joined with it stay.
+export mutation replace_code(_user: User, play_id: Text) -> After<NewCode, ()> {
+  After(NewCode { play_id, join_code: join_codes.random() })
+}
+
+data NewCode { play_id: Text, join_code: Text }
+
+NewCode is backend.Change {
+  fn save(self, user: User, edit db: State, edit _tx: Tx) {
+    var play = access.director(db, user, @play_id).play(db)
+    play.join_code = @join_code
+    db.plays.put(@play_id, play)
+  }
+}
