@@ -2,7 +2,8 @@
 // test the user themselves.
 import calls
 import server/backend { User }
-import ./state { Membership, Play, State }
+import ../share/script { Speech }
+import ./state { Membership, Play, Scene, State }
 
 // A caller who is in a play's company. Only this module can make one, so nothing can skip the
 // check.
@@ -13,7 +14,7 @@ pub check Member {
 }
 
 // The same for a caller who directs the play.
-pub check Director { pub readonly play_id: Text, pub readonly member: Member }
+pub check Director { pub readonly member: Member }
 
 // A stranger can't tell a play that exists from one that doesn't.
 pub fn member(db: State, user: User, play_id: Str) -> Member {
@@ -32,14 +33,16 @@ pub fn member(db: State, user: User, play_id: Str) -> Member {
 }
 
 pub fn director(db: State, user: User, play_id: Str) -> Director {
-  claim if succeeds { db.directs(user.id, play_id) and result.play_id == play_id }
+  claim if succeeds {
+    db.directs(user.id, play_id) and result.member.play_id == play_id
+  }
 
   caller = member(db, user, play_id)
   if not caller.is_director {
     fail calls.forbidden("Only the play's director can do that.")
   }
 
-  Director { play_id, member: caller }
+  Director { member: caller }
 }
 
 // The user's place in each of their plays, newest first.
@@ -66,6 +69,20 @@ pub fn Member.company(self, db: State) -> Map<Text, Membership> {
   var company = Map<Text, Membership>()
   for row in db.company.all().under(@play_id) { company[row.key().1] = row.value() }
   company
+}
+
+// By id, in their running order.
+pub fn Member.scenes(self, db: State) -> Map<Text, Scene> {
+  Map.of(@play(db).scene_ids, id => (id, @scene(db, id)))
+}
+
+pub fn Member.scene(self, db: State, scene_id: Str) -> Scene {
+  db.scenes.get((@play_id, scene_id)) else fail calls.not_found("That scene has been cut.")
+}
+
+pub fn position_of(speeches: [Speech], speech_id: Str) -> Size {
+  speeches.find_where(speech => speech.id == speech_id)
+    else fail calls.not_found("That speech has been cut.")
 }
 
 fn Member.play(self, db: State) -> Play {

@@ -1,13 +1,16 @@
 // Who is in a play's company, and the parts that they're cast in.
 import calls
 import server/backend { After, Tx, User }
+import ../share/words
 import ./access
+import ./access { Member }
 import ./account
 import ./join_codes
 import ./state { Membership, State }
 
 pub data Player { key id: Text, name: Text, parts: List<Text>, is_director: Bool }
-pub data CastList { join_code: Text, players: List<Player> }
+pub data Part { key name: Text, speech_count: Int = 0, word_count: Int = 0 }
+pub data CastList { join_code: Text, players: List<Player>, parts: List<Part> }
 
 export query cast_list(user: User, db: State, play_id: Text) -> CastList {
   director = access.director(db, user, play_id)
@@ -19,7 +22,52 @@ export query cast_list(user: User, db: State, play_id: Text) -> CastList {
     is_director: id == play.director_id,
   })
 
-  CastList { join_code: play.join_code, players: players.sorted_by(player => player.name[..]) }
+  CastList {
+    join_code: play.join_code,
+    players: players.sorted_by(player => player.name[..]),
+    parts: parts_in(db, director.member),
+  }
+}
+
+// In order of appearance. A part whose speeches have all been cut comes last, while anyone has it.
+fn parts_in(db: State, member: Member) -> List<Part> {
+  var parts = Map<Text, Part>()
+  for _, scene in member.scenes(db) {
+    for speech in scene.speeches {
+      edit part = parts.get_or_insert(speech.content.part, Part { name: speech.content.part })
+      part.speech_count += 1
+      part.word_count += words.find_all(speech.content.text).size
+    }
+  }
+
+  for _, membership in member.company(db) {
+    for name in membership.parts {
+      if not parts.has(name) { parts[name] = Part { name } }
+    }
+  }
+
+  parts.values()
+}
+
+// Several students may share a part, and one may have several parts.
+export mutation set_cast(
+  user: User,
+  edit db: State,
+  play_id: Text,
+  part: Text,
+  player_id: Text,
+  is_cast: Bool,
+) {
+  director = access.director(db, user, play_id)
+  var membership = db.company.get((play_id, player_id))
+    else fail calls.invalid("That student has left the company.")
+  if is_cast and not parts_in(db, director.member).any(it => it.name == part) {
+    fail calls.invalid("That part is no longer in the script.")
+  }
+
+  membership.parts.retain(name => name != part)
+  if is_cast { membership.parts.push(part) }
+  db.company.put((play_id, player_id), membership)
 }
 
 // Returns the play's id. Someone who is in the company already keeps his parts.

@@ -62,5 +62,6 @@ export mutation rename(user: User, edit db: State, play_id: Text, title: Edit<Ti
 export mutation delete(user: User, edit db: State, play_id: Text, title: Seen<Title>) {
   title.check_unchanged(access.director(db, user, play_id).play(db).title)
   _ = db.company.remove_range(:under(play_id))
+  _ = db.scenes.remove_range(:under(play_id))
   db.plays.remove(play_id)
 }

@@ -7,6 +7,8 @@ import ./company
 import ./people
 import ./plays
 import ./reset
+import ./scenes
+import ./speeches
 import ./state { database }
 
 // To keep one user from filling the server, add `calls_per_tenant` (`stet doc OVERLOAD`).
@@ -23,6 +25,8 @@ pub fn add(edit router: backend.Router) {
   people.add_routes(edit router)
   plays.add_routes(edit router)
   reset.add_routes(edit router)
+  scenes.add_routes(edit router)
+  speeches.add_routes(edit router)
   backend.add_sign_out(edit router, database)
   router.background(() => account_mail.send_codes(database))
   router.background(() => account_mail.send_links(database))

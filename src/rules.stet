@@ -8,7 +8,7 @@ pub State is saved_state.Stored {
   staff_role = Role.staff.rank()  // The lowest rank for an export that takes `Staff`.
 
   fn rules(before: State, after: State, edit tx: saved_state.Tx) {
-    State { names, plays, company } = after
+    State { names, plays, company, scenes } = after
 
     only_own_name = names.all_changes(before.names, (user_id, _, _) => user_id == tx.user_id)
     tx.guard_rule(
@@ -31,5 +31,22 @@ pub State is saved_state.Stored {
     )
     kept_casting = tx.keeps_rule("only the director casts a play", only_director_casts)
     proved require kept_casting
+
+    only_director_edits =
+      scenes.all_changes(before.scenes, ((play_id, _), _, _) => before.directs(tx.user_id, play_id))
+    kept_script = tx.keeps_rule("only the director changes the script", only_director_edits)
+    proved require kept_script
+
+    resets_are_exact = scenes.all_changes(before.scenes, (_, old_scene, new_scene) => {
+      (some(earlier), some(later)) = (old_scene, new_scene) else return true
+      later.speeches == earlier.speeches
+        or script.has_due_revisions(earlier.speeches, later.speeches)
+    })
+
+    kept_resets = tx.keeps_rule(
+      "an edit resets just the speeches whose words or cues it changes",
+      resets_are_exact,
+    )
+    proved require kept_resets
   }
 }

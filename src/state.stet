@@ -4,6 +4,8 @@ part rules
 import server/members
 import server/saved_state
 import server/store
+import ../share/script
+import ../share/script { Speech }
 import ./roles { Role }
 
 // A form shows the message that follows each `where`.
@@ -13,7 +15,8 @@ pub type UserName = Text
 pub type Title = Text
   where not it.is_blank() and it.char_count() <= 100, "Enter a title of up to 100 characters."
 
-pub data Play { title: Title, director_id: Text, join_code: Text }
+// `scene_ids` is the running order.
+pub data Play { title: Title, director_id: Text, join_code: Text, scene_ids: List<Text> = [] }
 pub data PlayIndexes { join_code: store.Index<Text> }
 
 pub PlayIndexes is store.Indexes<Text, Play> {
@@ -28,6 +31,9 @@ pub CompanyIndexes is store.Indexes<(Text, Text), Membership> {
   fn add_keys(edit self, key: (Text, Text), _membership: Membership) { @user.add(key.1) }
 }
 
+// A cue never crosses scenes, so all that an edit can reset is in this one row.
+pub data Scene { title: Title, speeches: List<Speech> = [] }
+
 pub type State {
   // By user id. Show these to others, and not email addresses.
   pub names: store.Table<Text, UserName> = store.Table(),
@@ -36,6 +42,9 @@ pub type State {
   // By play and user.
   pub company: store.Table<(Text, Text), Membership, store.InMemory, CompanyIndexes> =
     store.Table(),
+
+  // By play and scene.
+  pub scenes: store.Table<(Text, Text), Scene> = store.Table(),
 }
 
 pub State is store.Tables

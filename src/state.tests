@@ -1,12 +1,27 @@
 // These tests break each rule in `State.rules` on purpose. The mutations never do, so nothing else
 // would notice if a rule were weakened or removed. The same works for a rule that you add.
 
-// Returns whether the rules let `user_id` make this edit, starting from a State in which Dee
-// directs Ann as Hamlet.
-fn is_allowed(user_id: Str, role: Int = 0, make_edit: fn(edit State)) -> Bool {
-  var before = State {}
-  before.plays.insert("play", Play { title: "Hamlet", director_id: "dee", join_code: "A" })
-  before.company.insert(("play", "ann"), Membership { parts: ["HAMLET"] })
+// Dee directs one scene, in which Ann is Hamlet.
+fn sample_state() -> State {
+  var sample = State {}
+  sample.plays.insert("play", Play { title: "Hamlet", director_id: "dee", join_code: "A" })
+  sample.company.insert(("play", "ann"), Membership { parts: ["HAMLET"] })
+  speeches: List<Speech> = [
+    Speech { id: "first", content: script.Content { part: "GHOST", text: "Mark me." } },
+    Speech { id: "second", content: script.Content { part: "HAMLET", text: "I will." } },
+  ]
+
+  sample.scenes.insert(("play", "scene"), Scene { title: "The ghost", speeches })
+  sample
+}
+
+// Returns whether the rules let `user_id` make this edit.
+fn is_allowed(
+  user_id: Str,
+  role: Int = 0,
+  before: State = sample_state(),
+  make_edit: fn(edit State),
+) -> Bool {
   var after = copy before, tx = saved_state.fake_tx(user_id, Moment.epoch(), role)
   make_edit(edit after)
   saved_state.run_rules(before, after, edit tx)
@@ -36,4 +51,29 @@ test "only the director casts a play" {
   expect is_allowed("bo", current => current.company.put(("play", "bo"), Membership {}))
   expect is_allowed(each("ann", "dee"), current => current.company.remove(("play", "ann")))
   expect not is_allowed("bo", current => current.company.remove(("play", "ann")))
+}
+
+test "only the director changes the script" {
+  expect is_allowed("dee", current => current.scenes.remove(("play", "scene")))
+  expect not is_allowed("ann", current => current.scenes.remove(("play", "scene")))
+  expect not is_allowed("ann", current => current.scenes.put(("play", "new"), Scene {
+    title: "Mine",
+  }))
+}
+
+// Rewrites the ghost's speech, and gives the two speeches these revisions.
+fn may_rewrite(text: script.SpeechText, first: Int, second: Int) -> Bool {
+  is_allowed("dee", current => {
+    _ = current.scenes.update(("play", "scene"), scene => {
+      scene.speeches[0].content.text = text
+      scene.speeches[0].revision = first
+      scene.speeches[1].revision = second
+    })
+  })
+}
+
+test "an edit resets just the speeches whose words or cues it changes" {
+  (first, second) = (each(1, 2), each(1, 2))
+  expect may_rewrite("Hear me.", first, second) == (first == 2 and second == 2)
+  expect may_rewrite("MARK me!", first, second) == (first == 1 and second == 1)
 }

@@ -1,8 +1,12 @@
 // A small company for the tests to share.
+import calls { Edit, Seen }
 import server/scenarios { TestClient }
+import ../share/script { Content, Speech, SpeechText }
 import ./account { joined }
 import ./company
 import ./plays
+import ./scenes
+import ./speeches
 
 // Dee directs, and Ann and Bo have joined her company.
 pub data Troupe { dee: TestClient, ann: TestClient, bo: TestClient, play_id: Text }
@@ -25,4 +29,51 @@ pub fn Troupe.let_in(self, student: TestClient) {
 pub fn Troupe.id_of(self, name: Str) -> Text {
   @cast_list().players.first_where(player => player.name == name)?.id
     else panic("not in the company")
+}
+
+pub fn Troupe.cast(self, name: Str, part: Str, is_cast: Bool = true) {
+  @dee.send(Server.company.set_cast(@play_id, part, @id_of(name), is_cast))
+}
+
+// One of the troupe's scenes.
+pub data Stage { troupe: Troupe, scene_id: Text }
+
+pub fn Troupe.add_scene(self, title: plays.Title, contents: List<Content>) -> Stage {
+  scene_id = @dee.send(Server.scenes.add(@play_id, title))
+  @dee.send(Server.speeches.add(@play_id, scene_id, none, contents))
+  Stage { troupe: self, scene_id }
+}
+
+// Bo plays Oberon, and Ann plays Titania.
+pub fn staged() -> Stage {
+  stage = gather().add_scene("The quarrel", [
+    Content { part: "OBERON", text: "Ill met by moonlight, proud Titania." },
+    Content { part: "TITANIA", text: jealous },
+    Content { part: "OBERON", text: "Tarry, rash wanton: am not I thy lord?" },
+    Content { part: "TITANIA", text: "Then I must be thy lady." },
+  ])
+
+  stage.troupe.cast("Bo", "OBERON")
+  stage.troupe.cast("Ann", "TITANIA")
+  stage
+}
+
+// Its first three words aren't in the next speech's cue.
+pub const jealous =
+  "What, jealous Oberon! Fairies, skip hence: I have forsworn his bed and company."
+
+pub fn Stage.speeches(self) -> List<Speech> {
+  @troupe.dee.send(Server.scenes.text(@troupe.play_id, @scene_id)).speeches
+}
+
+pub fn Stage.speech(self, at: Int) -> Speech { @speeches()[at] }
+
+pub fn Stage.rewrite(self, at: Int, text: SpeechText) {
+  Speech { id, content, .. } = @speech(at)
+  change = Edit.of(content, Content { ..content, text })
+  _ = @troupe.dee.send(Server.speeches.rewrite(@troupe.play_id, @scene_id, id, change))
+}
+
+pub fn Stage.cut(self, at: Int) {
+  @troupe.dee.send(Server.speeches.cut(@troupe.play_id, @scene_id, Seen.of(@speech(at))))
 }

@@ -1,0 +1,23 @@
+// Moving a scene or a speech. The page does the same, to show a move before it's been saved.
+
+// Puts the row that has this id just before the one that has `next_id`, or else last. Returns none
+// if either is missing.
+pub fn moved<T: Copy>(rows: [T], id_of: fn(T) -> Text, id: Str, next_id: Text?) -> List<T>? {
+  var result: List<T> = rows
+  row = result.remove(try rows.find_where(it => id_of(it) == id))
+  at = if next_id is some(next) {
+    try result.find_where(it => id_of(it) == next)
+  } else {
+    result.size
+  }
+
+  result.insert(at, row)
+  result
+}
+
+test "a row moves up, down or to the end, unless it or its neighbor has gone" {
+  expect moved([1, 2, 3], n => "{n}", "3", "1") == some([3, 1, 2])
+  expect moved([1, 2, 3], n => "{n}", "1", "3") == some([2, 1, 3])
+  expect moved([1, 2, 3], n => "{n}", "1", none) == some([2, 3, 1])
+  expect moved([1, 2, 3], n => "{n}", each("1", "4"), "4") is none
+}

@@ -1,0 +1,87 @@
+// A director's edits to a scene's speeches. Each ends with `save`, which resets what it has to.
+import calls { Edit, Seen }
+import unicode
+import server/backend { Tx, User }
+import ../share/ordering
+import ../share/script
+import ../share/script { Content, PartName, Speech }
+import ./access
+import ./access { Director }
+import ./state { State }
+
+// Each edit saves its whole scene.
+const max_speeches = 500
+
+// `next_id` is the speech that's to follow the new ones, or none for the end of the scene.
+export mutation add(
+  user: User,
+  edit db: State,
+  edit tx: Tx,
+  play_id: Text,
+  scene_id: Text,
+  next_id: Text?,
+  contents: List<Content>,
+) {
+  director = access.director(db, user, play_id)
+  speeches = director.member.scene(db, scene_id).speeches
+  if speeches.size + contents.size > max_speeches {
+    fail calls.invalid("A scene can have up to {max_speeches} speeches. Put the rest in another.")
+  }
+
+  at = if next_id is some(id) { access.position_of(speeches, id) } else { speeches.size }
+  added = contents.map(content => Speech { id: tx.new_id(), content: tidy(content) })
+  save(edit db, director, scene_id, speeches[..at] + added + speeches[at..])
+}
+
+export mutation rewrite(
+  user: User,
+  edit db: State,
+  play_id: Text,
+  scene_id: Text,
+  speech_id: Text,
+  change: Edit<Content>,
+) -> Content {
+  director = access.director(db, user, play_id)
+  var speeches = director.member.scene(db, scene_id).speeches
+  at = access.position_of(speeches, speech_id)
+  content = tidy(change.over(speeches[at].content))
+  speeches[at].content = content
+  save(edit db, director, scene_id, speeches)
+  content
+}
+
+export mutation move(
+  user: User,
+  edit db: State,
+  play_id: Text,
+  scene_id: Text,
+  speech_id: Text,
+  next_id: Text?,
+) {
+  director = access.director(db, user, play_id)
+  speeches = director.member.scene(db, scene_id).speeches
+  edited = ordering.moved(speeches, speech => speech.id, speech_id, next_id)
+    else fail calls.invalid("The scene has changed since you saw it. Try that move again.")
+  save(edit db, director, scene_id, edited)
+}
+
+export mutation cut(user: User, edit db: State, play_id: Text, scene_id: Text, seen: Seen<Speech>) {
+  director = access.director(db, user, play_id)
+  var speeches = director.member.scene(db, scene_id).speeches
+  removed = speeches.remove(access.position_of(speeches, seen.value.id))
+  seen.check_unchanged(removed)
+  save(edit db, director, scene_id, speeches)
+}
+
+fn save(edit db: State, director: Director, scene_id: Str, edited: [Speech]) {
+  var scene = director.member.scene(db, scene_id)
+  scene.speeches = script.revised(scene.speeches, edited)
+  db.scenes.put((director.member.play_id, scene_id), scene)
+}
+
+// A part is known by its name, so "Puck" and "PUCK " have to be saved alike.
+fn tidy(content: Content) -> Content {
+  part = PartName.of(unicode.nfc(unicode.upper(unicode.words(content.part).join(" "))))
+    else fail calls.invalid("Give that part a shorter name.")
+  Content { ..content, part }
+}
