@@ -2,8 +2,10 @@
 // test the user themselves.
 import calls
 import server/backend { User }
+import server/private_rows
 import ../share/script { Speech }
-import ./state { Membership, Play, Scene, State }
+import ./progress { Progress }
+import ./state { Membership, Place, Play, Scene, State }
 
 // A caller who is in a play's company. Only this module can make one, so nothing can skip the
 // check.
@@ -93,3 +95,49 @@ fn Member.play(self, db: State) -> Play {
 
 // This has the code to join.
 pub fn Director.play(self, db: State) -> Play { @member.play(db) }
+
+// ## Practice
+
+// The only way to show anyone a student's progress.
+pub fn Member.progress(self, db: State, place: Place, student_id: Str) -> Progress? {
+  claim if result is not none {
+    place.play_id == @play_id and (student_id == @user_id or @is_director)
+  }
+
+  if place.play_id != @play_id or (student_id != @user_id and not @is_director) { return none }
+  row = try db.progress.get(place.key_for(student_id))
+  copy try row.read(private_rows.read_as(student_id))
+}
+
+// The caller's speeches in a scene, with their positions.
+pub fn Member.own_speeches(self, db: State, scene: Scene) -> List<(Int, Speech)> {
+  parts = db.parts_of(@user_id, @play_id)
+  var found = List<(Int, Speech)>()
+  for position, speech in scene.speeches {
+    if parts.has(speech.content.part) { found.push((position, speech)) }
+  }
+
+  found
+}
+
+// A speech in a part that the caller is cast in.
+pub check OwnSpeech {
+  pub readonly member: Member,
+  pub readonly place: Place,
+  pub readonly scene: Scene,
+  pub readonly position: Int,
+}
+
+pub fn own_speech(db: State, user: User, place: Place) -> OwnSpeech {
+  caller = member(db, user, place.play_id)
+  scene = caller.scene(db, place.scene_id)
+  position = position_of(scene.speeches, place.speech_id)
+  part = scene.speeches[position].content.part
+  if not db.parts_of(user.id, place.play_id).has(part) {
+    fail calls.forbidden("You aren't cast as {part}.")
+  }
+
+  OwnSpeech { member: caller, place, scene, position }
+}
+
+pub fn OwnSpeech.speech(self) -> Speech { @scene.speeches[@position] }

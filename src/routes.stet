@@ -6,6 +6,7 @@ import ./account_mail
 import ./company
 import ./people
 import ./plays
+import ./rehearsal
 import ./reset
 import ./scenes
 import ./speeches
@@ -24,6 +25,7 @@ pub fn add(edit router: backend.Router) {
   company.add_routes(edit router)
   people.add_routes(edit router)
   plays.add_routes(edit router)
+  rehearsal.add_routes(edit router)
   reset.add_routes(edit router)
   scenes.add_routes(edit router)
   speeches.add_routes(edit router)

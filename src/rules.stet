@@ -8,7 +8,7 @@ pub State is saved_state.Stored {
   staff_role = Role.staff.rank()  // The lowest rank for an export that takes `Staff`.
 
   fn rules(before: State, after: State, edit tx: saved_state.Tx) {
-    State { names, plays, company, scenes } = after
+    State { names, plays, company, scenes, progress } = after
 
     only_own_name = names.all_changes(before.names, (user_id, _, _) => user_id == tx.user_id)
     tx.guard_rule(
@@ -48,5 +48,65 @@ pub State is saved_state.Stored {
       resets_are_exact,
     )
     proved require kept_resets
+
+    only_own_practice = progress.all_changes(before.progress, (key, _, row) => {
+      written = row else return true
+      key.3 == tx.user_id and is_own_practice(before, key, written)
+    })
+
+    kept_practice =
+      tx.keeps_rule("a student practices only his own part, as it's now worded", only_own_practice)
+    proved require kept_practice
+
+    learning_is_earned = progress.all_changes(before.progress, (key, old_row, new_row) => {
+      written = new_row else return true
+      is_earned(before, key, old_row, written)
+    })
+
+    kept_learning = tx.keeps_rule(
+      "a speech is learned by typing it right with no prompt, and then stays learned",
+      learning_is_earned,
+    )
+    proved require kept_learning
+
+    progress_is_kept = progress.all_changes(before.progress, (key, _, row) => {
+      row is not none or after.find_speech(key) is none or not company.has((key.0, key.3))
+    })
+
+    kept_progress = tx.keeps_rule(
+      "progress is only deleted with its speech, or when its student leaves",
+      progress_is_kept,
+    )
+    proved require kept_progress
   }
+}
+
+fn is_own_practice(db: State, key: ProgressKey, row: Private<Progress>) -> Bool {
+  (play_id, _, _, student_id) = key
+  speech = db.find_speech(key) else return false
+  row.owner == student_id
+    and db.parts_of(student_id, play_id).has(speech.content.part)
+    and unseal(row).revision == speech.revision
+}
+
+fn is_earned(
+  db: State,
+  key: ProgressKey,
+  old_row: Private<Progress>?,
+  new_row: Private<Progress>,
+) -> Bool {
+  later = unseal(new_row)
+  earlier = unseal(old_row else return not later.is_learned())
+  if earlier.revision != later.revision { return not later.is_learned() }
+  if later.recital == earlier.recital { return true }
+
+  earlier.prompt is :off_book
+    and later.recital is some(typed)
+    and db.find_speech(key) is some(speech)
+    and words.are_same(speech.content.text, typed)
+}
+
+// The rules may look at anyone's progress, since they show it to nobody.
+fn unseal(row: Private<Progress>) -> Progress {
+  row.read(private_rows.read_as(row.owner)) else panic("a row's owner can read it")
 }

@@ -71,6 +71,7 @@ export mutation cut(user: User, edit db: State, play_id: Text, scene_id: Text, s
   removed = speeches.remove(access.position_of(speeches, seen.value.id))
   seen.check_unchanged(removed)
   save(edit db, director, scene_id, speeches)
+  _ = db.progress.remove_range(:under((play_id, scene_id, removed.id)))
 }
 
 fn save(edit db: State, director: Director, scene_id: Str, edited: [Speech]) {

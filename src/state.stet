@@ -2,10 +2,14 @@
 part rules
 
 import server/members
+import server/private_rows
+import server/private_rows { Private }
 import server/saved_state
 import server/store
 import ../share/script
 import ../share/script { Speech }
+import ../share/words
+import ./progress { Progress }
 import ./roles { Role }
 
 // A form shows the message that follows each `where`.
@@ -34,6 +38,16 @@ pub CompanyIndexes is store.Indexes<(Text, Text), Membership> {
 // A cue never crosses scenes, so all that an edit can reset is in this one row.
 pub data Scene { title: Title, speeches: List<Speech> = [] }
 
+// Where to find a speech.
+pub data Place { play_id: Text, scene_id: Text, speech_id: Text }
+
+// The ids of a play, a scene, a speech and a student.
+pub type ProgressKey = (Text, Text, Text, Text)
+
+pub fn Place.key_for(self, student_id: Str) -> ProgressKey {
+  (@play_id, @scene_id, @speech_id, Text(student_id))
+}
+
 pub type State {
   // By user id. Show these to others, and not email addresses.
   pub names: store.Table<Text, UserName> = store.Table(),
@@ -45,6 +59,9 @@ pub type State {
 
   // By play and scene.
   pub scenes: store.Table<(Text, Text), Scene> = store.Table(),
+
+  // Each row is private to its student. access.stet lets his director read it too.
+  pub progress: store.Table<ProgressKey, Private<Progress>> = store.Table(),
 }
 
 pub State is store.Tables
@@ -68,6 +85,15 @@ pub fn State.parts_of(self, user_id: Str, play_id: Str) -> List<Text> {
   @company.get((play_id, user_id))?.parts else []
 }
 
+fn State.find_speech(self, key: ProgressKey) -> Speech? {
+  (play_id, scene_id, speech_id, _) = key
+  speeches = (try @scenes.get((play_id, scene_id))).speeches
+  speeches[try speeches.find_where(speech => speech.id == speech_id)]
+}
+
 pub fn State.remove_player(edit self, play_id: Str, user_id: Str) {
   @company.remove((play_id, user_id))
+  for key in @progress.keys_in(:under(play_id)) {
+    if key.3 == user_id { @progress.remove(key) }
+  }
 }

@@ -1,5 +1,7 @@
 // These tests break each rule in `State.rules` on purpose. The mutations never do, so nothing else
-// would notice if a rule were weakened or removed. The same works for a rule that you add.
+// would notice if a rule were weakened or removed.
+import ../share/prompts { Prompt }
+import ./progress { Wording }
 
 // Dee directs one scene, in which Ann is Hamlet.
 fn sample_state() -> State {
@@ -76,4 +78,50 @@ test "an edit resets just the speeches whose words or cues it changes" {
   (first, second) = (each(1, 2), each(1, 2))
   expect may_rewrite("Hear me.", first, second) == (first == 2 and second == 2)
   expect may_rewrite("MARK me!", first, second) == (first == 1 and second == 1)
+}
+
+const anns_key: ProgressKey = ("play", "scene", "second", "ann")
+
+fn practiced(prompt: Prompt, recital: Text? = none, revision: Int = 1) -> Private<Progress> {
+  Private("ann", Progress { revision, wording: Wording { cue: "", text: "" }, prompt, recital })
+}
+
+fn with_progress(row: Private<Progress>) -> State {
+  var sample = sample_state()
+  sample.progress.put(anns_key, row)
+  sample
+}
+
+fn may_progress(from: Private<Progress>, to: Private<Progress>) -> Bool {
+  is_allowed("ann", before: with_progress(from), current => current.progress.put(anns_key, to))
+}
+
+test "a student practices only his own part, as it's now worded" {
+  expect is_allowed("ann", current => current.progress.put(anns_key, practiced(:half)))
+  expect not is_allowed("dee", current => current.progress.put(anns_key, practiced(:half)))
+  expect not is_allowed(
+    "ann",
+    current => current.progress.put(("play", "scene", "first", "ann"), practiced(:half)),
+  )
+  expect not may_progress(practiced(:whole), practiced(:half, revision: each(0, 2)))
+}
+
+test "a speech is learned by typing it right with no prompt, and then stays learned" {
+  learned = practiced(:off_book, "i will")
+  expect may_progress(practiced(:off_book), learned)
+  expect not may_progress(practiced(:blanks), learned)
+  expect not may_progress(practiced(:off_book), practiced(:off_book, "I"))
+  expect not may_progress(practiced(:off_book, "i will", revision: 0), learned)
+  expect not is_allowed("ann", current => current.progress.put(anns_key, learned))
+  expect not may_progress(learned, practiced(:off_book))
+}
+
+test "progress is only deleted with its speech, or when its student leaves" {
+  before = with_progress(practiced(:half))
+  expect not is_allowed(
+    each("ann", "dee"),
+    before: before,
+    current => current.progress.remove(anns_key),
+  )
+  expect is_allowed("dee", before: before, current => current.remove_player("play", "ann"))
 }

@@ -5,6 +5,8 @@ import ../share/script { Content, Speech, SpeechText }
 import ./account { joined }
 import ./company
 import ./plays
+import ./progress { Standing }
+import ./rehearsal { Attempt, Card, Place, Verdict }
 import ./scenes
 import ./speeches
 
@@ -76,4 +78,32 @@ pub fn Stage.rewrite(self, at: Int, text: SpeechText) {
 
 pub fn Stage.cut(self, at: Int) {
   @troupe.dee.send(Server.speeches.cut(@troupe.play_id, @scene_id, Seen.of(@speech(at))))
+}
+
+pub fn Stage.place(self, at: Int) -> Place {
+  Place { play_id: @troupe.play_id, scene_id: @scene_id, speech_id: @speech(at).id }
+}
+
+pub fn Stage.card(self, student: TestClient, at: Int) -> Card {
+  student.send(Server.rehearsal.card(@place(at)))
+}
+
+// How he stands with each of his speeches in the scene. `at` is any one of them.
+pub fn Stage.standings(self, student: TestClient, at: Int) -> List<Standing> {
+  @card(student, at).run.map(step => step.standing)
+}
+
+pub fn Stage.say(self, student: TestClient, at: Int, typed: Attempt) -> Verdict {
+  student.send(Server.rehearsal.attempt(@place(at), @card(student, at).conditions, typed))
+}
+
+pub fn Stage.learn(self, student: TestClient, at: Int) {
+  student.send(Server.rehearsal.choose_prompt(@place(at), :off_book))
+  expect @say(student, at, @speech(at).content.text).is_right
+}
+
+// For the scene from `staged`.
+pub fn Stage.learn_all(self) {
+  for at in [0, 2] { @learn(@troupe.bo, at) }
+  for at in [1, 3] { @learn(@troupe.ann, at) }
 }

@@ -1,0 +1,56 @@
+// How one student is getting on with one speech, and what an attempt does to that.
+import ../share/prompts { Prompt }
+import ../share/words
+
+pub data Wording { cue: Text, text: Text }
+
+pub data Progress {
+  revision: Int,            // This counts only while the speech is still at that revision.
+  wording: Wording,         // This is kept to show him what has changed after a reset.
+  prompt: Prompt = :whole,  // His next attempt is made with this.
+  recital: Text? = none,    // This is what he typed when he learned the speech, if he has.
+  attempts: Int = 0,
+  misses: Int = 0,
+  last_attempt: Moment? = none,
+}
+
+pub fn Progress.is_learned(self) -> Bool { @recital is not none }
+
+// Returns whether the attempt was right.
+pub fn Progress.record(edit self, speech: Str, typed: Str, now: Moment) -> Bool {
+  claim result == words.are_same(speech, typed)
+  claim @recital
+    == if result and old @prompt is :off_book { some(Text(typed)) } else { old @recital }
+  claim if result {
+    @prompt is :off_book or Int(@prompt) > Int(old @prompt)
+  } else {
+    @prompt == old @prompt
+  }
+
+  claim @revision == old @revision
+
+  is_right = words.are_same(speech, typed)
+  @attempts += 1
+  @last_attempt = now
+  if not is_right {
+    @misses += 1
+  } else if @prompt is :off_book {
+    @recital = typed
+  } else {
+    @prompt = @prompt.after_success(speech)
+  }
+
+  is_right
+}
+
+// `reset` is a speech that he'd worked on before the director changed it or its cue.
+pub type Standing = unstarted | reset | learning(Prompt) | learned
+
+pub fn standing(saved: Progress?, revision: Int) -> Standing {
+  claim (result is :learned)
+    == (saved is some(it) and it.revision == revision and it.recital is not none)
+
+  progress = saved else return :unstarted
+  if progress.revision != revision { return :reset }
+  if progress.is_learned() { :learned } else { :learning(progress.prompt) }
+}

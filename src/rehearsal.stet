@@ -1,0 +1,124 @@
+// A student practicing one speech. The server keeps his prompt and sends only what that shows, so a
+// page can't claim that an attempt had less help than it did.
+import calls
+import server/backend { Tx, User }
+import server/private_rows { Private }
+import ../share/prompts { Prompt }
+import ../share/script
+import ./access
+import ./access { OwnSpeech }
+import ./marking
+import ./marking { Mark }
+import ./progress
+import ./progress { Progress, Standing, Wording }
+import ./state { State }
+
+pub type Place = state.Place
+
+pub type Attempt = Text
+  where not it.is_blank() and it.char_count() <= 6_000,
+    "Type your speech, in up to 6,000 characters."
+
+// What was on the student's screen while he typed.
+pub data Conditions { revision: Int, prompt: Prompt }
+
+pub data Card {
+  scene_title: Text,
+  part: Text,
+  direction: Text,
+  cue: Text,
+  cue_part: Text?,  // This is none if the speech opens its scene.
+  conditions: Conditions,
+  prompt_text: Text,
+  is_learned: Bool,
+  earlier_wording: Wording?,  // After a reset, this is what he'd been working on.
+  run: List<Step>,            // These are all of his speeches in the scene.
+}
+
+pub data Step { key speech_id: Text, standing: Standing }
+
+pub data Verdict { is_right: Bool, marks: List<Mark>, prompt: Prompt, next_prompt: Prompt }
+
+export query card(user: User, db: State, place: Place) -> Card {
+  own = access.own_speech(db, user, place)
+  (speeches, speech, current) = (own.scene.speeches, own.speech(), current_progress(db, own))
+  Card {
+    scene_title: own.scene.title,
+    part: speech.content.part,
+    direction: speech.content.direction,
+    cue: script.cue(speeches, own.position),
+    cue_part: speeches.get(own.position - 1)?.content.part,
+    conditions: Conditions { revision: speech.revision, prompt: current.prompt },
+    prompt_text: current.prompt.show(speech.content.text),
+    is_learned: current.is_learned(),
+    earlier_wording: match own.member.progress(db, place, user.id) {
+      some(saved) if saved.revision != speech.revision => saved.wording
+      else => none
+    },
+    run: run_of(db, own),
+  }
+}
+
+fn run_of(db: State, own: OwnSpeech) -> List<Step> {
+  member = own.member
+  member.own_speeches(db, own.scene).map(((_, speech)) => {
+    saved = member.progress(db, Place { ..own.place, speech_id: speech.id }, member.user_id)
+    Step { speech_id: speech.id, standing: progress.standing(saved, speech.revision) }
+  })
+}
+
+export mutation attempt(
+  user: User,
+  edit db: State,
+  edit tx: Tx,
+  place: Place,
+  seen: Conditions,
+  typed: Attempt,
+) -> Verdict {
+  own = access.own_speech(db, user, place)
+  var current = current_progress(db, own)
+  check_conditions(seen, current)
+
+  text = own.speech().content.text
+  is_right = current.record(text, typed, tx.now)
+  db.progress.put(place.key_for(user.id), Private(user.id, current))
+  Verdict {
+    is_right,
+    marks: marking.mark(text, typed),
+    prompt: seen.prompt,
+    next_prompt: current.prompt,
+  }
+}
+
+fn check_conditions(seen: Conditions, current: Progress) {
+  claim succeeds == (seen.revision == current.revision and seen.prompt == current.prompt)
+
+  if seen.revision != current.revision {
+    fail calls.invalid(
+      "Your director has just changed this speech or its cue, so that try doesn't count."
+    )
+  }
+
+  if seen.prompt != current.prompt {
+    fail calls.invalid("Your prompt was changed on another screen, so that try doesn't count.")
+  }
+}
+
+// For a student who is stuck, or who knows the speech already.
+export mutation choose_prompt(user: User, edit db: State, place: Place, prompt: Prompt) {
+  var current = current_progress(db, access.own_speech(db, user, place))
+  current.prompt = prompt
+  db.progress.put(place.key_for(user.id), Private(user.id, current))
+}
+
+// His progress with the speech as it now stands. Nothing carries over from an earlier revision.
+fn current_progress(db: State, own: OwnSpeech) -> Progress {
+  speech = own.speech()
+  if own.member.progress(db, own.place, own.member.user_id) is some(saved)
+      and saved.revision == speech.revision {
+    return saved
+  }
+
+  wording = Wording { cue: script.cue(own.scene.speeches, own.position), text: speech.content.text }
+  Progress { revision: speech.revision, wording }
+}
