@@ -106,7 +106,7 @@ pub fn Member.progress(self, db: State, place: Place, student_id: Str) -> Progre
 
   if place.play_id != @play_id or (student_id != @user_id and not @is_director) { return none }
   row = try db.progress.get(place.key_for(student_id))
-  copy try row.read(private_rows.read_as(student_id))
+  copy (row.read(private_rows.read_as(student_id)) else panic("a student owns his rows"))
 }
 
 // The caller's speeches in a scene, with their positions.

@@ -68,10 +68,11 @@ export mutation move(
 export mutation cut(user: User, edit db: State, play_id: Text, scene_id: Text, seen: Seen<Speech>) {
   director = access.director(db, user, play_id)
   var speeches = director.member.scene(db, scene_id).speeches
-  removed = speeches.remove(access.position_of(speeches, seen.value.id))
-  seen.check_unchanged(removed)
+  speech_id = seen.value.id
+  seen.check_unchanged(speeches[access.position_of(speeches, speech_id)])
+  speeches.retain(speech => speech.id != speech_id)
   save(edit db, director, scene_id, speeches)
-  _ = db.progress.remove_range(:under((play_id, scene_id, removed.id)))
+  _ = db.progress.remove_range(:under((play_id, scene_id, speech_id)))
 }
 
 fn save(edit db: State, director: Director, scene_id: Str, edited: [Speech]) {
