@@ -19,7 +19,15 @@ pub data Content { part: PartName, text: SpeechText, direction: Direction = "" }
 // and counts for no other, so raising it is what resets a speech.
 pub data Speech { key id: Text, content: Content, revision: Int = 1 }
 
+const opening_words = 8
 const cue_words = 10
+
+// Enough of a speech to know it by.
+pub fn Speech.opening(self) -> Text {
+  found = words.find_all(@content.text)
+  if found.size <= opening_words { return @content.text }
+  "{@content.text[..found[opening_words - 1].end]}…"
+}
 
 // The end of the speech before the one at this position. A scene's first speech has the cue "".
 pub fn cue(speeches: [Speech], at: Int) -> Str { last_words(text_before(speeches, at)) }

@@ -109,17 +109,6 @@ pub fn Member.progress(self, db: State, place: Place, student_id: Str) -> Progre
   copy (row.read(private_rows.read_as(student_id)) else panic("a student owns his rows"))
 }
 
-// The caller's speeches in a scene, with their positions.
-pub fn Member.own_speeches(self, db: State, scene: Scene) -> List<(Int, Speech)> {
-  parts = db.parts_of(@user_id, @play_id)
-  var found = List<(Int, Speech)>()
-  for position, speech in scene.speeches {
-    if parts.has(speech.content.part) { found.push((position, speech)) }
-  }
-
-  found
-}
-
 // A speech in a part that the caller is cast in.
 pub check OwnSpeech {
   pub readonly member: Member,

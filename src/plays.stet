@@ -5,6 +5,8 @@ import ./access
 import ./access { Member }
 import ./account
 import ./join_codes
+import ./lines
+import ./readiness
 import ./state { Membership, Play, State }
 
 pub type Title = state.Title
@@ -28,8 +30,28 @@ fn Billing.new(db: State, member: Member) -> Billing {
   }
 }
 
-export query mine(user: User, db: State) -> List<Billing> {
-  access.memberships(db, user).map(member => Billing(db, member))
+pub data Tally { done: Int, total: Int }
+
+// `speeches` counts those that the user has learned, and `scenes` those that are ready. Only the
+// director is told that, since it gives away how the others are doing.
+pub data ListedPlay { billing: Billing, speeches: Tally, scenes: Tally? = none }
+
+export query mine(user: User, db: State) -> List<ListedPlay> {
+  access.memberships(db, user).map(member => {
+    own_lines = lines.in_play(db, member).flat_map(scene => scene.lines)
+    speeches = Tally {
+      done: own_lines.count(line => line.standing is :learned),
+      total: own_lines.size,
+    }
+
+    var listed = ListedPlay { billing: Billing(db, member), speeches }
+    if member.is_director {
+      reports = readiness.report_play(db, access.director(db, user, member.play_id))
+      listed.scenes = Tally { done: reports.count(scene => scene.is_ready), total: reports.size }
+    }
+
+    listed
+  })
 }
 
 export query billing(user: User, db: State, play_id: Text) -> Billing {

@@ -7,6 +7,7 @@ import ../share/prompts { Prompt }
 import ../share/script
 import ./access
 import ./access { OwnSpeech }
+import ./lines
 import ./marking
 import ./marking { Mark }
 import ./progress
@@ -59,12 +60,10 @@ export query card(user: User, db: State, place: Place) -> Card {
   }
 }
 
+// The cues are left out, since one of them may be the end of the speech that he's being tested on.
 fn run_of(db: State, own: OwnSpeech) -> List<Step> {
-  member = own.member
-  member.own_speeches(db, own.scene).map(((_, speech)) => {
-    saved = member.progress(db, Place { ..own.place, speech_id: speech.id }, member.user_id)
-    Step { speech_id: speech.id, standing: progress.standing(saved, speech.revision) }
-  })
+  in_scene = lines.in_scene(db, own.member, own.place.scene_id, own.scene)
+  in_scene.map(line => Step { speech_id: line.speech_id, standing: line.standing })
 }
 
 export mutation attempt(

@@ -4,8 +4,10 @@ import server/http
 import ./account
 import ./account_mail
 import ./company
+import ./lines
 import ./people
 import ./plays
+import ./readiness
 import ./rehearsal
 import ./reset
 import ./scenes
@@ -23,8 +25,10 @@ pub fn config() -> http.Config {
 pub fn add(edit router: backend.Router) {
   account.add_routes(edit router)
   company.add_routes(edit router)
+  lines.add_routes(edit router)
   people.add_routes(edit router)
   plays.add_routes(edit router)
+  readiness.add_routes(edit router)
   rehearsal.add_routes(edit router)
   reset.add_routes(edit router)
   scenes.add_routes(edit router)

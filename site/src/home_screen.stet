@@ -8,7 +8,7 @@ view HomeScreen() at "/" in Shell {
   <title>"Your plays"</title>
   <h1>"Your plays"</h1>
   <ul class="list">
-    for play in @my_plays { <li><h2>{play.title}</h2></li> }
+    for play in @my_plays key play.billing.id { <li><h2>{play.billing.title}</h2></li> }
   </ul>
   <form
     class="card"
