@@ -15,6 +15,16 @@ pub fn moved<T: Copy>(rows: [T], id_of: fn(T) -> Text, id: Str, next_id: Text?) 
   result
 }
 
+// Each move is a row's id and the next row's. One that no longer fits is left out.
+pub fn after_moves<T: Copy>(rows: [T], id_of: fn(T) -> Text, moves: [(Text, Text?)]) -> List<T> {
+  var result: List<T> = rows
+  for (id, next_id) in moves {
+    if moved(result, id_of, id, next_id) is some(reordered) { result = reordered }
+  }
+
+  result
+}
+
 test "a row moves up, down or to the end, unless it or its neighbor has gone" {
   expect moved([1, 2, 3], n => "{n}", "3", "1") == some([3, 1, 2])
   expect moved([1, 2, 3], n => "{n}", "1", "3") == some([2, 1, 3])

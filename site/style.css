@@ -8,6 +8,14 @@
   --font-heading: var(--font-script);
 }
 
+h1 { font-size: clamp(1.625rem, 4vw, 2.25rem) }
+h2 { font-size: 1.3rem }
+h1, h2, p { overflow-wrap: anywhere }
+.shell > main { max-width: 62rem }
+
+/* A part's name, as it's set in a printed script. */
+.part { color: var(--primary-text); font-size: .75rem; font-weight: 700; letter-spacing: .08em }
+
 .account { display: flex; align-items: center; gap: .5rem; color: inherit; text-decoration: none }
 
 .sign-in { width: 100%; max-width: 24rem; margin-inline: auto }
