@@ -98,10 +98,12 @@ pub fn revised(before: [Speech], edited: [Speech]) -> List<Speech> {
   })
 }
 
-// The speeches that this edit would reset.
+// The speeches that this edit would reset, as they were before it.
 pub fn reset_by(before: [Speech], edited: [Speech]) -> List<Speech> {
-  revised(before, edited).filter(speech => {
-    before.any(earlier => earlier.id == speech.id and earlier.revision != speech.revision)
+  revised(before, edited).filter_map(speech => {
+    copy before.first_where(
+      earlier => earlier.id == speech.id and earlier.revision != speech.revision
+    )
   })
 }
 

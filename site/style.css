@@ -15,6 +15,23 @@ h1, h2, p { overflow-wrap: anywhere }
 
 /* A part's name, as it's set in a printed script. */
 .part { color: var(--primary-text); font-size: .75rem; font-weight: 700; letter-spacing: .08em }
+.speech { font-family: var(--font-script); font-size: 1.125rem; line-height: 1.5; white-space: pre-wrap }
+.direction { color: var(--muted-foreground); font-family: var(--font-script); font-style: italic }
+
+/* How far a speech has got. Badges, bars and links all take their colors from these. */
+.is-learned { --fill: light-dark(#2b7a4b, #58b57e) }
+.is-learning { --fill: light-dark(#dba22e, #e0b354) }
+.is-reset { --fill: light-dark(#b4283f, #f07f90) }
+.is-unstarted { --fill: light-dark(#d3cdc8, #57504b) }
+.is-uncast { --fill: transparent; border: 1px dashed var(--muted-foreground) }
+
+.standing {
+  background: color-mix(in srgb, var(--fill) 22%, transparent);
+  color: var(--foreground);
+  white-space: normal;
+}
+
+dialog.roomy { width: 44rem }
 
 .account { display: flex; align-items: center; gap: .5rem; color: inherit; text-decoration: none }
 

@@ -7,6 +7,7 @@ import ./account_screen
 import ./home_screen
 import ./people_screen
 import ./reset_screens
+import ./scene_screen
 import ./script_screen
 import ./sign_in { SignInForm }
 

@@ -81,6 +81,7 @@ view JoinScreen(code: Text) at "/join/{code}" in Shell {
 view JoinForm(code: Str) {
   <form
     on.submit={
+      // allow(unchecked-edit): The code comes from a link, and replaces nothing that's saved.
       id = await Server.company.join(form)
       form.reset()
       router.push("/plays/{id}/lines")

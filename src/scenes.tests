@@ -1,0 +1,100 @@
+// The screen on which a scene is read and edited.
+import test_tabs { BrowserTab, css }
+import server/scenarios { becomes_true, wait }
+import ./main { with_server }
+import ./troupe { Stage, gather, jealous, staged }
+
+fn address(stage: Stage) -> Text { "/plays/{stage.troupe.play_id}/script/{stage.scene_id}" }
+fn open_editor(stage: Stage) -> BrowserTab { stage.troupe.dee.open_tab(address(stage)) }
+
+const ill_met = "Ill met by moonlight, proud Titania."
+const what_jealous = "What, jealous Oberon! Fairies, skip hence: I have…"
+const tarry = "Tarry, rash wanton: am not I thy lord?"
+
+test "speeches are entered in order, and once each, whatever the network does"
+    with scenarios, test_tabs {
+  with_server(() => {
+    tab = open_editor(gather().add_scene("The wood", []))
+    tab.type("Part", "Puck")
+    tab.type("Words", "…!")
+    tab.click("Add the speech")
+    expect tab.is_visible("Enter the words, in up to 4,000 characters.")
+
+    tab.type("Words", "How now, spirit!")
+    tab.set_network(each(:ok, :lost_reply(1)))
+    tab.click("Add the speech")
+    wait(45s)
+    expect tab.is_focused("Part") and tab.value("Part") == ""
+    tab.type("Part", "Fairy")
+    tab.type("Stage direction", "Singing")
+    tab.type("Words", "Over hill, over dale.")
+    tab.click("Add the speech")
+    expect tab.texts(css(".printed p"))
+      == ["PUCK", "How now, spirit!", "FAIRY", "[Singing]", "Over hill, over dale."]
+    expect tab.texts(css(".standing")) == ["Not cast", "Not cast"]
+  })
+}
+
+test "a rewrite says whose progress it will reset, and resets just that" with scenarios, test_tabs {
+  with_server(() => {
+    stage = staged()
+    stage.learn_all()
+    (tab, field) = (open_editor(stage), css("dialog textarea"))
+    tab.click("Edit {what_jealous}")
+    tab.click("Rewrite")
+    tab.type(field, jealous.replace("!", "?"))
+    expect tab.is_visible("Nobody loses any progress by this.")
+    tab.type(field, jealous.replace("What", "How"))
+    expect tab.is_visible("This resets “{what_jealous}” for Ann.")
+    tab.type(field, jealous.replace("bed", "court"))
+    expect tab.is_visible("This resets “{what_jealous}” for Ann, and “{tarry}” for Bo.")
+    tab.click("Save")
+    expect tab.texts(css(".standing"))
+      == ["Bo: Learned", "Ann: Changed", "Bo: Changed", "Ann: Learned"]
+  })
+}
+
+test "a cut says whose cue it changes, and a student's copy follows it" with scenarios, test_tabs {
+  with_server(() => {
+    stage = staged()
+    stage.learn_all()
+    (dee, ann) = (open_editor(stage), stage.troupe.ann.open_tab(address(stage)))
+    expect ann.texts(css(".mine .speech")) == [jealous, "Then I must be thy lady."]
+    dee.click("Edit {ill_met}")
+    dee.click("Cut")
+    expect dee.is_visible("This resets “{what_jealous}” for Ann.")
+    dee.click("Cut it")
+    expect dee.texts(css(".standing")) == ["Ann: Changed", "Bo: Learned", "Ann: Learned"]
+    expect becomes_true(2s, () => ann.texts(css(".part")) == ["TITANIA", "OBERON", "TITANIA"])
+  })
+}
+
+test "a speech that's put before another resets that one" with scenarios, test_tabs {
+  with_server(() => {
+    stage = staged()
+    _ = stage.say(stage.troupe.bo, 2, tarry)
+    tab = open_editor(stage)
+    expect tab.texts(css(".standing"))[2] == "Bo: Step 2 of 5"
+    tab.click("Edit {tarry}")
+    tab.click("Add a speech before")
+    tab.type(css("dialog [role=combobox]"), "Puck")
+    tab.type(css("dialog textarea"), "Hark!")
+    expect tab.is_visible("This resets “{tarry}” for Bo.")
+    tab.click(css("dialog .primary"))
+    expect tab.texts(css(".standing"))[2..4] == ["Not cast", "Bo: Changed"]
+  })
+}
+
+test "a move that would reset someone's work waits for a yes" with scenarios, test_tabs {
+  with_server(() => {
+    stage = staged()
+    stage.learn(stage.troupe.bo, 0)
+    (tab, answer) = (open_editor(stage), each("Cancel", "Move it"))
+    tab.press_in("Move {ill_met}", "space")
+    tab.press("down")
+    tab.press("space")
+    expect tab.is_visible("This resets “{ill_met}” for Bo.")
+    tab.click(answer)
+    expect stage.speech(if answer == "Cancel" { 0 } else { 1 }).content.text == ill_met
+  })
+}
