@@ -5,7 +5,9 @@ import site
 import ./layout { Foyer }
 import ./account_screen
 import ./home_screen
+import ./lines_screen
 import ./people_screen
+import ./rehearsal_screen
 import ./reset_screens
 import ./scene_screen
 import ./script_screen

@@ -1,0 +1,73 @@
+// A student's speeches, scene by scene. Each is listed by its cue, which gives none of it away.
+import icons { Icon }
+import ../../src/lines { Line, SceneLines }
+import ./play_layout { PlayLayout }
+import ./standings { StandingBadge }
+
+view LinesScreen(play_id: Text) at "/plays/{play_id}/lines" in PlayLayout {
+  live scenes = await Server.lines.mine(play_id)
+  live all_lines = @scenes.flat_map(scene => scene.lines)
+
+  if @all_lines.is_empty() {
+    <div class="empty">
+      <Icon name={icons.drama}/>
+      <p>"Your speeches will be here once your director has cast you."</p>
+    </div>
+    return
+  }
+
+  <dl class="stats">
+    <div><dt>"Learned"</dt><dd>"{@all_lines.count(is_learned)} of {@all_lines.size}"</dd></div>
+    <div>
+      <dt>"In progress"</dt><dd>"{@all_lines.count(line => line.standing is :learning(_))}"</dd>
+    </div>
+    <div><dt>"Changed"</dt><dd>"{@all_lines.count(line => line.standing is :reset)}"</dd></div>
+  </dl>
+  if first_unlearned(@scenes) is some((scene_id, speech_id)) {
+    <div class="row">
+      <a class="button primary" href="/rehearse/{play_id}/{scene_id}/{speech_id}">
+        <Icon name={icons.play}/>"Rehearse"
+      </a>
+    </div>
+  } else {
+    <p class="alert success">"You're off book for the whole play. Break a leg!"</p>
+  }
+  for scene in @scenes if not scene.lines.is_empty() {
+    <SceneSection play_id={play_id} scene={scene}/>
+  }
+}
+
+fn is_learned(line: Line) -> Bool { line.standing is :learned }
+
+// Returns the ids of the scene and the speech.
+fn first_unlearned(scenes: [SceneLines]) -> (Text, Text)? {
+  for scene in scenes {
+    if scene.lines.first_where(it => not is_learned(it)) is some(line) {
+      return (scene.scene_id, line.speech_id)
+    }
+  }
+
+  none
+}
+
+view SceneSection(play_id: Str, scene: SceneLines) {
+  <section>
+    <header>
+      <h2>{scene.title}</h2>
+      <span class="muted">"{scene.lines.count(is_learned)} of {scene.lines.size} learned"</span>
+    </header>
+    <ul class="list">
+      for line in scene.lines {
+        <li>
+          <a class="line" href="/rehearse/{play_id}/{scene.scene_id}/{line.speech_id}">
+            <span class="speech">
+              if line.cue.is_empty() { <i>"You open the scene."</i> } else { "“{line.cue}”" }
+            </span>
+            <small class="muted">"Cue for {line.part}"</small>
+          </a>
+          <StandingBadge standing={line.standing}/>
+        </li>
+      }
+    </ul>
+  </section>
+}

@@ -1,0 +1,52 @@
+.rehearsal {
+  display: grid;
+  grid-template-columns: minmax(0, 1fr);
+  gap: 1rem;
+  width: 100%;
+  max-width: 44rem;
+  margin-inline: auto;
+}
+
+h1 { font-size: 1.625rem }
+.back { display: flex; align-items: center; gap: .375rem; justify-self: start; text-decoration: none }
+nav { display: flex; flex-wrap: wrap; gap: .5rem }
+
+nav a {
+  display: grid;
+  place-items: center;
+  width: 2rem;
+  height: 2rem;
+  border: 2px solid var(--fill);
+  border-radius: 50%;
+  background: color-mix(in srgb, var(--fill) 25%, transparent);
+  color: inherit;
+  font-size: .8125rem;
+  text-decoration: none;
+}
+
+nav a[aria-current] { box-shadow: 0 0 0 2px var(--background), 0 0 0 4px var(--foreground) }
+
+/* The cue comes from a dark stage, with a light on it. */
+.cue {
+  display: grid;
+  gap: .5rem;
+  padding: 1.5rem;
+  border-radius: calc(var(--radius) * 1.5);
+  background: radial-gradient(ellipse at 15% -20%, #8c2338, #3a0d18 55%, #21080e);
+  color: #fff6ea;
+}
+
+.cue .part { color: #f0c674 }
+.cue .speech { font-size: 1.5rem; line-height: 1.35 }
+
+.segmented { display: flex; width: 100% }
+.segmented button { flex: 1 1 auto; padding-inline: .25rem }
+
+/* The spacing keeps blanks apart, so that they can be counted. */
+.prompt { font-size: 1.25rem; letter-spacing: .06em; word-spacing: .2em; user-select: none }
+
+.change { padding: 1rem 1.5rem; border: 1px solid var(--warning); border-radius: var(--radius) }
+
+@media (width < 30rem) {
+  .segmented button { font-size: .75rem }
+}

@@ -1,0 +1,154 @@
+// Where a student is given his cue, and types his speech.
+import calls
+import icons { Icon }
+import extra/diff_view
+import extra/prose_diff
+import widgets/toasts
+import ../../share/prompts { Prompt }
+import ../../src/rehearsal { Attempt, Card, Conditions, Place, Verdict }
+import ./layout { Shell }
+import ./standings
+import ./verdict { VerdictPanel }
+
+view RehearsalScreen(
+  play_id: Text,
+  scene_id: Text,
+  speech_id: Text,
+) at "/rehearse/{play_id}/{scene_id}/{speech_id}" in Shell {
+  live card = await Server.rehearsal.card(Place { play_id, scene_id, speech_id })
+  live place = Place { play_id, scene_id, speech_id }
+
+  // The director may edit the speech at any moment, and a verdict on the old wording then goes.
+  var verdict: Verdict? = none
+  var tried_revision = @card.conditions.revision
+  live has_just_changed = @card.conditions.revision != @tried_revision
+
+  action check(seen: Conditions, typed: Text) {
+    skip if running
+
+    attempt =
+      Attempt.of(typed) else fail calls.invalid("Type your speech, in up to 6,000 characters.")
+    @verdict = await Server.rehearsal.attempt(@place, seen, attempt)
+    @tried_revision = seen.revision
+  }
+
+  <title>"Rehearsing {@card.scene_title}"</title>
+  <div class="rehearsal">
+    <a class="back" href="/plays/{play_id}/lines"><Icon name={icons.arrow_left}/>"My lines"</a>
+    <h1>{@card.scene_title}</h1>
+    <SceneRun place={@place} card={@card}/>
+    if @has_just_changed or @card.earlier_wording is not none { <ChangeNotice card={@card}/> }
+    <Cue card={@card}/>
+    <div class="card stack">
+      <div class="row">
+        <p class="part">"YOU, AS {@card.part}"</p>
+        if not @card.direction.is_blank() { <p class="direction">"[{@card.direction}]"</p> }
+        if @card.is_learned {
+          <span class="end"><standings.StandingBadge standing={:learned}/></span>
+        }
+      </div>
+      if @verdict is some(verdict) and not @has_just_changed {
+        <VerdictPanel verdict={verdict} place={@place} run={@card.run} on.again={@verdict = none}/>
+      } else {
+        <PromptBox place={@place} card={@card}/>
+
+        // The key throws away what was typed with another prompt, or for another wording.
+        <AttemptForm
+          key={(@card.conditions.revision, @card.conditions.prompt)}
+          on.check={check(@card.conditions, value)}
+        />
+      }
+    </div>
+  </div>
+}
+
+view SceneRun(place: Place, card: Card) {
+  <nav aria-label="Your speeches in this scene">
+    for position, step in card.run {
+      <a
+        class={standings.tone(step.standing)}
+        href="/rehearse/{place.play_id}/{place.scene_id}/{step.speech_id}"
+        aria-label="Speech {position + 1}: {standings.describe(step.standing)}"
+        aria-current={if step.speech_id == place.speech_id { "page" }}
+      >
+        "{position + 1}"
+      </a>
+    }
+  </nav>
+}
+
+// A reset brings back the full text as the prompt, so showing the changes gives nothing away.
+view ChangeNotice(card: Card) {
+  <div class="change stack" role="status">
+    <strong>"Your director has changed this speech or its cue, so it starts afresh."</strong>
+    if card.earlier_wording is some(earlier) {
+      <Change label="The cue" before={earlier.cue} after={card.cue}/>
+      <Change label="Your words" before={earlier.text} after={card.prompt_text}/>
+    }
+  </div>
+}
+
+view Change(label: Str, before: Str, after: Str) {
+  if before != after {
+    <div>
+      <small class="muted">{label}</small>
+      <diff_view.Prose before={prose_diff.from_text(before)} after={prose_diff.from_text(after)}/>
+    </div>
+  }
+}
+
+view Cue(card: Card) {
+  <div class="cue">
+    if card.cue_part is some(part) {
+      <p class="part">"YOUR CUE, FROM {part}"</p>
+      <p class="speech">{card.cue}</p>
+    } else {
+      <p class="part">"LIGHTS UP"</p>
+      <p class="speech"><i>"You open the scene."</i></p>
+    }
+  </div>
+}
+
+view PromptBox(place: Place, card: Card) {
+  <div class="segmented" role="group" aria-label="How much help">
+    for prompt in Prompt.all {
+      <button
+        aria-pressed={prompt == card.conditions.prompt}
+        on.click={await Server.rehearsal.choose_prompt(place, prompt)}
+      >
+        {prompt.label}
+      </button>
+    }
+  </div>
+  if card.conditions.prompt is :off_book {
+    <p class="muted">"You're off book. Type the whole speech from memory."</p>
+  } else {
+    <p class="speech prompt">{card.prompt_text}</p>
+  }
+}
+
+view AttemptForm(on.check: Text) {
+  var typed = ""
+
+  <form data-never-store="" on.submit={on.check(@typed)}>
+    <textarea
+      class="speech"
+      aria-label="Your speech"
+      placeholder="Type your speech"
+      rows="3"
+      autofocus
+      autocomplete="off"
+      spellcheck="false"
+      value={edit @typed}
+      on.keydown.enter.prevent={if not @typed.is_blank() { on.check(@typed) }}
+      on.paste.prevent={toasts.show("A speech has to be typed, not pasted.")}
+      on.drop.prevent={toasts.show("A speech has to be typed, not pasted.")}
+    ></textarea>
+    <div class="row">
+      <small class="muted">
+        "Capitals, punctuation and line breaks don't count. Enter checks it."
+      </small>
+      <button class="primary end">"Check"</button>
+    </div>
+  </form>
+}

@@ -1,0 +1,148 @@
+// A student's two screens: the list of his lines, and the one on which he rehearses.
+import test_tabs { BrowserTab, css }
+import server/scenarios { becomes_true, wait }
+import ./main { with_server }
+import ./rehearsal
+import ./troupe { Stage, jealous, staged }
+
+with scenarios
+
+const lady = "then i must be thy lady"
+
+// Opens Ann's second speech.
+fn open_rehearsal(stage: Stage) -> BrowserTab {
+  place = stage.place(3)
+  stage.troupe.ann.open_tab("/rehearse/{place.play_id}/{place.scene_id}/{place.speech_id}")
+}
+
+fn recite(tab: BrowserTab, typed: Str) {
+  tab.type("Your speech", typed)
+  tab.press_in("Your speech", "enter")
+}
+
+test "a student works from the full text to no prompt, and goes on to his next speech"
+    with test_tabs {
+  with_server(() => {
+    stage = staged()
+    tab = stage.troupe.ann.open_tab("/plays/{stage.troupe.play_id}/lines")
+    tab.click("Rehearse")
+    expect tab.texts(css(".cue p"))
+      == ["YOUR CUE, FROM OBERON", "Ill met by moonlight, proud Titania."]
+    for start in [
+      "What, jealous Oberon!",
+      "What, j______ Oberon!",
+      "W___, j______",
+      "____, _______",
+    ] {
+      expect tab.texts(css(".prompt"))[0].starts_with(start) and tab.is_focused("Your speech")
+      recite(tab, jealous.lower_ascii())
+      expect not tab.is_visible("Learned") and not tab.is_visible("Your speech")
+      tab.press("enter")
+    }
+
+    expect tab.count(css(".prompt")) == 0 and tab.value("Your speech") == ""
+    recite(tab, jealous)
+    expect tab.is_visible("Word perfect, with no prompt. You've learned this speech.")
+    tab.click("Next speech")
+    expect tab.texts(css(".prompt")) == ["Then I must be thy lady."]
+    expect tab.is_visible("Speech 1: Learned") and tab.is_visible("Speech 2: Not started")
+  })
+}
+
+test "mistakes are counted and marked, and the prompt stays as it was" with test_tabs {
+  with_server(() => {
+    tab = open_rehearsal(staged())
+    recite(tab, "must now and ever be my lady")
+    expect tab.is_visible("Not quite: 2 words dropped, 3 words added, 1 word changed.")
+    expect tab.texts(css(".dropped b")) == ["Then", "I"]
+    expect tab.texts(css(".added s")) == ["now", "and", "ever"]
+    expect tab.texts(css(".changed > *")) == ["you said “my”", "thy"]
+    tab.click("Try again")
+    expect tab.texts(css("[aria-pressed=true]")) == ["Full text"]
+  })
+}
+
+test "words that were copied from a prompt can't be carried off book" with test_tabs {
+  with_server(() => {
+    tab = open_rehearsal(staged())
+    tab.type("Your speech", lady)
+    tab.click("No prompt")
+    expect tab.value("Your speech") == ""
+    tab.reload()
+    tab.paste("Your speech", lady)
+    expect tab.value("Your speech") == ""
+      and tab.is_visible("A speech has to be typed, not pasted.")
+  })
+}
+
+test "off book, the speech isn't even sent to the page" with test_tabs {
+  with_server(() => {
+    stage = staged()
+    stage.troupe.ann.send(Server.rehearsal.choose_prompt(stage.place(3), :off_book))
+    received = open_rehearsal(stage).received_text()
+    expect received.contains("thy lord") and not received.contains("thy lady")
+  })
+}
+
+test "a rewrite that overtakes an attempt is explained, and the attempt doesn't count"
+    with test_tabs {
+  with_server(() => {
+    stage = staged()
+    tab = open_rehearsal(stage)
+    tab.click("No prompt")
+    tab.set_network(:late_request(2s))
+    recite(tab, lady)
+    stage.rewrite(3, "Then I must be thy queen.")
+    expect becomes_true(10s, () => tab.screen().contains("so that try doesn't count"))
+    expect becomes_true(10s, () => tab.texts(css(".prompt")) == ["Then I must be thy queen."])
+    expect tab.has_text(css(".change del"), "lady") and tab.has_text(css(".change ins"), "queen")
+    expect not stage.card(stage.troupe.ann, 3).is_learned
+  })
+}
+
+test "a new cue takes away what was typed for the old one, or the verdict on it" with test_tabs {
+  with_server(() => {
+    stage = staged()
+    tab = open_rehearsal(stage)
+    tab.type("Your speech", lady)
+    if each(false, true) { tab.click("Check") }
+    stage.cut(2)
+    expect becomes_true(2s, () => tab.screen().contains("so it starts afresh"))
+    expect tab.value("Your speech") == ""
+    expect tab.texts(css(".cue .speech"))
+      == ["Fairies, skip hence: I have forsworn his bed and company."]
+  })
+}
+
+test "a success hides one step more, whatever the network does" with test_tabs {
+  with_server(() => {
+    stage = staged()
+    tab = open_rehearsal(stage)
+    tab.set_network(each(:lost_request(1), :lost_reply(1), :repeat(5s)))
+    recite(tab, lady)
+    wait(45s)
+    expect tab.is_visible("Word perfect. Next time, more of it will be hidden.")
+    expect stage.card(stage.troupe.ann, 3).conditions.prompt is :half
+  })
+}
+
+test "a student's list has his own cues and figures, and leads to his first unlearned speech"
+    with test_tabs {
+  with_server(() => {
+    stage = staged()
+    ann = stage.troupe.ann
+    stage.learn_all()
+    stage.rewrite(2, "Stay!")
+    later = stage.troupe.add_scene("The bower", List.filled(4, stage.speech(3).content))
+    for at in 0..3 { _ = later.say(ann, at, lady) }
+    later.learn(ann, 3)
+
+    tab = ann.open_tab("/plays/{stage.troupe.play_id}/lines")
+    expect tab.texts(css(".stats dd")) == ["2 of 6", "3", "1"]
+    expect tab.texts(css("section header span")) == ["1 of 2 learned", "1 of 4 learned"]
+    expect tab.texts(css(".line .speech"))[1..3] == ["“Stay!”", "You open the scene."]
+    expect tab.texts(css(".standing"))[..3] == ["Learned", "Changed", "Step 2 of 5"]
+    tab.click("Rehearse")
+    expect tab.texts(css(".cue .speech")) == ["Stay!"]
+  })
+}
