@@ -1,9 +1,10 @@
 import calls { Edit, Seen }
-import server/scenarios
+import test_tabs { css, role }
+import server/scenarios { becomes_true }
 import ./account { joined }
 import ./main { with_server }
 import ./plays
-import ./troupe { gather }
+import ./troupe { gather, staged }
 
 with scenarios
 
@@ -40,5 +41,54 @@ test "the company sees its play renamed, and then deleted" {
     expect troupe.ann.send(Server.plays.billing(id)).title == "Our Dream"
     troupe.dee.send(Server.plays.delete(id, Seen.of("Our Dream")))
     expect troupe.ann.send(Server.plays.mine()).is_empty()
+  })
+}
+
+// ## Through the page
+
+test "a director recasts a part, and its new player gets the lines" with test_tabs {
+  with_server(() => {
+    troupe = staged().troupe
+    dee = troupe.dee.open_tab("/plays/{troupe.play_id}/cast")
+    ann = troupe.ann.open_tab("/plays/{troupe.play_id}/lines")
+    expect dee.texts(css(".casting .part")) == ["OBERON", "TITANIA"]
+    expect dee.texts(css(".casting small")) == ["2 speeches, 14 words", "2 speeches, 19 words"]
+
+    dee.type("Who plays OBERON", "an")
+    dee.click(role(:option, "Ann"))
+    expect dee.texts(css(".company small")) == ["TITANIA, OBERON", "OBERON", "Director"]
+    dee.click(css(".chip-remove[aria-label*=Bo]"))
+    expect dee.texts(css(".company small")) == ["TITANIA, OBERON", "No part yet", "Director"]
+    expect becomes_true(2s, () => ann.is_visible("0 of 4"))
+  })
+}
+
+test "a student who is removed loses the play, and starts over if he's let back in" with test_tabs {
+  with_server(() => {
+    stage = staged()
+    troupe = stage.troupe
+    stage.learn_all()
+    dee = troupe.dee.open_tab("/plays/{troupe.play_id}/cast")
+    bo = troupe.bo.open_tab("/plays/{troupe.play_id}/lines")
+    dee.click("Remove Bo from the company")
+    dee.click("Remove")
+    expect becomes_true(
+      5s,
+      () => bo.is_visible("That play has been deleted, or you aren't in its company."),
+    )
+
+    old_code = troupe.cast_list().join_code
+    dee.click("New code")
+    dee.click("Replace it")
+    dee.click("Copy a link")
+    code = troupe.cast_list().join_code
+    expect code != old_code
+      and dee.is_visible(code)
+      and (dee.copied() else "").ends_with("/join/{code}")
+
+    troupe.let_in(troupe.bo)
+    troupe.cast("Bo", "OBERON")
+    expect stage.standings(troupe.bo, 0) == [:unstarted, :unstarted]
+    expect stage.standings(troupe.ann, 1) == [:learned, :learned]
   })
 }

@@ -4,6 +4,7 @@ import calls { CallError }
 import site
 import ./layout { Foyer }
 import ./account_screen
+import ./cast_screen
 import ./home_screen
 import ./lines_screen
 import ./people_screen
