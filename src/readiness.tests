@@ -1,4 +1,6 @@
-import server/scenarios
+import test_tabs { css }
+import server/scenarios { becomes_true, wait }
+import ../share/script { Content, PartName }
 import ./company
 import ./main { with_server }
 import ./plays { Tally }
@@ -50,5 +52,57 @@ test "the list of plays counts a student's speeches, and only for the director i
     for_ann = stage.troupe.ann.send(Server.plays.mine())[0]
     expect for_ann.speeches == Tally { done: 1, total: 2 } and for_ann.scenes is none
     expect stage.troupe.dee.send(Server.plays.mine())[0].scenes == Tally { done: 0, total: 1 }
+  })
+}
+
+// ## Through the page
+
+// The quarrel is ready. In the bower, Ann has learned one of three speeches, is stuck on another
+// and has had the third rewritten. Bo hasn't begun his one, and nobody plays Puck.
+fn mid_rehearsal() -> Stage {
+  quarrel = staged()
+  quarrel.learn_all()
+  wait(3h)
+
+  parts: List<PartName> = ["TITANIA", "OBERON", "TITANIA", "PUCK", "TITANIA"]
+  bower = quarrel.troupe.add_scene("The bower", parts.map(part => Content { part, text: "Sing." }))
+  ann = bower.troupe.ann
+  for at in [0, 0, 2, 2, 2, 4, 4] { _ = bower.say(ann, at, "Dance.") }
+  for at in [0, 4] { bower.learn(ann, at) }
+  bower.rewrite(4, "Sleep.")
+  _ = bower.troupe.add_scene("Epilogue", [])
+  wait(5m)
+  bower
+}
+
+test "the director's screen adds up each scene and each student" with test_tabs {
+  with_server(() => {
+    troupe = mid_rehearsal().troupe
+    tab = troupe.dee.open_tab("/plays/{troupe.play_id}/readiness")
+    expect tab.texts(css(".stats dd")) == ["1 of 3", "5 of 9", "1"]
+    expect tab.texts(css(".scene .badge")) == ["Ready", "1 of 5", "0 of 0"]
+    expect tab.texts(css(".scene p")) == [
+      "Everyone is off book.",
+      "Waiting for Bo (1 to learn), Ann (2 to learn), someone to play PUCK.",
+      "It has no speeches yet.",
+    ]
+
+    for at, tone in ["learned", "unstarted", "learning", "uncast", "reset"] {
+      expect tab.count(css(".scenes li:nth-child(2) i:nth-child({at + 1}).is-{tone}")) == 1
+    }
+
+    expect tab.texts(css("tbody td, tbody th"))
+      == ["Ann", "3 of 5", "2", "1", "5 minutes ago", "Bo", "2 of 3", "1", "0", "3 hours ago"]
+    expect tab.texts(css(".stumbles small")) == ["Ann has missed it 3 times."]
+  })
+}
+
+test "a scene turns ready while the director watches" with test_tabs {
+  with_server(() => {
+    stage = staged()
+    tab = stage.troupe.dee.open_tab("/plays/{stage.troupe.play_id}/readiness")
+    expect tab.texts(css(".scene .badge")) == ["0 of 4"]
+    stage.learn_all()
+    expect becomes_true(2s, () => tab.texts(css(".scene .badge")) == ["Ready"])
   })
 }

@@ -8,6 +8,7 @@ import ./cast_screen
 import ./home_screen
 import ./lines_screen
 import ./people_screen
+import ./readiness_screen
 import ./rehearsal_screen
 import ./reset_screens
 import ./scene_screen
