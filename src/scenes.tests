@@ -98,3 +98,18 @@ test "a move that would reset someone's work waits for a yes" with scenarios, te
     expect stage.speech(if answer == "Cancel" { 0 } else { 1 }).content.text == ill_met
   })
 }
+
+test "pasted speeches are added after the others, and reset nothing" with scenarios, test_tabs {
+  with_server(() => {
+    stage = staged()
+    stage.learn_all()
+    tab = open_editor(stage)
+    tab.click("Paste several")
+    tab.type("Script to paste", "I go.")
+    expect tab.has_text(css("dialog .alert"), "Begin with") and tab.is_disabled("Add 0 speeches")
+    tab.type("Script to paste", "PUCK: I go.\nFAIRY: Farewell.")
+    tab.click("Add 2 speeches")
+    expect tab.texts(css(".printed .speech"))[4..] == ["I go.", "Farewell."]
+    expect stage.standings(stage.troupe.ann, 1) == [:learned, :learned]
+  })
+}

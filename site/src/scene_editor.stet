@@ -8,6 +8,7 @@ import ../../share/ordering
 import ../../share/script { Speech }
 import ../../src/readiness
 import ../../src/speeches
+import ./paste_dialog { PasteDialog }
 import ./scene_screen { PrintedSpeech }
 import ./speech_forms { NewSpeechForm, RewriteForm }
 import ./standings { StandingBadge }
@@ -15,17 +16,26 @@ import ./workbench { Workbench }
 
 pub view SceneEditor(play_id: Text, scene_id: Text, saved: List<Speech>) {
   live report = Server.readiness.of_scene(play_id, scene_id)
+  var is_pasting = false
 
   // Without the report, an edit would seem to cost nobody anything.
   if @report is some(report) {
     bench = Workbench { play_id, scene_id, speeches: saved, reports: report.speeches }
     if not saved.is_empty() { <SpeechList bench={bench}/> }
     <section>
-      <h2>
-        if saved.is_empty() { "First speech" } else { "Next speech" }
-      </h2>
+      <header>
+        <h2>
+          if saved.is_empty() { "First speech" } else { "Next speech" }
+        </h2>
+        <button on.click={@is_pasting = true}>
+          <Icon name={icons.clipboard_paste}/>"Paste several"
+        </button>
+      </header>
       <NewSpeechForm bench={bench} next_id={none} on.close={Window.focus("next-part")}/>
     </section>
+  }
+  if @is_pasting {
+    <PasteDialog play_id={play_id} scene_id={scene_id} on.close={@is_pasting = false}/>
   }
 }
 
@@ -79,7 +89,7 @@ view SpeechRow(bench: Workbench, speech: Speech) {
   }
 
   <div class="speech-row">
-    <PrintedSpeech speech={speech}>
+    <PrintedSpeech content={speech.content}>
       <div class="row">
         for effort in bench.efforts(speech.id) {
           <StandingBadge standing={effort.standing} name={effort.name}/>

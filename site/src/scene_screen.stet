@@ -1,6 +1,6 @@
 // One scene. Students read it here, and the director edits it.
 import icons { Icon }
-import ../../share/script { Speech }
+import ../../share/script { Content }
 import ../../src/plays
 import ../../src/scenes
 import ./play_layout { PlayLayout }
@@ -26,7 +26,7 @@ view SceneScreen(
       for speech in @scene.speeches {
         is_mine = @billing.parts.has(speech.content.part)
         <li class.mine={is_mine}>
-          <PrintedSpeech speech={speech}>
+          <PrintedSpeech content={speech.content}>
             if is_mine {
               <a
                 href="/rehearse/{play_id}/{scene_id}/{speech.id}"
@@ -43,14 +43,14 @@ view SceneScreen(
 }
 
 // A speech as it's set in a script. The children go under its words.
-pub view PrintedSpeech(speech: Speech, children: view()) {
+pub view PrintedSpeech(content: Content, children: view()) {
   <div class="printed">
-    <p class="part">{speech.content.part}</p>
+    <p class="part">{content.part}</p>
     <div class="words">
-      if not speech.content.direction.is_blank() {
-        <p class="direction">"[{speech.content.direction}]"</p>
+      if not content.direction.is_blank() {
+        <p class="direction">"[{content.direction}]"</p>
       }
-      <p class="speech">{speech.content.text}</p>
+      <p class="speech">{content.text}</p>
       children()
     </div>
   </div>
