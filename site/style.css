@@ -6,12 +6,17 @@
 :root {
   --font-script: "Iowan Old Style", "Palatino Linotype", Palatino, Charter, Georgia, serif;
   --font-heading: var(--font-script);
+
+  /* A dark stage, with a light on it. */
+  --stage: radial-gradient(ellipse at 15% -20%, #8c2338, #3a0d18 55%, #21080e);
+  --stage-text: #fff6ea;
+  --limelight: #f0c674;
 }
 
 h1 { font-size: clamp(1.625rem, 4vw, 2.25rem) }
 h2 { font-size: 1.3rem }
 h1, h2, p { overflow-wrap: anywhere }
-.shell > main { max-width: 62rem }
+.shell > main, main:has(.welcome) { max-width: 62rem }
 
 /* A part's name, as it's set in a printed script. */
 .part { color: var(--primary-text); font-size: .75rem; font-weight: 700; letter-spacing: .08em }

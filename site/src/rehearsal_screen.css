@@ -26,17 +26,16 @@ nav a {
 
 nav a[aria-current] { box-shadow: 0 0 0 2px var(--background), 0 0 0 4px var(--foreground) }
 
-/* The cue comes from a dark stage, with a light on it. */
 .cue {
   display: grid;
   gap: .5rem;
   padding: 1.5rem;
   border-radius: calc(var(--radius) * 1.5);
-  background: radial-gradient(ellipse at 15% -20%, #8c2338, #3a0d18 55%, #21080e);
-  color: #fff6ea;
+  background: var(--stage);
+  color: var(--stage-text);
 }
 
-.cue .part { color: #f0c674 }
+.cue .part { color: var(--limelight) }
 .cue .speech { font-size: 1.5rem; line-height: 1.35 }
 
 .segmented { display: flex; width: 100% }
