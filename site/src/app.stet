@@ -25,7 +25,9 @@ view ErrorPage(error: CallError) at else in Foyer {
   if error.kind is :signed_out and not Server.session_ended {
     <Welcome/>
   } else {
-    <h1>{error.message}</h1>
-    <a href="/">"Go to your plays"</a>
+    <div class="empty">
+      <h2>{error.message}</h2>
+      <a href="/">"Go to your plays"</a>
+    </div>
   }
 }

@@ -8,8 +8,9 @@
 
 .scene { display: grid; align-content: start; gap: .75rem; height: 100% }
 .scene:hover { border-color: var(--primary) }
-h3 { font-size: 1.125rem }
+h3 { flex: 1; font-size: 1.25rem }
 .scene, .stumbles a { color: inherit; text-decoration: none }
+.stumbles a { white-space: normal }
 .stumbles a:hover { color: var(--primary-text) }
 
 /* A scene is drawn as a cell for each speech, in order. */

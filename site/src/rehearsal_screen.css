@@ -7,7 +7,8 @@
   margin-inline: auto;
 }
 
-h1 { font-size: 1.625rem }
+h1, p { margin: 0 }
+h1 { font-size: clamp(1.25rem, 4vw, 1.75rem) }
 .back { display: flex; align-items: center; gap: .375rem; justify-self: start; text-decoration: none }
 nav { display: flex; flex-wrap: wrap; gap: .5rem }
 
@@ -44,8 +45,25 @@ nav a[aria-current] { box-shadow: 0 0 0 2px var(--background), 0 0 0 4px var(--f
 /* The spacing keeps blanks apart, so that they can be counted. */
 .prompt { font-size: 1.25rem; letter-spacing: .06em; word-spacing: .2em; user-select: none }
 
+/* A long prompt fades out behind the field, so that he can see both while he types. */
+form {
+  position: sticky;
+  bottom: 0;
+  max-width: none;
+  padding-block: .25rem .5rem;
+  background: var(--card);
+  box-shadow: 0 -.75rem .5rem var(--card);
+}
+
+/* Below a notice, there's too little room for that. */
+.change ~ .card form { position: static }
+form small { flex: 1 }
+textarea { max-height: 25vh }
+
 .change { padding: 1rem 1.5rem; border: 1px solid var(--warning); border-radius: var(--radius) }
 
 @media (width < 30rem) {
   .segmented button { font-size: .75rem }
+  .cue .speech { font-size: 1.25rem }
+  .prompt { font-size: 1rem }
 }

@@ -22,6 +22,7 @@ view RehearsalScreen(
   var verdict: Verdict? = none
   var tried_revision = @card.conditions.revision
   live has_just_changed = @card.conditions.revision != @tried_revision
+  live has_news = @has_just_changed or @card.earlier_wording is not none
 
   action check(seen: Conditions, typed: Text) {
     skip if running
@@ -37,7 +38,7 @@ view RehearsalScreen(
     <a class="back" href="/plays/{play_id}/lines"><Icon name={icons.arrow_left}/>"My lines"</a>
     <h1>{@card.scene_title}</h1>
     <SceneRun place={@place} card={@card}/>
-    if @has_just_changed or @card.earlier_wording is not none { <ChangeNotice card={@card}/> }
+    if @has_news { <ChangeNotice card={@card}/> }
     <Cue card={@card}/>
     <div class="card stack">
       <div class="row">
@@ -55,6 +56,7 @@ view RehearsalScreen(
         // The key throws away what was typed with another prompt, or for another wording.
         <AttemptForm
           key={(@card.conditions.revision, @card.conditions.prompt)}
+          takes_focus={not @has_news}
           on.check={check(@card.conditions, value)}
         />
       }
@@ -127,7 +129,8 @@ view PromptBox(place: Place, card: Card) {
   }
 }
 
-view AttemptForm(on.check: Text) {
+// Taking the focus scrolls to the field, which could leave a notice unread.
+view AttemptForm(takes_focus: Bool, on.check: Text) {
   var typed = ""
 
   <form data-never-store="" on.submit={on.check(@typed)}>
@@ -136,7 +139,7 @@ view AttemptForm(on.check: Text) {
       aria-label="Your speech"
       placeholder="Type your speech"
       rows="3"
-      autofocus
+      autofocus={takes_focus}
       autocomplete="off"
       spellcheck="false"
       value={edit @typed}

@@ -13,6 +13,8 @@ li { padding: .75rem; border-radius: var(--radius) }
   min-width: 0;
 }
 
+.printed p { margin: 0 }
+header a { flex: none }
 .words { display: grid; gap: .375rem; justify-items: start }
 
 @media (width < 40rem) {
