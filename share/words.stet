@@ -10,9 +10,11 @@ pub fn Word.within(self, text: Str) -> Str {
   text[@start..@end]
 }
 
-// Digits and accents count as letters. Unicode calls one of the apostrophes a letter too.
+// Digits and accents count as letters. Unicode also counts one of the apostrophes, and some
+// invisible marks that no student could type.
 pub fn is_letter(c: Char) -> Bool {
   not is_apostrophe(c)
+    and not unicode.is_default_ignorable(c)
     and (unicode.is_letter(c) or unicode.is_digit(c) or unicode.mark_category(c) is not none)
 }
 

@@ -13,6 +13,10 @@ test "capitals, punctuation and spacing don't count" {
   expect are_same("«Où ça\u{a0}?» Straße", "OU\u{300} ÇA STRASSE")
 }
 
+test "nobody has to type an invisible character that was pasted into the script" {
+  expect are_same("My heart ❤\u{fe0f} is moon\u{ad}light", "my heart is moonlight")
+}
+
 test "every letter counts, and so does where the words are parted" {
   expect not are_same("to be or not", each("to be or", "to be or not to", "be to or not", ""))
   expect not are_same("now here", each("nowhere", "no where", "no-where"))
