@@ -1,13 +1,21 @@
+import calls { Edit, Seen }
 import server/access_test { Customer }
-import server/scenarios { anonymous }
+import server/scenarios { TestClient, anonymous }
 import server/two_worlds
+import ../share/script { Content }
 import ./account { joined, signed_in }
 import ./main { with_server }
 import ./people { invited }
+import ./company
+import ./plays
+import ./readiness
+import ./rehearsal
+import ./scenes
+import ./speeches
+import ./troupe { Troupe, staged }
 
 // This fails if a user can see or change what's another's, or use what's only for staff. It finds
-// each export by itself, so keep it when you replace the example. If the app is meant to share
-// something, list that here.
+// each export by itself.
 test "each route keeps users apart" with scenarios {
   set_time_limit(5m)
   access_test.run(with_server, set_up_users, [
@@ -19,9 +27,26 @@ test "each route keeps users apart" with scenarios {
   ])
 }
 
-// The test above lets a `:shared` route send anything. This one plays a scene twice, changing only
-// a secret, and fails if any route then sends an outsider something different. Copy it for each
-// thing that your app hides, such as a private title or a bid.
+// These play a scene twice, changing only a secret, and fail if any route then sends an outsider
+// something different.
+test "only a student and his director can tell how he's getting on" with scenarios {
+  set_time_limit(5m)
+  two_worlds.run(with_server, worlds => {
+    stage = staged()
+    Troupe { ann, bo, .. } = stage.troupe
+    stage.troupe.cast("Bo", "TITANIA")
+    seen = stage.card(ann, 3).conditions
+    trying = Server.rehearsal.attempt(stage.place(3), seen, "then I must be thy lady")
+    _ = worlds.secretly(
+      owner: ann,
+      outsiders: [bo, signed_in("admin")],
+      () => ann.post_call(trying),
+    )
+    _ = stage.card(bo, 3)
+    _ = stage.say(bo, 3, "then I must")
+  })
+}
+
 test "only staff can tell what a member's email address is" with scenarios {
   set_time_limit(5m)
   two_worlds.run(with_server, worlds => {
@@ -32,6 +57,40 @@ test "only staff can tell what a member's email address is" with scenarios {
       () => admin.post_call(Server.people.invite("Ann", "ann@example.com", :member)),
       () => admin.post_call(Server.people.invite("Ann", "amy@example.com", :member)),
     )
+  })
+}
+
+test "a student is refused all that a director does, and an admin can't even find the play"
+    with scenarios {
+  with_server(() => {
+    stage = staged()
+    (troupe, scene_id, speech) = (stage.troupe, stage.scene_id, stage.speech(0))
+    (id, bo_id) = (troupe.play_id, troupe.id_of("Bo"))
+    scene = troupe.dee.send(Server.scenes.list(id))[0]
+    for (caller, status) in [(troupe.ann, 403), (signed_in("admin"), 404), (anonymous(), 401)] {
+      replies = [
+        caller.post_call(Server.plays.rename(id, Edit.of("The Dream", "Mine"))),
+        caller.post_call(Server.plays.delete(id, Seen.of("The Dream"))),
+        caller.post_call(Server.company.cast_list(id)),
+        caller.post_call(Server.company.set_cast(id, "TITANIA", bo_id, true)),
+        caller.post_call(Server.company.remove(id, bo_id)),
+        caller.post_call(Server.company.replace_code(id)),
+        caller.post_call(Server.scenes.add(id, "Mine")),
+        caller.post_call(Server.scenes.rename(id, scene_id, Edit.of(scene.title, "Mine"))),
+        caller.post_call(Server.scenes.move(id, scene_id, none)),
+        caller.post_call(Server.scenes.cut(id, Seen.of(scene))),
+        caller.post_call(Server.speeches.add(id, scene_id, none, [speech.content])),
+        caller.post_call(
+          Server.speeches.rewrite(id, scene_id, speech.id, Edit.of(speech.content, speech.content))
+        ),
+        caller.post_call(Server.speeches.move(id, scene_id, speech.id, none)),
+        caller.post_call(Server.speeches.cut(id, scene_id, Seen.of(speech))),
+        caller.post_call(Server.readiness.of_play(id)),
+        caller.post_call(Server.readiness.of_scene(id, scene_id)),
+      ]
+
+      for reply in replies { expect reply.status() == status }
+    }
   })
 }
 
@@ -48,11 +107,34 @@ fn set_up_users(name: Str) -> Customer {
   expect signed_out.post("/_calls/sign_out", "").status() == 204
   ((clerk, _), (leaver, leaver_id)) =
     (invited("clerk-{name}", :staff), invited("left-{name}", :staff))
+  student = joined("student-{name}")
+  put_on_play(name, user, student)
   Customer {
-    people: [user],
+    people: [user, student],
     staff: [copy admin, copy clerk],  // They may see every user's data.
     staff_only: ["/_calls/people/*"],
     refused: [(signed_out, "/_calls/account/my_name"), (clerk, only_for_admins)],
     leavers: [(leaver, admin.new_call(Server.people.set_disabled(leaver_id, true)))],
   }
+}
+
+// Sends the calls that the test can't make up, since several of their arguments have to agree.
+fn put_on_play(name: Str, director: TestClient, student: TestClient) {
+  play_id = director.send(Server.plays.start("The {name}"))
+  troupe = Troupe { dee: director, ann: student, bo: joined("spare-{name}"), play_id }
+  for newcomer in [troupe.ann, troupe.bo] { troupe.let_in(newcomer) }
+  stage =
+    troupe.add_scene("Enter {name}", List.filled(3, Content { part: "PUCK", text: "I am {name}." }))
+  director.send(
+    Server.scenes.move(play_id, troupe.add_scene("Exit {name}", []).scene_id, stage.scene_id)
+  )
+
+  (first, second) = (stage.speech(0), stage.speech(1))
+  director.send(Server.speeches.add(play_id, stage.scene_id, first.id, [first.content]))
+  director.send(Server.speeches.move(play_id, stage.scene_id, second.id, first.id))
+  stage.rewrite(0, "I was {name}.")
+  stage.cut(3)
+  for player in [Text(name), "student-{name}"] { troupe.cast(player, "PUCK") }
+  stage.learn(director, 0)
+  troupe.bo.send(Server.company.leave(play_id))
 }
