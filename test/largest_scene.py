@@ -1,0 +1,76 @@
+#!/usr/bin/env python3
+"""Runs the built server with a full-length play, the largest scene and the longest attempt."""
+import http.cookiejar
+import json
+import os
+import subprocess
+import time
+import urllib.request
+
+URL = os.environ["URL"].rstrip("/")
+browser = urllib.request.build_opener(
+    urllib.request.ProxyHandler({}), urllib.request.HTTPCookieProcessor(http.cookiejar.CookieJar())
+)
+slowest = {}
+
+
+def call(export, **arguments):
+    headers = {"content-type": "application/json", "origin": URL}
+    request = urllib.request.Request(f"{URL}/_calls/{export}", json.dumps(arguments).encode(), headers)
+    started = time.monotonic()
+    reply = browser.open(request, timeout=30).read()
+    slowest[export] = max(slowest.get(export, 0), time.monotonic() - started)
+    return json.loads(reply)
+
+
+def wait_for_server():
+    for _ in range(300):
+        try:
+            return browser.open(f"{URL}/healthz", timeout=5)
+        except OSError:
+            time.sleep(0.1)
+    raise TimeoutError("the server didn't start")
+
+
+def add_speeches(scene, text, count):
+    call("speeches/add", **scene, contents=[{"part": "HAMLET", "text": text}] * count)
+
+
+def rehearse():
+    call("account/sign_in", email="dee@example.com", password="a-long-password")
+    play_id = call("plays/start", title="Hamlet")
+    scenes = [
+        {"play_id": play_id, "scene_id": call("scenes/add", play_id=play_id, title=f"Scene {number}")}
+        for number in range(21)
+    ]
+    for scene in scenes[1:]:
+        add_speeches(scene, "Words, words, words. " * 8, 60)
+    longest = "a b " * 1000
+    for _ in range(2):
+        add_speeches(scenes[0], longest, 250)
+
+    player_id = call("company/cast_list", play_id=play_id)["players"][0]["id"]
+    call("company/set_cast", play_id=play_id, part="HAMLET", player_id=player_id, is_cast=True)
+    speeches = call("scenes/text", **scenes[0])["speeches"]
+    place = {**scenes[0], "speech_id": speeches[-1]["id"]}
+    call("rehearsal/choose_prompt", place=place, prompt="off_book")
+    seen = call("rehearsal/card", place=place)["conditions"]
+    assert not call("rehearsal/attempt", place=place, seen=seen, typed="c b b " * 1000)["is_right"]
+    assert call("rehearsal/attempt", place=place, seen=seen, typed=longest)["is_right"]
+
+    call("speeches/cut", **scenes[0], seen=speeches[0])
+    assert call("readiness/of_play", play_id=play_id)[0]["speeches"][-1]["status"] == "learned"
+    assert call("plays/mine")[0]["speeches"] == {"done": 1, "total": 1699}
+
+
+settings = {"ADMIN_EMAIL": "dee@example.com", "ADMIN_PASSWORD": "a-long-password"}
+server = subprocess.Popen([os.environ["PROGRAM"]], env={**os.environ, **settings})
+try:
+    wait_for_server()
+    rehearse()
+finally:
+    server.terminate()
+    server.wait()
+
+for export, seconds in slowest.items():
+    print(f"{export}: {seconds * 1000:.0f} ms")
