@@ -35,8 +35,9 @@ test "a student can leave or be removed, but can't remove anyone, and a director
 
 test "the company sees its play renamed, and then deleted" {
   with_server(() => {
-    troupe = gather()
-    id = troupe.play_id
+    stage = staged()
+    stage.learn_all()
+    (troupe, id) = (stage.troupe, stage.troupe.play_id)
     _ = troupe.dee.send(Server.plays.rename(id, Edit.of("The Dream", "Our Dream")))
     expect troupe.ann.send(Server.plays.billing(id)).title == "Our Dream"
     troupe.dee.send(Server.plays.delete(id, Seen.of("Our Dream")))

@@ -9,7 +9,6 @@ pub data Progress {
   wording: Wording,         // This is kept to show him what has changed after a reset.
   prompt: Prompt = :whole,  // His next attempt is made with this.
   recital: Text? = none,    // This is what he typed when he learned the speech, if he has.
-  attempts: Int = 0,
   misses: Int = 0,
   last_attempt: Moment? = none,
 }
@@ -30,7 +29,6 @@ pub fn Progress.record(edit self, speech: Str, typed: Str, now: Moment) -> Bool 
   claim @revision == old @revision
 
   is_right = words.are_same(speech, typed)
-  @attempts += 1
   @last_attempt = now
   if not is_right {
     @misses += 1

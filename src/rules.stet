@@ -79,6 +79,18 @@ pub State is saved_state.Stored {
     )
     proved require kept_progress
   }
+
+  fn invariants(before: State, after: State, edit checks: saved_state.Checks) {
+    State { plays, company, scenes, progress, .. } = after
+    nothing_is_left = plays.all_changes(before.plays, (id, _, play) => {
+      play is not none
+        or (company.count_under(id) == 0
+          and scenes.count_under(id) == 0
+          and progress.count_under(id) == 0)
+    })
+
+    checks.guard_rule("a deleted play leaves nothing behind", nothing_is_left)
+  }
 }
 
 fn is_own_practice(db: State, key: ProgressKey, row: Private<Progress>) -> Bool {

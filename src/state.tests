@@ -125,3 +125,14 @@ test "progress is only deleted with its speech, or when its student leaves" {
   )
   expect is_allowed("dee", before: before, current => current.remove_player("play", "ann"))
 }
+
+test "a deleted play leaves nothing behind" {
+  (drops_company, drops_scene) = (each(false, true), each(false, true))
+  is_deleted = is_allowed("dee", current => {
+    if drops_company { current.remove_player("play", "ann") }
+    if drops_scene { current.scenes.remove(("play", "scene")) }
+    current.plays.remove("play")
+  })
+
+  expect is_deleted == (drops_company and drops_scene)
+}
