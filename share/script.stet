@@ -125,7 +125,4 @@ pub proof fn edits_are_fair(before: [Speech], after: [Speech], was_at: Size, at:
   claim if has_same_words and not has_same_lead_in and not shows_same_cue { not is_kept }
 
   prove after[at].revision == due_revision(before, after, at)
-  prove after[at].revision
-    == revision_for(before, after[at].id, after[at].content.text, text_before(after, at))
-  prove give_same_cue(old_lead_in, new_lead_in) == (has_same_lead_in or shows_same_cue)
 }

@@ -78,6 +78,9 @@ pub const store_options: saved_state.Options = saved_state.Options {
 }
 
 pub fn State.directs(self, user_id: Str, play_id: Str) -> Bool {
+  // The rules and the code both call this, so only this claim would notice a mistake in it.
+  claim result == (@plays.row(play_id)?.director_id == user_id)
+
   @plays.get(play_id) is some(play) and play.director_id == user_id
 }
 
