@@ -146,3 +146,12 @@ test "a student's list has his own cues and figures, and leads to his first unle
     expect tab.texts(css(".cue .speech")) == ["Stay!"]
   })
 }
+
+test "a student is told if the speech that he's rehearsing is cut" with test_tabs {
+  with_server(() => {
+    stage = staged()
+    tab = open_rehearsal(stage)
+    stage.cut(3)
+    expect becomes_true(5s, () => tab.is_visible("That speech has been cut."))
+  })
+}

@@ -106,3 +106,14 @@ test "a scene turns ready while the director watches" with test_tabs {
     expect becomes_true(2s, () => tab.texts(css(".scene .badge")) == ["Ready"])
   })
 }
+
+test "the worst sticking point comes first, and a single slip isn't one" with test_tabs {
+  with_server(() => {
+    stage = staged()
+    for at in [0, 0, 2] { _ = stage.say(stage.troupe.bo, at, "Line!") }
+    for at in [3, 3, 3] { _ = stage.say(stage.troupe.ann, at, "Line!") }
+    tab = stage.troupe.dee.open_tab("/plays/{stage.troupe.play_id}/readiness")
+    expect tab.texts(css(".stumbles small"))
+      == ["Ann has missed it 3 times.", "Bo has missed it 2 times."]
+  })
+}
