@@ -30,3 +30,18 @@ The brief leaves these open. Each says what the app does today.
 - A director's edit resets the speeches whose words or cues it changes, and no others.
 - Apart from that, nobody loses what he has learned while the speech is in the play and he's in the company.
 - A scene is ready only when it has speeches, each of its parts is cast, and everyone who is cast has learned all of his speeches in it.
+
+## Other rules that a user would notice
+- There are five prompts: the full text, every other word, initials, blanks, and none. A short speech skips any that would look the same as the last.
+- A mistake leaves the prompt as it was. A student can also choose any prompt, which clears what he has typed.
+- An attempt is refused if the prompt was changed on another screen while he typed it.
+- The rehearsal screen doesn't take pasted text.
+- A hyphenated word can be typed as one word or as two. Otherwise, spaces between words count.
+- Changing only a speech's capitals, punctuation, stage direction or part resets nothing. Nor does a new speaker for its cue.
+- A stage direction isn't learned, and isn't part of a cue. In pasted speeches, what's in square brackets becomes the direction.
+- A part is known by its name, in capitals. Students can share a part or have several, and the director can take one.
+- Progress belongs to the student. He has it back if he's recast in a part, and loses it if he leaves or is removed.
+- Someone who is removed can join again until the director replaces the code.
+- A cut can't be undone.
+- A sticking point is a speech that a student has missed at least twice and hasn't learned. The director sees the worst five.
+- A play has up to 100 scenes, a scene up to 500 speeches, and a speech up to 4,000 characters.
