@@ -21,7 +21,7 @@ h1, h2, p { overflow-wrap: anywhere }
 .shell > main, main:has(.welcome) { max-width: 62rem }
 .flow section { border-top: 1px solid var(--border) }
 .stats { grid-template-columns: repeat(3, minmax(0, 1fr)) }
-.stats > div { align-content: space-between; border-top: 0 }
+.stats > div { display: flex; flex-direction: column; justify-content: space-between; border-top: 0 }
 p.alert { max-width: none }
 progress::-webkit-progress-value { background: var(--learned) }
 progress::-moz-progress-bar { background: var(--learned) }
