@@ -18,14 +18,14 @@ These hold for every change that the server can make (src/rules.stet):
 - Only its director changes a play or its script, or gives anyone a part.
 
 These are proved of the functions that decide them. That each is given the right rows, and that its answer is used and shown rightly, is only tested.
-- An attempt is refused just when it names an older wording or another prompt.
+- An attempt is turned away as out of date just when it was typed for another wording, or with another prompt.
 - A right attempt moves on to a later prompt, or with no prompt, makes the speech learned. A wrong one does neither.
 - Progress from before a reset is never reported as learned.
 - A scene is ready just when it has speeches, each has a player, and each of those has learned it.
 - The one function through which queries can read progress gives it only to its student and his director.
 
 ## What's only tested
-The proofs take two definitions as given: when two texts have the same words (share/words.stet), and which words make a cue (share/script.stet). Those are tested, the first on generated texts too, and runs of edits are compared with a plain model.
+The proofs take three things as given: when two texts have the same words (share/words.stet), which words make a cue (share/script.stet), and the lookup of a student's parts. Those are tested, the first on generated texts too, and runs of edits are compared with a plain model.
 
 The marks, what each prompt hides, the reading of pasted scripts, that outsiders see nothing of a play, and all of the page are only tested. So are races, lost replies and crashes.
 
