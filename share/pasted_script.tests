@@ -24,3 +24,35 @@ test "nothing is left out without saying so" {
 test "any text is read or refused" (text: Text) {
   _ = read("PUCK: {text}") catch _ { return }
 }
+
+test "a direction can stand between a name and its colon, period or end of line" {
+  well = Content { part: "HELMER", text: "Well?" }
+  expect read("HELMER: Well?\nNORA [aside]. Oh! [She hides the bag] Nothing.")
+    == [well, Content { part: "NORA", text: "Oh! Nothing.", direction: "aside; She hides the bag" }]
+  expect read("HELMER\nWell?\nNORA (at the door)\nGood night.")
+    == [well, Content { part: "NORA", text: "Good night.", direction: "at the door" }]
+  expect read("HELMER: Well?\nNORA (busy opening parcels). It is!")
+    == [well, Content { part: "NORA", text: "It is!", direction: "busy opening parcels" }]
+  expect read("NORA (laughing): Yes, it is.")
+    == [Content { part: "NORA", text: "Yes, it is.", direction: "laughing" }]
+}
+
+test "a heading's direction isn't enough for a speech" {
+  expect read("HELMER: Well?\nNORA [nods]:\nHELMER: Good.") fails e
+    and e.reason == "NORA has a speech with no words."
+}
+
+test "round brackets are spoken anywhere but in a heading" {
+  text = each(
+    "I know (and so do you) the sum.",
+    "(And so do you.)",
+    "(Yes): the sum.",
+    "Ask\nNORA (my wife) for it.",
+    "Ask\nNORA (my wife) or me (later).",
+    "So say\nI (and you): no.",
+  )
+
+  expect read("HELMER{each(": ", ". ", "\n")}{text}")
+      .map(it => (it.part, Text(it.text), it.direction))
+    == [("HELMER", text, "")]
+}
