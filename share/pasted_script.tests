@@ -56,3 +56,78 @@ test "round brackets are spoken anywhere but in a heading" {
       .map(it => (it.part, Text(it.text), it.direction))
     == [("HELMER", text, "")]
 }
+
+// The pieces from which a script is printed, each beside what it should be read as.
+table Name | printed: Str    | can_end_at_period: Bool {
+  plain    | "NORA"          | true
+  numbered | "2ND MAID"      | true
+  accented | "ANNE-RENÉE"    | true
+  dotted   | "PROF. HIGGINS" | false
+}
+
+table Aside  | printed: Str                  | direction: Str {
+  absent     | ""                            | ""
+  square     | " [aside]"                    | "aside"
+  round      | " ( at the  door )"           | "at the door"
+  tight      | "(ASIDE)"                     | "ASIDE"
+  spaced     | "\u{a0}[aside] "              | "aside"
+  punctuated | " [to DR. RANK: softly.]"     | "to DR. RANK: softly."
+  nested     | " (to Rank (who nods) [low])" | "to Rank (who nods) [low]"
+  wrapped    | " (opening\n  parcels)"       | "opening parcels"
+  doubled    | " [rising] (coldly)"          | "rising; coldly"
+}
+
+table Ending      | printed: Str {
+  colon           | ": "
+  period          | ". "
+  line            | "\n"
+  colon_and_line  | ":\n"
+  period_and_line | ".\r\n"
+}
+
+table Body  | printed: Str                | text: Str                   | direction: Str {
+  plain     | "Yes, it is!"               | "Yes, it is!"               | ""
+  stopped   | "Well. I say: no."          | "Well. I say: no."          | ""
+  directed  | "[Sits] Oh! [Hides it] No." | "Oh! No."                   | "Sits; Hides it"
+  bracketed | "(I know.)\nAnd (so): you." | "(I know.)\nAnd (so): you." | ""
+  left_open | "Ask\nRANK (or me"          | "Ask\nRANK (or me"          | ""
+  closing   | "First, a)."                | "First, a)."                | ""
+}
+
+data Printed { name: Name, aside: Aside, ending: Ending, body: Body }
+
+fn Printed.text(self) -> Text {
+  ending = if @ending is :period and not @name.can_end_at_period { Ending.colon } else { @ending }
+  "{@name.printed}{@aside.printed}{ending.printed}{@body.printed}\n"
+}
+
+fn expect_read_back(speeches: [Printed], has_entrance: Bool) {
+  entrance = if has_entrance { "[Enter all]\n" } else { "" }
+  contents = read(entrance + speeches.map(speech => speech.text()).join(""))
+  expect contents.size == speeches.size
+  for at, speech in speeches {
+    opening = if has_entrance and at == 0 { "Enter all" } else { "" }
+    directions = [opening, speech.aside.direction, speech.body.direction]
+    expect contents[at].part == speech.name.printed
+    expect contents[at].text == speech.body.text
+    expect contents[at].direction == directions.filter(it => not it.is_empty()).join("; ")
+  }
+}
+
+test "a printed script is read back, with each word where it belongs" (
+  first: Printed,
+  others: List<Printed>,
+  has_entrance: Bool,
+) {
+  expect_read_back([first] + others, has_entrance)
+}
+
+test "every form of heading starts a speech, whether or not it's the first" {
+  for name in Name.all {
+    for aside in Aside.all {
+      for ending in Ending.all {
+        expect_read_back(Body.all.map(body => Printed { name, aside, ending, body }), true)
+      }
+    }
+  }
+}
