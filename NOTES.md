@@ -31,6 +31,9 @@ The brief leaves these open. Each says what the app does today.
 - Apart from that, nobody loses what he has learned while the speech is in the play and he's in the company.
 - A scene is ready only when it has speeches, each of its parts is cast, and everyone who is cast has learned all of his speeches in it.
 
+### Pasting
+- A speech that's headed in one of the ways in README.md goes to the part that it names, and none of its heading is among anyone's words.
+
 ## Other rules that a user would notice
 - There are five prompts: the full text, every other word, initials, blanks, and none. A short speech skips any that would look the same as the last.
 - A mistake leaves the prompt as it was. A student can also choose any prompt, which clears what he has typed.
@@ -38,7 +41,7 @@ The brief leaves these open. Each says what the app does today.
 - The rehearsal screen doesn't take pasted text.
 - A hyphenated word can be typed as one word or as two. Otherwise, spaces between words count.
 - Changing only a speech's capitals, punctuation, stage direction or part resets nothing. Nor does a new speaker for its cue.
-- A stage direction isn't learned, and isn't part of a cue. In pasted speeches, what's in square brackets becomes the direction.
+- A stage direction isn't learned, and isn't part of a cue.
 - A part is known by its name, in capitals. Students can share a part or have several, and the director can take one.
 - Progress belongs to the student. He has it back if he's recast in a part, and loses it if he leaves or is removed.
 - Someone who is removed can join again until the director replaces the code.

@@ -10,6 +10,21 @@ It needs no settings. Create an account with the code that's printed in place of
 
 Anyone can make an account, unless share/joining.stet says otherwise. Staff and admins only look after accounts, at /people, and any admin can demote or disable another.
 
+## Pasting a script
+A speech begins on a new line, with its part's name in capitals. The name is ended by a colon, a period or the end of the line, and a direction may stand before that, in square or round brackets.
+
+    HELMER: Is that my lark?
+    HELMER. Is that my lark?
+    HELMER
+    Is that my lark?
+
+    NORA [opening parcels]: Yes, it is!
+    NORA (laughing). Yes, it is!
+    NORA (at the door)
+    Good night.
+
+Anywhere else, what's in square brackets is a direction, and what's in round ones is spoken. A speech's directions are kept in order.
+
 ## What's proved
 These hold for every change that the server can make (src/rules.stet):
 - A speech is saved as learned only when its student's saved prompt was "none", and the attempt that's saved with it has the speech's words. It then stays learned until it's reset or cut, or he leaves the company.

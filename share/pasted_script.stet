@@ -1,42 +1,122 @@
-// Reads speeches from text that's laid out as scripts usually are. Each begins with a part's name
-// in capitals, which is followed by a colon or a period, or has a line to itself.
+// Reads speeches from text that's laid out as scripts usually are. Each begins with a heading: a
+// part's name in capitals, perhaps a direction, and then a colon, a period or the end of the line.
 import unicode
 import ./script { Content, Direction, PartName, SpeechText }
 import ./words
 
 pub data Unreadable { reason: Text }
 
+// A speech whose heading has been read. Its body may hold more directions.
+data Section { part: PartName, directions: List<Text> = [], body: Text }
+
 pub fn read(pasted: Str) -> List<Content> {
   // What comes before the first name can only be a direction, and goes with the first speech.
-  var preamble = "", sections = List<(PartName, Text)>()
-  for line in pasted.lines() {
-    if split_name(unicode.trim(line)) is some((part, rest)) {
-      sections.push((part, rest))
+  var preamble = "", sections = List<Section>()
+  for passage in split_passages(pasted) {
+    if (with_directed_heading(passage) else with_plain_heading(passage)) is some(section) {
+      sections.push(section)
     } else if sections.is_empty() {
-      preamble.add("{line}\n")
+      preamble.add(passage)
     } else {
-      sections[sections.size - 1].1.add("\n{line}")
+      sections[sections.size - 1].body.add(passage)
     }
   }
 
-  if words.has_any(split_directions(preamble).0) {
+  (spoken, directions) = split_directions(preamble)
+  if words.has_any(spoken) {
     fail Unreadable { reason: "Begin with a part's name in capitals, as in “PUCK: How now!”" }
   }
 
-  if not sections.is_empty() { sections[0].1 = preamble + sections[0].1 }
-  sections.map(((part, body)) => to_content(part, body))
+  if not sections.is_empty() {
+    edit first = sections[0]
+    first.directions = directions + copy first.directions
+    first.body = spoken + first.body
+  }
+
+  sections.map(to_content)
+}
+
+// Cuts the text before each line that may be a heading. So a heading's direction can run over
+// several lines, but one that's left open can't swallow the next speech.
+fn split_passages(pasted: Str) -> List<Text> {
+  lines = pasted.lines()
+  var passages: List<Text> = [""]
+  for at, line in lines {
+    may_be_heading = with_plain_heading(line) is not none
+      or (name_before_bracket(line) is not none
+        and not is_in_direction(passages[passages.size - 1], lines[at..]))
+
+    if may_be_heading { passages.push("") }
+    passages[passages.size - 1].add("{line}\n")
+  }
+
+  passages
+}
+
+// Whether a square bracket is open at the end of `before`, and is closed in the lines after it.
+fn is_in_direction(before: Str, after: [Str]) -> Bool {
+  before.cut_last('[').1 is some(opened)
+    and not opened.has(']')
+    and after.first_where(line => line.has('[') or line.has(']')) is some(next)
+    and next.cut('[').0.has(']')
 }
 
 // The period is tried last, since a name such as "MRS. MALAPROP" has one.
-fn split_name(line: Str) -> (PartName, Text)? {
+fn with_plain_heading(passage: Str) -> Section? {
+  (first_line, more) = passage.cut('\n')
+  line = unicode.trim(first_line)
   whole_line: (Str, Str?) = (line.strip_suffix(".") else line, none)
   for (name, rest) in [line.cut(':'), whole_line, line.cut('.')] {
-    if is_name(name) and PartName.of(name.trim()) is some(part) {
-      return (part, Text(rest else ""))
+    if to_part(name) is some(part) {
+      return Section { part, body: "{rest else ""}\n{more else ""}" }
     }
   }
 
   none
+}
+
+// Reads a passage that begins like "NORA [aside]:" or "NORA (at the door)".
+fn with_directed_heading(passage: Str) -> Section? {
+  (part, bracketed) = try name_before_bracket(passage)
+  var directions = List<Text>(), rest = bracketed
+  while rest.starts_with("[") or rest.starts_with("(") {
+    (inside, after) = try cut_at_closing_bracket(rest)
+    directions.push(unicode.words(inside).join(" "))
+    rest = unicode.split_prefix_where(after, c => c.is_space() and c != '\n').1
+  }
+
+  ending = rest.cut('\n').0
+  is_ended = unicode.trim(ending) is "" | "."
+    or ending.starts_with(":")
+    or (ending.starts_with(".") and not part.has('.'))
+
+  if not is_ended { return none }
+  Section { part, directions, body: rest.strip_prefix(":") else rest.trim_prefix(".") }
+}
+
+// Also returns the rest of the text, from the bracket on.
+fn name_before_bracket(text: Str) -> (PartName, Str)? {
+  (name, rest) = unicode.split_prefix_where(text, c => c is not '[' | '(' | '\n')
+  if rest.is_empty() or rest.starts_with("\n") { return none }
+  (try to_part(unicode.trim(name)), rest)
+}
+
+// For text that begins with a bracket, returns what's inside the pair, and what follows it.
+fn cut_at_closing_bracket(text: Str) -> (Str, Str)? {
+  opening = text[0]
+  closing: u8 = if opening == '(' { ')' } else { ']' }
+  var depth = 0
+  for at, byte in text.bytes {
+    if byte == opening { depth += 1 }
+    if byte == closing { depth -= 1 }
+    if depth == 0 { return (text[1..at], text[at + 1..]) }
+  }
+
+  none
+}
+
+fn to_part(name: Str) -> PartName? {
+  if is_name(name) { PartName.of(name.trim()) } else { none }
 }
 
 // One capital isn't enough, or a line that begins "O." or "I:" would start a speech.
@@ -47,8 +127,9 @@ fn is_name(text: Str) -> Bool {
     and chars.all(c => unicode.is_upper(c) or c is '0'..='9' | ' ' | '.' | '-' | '\'' | '’')
 }
 
-fn to_content(part: PartName, body: Str) -> Content {
-  (spoken, directions) = split_directions(body)
+fn to_content(section: Section) -> Content {
+  part = section.part
+  (spoken, directions) = split_directions(section.body)
   if not words.has_any(spoken) {
     fail Unreadable { reason: "{part} has a speech with no words." }
   }
@@ -58,7 +139,7 @@ fn to_content(part: PartName, body: Str) -> Content {
     reason: "{part} has a speech of over 4,000 characters. Split it in two.",
   }
 
-  direction = Direction.of(directions.join("; "))
+  direction = Direction.of((section.directions + directions).join("; "))
     else fail Unreadable { reason: "{part} has a direction of over 200 characters. Shorten it." }
   Content { part, text, direction }
 }

@@ -57,6 +57,27 @@ test "round brackets are spoken anywhere but in a heading" {
     == [("HELMER", text, "")]
 }
 
+test "a name and round brackets inside a long direction don't start a speech" {
+  expect read("HELMER: Well? [Enter\nNORA (cloaked)\nRANK (lame).\nThey sit]") == [
+    Content {
+      part: "HELMER",
+      text: "Well?",
+      direction: "Enter NORA (cloaked) RANK (lame). They sit",
+    },
+  ]
+}
+
+test "a bracket that's left open doesn't swallow the next speech" {
+  unclosed = each("Well? [sits", "Well?\nRANK [sits", "Well?\nRANK (sits")
+  pasted = "HELMER: {unclosed}\nNORA{each("", " [aside]", " (aside)")}: Oh :) [Exit]"
+  expect read(pasted).map(it => Text(it.text)) == [unclosed, "Oh :)"]
+}
+
+test "a heading's direction counts toward the 200 characters" {
+  expect read("NORA ({"a".repeat(197)}): Oh! [b]")[0].direction.size == 200
+  expect read("NORA ({"a".repeat(198)}): Oh! [b]") fails e and e.reason.contains("over 200")
+}
+
 // The pieces from which a script is printed, each beside what it should be read as.
 table Name | printed: Str    | can_end_at_period: Bool {
   plain    | "NORA"          | true
