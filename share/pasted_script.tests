@@ -78,6 +78,37 @@ test "a heading's direction counts toward the 200 characters" {
   expect read("NORA ({"a".repeat(198)}): Oh! [b]") fails e and e.reason.contains("over 200")
 }
 
+test "a title's period doesn't end a name when the rest of the name follows" {
+  expect read("MRS. LINDE. How do you do, Nora?")
+    == [Content { part: "MRS. LINDE", text: "How do you do, Nora?" }]
+
+  pasted = """
+    DR. RANK. Thanks for the light.
+    DR. RANK: Sleep well.
+    DR. RANK [going]. Good night.
+    """
+
+  expect read(pasted) == [
+    Content { part: "DR. RANK", text: "Thanks for the light." },
+    Content { part: "DR. RANK", text: "Sleep well." },
+    Content { part: "DR. RANK", text: "Good night.", direction: "going" },
+  ]
+}
+
+test "a title's period ends a name when anything else follows" {
+  text = each("Come in.", "I am. Here.", "NO! Go.", "42. Next.", "... Well.")
+  expect read("DR. {text}").map(it => (it.part, Text(it.text))) == [("DR", text)]
+}
+
+test "any other period ends a name that has no colon or line of its own" {
+  expect read("NORA. I. Am. Leaving.\nDR. Come in.")
+    == [Content { part: "NORA", text: "I. Am. Leaving." }, Content { part: "DR", text: "Come in." }]
+
+  part: PartName = each("PROF", "GUEST", "ADAMS", "1ST", "DR. RANK")
+  expect read("{part}. NO. Never.") == [Content { part, text: "NO. Never." }]
+  expect read("{part}. NO [aside]. Never.")[0].part == part
+}
+
 // The pieces from which a script is printed, each beside what it should be read as.
 table Name | printed: Str    | can_end_at_period: Bool {
   plain    | "NORA"          | true

@@ -1,6 +1,7 @@
 // The screen on which a scene is read and edited.
 import test_tabs { BrowserTab, css }
 import server/scenarios { becomes_true, wait }
+import ../share/script { Content }
 import ./main { with_server }
 import ./troupe { Stage, gather, jealous, staged }
 
@@ -111,5 +112,28 @@ test "pasted speeches are added after the others, and reset nothing" with scenar
     tab.click("Add 2 speeches")
     expect tab.texts(css(".printed .speech"))[4..] == ["I go.", "Farewell."]
     expect stage.standings(stage.troupe.ann, 1) == [:learned, :learned]
+  })
+}
+
+test "a printed play's speeches are shown and saved under their own parts"
+    with scenarios, test_tabs {
+  pasted = """
+    HELMER: Is that my lark?
+    NORA [opening parcels]: Yes, it is!
+    MRS. LINDE. How do you do, Nora?
+    """
+
+  with_server(() => {
+    stage = gather().add_scene("The parlor", [])
+    tab = open_editor(stage)
+    tab.click("Paste several")
+    tab.type("Script to paste", pasted)
+    expect tab.texts(css("dialog .part")) == ["HELMER", "NORA", "MRS. LINDE"]
+    tab.click("Add 3 speeches")
+    expect stage.speeches().map(speech => speech.content) == [
+      Content { part: "HELMER", text: "Is that my lark?" },
+      Content { part: "NORA", text: "Yes, it is!", direction: "opening parcels" },
+      Content { part: "MRS. LINDE", text: "How do you do, Nora?" },
+    ]
   })
 }
