@@ -110,11 +110,20 @@ test "any other period ends a name that has no colon or line of its own" {
 }
 
 // The pieces from which a script is printed, each beside what it should be read as.
-table Name | printed: Str    | can_end_at_period: Bool {
-  plain    | "NORA"          | true
-  numbered | "2ND MAID"      | true
-  accented | "ANNE-RENÉE"    | true
-  dotted   | "PROF. HIGGINS" | false
+table Name          | printed: Str      | can_end_at_period: Bool {
+  plain             | "NORA"            | true
+  numbered          | "2ND MAID"        | true
+  accented          | "ANNE-RENÉE"      | true
+  dotted            | "PROF. HIGGINS"   | false
+  mr                | "MR. X"           | true
+  mrs               | "MRS. LINDE"      | true
+  ms                | "MS.O’NEIL"       | true
+  dr                | "DR.\u{a0}RANK"   | true
+  st                | "ST. JOAN OF ARC" | true
+  title_alone       | "DR"              | true
+  title_within      | "OLD MR. EKDAL"   | true
+  two_titles        | "MRS. ST. JOHN"   | true
+  title_and_initial | "MR. J. SMITH"    | false
 }
 
 table Aside  | printed: Str                  | direction: Str {
