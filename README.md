@@ -23,7 +23,14 @@ A speech begins on a new line, with its part's name in capitals. The name is end
     NORA (at the door)
     Good night.
 
-Anywhere else, what's in square brackets is a direction, and what's in round ones is spoken. A speech's directions are kept in order.
+    MRS. LINDE. How do you do, Nora?
+    DR. RANK [going]. Good night.
+
+A name has at least two capitals, and up to 40 characters. Any other line goes on with the speech before it. What's in square brackets is a direction wherever it stands, and a speech's directions are kept in order.
+
+There are two limits:
+- **Round brackets make a direction only between a name and its colon, period or end of line.** Anywhere else they're spoken, as in `HELMER: I know (and so do you) the sum.`
+- **Only the period after MR, MRS, MS, DR or ST is known to be part of a name,** and only when the rest of the name follows, in capitals and ended in one of the three ways. So `DR. Come in.` is said by DR. Any other name with a period in it, such as PROF. HIGGINS, needs a colon or a line to itself.
 
 ## What's proved
 These hold for every change that the server can make (src/rules.stet):

@@ -61,12 +61,12 @@ fn is_in_direction(before: Str, after: [Str]) -> Bool {
     and next.cut('[').0.has(']')
 }
 
-// The period is tried last, since a name such as "MRS. MALAPROP" has one.
+// The period is tried last, since a name such as "PROF. HIGGINS" has one.
 fn with_plain_heading(passage: Str) -> Section? {
   (first_line, more) = passage.cut('\n')
   line = unicode.trim(first_line)
   whole_line: (Str, Str?) = (line.strip_suffix(".") else line, none)
-  for (name, rest) in [line.cut(':'), whole_line, line.cut('.')] {
+  for (name, rest) in [line.cut(':'), whole_line, cut_at_period(line)] {
     if to_part(name) is some(part) {
       return Section { part, body: "{rest else ""}\n{more else ""}" }
     }
@@ -88,7 +88,7 @@ fn with_directed_heading(passage: Str) -> Section? {
   ending = rest.cut('\n').0
   is_ended = unicode.trim(ending) is "" | "."
     or ending.starts_with(":")
-    or (ending.starts_with(".") and not part.has('.'))
+    or (ending.starts_with(".") and cut_at_period(part).1 is none)
 
   if not is_ended { return none }
   Section { part, directions, body: rest.strip_prefix(":") else rest.trim_prefix(".") }
@@ -115,16 +115,40 @@ fn cut_at_closing_bracket(text: Str) -> (Str, Str)? {
   none
 }
 
+// Cuts at the first period that can end a name. A title's can't, if more of the name follows it.
+fn cut_at_period(line: Str) -> (Str, Str?) {
+  var end = line.cut('.').0.size
+  while end < line.size and ends_with_title(line[..end + 1]) {
+    next = line[end + 1..].cut('.').0
+    longer = line[..end + 1 + next.size]
+    if not next.char_list().any(unicode.is_upper) or to_part(longer) is none { break }
+    end = longer.size
+  }
+
+  (line[..end], line[end..].strip_prefix("."))
+}
+
+fn ends_with_title(text: Str) -> Bool {
+  before_period = text.strip_suffix(".") else return false
+  (_, word) =
+    unicode.split_suffix_where(before_period, c => not c.is_space() and c is not '.' | '-')
+  word is "MR" | "MRS" | "MS" | "DR" | "ST"
+}
+
 fn to_part(name: Str) -> PartName? {
   if is_name(name) { PartName.of(name.trim()) } else { none }
 }
 
-// One capital isn't enough, or a line that begins "O." or "I:" would start a speech.
+// One capital isn't enough, or a line that begins "O." or "I:" would start a speech. Printers
+// often follow a title with a no-break space, so a name may have one there.
 fn is_name(text: Str) -> Bool {
   chars = text.char_list()
   chars.count(unicode.is_upper) > 1
     and not text.ends_with(".")
-    and chars.all(c => unicode.is_upper(c) or c is '0'..='9' | ' ' | '.' | '-' | '\'' | '’')
+    and chars.all(
+      c => unicode.is_upper(c) or c is '0'..='9' | ' ' | '\u{a0}' | '.' | '-' | '\'' | '’'
+    )
+    and text.split_text("\u{a0}")[..text.count("\u{a0}")].all(ends_with_title)
 }
 
 fn to_content(section: Section) -> Content {
