@@ -21,6 +21,11 @@ test "nothing is left out without saying so" {
   expect read("PUCK: {"ho ".repeat(2_000)}") fails e and e.reason.contains("over 4,000")
 }
 
+test "a direction with no speech is refused, but a blank paste isn't" {
+  expect read("[Enter NORA]") fails e and e.reason.starts_with("Begin with")
+  expect read(each("", " \n")).is_empty()
+}
+
 test "any text is read or refused" (text: Text) {
   _ = read("PUCK: {text}") catch _ { return }
 }
