@@ -197,3 +197,36 @@ test "every form of heading starts a speech, whether or not it's the first" {
     }
   }
 }
+
+// Scraps of a script, to be run together in any order.
+table Scrap    | printed: Str {
+  name         | "NORA"
+  title        | "DR. "
+  word         | "yes"
+  direction    | "[aside]"
+  remark       | "(low)"
+  colon        | ":"
+  period       | "."
+  space        | " "
+  new_line     | "\n"
+  open_square  | "["
+  close_square | "]"
+  open_round   | "("
+  close_round  | ")"
+}
+
+fn sorted_words(text: Str) -> List<Text> {
+  words.find_all(text).map(word => Text(word.within(text))).sorted()
+}
+
+test "a paste keeps each of its words once, or is refused with a reason" (scraps: List<Scrap>) {
+  pasted = each("", "[Enter all]", "HELMER: Well?\n", "HELMER: Well?\nNORA")
+    + scraps.map(scrap => scrap.printed).join("")
+  contents = read(pasted) catch e {
+    expect not e.reason.is_blank()
+    return
+  }
+
+  kept = contents.map(it => "{it.part} {it.direction} {it.text}").join(" ")
+  expect sorted_words(kept) == sorted_words(pasted)
+}
