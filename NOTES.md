@@ -33,6 +33,7 @@ The brief leaves these open. Each says what the app does today.
 
 ### Pasting
 - A speech that's headed in one of the ways in README.md goes to the part that it names, and none of its heading is among anyone's words.
+- Pasting loses no word: each ends up in a part's name, a speech or a direction, or the paste is refused with a reason.
 
 ## Other rules that a user would notice
 - There are five prompts: the full text, every other word, initials, blanks, and none. A short speech skips any that would look the same as the last.

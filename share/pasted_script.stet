@@ -23,7 +23,7 @@ pub fn read(pasted: Str) -> List<Content> {
   }
 
   (spoken, directions) = split_directions(preamble)
-  if words.has_any(spoken) {
+  if words.has_any(spoken) or (sections.is_empty() and words.has_any(preamble)) {
     fail Unreadable { reason: "Begin with a part's name in capitals, as in “PUCK: How now!”" }
   }
 
