@@ -1,14 +1,10 @@
 # Notes
 
 ## Open questions
-The brief leaves these open. Each says what the app does today.
+Each says what the app does today.
 
-- **How long is a cue?** It's the last ten words of the speech before. So rewriting the start of a long speech doesn't reset the next one.
-- **Does a cue cross from one scene to the next?** No. A scene's first speech has no cue, so moving or cutting a scene resets nothing in the others.
-- **Does a later mistake undo "learned"?** No, since students would then be afraid to practice. Only a director's edit does.
-- **If a director changes a speech and then changes it back, does progress return?** No. Each change is a reset.
-- **Do accents count?** Yes, since the brief only excuses capitals and punctuation. "Beloved" isn't "belovèd".
-- **May a student read the script?** Yes, as he could on paper. "No prompt" means that the rehearsal screen showed none. The app can't tell what else he's looking at.
+- **Should `NORA [aside] Oh!` start a speech?** It doesn't, since no colon, period or end of line follows the direction. The line goes on with the speech before.
+- **Is `NORA. NO [stamping].` a speech or a heading?** It's a heading, for a part called NORA. NO, just as `NORA. NO.` is. Neither can be told from PROF. HIGGINS on a line to himself. A colon after NORA settles it.
 
 ## Rules that must always hold
 
@@ -36,6 +32,12 @@ The brief leaves these open. Each says what the app does today.
 - Pasting loses no word: each ends up in a part's name, a speech or a direction, or the paste is refused with a reason.
 
 ## Other rules that a user would notice
+- A cue is the last ten words of the speech before. So rewriting the start of a long speech doesn't reset the next one.
+- A scene's first speech has no cue, so moving or cutting a scene resets nothing in the others.
+- A later mistake doesn't undo "learned".
+- Changing a speech back doesn't restore progress. Each change is a reset.
+- Accents count, so "beloved" isn't "belovèd".
+- A student may read the script. "No prompt" means that the rehearsal screen showed none.
 - There are five prompts: the full text, every other word, initials, blanks, and none. A short speech skips any that would look the same as the last.
 - A mistake leaves the prompt as it was. A student can also choose any prompt, which clears what he has typed.
 - An attempt is refused if the prompt was changed on another screen while he typed it.
@@ -43,6 +45,7 @@ The brief leaves these open. Each says what the app does today.
 - A hyphenated word can be typed as one word or as two. Otherwise, spaces between words count.
 - Changing only a speech's capitals, punctuation, stage direction or part resets nothing. Nor does a new speaker for its cue.
 - A stage direction isn't learned, and isn't part of a cue.
+- A pasted heading can have several directions. A direction can run over lines, but not into one that's a heading with no direction, such as `NORA.`
 - A part is known by its name, in capitals. Students can share a part or have several, and the director can take one.
 - Progress belongs to the student. He has it back if he's recast in a part, and loses it if he leaves or is removed.
 - Someone who is removed can join again until the director replaces the code.

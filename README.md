@@ -49,7 +49,7 @@ These are proved of the functions that decide them. That each is given the right
 ## What's only tested
 The proofs take three things as given: when two texts have the same words (share/words.stet), which words make a cue (share/script.stet), and the lookup of a student's parts. Those are tested, the first on generated texts too, and runs of edits are compared with a plain model.
 
-The marks, what each prompt hides, the reading of pasted scripts, that outsiders see nothing of a play, and all of the page are only tested. So are races, lost replies and crashes.
+The marks, what each prompt hides, the reading of pasted scripts, that outsiders see nothing of a play, and all of the page are only tested. So are races, lost replies and crashes. Generated scripts test that each pasted speech goes to its own part, and that no word is lost.
 
 Nothing can tell whether a student has the script open beside him.
 
