@@ -45,7 +45,7 @@ Each says what the app does today.
 - A hyphenated word can be typed as one word or as two. Otherwise, spaces between words count.
 - Changing only a speech's capitals, punctuation, stage direction or part resets nothing. Nor does a new speaker for its cue.
 - A stage direction isn't learned, and isn't part of a cue.
-- A pasted heading can have several directions. A direction can run over lines, but not into one that's a heading with no direction, such as `NORA.`
+- A pasted heading can have several directions. Each can run over lines, but not into a line that begins like another heading.
 - A part is known by its name, in capitals. Students can share a part or have several, and the director can take one.
 - Progress belongs to the student. He has it back if he's recast in a part, and loses it if he leaves or is removed.
 - Someone who is removed can join again until the director replaces the code.
