@@ -1,4 +1,6 @@
 // What a word is, and when two texts have the same ones. Capitals and punctuation never count.
+part proofs/words
+
 import unicode
 
 // A word's place in its text, in bytes. An apostrophe between two letters is part of the word.
@@ -47,6 +49,8 @@ pub fn find_all(text: Str) -> List<Word> {
 
 // Just the letters, in the form in which they're compared.
 pub fn key(text: Str) -> Text {
+  claim result.char_list() == letters_of(text)
+
   var kept = ""
   for letter in spell(text) { kept.push_char(letter.char) }
   kept
@@ -57,6 +61,7 @@ pub fn key(text: Str) -> Text {
 // Punctuation with no space beside it may or may not part two words, so "to-morrow" matches both
 // "tomorrow" and "to morrow". Those two don't match each other.
 pub fn are_same(a: Str, b: Str) -> Bool {
+  claim result == (letters_of(a) == letters_of(b) and are_parted_alike(a, b))
   claim if a == b { result }
   claim never panics
   claim terminates
@@ -72,6 +77,39 @@ pub fn are_same(a: Str, b: Str) -> Bool {
   true
 }
 
+// A text's characters, with no capitals, and with each accent written in one way.
+fn folded(text: Str) -> List<Char> {
+  unicode.nfc(unicode.fold_full(unicode.nfd(text))).char_list()
+}
+
+pub spec fn letters_of(text: Str) -> [Char] { folded(text).filter(is_letter) }
+
+// No two letters touch in one text, and have a space between them in the other.
+pub spec fn are_parted_alike(a: Str, b: Str) -> Bool {
+  (in_a, in_b) = (fillers(folded(a)), fillers(folded(b)))
+  every at in 1..min(in_a.size, in_b.size) - 1 {
+    not (in_a[at].is_empty() and in_b[at].any(c => c.is_space()))
+      and not (in_b[at].is_empty() and in_a[at].any(c => c.is_space()))
+  }
+}
+
+// What stands before each letter, and then what follows the last.
+spec fn fillers(chars: [Char]) -> [[Char]] { chars.split_where(is_letter) }
+
+// Nobody is marked right with a letter missing, extra or different, or wrong over punctuation.
+pub proof fn only_words_count(a: Str, b: Str) {
+  claim if letters_of(a) != letters_of(b) { not are_same(a, b) }
+  claim are_same(a, b) == are_same(b, a)
+  claim if without_punctuation(folded(a)) == without_punctuation(folded(b)) { are_same(a, b) }
+
+  spaces_outlast_punctuation(folded(a))
+  spaces_outlast_punctuation(folded(b))
+}
+
+spec fn without_punctuation(chars: [Char]) -> [Char] {
+  chars.filter(c => is_letter(c) or c.is_space())
+}
+
 // What lies between a letter and the one before it.
 type Gap = closed | punctuation | space
 
@@ -84,12 +122,24 @@ table gaps_agree(a: Gap, b: Gap) -> Bool {
 }
 
 fn spell(text: Str) -> List<Letter> {
+  claim result.map(it => it.char) == letters_of(text)
+  claim fillers(folded(text)).size == result.size + 1
+  claim every at, letter in result { letter.gap == gap_at(folded(text), at) }
+
   var letters = List<Letter>(), gap = Gap.space
-  for char in unicode.nfc(unicode.fold_full(unicode.nfd(text))).chars {
+  chars = folded(text)
+  for done, char in chars {
+    invariant letters.map(it => it.char) == chars[..done].filter(is_letter)
+    invariant fillers(chars[..done]).size == letters.size + 1
+    invariant every at, letter in letters { letter.gap == gap_at(chars[..done], at) }
+    invariant gap == gap_at(chars[..done], letters.size)
+
+    proof fillers_grow(chars[..done], char)
+    prove chars[..done + 1] == chars[..done] + [char]
     if is_letter(char) {
       letters.push(Letter { char, gap })
       gap = :closed
-    } else if unicode.trim("{char}").is_empty() {
+    } else if char.is_space() {
       gap = :space
     } else if gap is :closed {
       gap = :punctuation

@@ -15,6 +15,7 @@ test "capitals, punctuation and spacing don't count" {
 
 test "nobody has to type an invisible character that was pasted into the script" {
   expect are_same("My heart ❤\u{fe0f} is moon\u{ad}light", "my heart is moonlight")
+  expect are_same("moon\u{feff}light", each("moonlight", "moon light"))
 }
 
 test "every letter counts, and so does where the words are parted" {
