@@ -79,7 +79,10 @@ pub fn are_same(a: Str, b: Str) -> Bool {
 
 // A text's characters, with no capitals, and with each accent written in one way.
 fn folded(text: Str) -> List<Char> {
-  unicode.nfc(unicode.fold_full(unicode.nfd(text))).char_list()
+  lowered = unicode.fold_full(unicode.nfd(text))
+
+  // Turkish pairs I with ı and İ with i, so the dot on an i can't count.
+  unicode.nfc(lowered.replace("ı", "i").replace("i\u{307}", "i")).char_list()
 }
 
 pub spec fn letters_of(text: Str) -> [Char] { folded(text).filter(is_letter) }

@@ -25,6 +25,41 @@ test "every letter counts, and so does where the words are parted" {
   expect not are_same("Act 2", "Act 3")
 }
 
+test "a Turkish i matches its capital, which may or may not have a dot" {
+  expect are_same("İstanbul", "istanbul")
+  expect are_same("Işık", each("ışık", "IŞIK"))
+}
+
+// The proofs take `folded` and `is_letter` as given, so these two try them on every character.
+fn all_chars() -> List<Char> {
+  var chars = List<Char>()
+  for code in 0..0x11_0000 {
+    if Char.of(u32(code)) is some(c) { chars.push(c) }
+  }
+
+  chars
+}
+
+test "any letter has to be typed, and may be typed in either case" {
+  set_time_limit(2m)
+  expect all_chars()[..128].filter(is_letter).map(c => "{c}").join("")
+    == "0123456789ABCDEFGHIJKLMNOPQRSTUVWXYZabcdefghijklmnopqrstuvwxyz"
+
+  for c in all_chars().filter(is_letter) {
+    expect not are_same("{c}", "") and not are_same("{c}", if c == '0' { "1" } else { "0" })
+    expect are_same("{c}", unicode.upper("{c}")) and are_same("{c}", unicode.lower("{c}"))
+  }
+}
+
+test "no punctuation or invisible mark has to be typed, or parts a word" {
+  set_time_limit(2m)
+  for c in all_chars() {
+    if unicode.category(c).label.starts_with("P") or unicode.is_default_ignorable(c) {
+      expect not is_letter(c) and are_same("{c}to{c}day{c} I", "today I")
+    }
+  }
+}
+
 type Filler = space | comma | dash | new_line
 
 table Filler.text(self) -> Str {
