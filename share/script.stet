@@ -30,18 +30,22 @@ pub fn Speech.opening(self) -> Text {
 }
 
 // The end of the speech before the one at this position. A scene's first speech has the cue "".
-pub fn cue(speeches: [Speech], at: Int) -> Str { last_words(text_before(speeches, at)) }
+pub fn cue(speeches: [Speech], at: Int) -> Str {
+  require 0 <= at < speeches.size
+  claim if at == 0 {
+    result == ""
+  } else {
+    words.is_ending(result, speeches[at - 1].content.text, 10)
+  }
+
+  last_words(text_before(speeches, at))
+}
 
 fn text_before(speeches: [Speech], at: Int) -> Str {
   if at == 0 { "" } else { speeches[at - 1].content.text }
 }
 
-fn last_words(text: Str) -> Str {
-  claim never panics
-
-  found = words.find_all(text)
-  if found.size <= cue_words { text } else { text[found[found.size - cue_words].start..] }
-}
+fn last_words(text: Str) -> Str { words.ending(text, cue_words) }
 
 // The whole texts are compared too, since a new hyphen can move where the last ten words begin.
 fn give_same_cue(a: Str, b: Str) -> Bool {
@@ -114,15 +118,13 @@ pub proof fn edits_are_fair(before: [Speech], after: [Speech], was_at: Size, at:
   require was_at < before.size and at < after.size and before[was_at].id == after[at].id
 
   spec is_kept = after[at].revision == before[was_at].revision
-  spec old_lead_in = text_before(before, was_at)
-  spec new_lead_in = text_before(after, at)
   spec has_same_words = words.are_same(before[was_at].content.text, after[at].content.text)
-  spec has_same_lead_in = words.are_same(old_lead_in, new_lead_in)
-  spec shows_same_cue = words.are_same(last_words(old_lead_in), last_words(new_lead_in))
+  spec shows_same_cue = words.are_same(cue(before, was_at), cue(after, at))
+  spec follows_same_words = words.are_same(text_before(before, was_at), text_before(after, at))
 
-  claim if has_same_words and (has_same_lead_in or shows_same_cue) { is_kept }
+  claim if has_same_words and (follows_same_words or shows_same_cue) { is_kept }
   claim if not has_same_words { not is_kept }
-  claim if has_same_words and not has_same_lead_in and not shows_same_cue { not is_kept }
+  claim if has_same_words and not follows_same_words and not shows_same_cue { not is_kept }
 
   prove after[at].revision == due_revision(before, after, at)
 }

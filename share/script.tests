@@ -31,6 +31,12 @@ test "a cue is the last ten words of the speech before" {
   expect cue(scene(), 2) == "four five six seven eight nine ten eleven to-morrow."
 }
 
+test "a cue keeps all of a speech of ten words, and never begins at an apostrophe" {
+  ten = "“I’ll two three four five six seven eight nine ten!”"
+  expect cue([speech("a", ten), speech("b", "Ay.")], 1) == ten
+  expect cue([speech("a", "Où? {ten}"), speech("b", "Ay.")], 1) == ten.replace("“", "")
+}
+
 test "a rewrite resets its speech, and the next one only if it reaches the cue" {
   expect rewriting(1, long.replace("three", "thrice")) == "b"
   expect rewriting(1, long.replace("four", "forty")) == "bc"

@@ -30,21 +30,80 @@ pub fn has_any(text: Str) -> Bool {
   false
 }
 
-pub fn find_all(text: Str) -> List<Word> {
-  claim every word in result { word.start <= text.size and text.is_boundary(word.start) }
+// Whether a letter that followed these characters would go on with a word, and not begin one.
+pub spec fn ends_in_word(chars: [Char]) -> Bool {
+  last = chars.last() else return false
+  is_letter(last) or (is_apostrophe(last) and ends_in_word(chars[..chars.size - 1]))
+}
 
-  var found = List<Word>(), is_in_word = false
-  for (at, c) in unicode.char_indices(text) {
+pub spec fn word_count(chars: [Char]) -> Int {
+  claim 0 <= result <= chars.size
+
+  last = chars.last() else return 0
+  earlier = chars[..chars.size - 1]
+  word_count(earlier) + if is_letter(last) and not ends_in_word(earlier) { 1 } else { 0 }
+}
+
+// Whether a word begins at this byte.
+pub spec fn begins_word(text: Str, at: Int) -> Bool {
+  0 <= at < text.size
+    and text.is_boundary(at)
+    and text[at..].char_list().first() is some(first)
+    and is_letter(first)
+    and not ends_in_word(text[..at].char_list())
+}
+
+pub fn find_all(text: Str) -> List<Word> {
+  claim result.size == word_count(text.char_list())
+  claim every earlier, word in result {
+    begins_word(text, word.start) and word_count(text[..word.start].char_list()) == earlier
+  }
+
+  var found = List<Word>(), is_in_word = false, at = 0
+  for c in text.chars {
+    invariant 0 <= at <= text.size and text.is_boundary(at) and _rest == text[at..]
+    invariant found.size == word_count(text[..at].char_list())
+    invariant is_in_word == ends_in_word(text[..at].char_list())
+    invariant every earlier, word in found {
+      begins_word(text, word.start) and word_count(text[..word.start].char_list()) == earlier
+    }
+
+    end = at + c.utf8_size()
+    proof next_char_is_added(text, at, c)
+    prove text[..end].char_list() == text[..at].char_list() + [c]
     if is_letter(c) {
-      end = at + c.utf8_size()
       if is_in_word { found[found.size - 1].end = end } else { found.push(Word { start: at, end }) }
       is_in_word = true
     } else if not is_apostrophe(c) {
       is_in_word = false
     }
+
+    at = end
   }
 
+  prove at == text.size and text[..at] == text
   found
+}
+
+// The text from its `count`th word from the end, or all of it if it has no more words than that.
+pub fn ending(text: Str, count: Size) -> Str {
+  require count > 0
+  claim is_ending(result, text, count)
+  claim never panics
+  claim terminates
+
+  found = find_all(text)
+  if found.size <= count { return text }
+  start = found[found.size - count].start
+  proof chars_split(text, start)
+  proof word_counts_add(text[..start].char_list(), text[start..].char_list())
+  text[start..]
+}
+
+pub spec fn is_ending(end: Str, text: Str, count: Int) -> Bool {
+  if word_count(text.char_list()) <= count { return end == text }
+  start = text.size - end.size
+  begins_word(text, start) and end == text[start..] and word_count(end.char_list()) == count
 }
 
 // Just the letters, in the form in which they're compared.

@@ -87,6 +87,10 @@ test "a text matches its bare words, and no longer does if one is left out" (
   expect not are_same(written(words), bare.join(" "))
 }
 
+test "each word is found whole, wherever it stands" (words: List<(Sample, Filler)>) {
+  expect words_in(written(words)) == words.map(((word, _)) => word.name.upper_ascii())
+}
+
 test "the order of two texts doesn't matter" (a: Text, b: Text) {
   expect are_same(a, b) == are_same(b, a)
   expect are_same(a, "“{a}”")

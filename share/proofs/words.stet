@@ -44,3 +44,50 @@ proof fn spaces_outlast_punctuation(chars: [Char]) {
     prove bare == without_punctuation(earlier) + without_punctuation([last])
   }
 }
+
+proof fn chars_split(text: Str, at: Int) {
+  require 0 <= at <= text.size and text.is_boundary(at)
+  claim text.char_list() == text[..at].char_list() + text[at..].char_list()
+
+  utf8_chars_cut(text, at)
+  spec whole = text.char_list()
+  spec joined = text[..at].char_list() + text[at..].char_list()
+  prove whole.map(c => Int(u32(c))) == joined.map(c => Int(u32(c)))
+  same_codes(whole, joined)
+}
+
+proof fn same_codes(a: [Char], b: [Char]) {
+  require a.map(c => Int(u32(c))) == b.map(c => Int(u32(c)))
+  claim a == b
+
+  prove a.size == b.size
+  prove every at in 0..a.size { a[at] == b[at] } by {
+    prove a.map(c => Int(u32(c)))[at] == b.map(c => Int(u32(c)))[at]
+  }
+}
+
+proof fn next_char_is_added(text: Str, at: Int, c: Char) {
+  require 0 <= at < text.size and text.is_boundary(at) and text[at..].char_list().first() == c
+
+  spec end = at + c.utf8_size()
+  claim end <= text.size and text.is_boundary(end)
+  claim text[..end].char_list() == text[..at].char_list() + [c]
+
+  prove end <= text.size and text.is_boundary(end)
+  chars_split(text[..end], at)
+  prove text[..end][..at] == text[..at]
+  prove text[..end][at..].char_list() == [c]
+}
+
+// Cutting a text between two words loses none, and makes none.
+proof fn word_counts_add(before: [Char], after: [Char]) {
+  require not ends_in_word(before)
+  decreases after.size
+  claim word_count(before + after) == word_count(before) + word_count(after)
+  claim ends_in_word(before + after) == ends_in_word(after)
+
+  if after.size > 0 {
+    word_counts_add(before, after[..after.size - 1])
+    prove (before + after)[..before.size + after.size - 1] == before + after[..after.size - 1]
+  }
+}
