@@ -11,38 +11,80 @@ pub table Prompt | label: Str {
 
 // The speech as this prompt shows it, with an underscore for each hidden letter.
 pub fn Prompt.show(self, speech: Str) -> Text {
-  claim if self is :off_book { result == "" }
+  claim if self is :off_book {
+    result == ""
+  } else {
+    is_faded(result.char_list(), speech.char_list(), self)
+  }
 
   if self is :off_book { return "" }
-  var shown = "", copied = 0
-  for position, word in words.find_all(speech) {
-    shown.add(speech[copied..word.start])
-    shown.add(@fade(word.within(speech), position))
-    copied = word.end
+  chars = speech.char_list()
+  var shown = "", word_number = 0, is_in_word = false
+  for at, c in chars {
+    invariant word_number == words.word_count(chars[..at])
+    invariant is_in_word == words.ends_in_word(chars[..at])
+    invariant shown.char_list().size == at
+    invariant every i in 0..at { shown.char_list()[i] == shown_at(chars, i, self) }
+
+    prove chars[..at + 1][..at] == chars[..at]
+    is_letter = words.is_letter(c)
+    is_initial = is_letter and not is_in_word
+    if is_initial { word_number += 1 }
+    next = if is_letter and @hides(word_number, is_initial) { '_' } else { c }
+    prove next == shown_at(chars, at, self)
+    spec earlier = copy shown
+    shown.push_char(next)
+    prove shown.char_list() == earlier.char_list() + [next]
+    is_in_word = words.is_in_word_after(c, is_in_word)
   }
 
-  shown + speech[copied..]
+  shown
 }
 
-fn Prompt.fade(self, word: Str, position: Int) -> Text {
-  if self is :whole or (self is :half and position % 2 == 0) { return word }
-  var faded = ""
-  for c in word.chars {
-    is_initial = faded.is_empty() and self is not :blanks
-    faded.push_char(if is_initial or not words.is_letter(c) { c } else { '_' })
+fn Prompt.hides(self, word_number: Int, is_initial: Bool) -> Bool {
+  match self {
+    :whole => false
+    :half => word_number % 2 == 0 and not is_initial
+    :initials => not is_initial
+    :blanks | :off_book => true
   }
+}
 
-  faded
+pub spec fn is_faded(shown: [Char], speech: [Char], prompt: Prompt) -> Bool {
+  shown.size == speech.size and every at, c in shown { c == shown_at(speech, at, prompt) }
+}
+
+spec fn shown_at(speech: [Char], at: Int, prompt: Prompt) -> Char {
+  require 0 <= at < speech.size
+
+  is_shown = not words.is_letter(speech[at])
+    or prompt is :whole
+    or (prompt is :half and words.word_count(speech[..at + 1]) % 2 == 1)
+    or (prompt is :half | :initials and not words.ends_in_word(speech[..at]))
+
+  if is_shown { speech[at] } else { '_' }
 }
 
 // The prompt that follows a success. One that would look just the same is skipped, as hiding every
 // other word would for a speech that has only one.
 pub fn Prompt.after_success(self, speech: Str) -> Prompt {
   claim result is :off_book or Int(result) > Int(self)
+  claim result is :off_book or hides_more(result.show(speech), @show(speech))
+  claim every skipped: Prompt {
+    if Int(self) < Int(skipped) < Int(result) { skipped.show(speech) == @show(speech) }
+  }
 
   for next in Prompt.all {
     if Int(next) > Int(self) and next.show(speech) != @show(speech) { return next }
   }
 
   :off_book
+}
+
+// Some letter has become a blank, and nothing else has changed, so no hidden letter has come back.
+pub spec fn hides_more(later: Str, earlier: Str) -> Bool {
+  (now, before) = (later.char_list(), earlier.char_list())
+  later != earlier and now.size == before.size and every at, c in now {
+    c == before[at] or (c == '_' and words.is_letter(before[at]))
+  }
 }

@@ -19,6 +19,11 @@ test "a prompt fades in four steps" {
   ]
 }
 
+test "a letter of several bytes gets one blank, and a hyphen begins a new word" {
+  expect ladder("’Tis Éloïse, o’er-bold")[1..4]
+    == ["’Tis É_____, o’er-b___", "’T__ É_____, o’__-b___", "’___ ______, _’__-____"]
+}
+
 test "a short speech skips the steps that would hide nothing more" {
   expect ladder("No.") == ["No.", "N_.", "__.", ""]
   expect ladder("O!") == ["O!", "_!", ""]
