@@ -3,16 +3,91 @@ import diff
 import ../share/words
 import ../share/words { Word }
 
-// A piece of the marked speech. Apart from what was added, the pieces spell out the script's text.
+// A piece of the script, beside what was typed for it.
 pub type Mark =
-  | right(Text)  // This includes the spaces and punctuation between words.
+  | right(scripted: Text, typed: Text)  // This includes the spaces and punctuation between words.
   | dropped(Text)
   | added(Text)
   | changed(scripted: Text, typed: Text)
 
 pub fn mark(speech: Str, attempt: Str) -> List<Mark> {
-  if words.are_same(speech, attempt) { return [:right(speech)] }
+  claim are_fair(result, speech, attempt)
+  claim result.all(it => it is :right(_, _)) == words.are_same(speech, attempt)
 
+  if words.are_same(speech, attempt) { return [:right(speech, attempt)] }
+
+  var marks = List<Mark>(), script_done = 0, typed_done = 0
+  for slip in find_slips(speech, attempt) {
+    invariant 0 <= script_done <= speech.size and 0 <= typed_done <= attempt.size
+    invariant are_fair(marks, speech[..script_done], attempt[..typed_done])
+    invariant marks.any(it => it is not :right(_, _)) or (script_done == 0 and typed_done == 0)
+
+    (scripted, typed) = (slip.scripted.within(speech), slip.typed.within(attempt))
+
+    // A long attempt's diff can miss words that match.
+    if words.are_same(scripted, typed) { continue }
+    between = judge(speech[script_done..slip.scripted.start], attempt[typed_done..slip.typed.start])
+    marks.push(between)
+
+    // This step saves a long search.
+    prove are_fair(marks, speech[..slip.scripted.start], attempt[..slip.typed.start])
+    marks.push(judge(scripted, typed))
+    (script_done, typed_done) = (slip.scripted.end, slip.typed.end)
+  }
+
+  marks.push(judge(speech[script_done..], attempt[typed_done..]))
+  marks
+}
+
+// The marks spell out both texts, and each says what's true of its own piece.
+pub spec fn are_fair(marks: [Mark], speech: [u8], attempt: [u8]) -> Bool {
+  marks.flat_map(scripted_in) == speech
+    and marks.flat_map(typed_in) == attempt
+    and marks.all(is_true)
+}
+
+spec fn scripted_in(piece: Mark) -> [u8] {
+  match piece {
+    :right(text, _) | :dropped(text) | :changed(text, _) => text.bytes
+    :added(_) => []
+  }
+}
+
+spec fn typed_in(piece: Mark) -> [u8] {
+  match piece {
+    :right(_, text) | :added(text) | :changed(_, text) => text.bytes
+    :dropped(_) => []
+  }
+}
+
+spec fn is_true(piece: Mark) -> Bool {
+  match piece {
+    :right(scripted, typed) => words.are_same(scripted, typed)
+    :dropped(scripted) => not words.are_same(scripted, "")
+    :added(typed) => not words.are_same("", typed)
+    :changed(scripted, typed) =>
+      scripted != "" and typed != "" and not words.are_same(scripted, typed)
+  }
+}
+
+fn judge(scripted: Str, typed: Str) -> Mark {
+  claim scripted_in(result) == scripted.bytes
+    and typed_in(result) == typed.bytes
+    and is_true(result)
+  claim (result is :right(_, _)) == words.are_same(scripted, typed)
+
+  if words.are_same(scripted, typed) { return :right(scripted, typed) }
+  if typed.is_empty() { return :dropped(scripted) }
+  if scripted.is_empty() { :added(typed) } else { :changed(scripted, typed) }
+}
+
+// ## Lining the texts up
+// This only suggests where to cut them. A poor choice marks more than it has to, but never falsely.
+
+// The two words that make one mistake. One of them is empty if the other was dropped or added.
+data Slip { scripted: Word, typed: Word }
+
+fn find_slips(speech: Str, attempt: Str) -> List<Slip> {
   var marker = Marker { script: Side(speech), typed: Side(attempt) }
   for change in diff.items(copy marker.script.keys, copy marker.typed.keys) {
     :same(in_script, in_typed) = change else continue
@@ -21,8 +96,7 @@ pub fn mark(speech: Str, attempt: Str) -> List<Mark> {
   }
 
   marker.mark_differences(marker.script.keys.size, marker.typed.keys.size)
-  marker.copy_up_to(speech.size)
-  marker.marks
+  marker.slips
 }
 
 // One of the two texts. `next` is the first of its words that hasn't been marked.
@@ -37,14 +111,18 @@ fn Side.upcoming(self, count: Int) -> Text {
   Text(@text[@words[@next].start..@words[@next + count - 1].end])
 }
 
-fn Side.take_word(edit self) -> Text {
-  word = @upcoming(1)
+fn Side.take_word(edit self) -> Word {
   @next += 1
-  word
+  @words[@next - 1]
 }
 
-// `copied` is how many of the script's bytes are in `marks`.
-type Marker { script: Side, typed: Side, marks: List<Mark> = [], copied: Int = 0 }
+// The place just before the next word, for one that only the other side has.
+fn Side.no_word(self) -> Word {
+  start = @words.get(@next)?.start else @text.size
+  Word { start, end: start }
+}
+
+type Marker { script: Side, typed: Side, slips: List<Slip> = [] }
 
 // Marks the words that come before the next two that match, which are at these positions.
 fn Marker.mark_differences(edit self, script_end: Int, typed_end: Int) {
@@ -53,14 +131,11 @@ fn Marker.mark_differences(edit self, script_end: Int, typed_end: Int) {
     if @respelling(script_left, typed_left) is some((script_count, typed_count)) {
       @accept(script_count, typed_count)
     } else if typed_left == 0 or (script_left > typed_left and @fits_better_after(1, 0)) {
-      word = @take_scripted()
-      @marks.push(:dropped(word))
+      @slips.push(Slip { scripted: @script.take_word(), typed: @typed.no_word() })
     } else if script_left == 0 or (typed_left > script_left and @fits_better_after(0, 1)) {
-      @copy_up_to(@script.words.get(@script.next)?.start else @script.text.size)
-      @marks.push(:added(@typed.take_word()))
+      @slips.push(Slip { scripted: @script.no_word(), typed: @typed.take_word() })
     } else {
-      word = @take_scripted()
-      @marks.push(:changed(word, @typed.take_word()))
+      @slips.push(Slip { scripted: @script.take_word(), typed: @typed.take_word() })
     }
   }
 }
@@ -91,17 +166,4 @@ fn Marker.begin_alike(self, script_skip: Int, typed_skip: Int) -> Bool {
 fn Marker.accept(edit self, script_count: Int, typed_count: Int) {
   @script.next += script_count
   @typed.next += typed_count
-}
-
-// Takes the script's next word to be marked, once all that comes before it has been copied.
-fn Marker.take_scripted(edit self) -> Text {
-  Word { start, end } = copy @script.words[@script.next]
-  @copy_up_to(start)
-  @copied = end
-  @script.take_word()
-}
-
-fn Marker.copy_up_to(edit self, end: Int) {
-  if @copied < end { @marks.push(:right(@script.text[@copied..end])) }
-  @copied = end
 }

@@ -1,6 +1,6 @@
 fn marked(speech: Str, attempt: Str) -> Text {
   pieces = mark(speech, attempt).map(piece => match piece {
-    :right(text) => "{text}"
+    :right(text, _) => "{text}"
     :dropped(word) => "[-{word}]"
     :added(word) => "[+{word}]"
     :changed(scripted, typed) => "[{typed}>{scripted}]"
@@ -30,6 +30,37 @@ test "a hyphen isn't marked, even beside a real mistake" {
   expect marked("Come tomorrow", "go to-morrow") == "[go>Come] tomorrow"
 }
 
+test "a wrong attempt shows a mistake, even if each of its words matches by itself" {
+  // The stroke joins "=" to make "≠", which isn't a letter, but it counts as one when it's alone.
+  expect marked("a =\u{338}", "a \u{338}") == "[a \u{338}>a =\u{338}]"
+}
+
+type Mistake = dropped | added | changed
+
+// The proofs would let the marks blame the whole speech for one slip.
+test "one mistake is marked at its own word, and nothing else is" (
+  size: u8,
+  place: u8,
+  mistake: Mistake,
+) {
+  scripted = List.filled_by(Int(size) + 2, n => "Word{n}")
+  at = Int(place) % scripted.size
+  var typed = scripted.map(word => word.lower_ascii()), expected = copy scripted
+  match mistake {
+    :dropped => _ = typed.remove(at)
+    :added => typed.insert(at, "oh")
+    :changed => typed[at] = "oh"
+  }
+
+  expected[at] = match mistake {
+    :dropped => "[-Word{at}]"
+    :added => "[+oh]Word{at}"
+    :changed => "[oh>Word{at}]"
+  }
+
+  expect marked(scripted.join(", "), typed.join(" ")) == expected.join(", ")
+}
+
 const fragments: [Str] = ["to", "morrow", "To", "é", "a", " ", " ", ", ", "-", "'"]
 
 fn written(choices: [u8]) -> Text {
@@ -38,17 +69,22 @@ fn written(choices: [u8]) -> Text {
 
 fn check_marks(speech: Str, attempt: Str) {
   marks = mark(speech, attempt)
-  expect marks.all(piece => piece is :right(_)) == words.are_same(speech, attempt)
+  expect marks.all(piece => piece is :right(_, _)) == words.are_same(speech, attempt)
 
   scripted = marks.map(piece => match piece {
-    :right(text) | :dropped(text) | :changed(text, _) => "{text}"
+    :right(text, _) | :dropped(text) | :changed(text, _) => "{text}"
     :added(_) => ""
   })
 
-  expect scripted.join("") == speech
+  typed = marks.map(piece => match piece {
+    :right(_, text) | :added(text) | :changed(_, text) => "{text}"
+    :dropped(_) => ""
+  })
+
+  expect scripted.join("") == speech and typed.join("") == attempt
 }
 
-test "the marks spell out the speech, and show a mistake just when there is one" (
+test "the marks spell out both texts, and show a mistake just when there is one" (
   speech: List<u8>,
   attempt: List<u8>,
 ) {
