@@ -55,6 +55,19 @@ fn give_same_cue(a: Str, b: Str) -> Bool {
   words.are_same(a, b) or words.are_same(last_words(a), last_words(b))
 }
 
+pub fn has_distinct_ids(speeches: [Speech]) -> Bool {
+  claim result == speeches.all_distinct(speech => speech.id)
+
+  var seen = Set<Text>()
+  for at, speech in speeches {
+    invariant every id in seen { speeches[..at].any(it => it.id == id) }
+    if seen.has(speech.id) { return false }
+    seen.add(speech.id)
+  }
+
+  true
+}
+
 // The revision that the speech at this position has to have, once `before` is edited into `after`.
 fn due_revision(before: [Speech], after: [Speech], at: Int) -> Int {
   revision_for(before, after[at].id, after[at].content.text, text_before(after, at))
@@ -67,6 +80,11 @@ fn revision_for(before: [Speech], id: Str, text: Str, lead_in: Str) -> Int {
         == (words.are_same(before[i].content.text, text)
           and give_same_cue(text_before(before, i), lead_in))
     }
+  }
+
+  // A revision never goes back, which would revive the progress that was made at an earlier one.
+  claim every speech in before {
+    if speech.id == id and before.all_distinct(it => it.id) { result >= speech.revision }
   }
 
   was_at = before.find_where(speech => speech.id == id) else return 1
@@ -92,6 +110,7 @@ pub fn has_due_revisions(before: [Speech], after: [Speech]) -> Bool {
 pub fn revised(before: [Speech], edited: [Speech]) -> List<Speech> {
   claim has_due_revisions(before, result)
   claim result.size == edited.size
+  claim result.all_distinct(speech => speech.id) == edited.all_distinct(speech => speech.id)
   claim every at in 0..edited.size {
     result[at].id == edited[at].id and result[at].content == edited[at].content
   }

@@ -89,7 +89,17 @@ pub State is saved_state.Stored {
           and progress.count_under(id) == 0)
     })
 
-    checks.guard_rule("a deleted play leaves nothing behind", nothing_is_left)
+    kept_tidy = checks.keeps_rule("a deleted play leaves nothing behind", nothing_is_left)
+    proved require kept_tidy
+
+    ids_differ = scenes.all_new_values(
+      before.scenes,
+      scene => scene.speeches,
+      speeches => script.has_distinct_ids(speeches),
+    )
+
+    kept_ids = checks.keeps_rule("no two speeches in a scene have the same id", ids_differ)
+    proved require kept_ids
   }
 }
 

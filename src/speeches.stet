@@ -76,6 +76,7 @@ export mutation cut(user: User, edit db: State, play_id: Text, scene_id: Text, s
 }
 
 fn save(edit db: State, director: Director, scene_id: Str, edited: [Speech]) {
+  if not script.has_distinct_ids(edited) { panic("each speech is given an id of its own") }
   var scene = director.member.scene(db, scene_id)
   scene.speeches = script.revised(scene.speeches, edited)
   db.scenes.put((director.member.play_id, scene_id), scene)

@@ -80,6 +80,19 @@ test "an edit resets just the speeches whose words or cues it changes" {
   expect may_rewrite("MARK me!", first, second) == (first == 1 and second == 1)
 }
 
+test "no two speeches in a scene have the same id" {
+  id = each("first", "third")
+  var speeches = sample_state().scenes.get(("play", "scene"))?.speeches else []
+  speeches.push(Speech { ..speeches[0], id })
+  is_added = is_allowed("dee", current => {
+    _ = current.scenes.update(("play", "scene"), scene => {
+      scene.speeches = script.revised(scene.speeches, speeches)
+    })
+  })
+
+  expect is_added == (id == "third")
+}
+
 const anns_key: ProgressKey = ("play", "scene", "second", "ann")
 
 fn practiced(prompt: Prompt, recital: Text? = none, revision: Int = 1) -> Private<Progress> {
