@@ -3,16 +3,19 @@
 // Puts the row that has this id just before the one that has `next_id`, or else last. Returns none
 // if either is missing.
 pub fn moved<T: Copy>(rows: [T], id_of: fn(T) -> Text, id: Str, next_id: Text?) -> List<T>? {
-  var result: List<T> = rows
-  row = result.remove(try rows.find_where(it => id_of(it) == id))
+  // A move never loses a row, or repeats one.
+  claim if result is some(reordered) { is_permutation(reordered, rows) }
+
+  var others: List<T> = rows
+  row = others.remove(try rows.find_where(it => id_of(it) == id))
   at = if next_id is some(next) {
-    try result.find_where(it => id_of(it) == next)
+    try others.find_where(it => id_of(it) == next)
   } else {
-    result.size
+    others.size
   }
 
-  result.insert(at, row)
-  result
+  others.insert(at, row)
+  others
 }
 
 // Each move is a row's id and the next row's. One that no longer fits is left out.

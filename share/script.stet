@@ -61,6 +61,7 @@ pub fn has_distinct_ids(speeches: [Speech]) -> Bool {
   var seen = Set<Text>()
   for at, speech in speeches {
     invariant every id in seen { speeches[..at].any(it => it.id == id) }
+
     if seen.has(speech.id) { return false }
     seen.add(speech.id)
   }

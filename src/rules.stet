@@ -78,6 +78,12 @@ pub State is saved_state.Stored {
       progress_is_kept,
     )
     proved require kept_progress
+
+    // The rules above are about the rows that change. These are about what then counts as learned.
+    if not tx.skips_proof {
+      proved require if before.is_valid() { nothing_is_learned_unfairly(before, after, tx.user_id) }
+      proved require if before.is_valid() { nothing_is_lost_unfairly(before, after) }
+    }
   }
 
   fn invariants(before: State, after: State, edit checks: saved_state.Checks) {
@@ -100,7 +106,77 @@ pub State is saved_state.Stored {
 
     kept_ids = checks.keeps_rule("no two speeches in a scene have the same id", ids_differ)
     proved require kept_ids
+
+    // A new release starts by testing all the rows, and the proof shows that they then stay valid.
+    checks.guard_rule(
+      "the saved rows are valid",
+      before.scenes.size() > 0 or after.has_valid_rows(),
+    )
+    proved require if before.is_valid() and checks.have_passed() { after.is_valid() }
   }
+}
+
+// No edit, recasting or reset makes a speech count as learned. Only its student does, by typing it.
+spec fn nothing_is_learned_unfairly(before: State, after: State, user_id: Str) -> Bool {
+  every key: ProgressKey {
+    if after.has_learned(key) {
+      is_not_reset(before, after, key)
+        and (before.has_learned(key) or (key.3 == user_id and has_recited(before, after, key)))
+    }
+  }
+}
+
+spec fn nothing_is_lost_unfairly(before: State, after: State) -> Bool {
+  every key: ProgressKey {
+    if before.has_learned(key) and is_not_reset(before, after, key) {
+      after.has_learned(key) or not after.company.has((key.0, key.3))
+    }
+  }
+}
+
+spec fn is_not_reset(before: State, after: State, key: ProgressKey) -> Bool {
+  before.speech_at(key) is some(earlier)
+    and after.speech_at(key) is some(later)
+    and later.revision == earlier.revision
+}
+
+spec fn has_recited(before: State, after: State, key: ProgressKey) -> Bool {
+  before.current_progress(key)?.prompt is some(:off_book)
+    and after.current_progress(key)?.recital is some(typed)
+    and after.speech_at(key) is some(speech)
+    and words.are_same(speech.content.text, typed)
+}
+
+// Progress that outlived its speech, or was ahead of it, could come to count after a later edit.
+spec fn State.is_valid(self) -> Bool {
+  (every key: (Text, Text) {
+    if @scenes.row(key) is some(scene) { scene.speeches.all_distinct(speech => speech.id) }
+  })
+    and every key: ProgressKey {
+      if @progress.row(key) is some(row) {
+        @speech_at(key) is some(speech) and unseal(row).revision <= speech.revision
+      }
+    }
+}
+
+pub proof fn new_state_is_valid() { claim State {}.is_valid() }
+
+fn State.has_valid_rows(self) -> Bool {
+  claim if result { @is_valid() }
+
+  for key in @scenes.keys_in(:all) {
+    if @scenes.get(key) is some(scene) and not script.has_distinct_ids(scene.speeches) {
+      return false
+    }
+  }
+
+  for key in @progress.keys_in(:all) {
+    row = @progress.get(key) else continue
+    speech = @find_speech(key) else return false
+    if unseal(row).revision > speech.revision { return false }
+  }
+
+  true
 }
 
 fn is_own_practice(db: State, key: ProgressKey, row: Private<Progress>) -> Bool {

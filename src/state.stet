@@ -88,7 +88,25 @@ pub fn State.parts_of(self, user_id: Str, play_id: Str) -> List<Text> {
   @company.get((play_id, user_id))?.parts else []
 }
 
+// The saved speech that a student's progress is about.
+pub spec fn State.speech_at(self, key: ProgressKey) -> Speech? {
+  speeches = (try @scenes.row((key.0, key.1))).speeches
+  speeches[try speeches.find_where(speech => speech.id == key.2)]
+}
+
+// A student's saved progress with a speech, unless that has since been reset.
+pub spec fn State.current_progress(self, key: ProgressKey) -> Progress? {
+  saved = unseal(try @progress.row(key))
+  if saved.revision == (try @speech_at(key)).revision { saved } else { none }
+}
+
+pub spec fn State.has_learned(self, key: ProgressKey) -> Bool {
+  @current_progress(key) is some(saved) and saved.recital is not none
+}
+
 fn State.find_speech(self, key: ProgressKey) -> Speech? {
+  claim result == @speech_at(key)
+
   (play_id, scene_id, speech_id, _) = key
   speeches = (try @scenes.get((play_id, scene_id))).speeches
   speeches[try speeches.find_where(speech => speech.id == speech_id)]

@@ -149,3 +149,17 @@ test "a deleted play leaves nothing behind" {
 
   expect is_deleted == (drops_company and drops_scene)
 }
+
+test "rows aren't valid if progress is ahead of its speech, or has outlived it" {
+  revision = each(0, 1, 2)
+  var rows = with_progress(practiced(:half, revision: revision))
+  expect rows.has_valid_rows() == (revision <= 1)
+  _ = rows.scenes.update(("play", "scene"), scene => scene.speeches.truncate(1))
+  expect not rows.has_valid_rows()
+}
+
+test "rows aren't valid if two speeches have the same id" {
+  var rows = sample_state()
+  _ = rows.scenes.update(("play", "scene"), scene => { scene.speeches[1].id = "first" })
+  expect not rows.has_valid_rows()
+}
