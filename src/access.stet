@@ -16,7 +16,7 @@ pub check Member {
 }
 
 // The same for a caller who directs the play.
-pub check Director { pub readonly member: Member }
+pub check Director { pub readonly member: Member } where member.is_director
 
 // A stranger can't tell a play that exists from one that doesn't.
 pub fn member(db: State, user: User, play_id: Str) -> Member {
@@ -35,6 +35,7 @@ pub fn member(db: State, user: User, play_id: Str) -> Member {
 }
 
 pub fn director(db: State, user: User, play_id: Str) -> Director {
+  claim succeeds == (db.company.has((play_id, user.id)) and db.directs(user.id, play_id))
   claim if succeeds {
     db.directs(user.id, play_id) and result.member.play_id == play_id
   }
@@ -68,17 +69,33 @@ pub fn Member.director_id(self, db: State) -> Text { @play(db).director_id }
 
 // By user id.
 pub fn Member.company(self, db: State) -> Map<Text, Membership> {
+  claim every id: Text { result.get(id) == db.company.row((@play_id, id)) }
+
   var company = Map<Text, Membership>()
-  for row in db.company.all().under(@play_id) { company[row.key().1] = row.value() }
+  keys = db.company.keys_in(:under(@play_id))
+  for done, key in keys {
+    invariant every id, membership in company { db.company.row((@play_id, id)) == membership }
+    invariant every i in 0..done { company.has(keys[i].1) }
+
+    if db.company.get(key) is some(membership) { company[key.1] = membership }
+  }
+
   company
 }
 
 // By id, in their running order.
 pub fn Member.scenes(self, db: State) -> Map<Text, Scene> {
+  claim if succeeds {
+    every id, scene in result { db.scenes.row((@play_id, id)) == scene }
+  }
+
   Map.of(@play(db).scene_ids, id => (id, @scene(db, id)))
 }
 
 pub fn Member.scene(self, db: State, scene_id: Str) -> Scene {
+  claim succeeds == db.scenes.has((@play_id, scene_id))
+  claim if succeeds { db.scenes.row((@play_id, scene_id)) == result }
+
   db.scenes.get((@play_id, scene_id)) else fail calls.not_found("That scene has been cut.")
 }
 
@@ -102,6 +119,10 @@ pub fn Director.play(self, db: State) -> Play { @member.play(db) }
 pub fn Member.progress(self, db: State, place: Place, student_id: Str) -> Progress? {
   claim if result is not none {
     place.play_id == @play_id and (student_id == @user_id or @is_director)
+  }
+
+  claim if place.play_id == @play_id and (student_id == @user_id or @is_director) {
+    result == db.saved_progress(place.key_for(student_id))
   }
 
   if place.play_id != @play_id or (student_id != @user_id and not @is_director) { return none }

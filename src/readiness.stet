@@ -32,40 +32,123 @@ pub type Status = learned | learning | reset | unstarted | uncast
 pub data SceneReport { key id: Text, title: Text, speeches: List<SpeechReport>, is_ready: Bool }
 
 export query of_play(user: User, db: State, play_id: Text) -> List<SceneReport> {
+  claim if succeeds { db.directs(user.id, play_id) }
+  claim if succeeds and db.is_valid() {
+    every scene in result { scene.is_ready == is_ready_to_play(db, play_id, scene.id) }
+  }
+
   report_play(db, access.director(db, user, play_id))
 }
 
 export query of_scene(user: User, db: State, play_id: Text, scene_id: Text) -> SceneReport {
+  claim if succeeds { db.directs(user.id, play_id) }
+  claim if succeeds and db.is_valid() { result.is_ready == is_ready_to_play(db, play_id, scene_id) }
+
   director = access.director(db, user, play_id)
   report_scene(db, director, scene_id, director.member.scene(db, scene_id))
 }
 
+// A director never calls a ready scene to find that a speech has nobody to say it, or that someone
+// who might say it doesn't know it.
+spec fn is_ready_to_play(db: State, play_id: Text, scene_id: Text) -> Bool {
+  scene = db.scenes.row((play_id, scene_id)) else return false
+  scene.speeches.size > 0
+    and every speech in scene.speeches { is_known(db, play_id, scene_id, speech) }
+}
+
+spec fn is_known(db: State, play_id: Text, scene_id: Text, speech: Speech) -> Bool {
+  (any id: Text { db.is_cast(id, play_id, speech.content.part) }) and every id: Text {
+    if db.is_cast(id, play_id, speech.content.part) {
+      db.has_learned((play_id, scene_id, speech.id, id))
+    }
+  }
+}
+
 pub fn report_play(db: State, director: Director) -> List<SceneReport> {
+  claim if succeeds and db.is_valid() {
+    every scene in result {
+      scene.is_ready == is_ready_to_play(db, director.member.play_id, scene.id)
+    }
+  }
+
   director.member.scenes(db).map((id, scene) => report_scene(db, director, id, scene))
 }
 
 fn report_scene(db: State, director: Director, scene_id: Str, scene: Scene) -> SceneReport {
+  spec play_id = director.member.play_id
+  claim result.id == scene_id
+  claim if db.is_valid() and db.scenes.row((play_id, scene_id)) == scene {
+    result.is_ready == is_ready_to_play(db, play_id, scene_id)
+  }
+
   company = director.member.company(db)
-  speeches = scene.speeches.map(speech => {
-    efforts =
-      players_of(company, speech.content.part).map(id => effort(db, director, scene_id, speech, id))
-    SpeechReport {
-      id: speech.id,
-      part: speech.content.part,
-      opening: speech.opening(),
-      status: status_of(efforts),
-      efforts,
+  speeches = scene.speeches.map(speech => report_speech(db, director, company, scene_id, speech))
+  prove if db.is_valid() and db.scenes.row((play_id, scene_id)) == scene {
+    every speech in scene.speeches {
+      every id: Text { db.speech_at((play_id, scene_id, speech.id, id)) == speech }
     }
-  })
+  }
+
+  prove if db.is_valid() and db.scenes.row((play_id, scene_id)) == scene {
+    every at, speech in scene.speeches {
+      are_all_learned(speeches[at].efforts) == is_known(db, play_id, scene_id, speech)
+    }
+  }
 
   SceneReport { id: scene_id, title: scene.title, is_ready: is_ready(speeches), speeches }
 }
 
+fn report_speech(
+  db: State,
+  director: Director,
+  company: Map<Text, Membership>,
+  scene_id: Str,
+  speech: Speech,
+) -> SpeechReport {
+  spec play_id = director.member.play_id
+  proved require every id: Text { company.get(id) == db.company.row((play_id, id)) }
+  claim if every id: Text { db.speech_at((play_id, scene_id, speech.id, id)) == speech } {
+    are_all_learned(result.efforts) == is_known(db, play_id, scene_id, speech)
+  }
+
+  players = players_of(company, speech.content.part)
+  efforts = players.map(id => effort(db, director, scene_id, speech, id))
+  prove every id: Text {
+    players.has(id) == db.is_cast(id, play_id, speech.content.part)
+  }
+
+  prove if players.size > 0 { db.is_cast(players[0], play_id, speech.content.part) }
+  prove every at, id in players {
+    if db.speech_at((play_id, scene_id, speech.id, id)) == speech {
+      (efforts[at].standing is :learned) == db.has_learned((play_id, scene_id, speech.id, id))
+    }
+  }
+
+  SpeechReport {
+    id: speech.id,
+    part: speech.content.part,
+    opening: speech.opening(),
+    status: status_of(efforts),
+    efforts,
+  }
+}
+
+spec fn are_all_learned(efforts: [Effort]) -> Bool {
+  efforts.size > 0 and every it in efforts { it.standing is :learned }
+}
+
 fn players_of(company: Map<Text, Membership>, part: Str) -> List<Text> {
+  claim every id: Text {
+    result.has(id) == (company.get(id) is some(it) and it.parts.has(part))
+  }
+
   company.keys().filter(id => company[id].parts.has(part))
 }
 
 fn effort(db: State, director: Director, scene_id: Str, speech: Speech, student_id: Str) -> Effort {
+  spec key = (director.member.play_id, Text(scene_id), speech.id, Text(student_id))
+  claim if db.speech_at(key) == speech { (result.standing is :learned) == db.has_learned(key) }
+
   place = Place { play_id: director.member.play_id, scene_id, speech_id: speech.id }
   saved = director.member.progress(db, place, student_id)
   standing = progress.standing(saved, speech.revision)
@@ -79,8 +162,7 @@ fn effort(db: State, director: Director, scene_id: Str, speech: Speech, student_
 }
 
 fn status_of(efforts: [Effort]) -> Status {
-  claim (result is :learned)
-    == (efforts.size > 0 and every it in efforts { it.standing is :learned })
+  claim (result is :learned) == are_all_learned(efforts)
 
   if efforts.is_empty() { return :uncast }
   if efforts.all(it => it.standing is :learned) { return :learned }
@@ -89,12 +171,7 @@ fn status_of(efforts: [Effort]) -> Status {
 }
 
 fn is_ready(speeches: [SpeechReport]) -> Bool {
-  // A director never calls a ready scene to find that a speech has nobody to say it, or that
-  // someone who might say it doesn't know it.
-  claim result
-    == (speeches.size > 0 and every speech in speeches {
-      speech.efforts.size > 0 and every it in speech.efforts { it.standing is :learned }
-    })
+  claim result == (speeches.size > 0 and every it in speeches { are_all_learned(it.efforts) })
 
   not speeches.is_empty() and speeches.all(speech => status_of(speech.efforts) is :learned)
 }

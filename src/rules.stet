@@ -148,7 +148,7 @@ spec fn has_recited(before: State, after: State, key: ProgressKey) -> Bool {
 }
 
 // Progress that outlived its speech, or was ahead of it, could come to count after a later edit.
-spec fn State.is_valid(self) -> Bool {
+pub spec fn State.is_valid(self) -> Bool {
   (every key: (Text, Text) {
     if @scenes.row(key) is some(scene) { scene.speeches.all_distinct(speech => speech.id) }
   })

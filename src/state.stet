@@ -84,7 +84,13 @@ pub fn State.directs(self, user_id: Str, play_id: Str) -> Bool {
   @plays.get(play_id) is some(play) and play.director_id == user_id
 }
 
+pub spec fn State.is_cast(self, user_id: Str, play_id: Str, part: Str) -> Bool {
+  @company.row((play_id, user_id)) is some(membership) and membership.parts.has(part)
+}
+
 pub fn State.parts_of(self, user_id: Str, play_id: Str) -> List<Text> {
+  claim result == (@company.row((play_id, user_id))?.parts else [])
+
   @company.get((play_id, user_id))?.parts else []
 }
 
@@ -94,9 +100,13 @@ pub spec fn State.speech_at(self, key: ProgressKey) -> Speech? {
   speeches[try speeches.find_where(speech => speech.id == key.2)]
 }
 
-// A student's saved progress with a speech, unless that has since been reset.
+pub spec fn State.saved_progress(self, key: ProgressKey) -> Progress? {
+  unseal(try @progress.row(key))
+}
+
+// The same, unless the speech has since been reset.
 pub spec fn State.current_progress(self, key: ProgressKey) -> Progress? {
-  saved = unseal(try @progress.row(key))
+  saved = try @saved_progress(key)
   if saved.revision == (try @speech_at(key)).revision { saved } else { none }
 }
 
