@@ -138,7 +138,17 @@ pub check OwnSpeech {
   pub readonly position: Int,
 }
 
+pub spec fn may_practice(db: State, user_id: Str, place: Place) -> Bool {
+  db.speech_at(place.key_for(user_id)) is some(speech)
+    and db.is_cast(user_id, place.play_id, speech.content.part)
+}
+
 pub fn own_speech(db: State, user: User, place: Place) -> OwnSpeech {
+  claim succeeds == may_practice(db, user.id, place)
+  claim if succeeds {
+    result.member.user_id == user.id and result.place == place and result.is_in(db)
+  }
+
   caller = member(db, user, place.play_id)
   scene = caller.scene(db, place.scene_id)
   position = position_of(scene.speeches, place.speech_id)
@@ -148,6 +158,12 @@ pub fn own_speech(db: State, user: User, place: Place) -> OwnSpeech {
   }
 
   OwnSpeech { member: caller, place, scene, position }
+}
+
+pub spec fn OwnSpeech.is_in(self, db: State) -> Bool {
+  @member.play_id == @place.play_id
+    and db.scenes.row((@place.play_id, @place.scene_id)) == @scene
+    and @scene.speeches.find_where(speech => speech.id == @place.speech_id) == @position
 }
 
 pub fn OwnSpeech.speech(self) -> Speech { @scene.speeches[@position] }

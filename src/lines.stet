@@ -22,9 +22,13 @@ pub fn in_play(db: State, member: Member) -> List<SceneLines> {
 }
 
 pub fn in_scene(db: State, member: Member, scene_id: Str, scene: Scene) -> List<Line> {
+  claim every line in result { is_own_line(db, member, scene_id, scene, line) }
+
   parts = db.parts_of(member.user_id, member.play_id)
   var lines = List<Line>()
   for position, speech in scene.speeches {
+    invariant every line in lines { is_own_line(db, member, scene_id, scene, line) }
+
     if not parts.has(speech.content.part) { continue }
     place = Place { play_id: member.play_id, scene_id, speech_id: speech.id }
     lines.push(Line {
@@ -36,4 +40,15 @@ pub fn in_scene(db: State, member: Member, scene_id: Str, scene: Scene) -> List<
   }
 
   lines
+}
+
+// A line is one of his speeches, with its cue, and is shown as learned just when he's learned it.
+spec fn is_own_line(db: State, member: Member, scene_id: Text, scene: Scene, line: Line) -> Bool {
+  key = (member.play_id, scene_id, line.speech_id, member.user_id)
+  any at, speech in scene.speeches {
+    speech.id == line.speech_id
+      and db.is_cast(member.user_id, member.play_id, speech.content.part)
+      and line.cue == script.cue(scene.speeches, at)
+      and if db.speech_at(key) == speech { (line.standing is :learned) == db.has_learned(key) }
+  }
 }

@@ -20,8 +20,8 @@ pub fn Progress.record(edit self, speech: Str, typed: Str, now: Moment) -> Bool 
   claim result == words.are_same(speech, typed)
   claim @recital
     == if result and old @prompt is :off_book { some(Text(typed)) } else { old @recital }
-  claim if result {
-    @prompt is :off_book or Int(@prompt) > Int(old @prompt)
+  claim if result and old @prompt is not :off_book {
+    @prompt == (old @prompt).after_success(speech)
   } else {
     @prompt == old @prompt
   }

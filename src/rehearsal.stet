@@ -5,6 +5,7 @@ import server/backend { Tx, User }
 import server/private_rows { Private }
 import ../share/prompts { Prompt }
 import ../share/script
+import ../share/words
 import ./access
 import ./access { OwnSpeech }
 import ./lines
@@ -41,6 +42,20 @@ pub data Step { key speech_id: Text, standing: Standing }
 pub data Verdict { is_right: Bool, marks: List<Mark>, prompt: Prompt, next_prompt: Prompt }
 
 export query card(user: User, db: State, place: Place) -> Card {
+  spec key = place.key_for(user.id)
+  claim succeeds == access.may_practice(db, user.id, place)
+  claim if succeeds {
+    conditions_of(db, key) == result.conditions and result.is_learned == db.has_learned(key)
+  }
+
+  // He's shown no more of the speech than his prompt allows, unless that's the full text anyway.
+  claim if succeeds and db.speech_at(key) is some(saved) {
+    result.prompt_text == result.conditions.prompt.show(saved.content.text)
+      and (result.earlier_wording is none or result.conditions.prompt is :whole)
+  }
+
+  claim if succeeds { is_cue_for(result.cue, db, place) }
+
   own = access.own_speech(db, user, place)
   (speeches, speech, current) = (own.scene.speeches, own.speech(), current_progress(db, own))
   Card {
@@ -60,6 +75,18 @@ export query card(user: User, db: State, place: Place) -> Card {
   }
 }
 
+// What an attempt would be made under now. After a reset, he starts again with the full text.
+spec fn conditions_of(db: State, key: state.ProgressKey) -> Conditions? {
+  revision = (try db.speech_at(key)).revision
+  Conditions { revision, prompt: db.current_progress(key)?.prompt else :whole }
+}
+
+spec fn is_cue_for(cue: Str, db: State, place: Place) -> Bool {
+  db.scenes.row((place.play_id, place.scene_id)) is some(scene)
+    and scene.speeches.find_where(speech => speech.id == place.speech_id) is some(at)
+    and cue == script.cue(scene.speeches, at)
+}
+
 // The cues are left out, since one of them may be the end of the speech that he's being tested on.
 fn run_of(db: State, own: OwnSpeech) -> List<Step> {
   in_scene = lines.in_scene(db, own.member, own.place.scene_id, own.scene)
@@ -74,6 +101,27 @@ export mutation attempt(
   seen: Conditions,
   typed: Attempt,
 ) -> Verdict {
+  spec key = place.key_for(user.id)
+  claim succeeds
+    == (access.may_practice(old db, user.id, place) and conditions_of(old db, key) == seen)
+  claim if succeeds and db.speech_at(key) is some(speech) {
+    result.is_right == words.are_same(speech.content.text, typed)
+      and marking.are_fair(result.marks, speech.content.text, typed)
+      and result.marks.all(it => it is :right(_, _)) == result.is_right
+      and result.next_prompt
+        == if result.is_right and seen.prompt is not :off_book {
+          seen.prompt.after_success(speech.content.text)
+        } else {
+          seen.prompt
+        }
+  }
+
+  claim if succeeds {
+    conditions_of(db, key)?.prompt == result.next_prompt
+      and db.has_learned(key)
+        == ((old db).has_learned(key) or (result.is_right and seen.prompt is :off_book))
+  }
+
   own = access.own_speech(db, user, place)
   var current = current_progress(db, own)
   check_conditions(seen, current)
@@ -112,6 +160,15 @@ export mutation choose_prompt(user: User, edit db: State, place: Place, prompt: 
 
 // His progress with the speech as it now stands. Nothing carries over from an earlier revision.
 fn current_progress(db: State, own: OwnSpeech) -> Progress {
+  spec key = own.place.key_for(own.member.user_id)
+  proved require own.is_in(db)
+  claim conditions_of(db, key) == Conditions { revision: result.revision, prompt: result.prompt }
+  claim if db.current_progress(key) is some(saved) {
+    result == saved
+  } else {
+    result.recital is none
+  }
+
   speech = own.speech()
   if own.member.progress(db, own.place, own.member.user_id) is some(saved)
       and saved.revision == speech.revision {
