@@ -1,18 +1,20 @@
 import calls { Edit, Seen }
 import server/access_test { Customer }
-import server/scenarios { TestClient, anonymous }
+import server/scenarios { TestClient, anonymous, checkpoint }
 import server/two_worlds
+import ../share/prompts { Prompt }
 import ../share/script { Content }
-import ./account { joined, signed_in }
+import ./account { joined, mailed_code, signed_in }
 import ./main { with_server }
 import ./people { invited }
 import ./company
 import ./plays
 import ./readiness
 import ./rehearsal
+import ./reset
 import ./scenes
 import ./speeches
-import ./troupe { Troupe, staged }
+import ./troupe { Stage, Troupe, staged }
 
 // This fails if a user can see or change what's another's, or use what's only for staff. It finds
 // each export by itself.
@@ -37,14 +39,44 @@ test "only a student and his director can tell how he's getting on" with scenari
     stage.troupe.cast("Bo", "TITANIA")
     seen = stage.card(ann, 3).conditions
     trying = Server.rehearsal.attempt(stage.place(3), seen, "then I must be thy lady")
-    _ = worlds.secretly(
-      owner: ann,
-      outsiders: [bo, signed_in("admin")],
-      () => ann.post_call(trying),
-    )
-    _ = stage.card(bo, 3)
+    outsiders = [bo, signed_in("admin")]
+    _ = worlds.secretly(owner: ann, outsiders: outsiders, () => ann.post_call(trying))
+    pry(stage, outsiders)
     _ = stage.say(bo, 3, "then I must")
   })
+}
+
+test "only the director is shown the code to join" with scenarios {
+  set_time_limit(5m)
+
+  // Someone who tries a code is meant to find out whether it works.
+  two_worlds.run(with_server, except: ["POST /_calls/company/join"], worlds => {
+    stage = staged()
+    Troupe { dee, ann, play_id, .. } = stage.troupe
+    replacing = Server.company.replace_code(play_id)
+    outsiders = [ann, signed_in("admin")]
+    _ = worlds.secretly(owner: dee, outsiders: outsiders, () => dee.post_call(replacing))
+    pry(stage, outsiders)
+  })
+}
+
+// Sends the calls that two_worlds can't make up, since several of their arguments have to agree.
+fn pry(stage: Stage, outsiders: [TestClient]) {
+  (play_id, bo_id) = (stage.troupe.play_id, stage.troupe.id_of("Bo"))
+  seen = rehearsal.Conditions { revision: 1, prompt: :whole }
+  for number, outsider in outsiders {
+    _ = outsider.post_call(Server.scenes.text(play_id, stage.scene_id))
+    _ = outsider.post_call(Server.readiness.of_scene(play_id, stage.scene_id))
+    _ = outsider.post_call(Server.company.set_cast(play_id, "TITANIA", bo_id, true))
+    for at, speech in stage.speeches() {
+      _ = outsider.post_call(Server.rehearsal.card(stage.place(at)))
+      _ = outsider.post_call(Server.rehearsal.attempt(stage.place(at), seen, speech.content.text))
+    }
+
+    (newcomer, since) = ("newcomer-{number}", checkpoint())
+    signed_in("admin").send(Server.people.invite(newcomer, "{newcomer}@example.com", :member))
+    outsider.send(Server.reset.set_password(mailed_code(newcomer, since), "a-password"))
+  }
 }
 
 test "only staff can tell what a member's email address is" with scenarios {
@@ -135,6 +167,12 @@ fn put_on_play(name: Str, director: TestClient, student: TestClient) {
   stage.rewrite(0, "I was {name}.")
   stage.cut(3)
   for player in [Text(name), "student-{name}"] { troupe.cast(player, "PUCK") }
-  stage.learn(director, 0)
+  for player in [director, student] {
+    for _ in Prompt.all {
+      expect stage.say(player, 0, stage.speech(0).content.text).is_right
+    }
+  }
+
+  stage.learn(director, 1)
   troupe.bo.send(Server.company.leave(play_id))
 }
