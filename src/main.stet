@@ -17,7 +17,9 @@ import ./people
 import ./routes
 import ./state { database }
 
-// Nothing else can look inside a student's progress.
+// Nothing else can tell whether a student has any progress, or look inside it.
+claim never uses state.State.progress_row except [access.Member.progress]
+
 claim never uses private_rows.read_as except [
   access.Member.progress,
   state.State.rules,

@@ -85,6 +85,6 @@ export mutation delete(user: User, edit db: State, play_id: Text, title: Seen<Ti
   title.check_unchanged(access.director(db, user, play_id).play(db).title)
   _ = db.company.remove_range(:under(play_id))
   _ = db.scenes.remove_range(:under(play_id))
-  _ = db.progress.remove_range(:under(play_id))
+  db.remove_progress(:under(play_id))
   db.plays.remove(play_id)
 }

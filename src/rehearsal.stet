@@ -2,7 +2,6 @@
 // page can't claim that an attempt had less help than it did.
 import calls
 import server/backend { Tx, User }
-import server/private_rows { Private }
 import ../share/prompts { Prompt }
 import ../share/script
 import ../share/words
@@ -105,21 +104,20 @@ export mutation attempt(
   claim succeeds
     == (access.may_practice(old db, user.id, place) and conditions_of(old db, key) == seen)
   claim if succeeds and db.speech_at(key) is some(speech) {
-    result.is_right == words.are_same(speech.content.text, typed)
-      and marking.are_fair(result.marks, speech.content.text, typed)
-      and result.marks.all(it => it is :right(_, _)) == result.is_right
-      and result.next_prompt
-        == if result.is_right and seen.prompt is not :off_book {
-          seen.prompt.after_success(speech.content.text)
-        } else {
-          seen.prompt
-        }
+    is_fair(result, speech.content.text, typed, seen.prompt)
   }
 
+  // What's saved agrees with the verdict. The rules' proofs go by these claims.
+  claim identical(tx, old tx)
   claim if succeeds {
-    conditions_of(db, key)?.prompt == result.next_prompt
-      and db.has_learned(key)
-        == ((old db).has_learned(key) or (result.is_right and seen.prompt is :off_book))
+    db.has_only_saved(old db, key)
+      and db.current_progress(key) is some(saved)
+      and saved.prompt == result.next_prompt
+      and if result.is_right and seen.prompt is :off_book {
+        saved.recital == Text(typed)
+      } else {
+        saved.recital == recital_of(old db, key)
+      }
   }
 
   own = access.own_speech(db, user, place)
@@ -128,13 +126,26 @@ export mutation attempt(
 
   text = own.speech().content.text
   is_right = current.record(text, typed, tx.now)
-  db.progress.put(place.key_for(user.id), Private(user.id, current))
+  db.save_progress(place, user.id, current)
   Verdict {
     is_right,
     marks: marking.mark(text, typed),
     prompt: seen.prompt,
     next_prompt: current.prompt,
   }
+}
+
+spec fn is_fair(verdict: Verdict, speech: Str, typed: Str, prompt: Prompt) -> Bool {
+  moves_on = verdict.is_right and prompt is not :off_book
+  verdict.is_right == words.are_same(speech, typed)
+    and verdict.is_right == verdict.marks.all(it => it is :right(_, _))
+    and marking.are_fair(verdict.marks, speech, typed)
+    and verdict.prompt == prompt
+    and verdict.next_prompt == if moves_on { prompt.after_success(speech) } else { prompt }
+}
+
+spec fn recital_of(db: State, key: state.ProgressKey) -> Text? {
+  (try db.current_progress(key)).recital
 }
 
 fn check_conditions(seen: Conditions, current: Progress) {
@@ -155,7 +166,7 @@ fn check_conditions(seen: Conditions, current: Progress) {
 export mutation choose_prompt(user: User, edit db: State, place: Place, prompt: Prompt) {
   var current = current_progress(db, access.own_speech(db, user, place))
   current.prompt = prompt
-  db.progress.put(place.key_for(user.id), Private(user.id, current))
+  db.save_progress(place, user.id, current)
 }
 
 // His progress with the speech as it now stands. Nothing carries over from an earlier revision.

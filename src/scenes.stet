@@ -69,5 +69,5 @@ export mutation cut(user: User, edit db: State, play_id: Text, seen: Seen<Listed
   play.scene_ids.retain(id => id != scene_id)
   db.plays.put(play_id, play)
   db.scenes.remove((play_id, scene_id))
-  _ = db.progress.remove_range(:under((play_id, scene_id)))
+  db.remove_progress(:under((play_id, scene_id)))
 }

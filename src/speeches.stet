@@ -72,7 +72,7 @@ export mutation cut(user: User, edit db: State, play_id: Text, scene_id: Text, s
   seen.check_unchanged(speeches[access.position_of(speeches, speech_id)])
   speeches.retain(speech => speech.id != speech_id)
   save(edit db, director, scene_id, speeches)
-  _ = db.progress.remove_range(:under((play_id, scene_id, speech_id)))
+  db.remove_progress(:under((play_id, scene_id, speech_id)))
 }
 
 fn save(edit db: State, director: Director, scene_id: Str, edited: [Speech]) {

@@ -60,8 +60,9 @@ pub type State {
   // By play and scene.
   pub scenes: store.Table<(Text, Text), Scene> = store.Table(),
 
-  // Each row is private to its student. access.stet lets his director read it too.
-  pub progress: store.Table<ProgressKey, Private<Progress>> = store.Table(),
+  // Each row is private to its student. access.stet lets his director read it too. The table isn't
+  // public, since a count of its rows would tell who has practiced.
+  progress: store.Table<ProgressKey, Private<Progress>> = store.Table(),
 }
 
 pub State is store.Tables
@@ -120,6 +121,25 @@ fn State.find_speech(self, key: ProgressKey) -> Speech? {
   (play_id, scene_id, speech_id, _) = key
   speeches = (try @scenes.get((play_id, scene_id))).speeches
   speeches[try speeches.find_where(speech => speech.id == speech_id)]
+}
+
+pub fn State.progress_row(self, key: ProgressKey) -> Private<Progress>? { @progress.get(key) }
+
+pub fn State.save_progress(edit self, place: Place, student_id: Str, take saved: Progress) {
+  @progress.put(place.key_for(student_id), Private(student_id, saved))
+}
+
+// Whether this is `before` with one student's progress at one speech saved, and no other change.
+pub spec fn State.has_only_saved(self, before: State, key: ProgressKey) -> Bool {
+  identical(self, State { ..before, progress: @progress })
+    and @progress.differs_only_at(before.progress, key)
+    and @progress.row(key)?.owner == key.3
+    and @current_progress(key) is not none
+}
+
+// For a play, a scene or a speech that has gone.
+pub fn State.remove_progress(edit self, range: store.Range<ProgressKey>) {
+  _ = @progress.remove_range(range)
 }
 
 pub fn State.remove_player(edit self, play_id: Str, user_id: Str) {
