@@ -3,6 +3,7 @@
 ## Open questions
 Each says what the app does today.
 
+- **Should changing "now here" to "now-here", and later to "nowhere", reset a speech?** It doesn't, since each edit changes only punctuation, though one edit that did both would. So a speech can stay learned while its spaces move. Its letters can't change without a reset.
 - **Should `NORA [aside] Oh!` start a speech?** It doesn't, since no colon, period or end of line follows the direction. The line goes on with the speech before.
 - **Is `NORA. NO [stamping].` a speech or a heading?** It's a heading, for a part called NORA. NO, just as `NORA. NO.` is. Neither can be told from PROF. HIGGINS on a line to himself. A colon after NORA settles it.
 

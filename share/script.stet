@@ -98,12 +98,29 @@ fn revision_for(before: [Speech], id: Str, text: Str, lead_in: Str) -> Int {
 pub fn has_due_revisions(before: [Speech], after: [Speech]) -> Bool {
   claim result
     == every at in 0..after.size { after[at].revision == due_revision(before, after, at) }
+  claim if result and before.all_distinct(speech => speech.id) {
+    every speech in after { follows_on(before, speech) }
+  }
 
   for at, speech in after {
+    invariant if before.all_distinct(it => it.id) {
+      every done in after[..at] { follows_on(before, done) }
+    }
+
     if speech.revision != due_revision(before, after, at) { return false }
   }
 
   true
+}
+
+// This much carries over any run of edits, as `are_same` wouldn't: see "now-here" in NOTES.md.
+spec fn follows_on(before: [Speech], later: Speech) -> Bool {
+  every earlier in before {
+    earlier.id != later.id
+      or later.revision > earlier.revision
+      or (later.revision == earlier.revision
+        and words.letters_of(later.content.text) == words.letters_of(earlier.content.text))
+  }
 }
 
 // Gives each speech of an edited scene its revision. Every kind of edit ends with this, so none has
@@ -124,11 +141,25 @@ pub fn revised(before: [Speech], edited: [Speech]) -> List<Speech> {
 
 // The speeches that this edit would reset, as they were before it.
 pub fn reset_by(before: [Speech], edited: [Speech]) -> List<Speech> {
+  spec after = revised(before, edited)
+  claim every speech in result { before.has(speech) and is_reset_in(after, speech) }
+  claim if before.all_distinct(speech => speech.id) {
+    every speech in before {
+      if is_reset_in(after, speech) { result.has(speech) }
+    }
+  }
+
   revised(before, edited).filter_map(speech => {
     copy before.first_where(
       earlier => earlier.id == speech.id and earlier.revision != speech.revision
     )
   })
+}
+
+spec fn is_reset_in(after: [Speech], earlier: Speech) -> Bool {
+  any speech in after {
+    speech.id == earlier.id and speech.revision != earlier.revision
+  }
 }
 
 // The two ways to let a student down are to take away work that he needn't redo, and to call a

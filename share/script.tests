@@ -72,3 +72,11 @@ test "changing a speech back doesn't bring back its old revision" {
   edited[4].content.text = "Stay."
   expect revised(revised(scene(), edited), scene()).map(it => it.revision) == [3, 3, 3, 3, 5]
 }
+
+test "two edits of punctuation reset nothing, even if one edit that did both would" {
+  apart = [speech("a", "Now here.")]
+  hyphenated = revised(apart, [speech("a", "Now-here.")])
+  joined = [speech("a", "Nowhere.")]
+  expect revised(hyphenated, joined)[0].revision == 3
+  expect revised(apart, joined)[0].revision == 4
+}
