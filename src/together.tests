@@ -1,11 +1,14 @@
 // What happens between people: acting at once, in any order, and on a server that fails.
-import calls { Edit }
+import calls { Edit, Seen }
 import tasks
-import server/scenarios { kill, start }
+import server/scenarios { Reply, kill, start }
 import ../share/script { Content }
+import ./account { signed_in }
 import ./main { with_server }
 import ./readiness
-import ./rehearsal
+import ./rehearsal { Conditions }
+import ./company
+import ./plays
 import ./speeches
 import ./troupe { Stage, Troupe, gather, staged }
 
@@ -14,6 +17,7 @@ with scenarios
 const lady = "then i must be thy lady"
 
 test "whether an attempt or a rewrite arrives first, the new wording isn't learned" {
+  lead = each(0..3)
   with_server(() => {
     stage = staged()
     Troupe { dee, ann, bo, play_id } = stage.troupe
@@ -24,7 +28,7 @@ test "whether an attempt or a rewrite arrives first, the new wording isn't learn
       Edit.of(speech.content, Content { ..speech.content, text: "Then I must be thy queen." })
     rewriting = Server.speeches.rewrite(play_id, stage.scene_id, speech.id, change)
     simulate(only: [], () => {
-      _ = tasks.map_index(3, actor => match actor {
+      _ = tasks.map_index(3, turn => match (lead + turn) % 3 {
         0 => { _ = ann.post_call(trying) }
         1 => { _ = dee.send(rewriting) }
         else => stage.learn(bo, 2)
@@ -36,17 +40,78 @@ test "whether an attempt or a rewrite arrives first, the new wording isn't learn
   })
 }
 
-test "one prompted attempt, sent from five screens at once, counts once" {
+test "one prompted attempt, sent from several screens at once, counts once" {
+  screens = each(2, 3, 5)
   with_server(() => {
     stage = staged()
     ann = stage.troupe.ann
     trying = Server.rehearsal.attempt(stage.place(3), stage.card(ann, 3).conditions, lady)
     simulate(only: [], () => {
-      replies = tasks.map_index(5, _ => ann.post_call(trying))
+      replies = tasks.map_index(screens, _ => ann.post_call(trying))
       expect replies.count(reply => reply.status() == 200) == 1
     })
 
     expect stage.standings(ann, 3) == [:unstarted, :learning(:half)]
+  })
+}
+
+// The admin directs, and plays the only part. That's quick to set up, so each call can lead in
+// turn.
+fn solo() -> Stage {
+  dee = signed_in("admin")
+  troupe = Troupe { dee, ann: dee, bo: dee, play_id: dee.send(Server.plays.start("Alone")) }
+  stage = troupe.add_scene("The wood", [content_of(:ay), content_of(:no)])
+  dee.send(Server.company.set_cast(troupe.play_id, "PUCK", troupe.cast_list().players[0].id, true))
+  stage
+}
+
+// Sends three calls at once, starting with the one at `lead`. The replies are in the calls' order.
+fn race(lead: Int, send: concurrent fn(Int) -> Reply) -> List<Reply> {
+  replies = tasks.map_index(3, turn => send((lead + turn) % 3))
+  List.filled_by(3, actor => copy replies[(actor + 3 - lead) % 3])
+}
+
+test "an attempt that races a new cue, or a cut of its cue, never leaves the speech learned" {
+  lead = each(0..3)
+  with_server(() => {
+    stage = solo()
+    Troupe { dee, play_id, .. } = stage.troupe
+    (cue, place) = (stage.speech(0), stage.place(1))
+    dee.send(Server.rehearsal.choose_prompt(place, :off_book))
+    trying = Server.rehearsal.attempt(place, Conditions { revision: 1, prompt: :off_book }, "no")
+    change = Edit.of(cue.content, content_of(:now_count))
+    simulate(only: [], () => {
+      replies = race(lead, actor => match actor {
+        0 => dee.post_call(trying)
+        1 => dee.post_call(Server.speeches.rewrite(play_id, stage.scene_id, cue.id, change))
+        else => dee.post_call(Server.speeches.cut(play_id, stage.scene_id, Seen.of(cue)))
+      })
+
+      // Both edits were made from the same screen, so the second to arrive is refused.
+      expect replies[1..].count(reply => reply.status() < 300) == 1
+    })
+
+    card = dee.send(Server.rehearsal.card(place))
+    expect card.conditions == Conditions { revision: 2, prompt: :whole } and not card.is_learned
+  })
+}
+
+test "an attempt that races a change of prompt counts only for the prompt that was shown" {
+  lead = each(0..3)
+  with_server(() => {
+    stage = solo()
+    (dee, place) = (stage.troupe.dee, stage.place(1))
+    trying = Server.rehearsal.attempt(place, Conditions { revision: 1, prompt: :whole }, "no")
+    simulate(only: [], () => {
+      replies = race(lead, actor => match actor {
+        0 => dee.post_call(Server.rehearsal.choose_prompt(place, :off_book))
+        else => dee.post_call(trying)
+      })
+
+      expect replies[1..].count(reply => reply.status() == 200) <= 1
+    })
+
+    expect stage.standings(dee, 1) == [:unstarted, :learning(:off_book)]
   })
 }
 
