@@ -35,7 +35,7 @@ pub fn Prompt.show(self, speech: Str) -> Text {
     spec earlier = copy shown
     shown.push_char(next)
     prove shown.char_list() == earlier.char_list() + [next]
-    is_in_word = words.is_in_word_after(c, is_in_word)
+    is_in_word = is_letter or (is_in_word and words.joins_letters(c))
   }
 
   shown

@@ -22,6 +22,8 @@ pub fn is_letter(c: Char) -> Bool {
 
 fn is_apostrophe(c: Char) -> Bool { c is '\'' | '’' | '‘' | 'ʼ' }
 
+pub fn joins_letters(c: Char) -> Bool { is_apostrophe(c) }
+
 pub fn has_any(text: Str) -> Bool {
   for c in text.chars {
     if is_letter(c) { return true }
@@ -34,11 +36,6 @@ pub fn has_any(text: Str) -> Bool {
 pub spec fn ends_in_word(chars: [Char]) -> Bool {
   last = chars.last() else return false
   is_letter(last) or (is_apostrophe(last) and ends_in_word(chars[..chars.size - 1]))
-}
-
-// The same, worked out a character at a time.
-pub fn is_in_word_after(c: Char, was_in_word: Bool) -> Bool {
-  is_letter(c) or (was_in_word and is_apostrophe(c))
 }
 
 pub spec fn word_count(chars: [Char]) -> Int {
@@ -78,9 +75,11 @@ pub fn find_all(text: Str) -> List<Word> {
     prove text[..end].char_list() == text[..at].char_list() + [c]
     if is_letter(c) {
       if is_in_word { found[found.size - 1].end = end } else { found.push(Word { start: at, end }) }
+      is_in_word = true
+    } else if not is_apostrophe(c) {
+      is_in_word = false
     }
 
-    is_in_word = is_in_word_after(c, is_in_word)
     at = end
   }
 
