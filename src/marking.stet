@@ -3,82 +3,88 @@ import diff
 import ../share/words
 import ../share/words { Word }
 
-// A piece of the script, beside what was typed for it.
+// A piece of the marked speech. Apart from what was added, the pieces spell out the script's text.
 pub type Mark =
-  | right(scripted: Text, typed: Text)  // This includes the spaces and punctuation between words.
+  | right(Text)  // This includes the spaces and punctuation between words.
   | dropped(Text)
   | added(Text)
   | changed(scripted: Text, typed: Text)
 
 pub fn mark(speech: Str, attempt: Str) -> List<Mark> {
+  claim result == compare(speech, attempt).map(piece => piece.mark)
+  claim result.all(it => it is :right(_)) == words.are_same(speech, attempt)
+
+  compare(speech, attempt).map(piece => piece.mark)
+}
+
+// A mark, beside the stretch of the attempt that it's about.
+data Piece { mark: Mark, typed: Text }
+
+fn compare(speech: Str, attempt: Str) -> List<Piece> {
   claim are_fair(result, speech, attempt)
-  claim result.all(it => it is :right(_, _)) == words.are_same(speech, attempt)
+  claim result.all(it => it.mark is :right(_)) == words.are_same(speech, attempt)
 
-  if words.are_same(speech, attempt) { return [:right(speech, attempt)] }
+  if words.are_same(speech, attempt) { return [Piece { mark: :right(speech), typed: attempt }] }
 
-  var marks = List<Mark>(), script_done = 0, typed_done = 0
+  var pieces = List<Piece>(), script_done = 0, typed_done = 0
   for slip in find_slips(speech, attempt) {
     invariant 0 <= script_done <= speech.size and 0 <= typed_done <= attempt.size
-    invariant are_fair(marks, speech[..script_done], attempt[..typed_done])
-    invariant marks.any(it => it is not :right(_, _)) or (script_done == 0 and typed_done == 0)
+    invariant are_fair(pieces, speech[..script_done], attempt[..typed_done])
+    invariant pieces.any(it => it.mark is not :right(_)) or (script_done == 0 and typed_done == 0)
 
     (scripted, typed) = (slip.scripted.within(speech), slip.typed.within(attempt))
 
     // A long attempt's diff can miss words that match.
     if words.are_same(scripted, typed) { continue }
     between = judge(speech[script_done..slip.scripted.start], attempt[typed_done..slip.typed.start])
-    marks.push(between)
+    pieces.push(between)
 
     // This step saves a long search.
-    prove are_fair(marks, speech[..slip.scripted.start], attempt[..slip.typed.start])
-    marks.push(judge(scripted, typed))
+    prove are_fair(pieces, speech[..slip.scripted.start], attempt[..slip.typed.start])
+    pieces.push(judge(scripted, typed))
     (script_done, typed_done) = (slip.scripted.end, slip.typed.end)
   }
 
-  marks.push(judge(speech[script_done..], attempt[typed_done..]))
-  marks
+  pieces.push(judge(speech[script_done..], attempt[typed_done..]))
+  pieces
 }
 
-// The marks spell out both texts, and each says what's true of its own piece.
-pub spec fn are_fair(marks: [Mark], speech: [u8], attempt: [u8]) -> Bool {
-  marks.flat_map(scripted_in) == speech
-    and marks.flat_map(typed_in) == attempt
-    and marks.all(is_true)
+// The pieces spell out both texts, and each one's mark is true of it.
+spec fn are_fair(pieces: [Piece], speech: [u8], attempt: [u8]) -> Bool {
+  pieces.flat_map(scripted_in) == speech
+    and pieces.flat_map(typed_in) == attempt
+    and pieces.all(is_true)
 }
 
-spec fn scripted_in(piece: Mark) -> [u8] {
-  match piece {
-    :right(text, _) | :dropped(text) | :changed(text, _) => text.bytes
+spec fn scripted_in(piece: Piece) -> [u8] {
+  match piece.mark {
+    :right(text) | :dropped(text) | :changed(text, _) => text.bytes
     :added(_) => []
   }
 }
 
-spec fn typed_in(piece: Mark) -> [u8] {
-  match piece {
-    :right(_, text) | :added(text) | :changed(_, text) => text.bytes
-    :dropped(_) => []
+spec fn typed_in(piece: Piece) -> [u8] { piece.typed.bytes }
+
+spec fn is_true(piece: Piece) -> Bool {
+  match piece.mark {
+    :right(scripted) => words.are_same(scripted, piece.typed)
+    :dropped(scripted) => piece.typed == "" and not words.are_same(scripted, "")
+    :added(typed) => piece.typed == typed and not words.are_same("", typed)
+    :changed(scripted, typed) => piece.typed == typed
+      and scripted != ""
+      and typed != ""
+      and not words.are_same(scripted, typed)
   }
 }
 
-spec fn is_true(piece: Mark) -> Bool {
-  match piece {
-    :right(scripted, typed) => words.are_same(scripted, typed)
-    :dropped(scripted) => not words.are_same(scripted, "")
-    :added(typed) => not words.are_same("", typed)
-    :changed(scripted, typed) =>
-      scripted != "" and typed != "" and not words.are_same(scripted, typed)
-  }
-}
+fn judge(scripted: Str, typed: Str) -> Piece {
+  claim scripted_in(result) == scripted.bytes and typed_in(result) == typed.bytes
+  claim is_true(result) and (result.mark is :right(_)) == words.are_same(scripted, typed)
 
-fn judge(scripted: Str, typed: Str) -> Mark {
-  claim scripted_in(result) == scripted.bytes
-    and typed_in(result) == typed.bytes
-    and is_true(result)
-  claim (result is :right(_, _)) == words.are_same(scripted, typed)
-
-  if words.are_same(scripted, typed) { return :right(scripted, typed) }
-  if typed.is_empty() { return :dropped(scripted) }
-  if scripted.is_empty() { :added(typed) } else { :changed(scripted, typed) }
+  if words.are_same(scripted, typed) { return Piece { mark: :right(scripted), typed } }
+  if typed.is_empty() { return Piece { mark: :dropped(scripted), typed } }
+  if scripted.is_empty() { return Piece { mark: :added(typed), typed } }
+  Piece { mark: :changed(scripted, typed), typed }
 }
 
 // ## Lining the texts up

@@ -1,6 +1,6 @@
 fn marked(speech: Str, attempt: Str) -> Text {
   pieces = mark(speech, attempt).map(piece => match piece {
-    :right(text, _) => "{text}"
+    :right(text) => "{text}"
     :dropped(word) => "[-{word}]"
     :added(word) => "[+{word}]"
     :changed(scripted, typed) => "[{typed}>{scripted}]"
@@ -69,19 +69,15 @@ fn written(choices: [u8]) -> Text {
 
 fn check_marks(speech: Str, attempt: Str) {
   marks = mark(speech, attempt)
-  expect marks.all(piece => piece is :right(_, _)) == words.are_same(speech, attempt)
+  expect marks.all(piece => piece is :right(_)) == words.are_same(speech, attempt)
 
   scripted = marks.map(piece => match piece {
-    :right(text, _) | :dropped(text) | :changed(text, _) => "{text}"
+    :right(text) | :dropped(text) | :changed(text, _) => "{text}"
     :added(_) => ""
   })
 
-  typed = marks.map(piece => match piece {
-    :right(_, text) | :added(text) | :changed(_, text) => "{text}"
-    :dropped(_) => ""
-  })
-
-  expect scripted.join("") == speech and typed.join("") == attempt
+  expect scripted.join("") == speech
+  expect compare(speech, attempt).map(piece => piece.typed).join("") == attempt
 }
 
 test "the marks spell out both texts, and show a mistake just when there is one" (

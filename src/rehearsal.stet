@@ -138,8 +138,8 @@ export mutation attempt(
 spec fn is_fair(verdict: Verdict, speech: Str, typed: Str, prompt: Prompt) -> Bool {
   moves_on = verdict.is_right and prompt is not :off_book
   verdict.is_right == words.are_same(speech, typed)
-    and verdict.is_right == verdict.marks.all(it => it is :right(_, _))
-    and marking.are_fair(verdict.marks, speech, typed)
+    and verdict.is_right == verdict.marks.all(it => it is :right(_))
+    and verdict.marks == marking.mark(speech, typed)
     and verdict.prompt == prompt
     and verdict.next_prompt == if moves_on { prompt.after_success(speech) } else { prompt }
 }

@@ -77,7 +77,7 @@ fn count_mistakes(marks: [Mark]) -> Text {
 // Each mistake is named above it, as a prompter would pencil it in, so nothing rests on its color.
 view MarkedWords(mark: Mark) {
   match mark {
-    :right(text, _) => "{text}"
+    :right(text) => "{text}"
     :dropped(word) => <span class="mistake dropped"><small>"dropped"</small><b>{word}</b></span>
     :added(word) => <span class="mistake added"><small>"added"</small><s>{word}</s></span>
     :changed(scripted, typed) => <span class="mistake changed">
