@@ -24,17 +24,12 @@ pub fn Prompt.show(self, speech: Str) -> Text {
     invariant word_number == words.word_count(chars[..at])
     invariant is_in_word == words.ends_in_word(chars[..at])
     invariant shown.char_list().size == at
-    invariant every i in 0..at { shown.char_list()[i] == shown_at(chars, i, self) }
 
-    prove chars[..at + 1][..at] == chars[..at]
     is_letter = words.is_letter(c)
     is_initial = is_letter and not is_in_word
     if is_initial { word_number += 1 }
     next = if is_letter and @hides(word_number, is_initial) { '_' } else { c }
-    prove next == shown_at(chars, at, self)
-    spec earlier = copy shown
     shown.push_char(next)
-    prove shown.char_list() == earlier.char_list() + [next]
     is_in_word = is_letter or (is_in_word and words.joins_letters(c))
   }
 

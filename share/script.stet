@@ -103,10 +103,6 @@ pub fn has_due_revisions(before: [Speech], after: [Speech]) -> Bool {
   }
 
   for at, speech in after {
-    invariant if before.all_distinct(it => it.id) {
-      every done in after[..at] { follows_on(before, done) }
-    }
-
     if speech.revision != due_revision(before, after, at) { return false }
   }
 

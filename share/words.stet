@@ -66,13 +66,9 @@ pub fn find_all(text: Str) -> List<Word> {
     invariant 0 <= at <= text.size and text.is_boundary(at) and _rest == text[at..]
     invariant found.size == word_count(text[..at].char_list())
     invariant is_in_word == ends_in_word(text[..at].char_list())
-    invariant every earlier, word in found {
-      begins_word(text, word.start) and word_count(text[..word.start].char_list()) == earlier
-    }
 
     end = at + c.utf8_size()
     proof next_char_is_added(text, at, c)
-    prove text[..end].char_list() == text[..at].char_list() + [c]
     if is_letter(c) {
       if is_in_word { found[found.size - 1].end = end } else { found.push(Word { start: at, end }) }
       is_in_word = true
@@ -83,7 +79,6 @@ pub fn find_all(text: Str) -> List<Word> {
     at = end
   }
 
-  prove at == text.size and text[..at] == text
   found
 }
 

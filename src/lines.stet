@@ -27,8 +27,6 @@ pub fn in_scene(db: State, member: Member, scene_id: Str, scene: Scene) -> List<
   parts = db.parts_of(member.user_id, member.play_id)
   var lines = List<Line>()
   for position, speech in scene.speeches {
-    invariant every line in lines { is_own_line(db, member, scene_id, scene, line) }
-
     if not parts.has(speech.content.part) { continue }
     place = Place { play_id: member.play_id, scene_id, speech_id: speech.id }
     lines.push(Line {

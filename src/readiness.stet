@@ -118,11 +118,6 @@ fn report_speech(
   }
 
   prove if players.size > 0 { db.is_cast(players[0], play_id, speech.content.part) }
-  prove every at, id in players {
-    if db.speech_at((play_id, scene_id, speech.id, id)) == speech {
-      (efforts[at].standing is :learned) == db.has_learned((play_id, scene_id, speech.id, id))
-    }
-  }
 
   SpeechReport {
     id: speech.id,

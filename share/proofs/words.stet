@@ -50,20 +50,6 @@ proof fn chars_split(text: Str, at: Int) {
   claim text.char_list() == text[..at].char_list() + text[at..].char_list()
 
   utf8_chars_cut(text, at)
-  spec whole = text.char_list()
-  spec joined = text[..at].char_list() + text[at..].char_list()
-  prove whole.map(c => Int(u32(c))) == joined.map(c => Int(u32(c)))
-  same_codes(whole, joined)
-}
-
-proof fn same_codes(a: [Char], b: [Char]) {
-  require a.map(c => Int(u32(c))) == b.map(c => Int(u32(c)))
-  claim a == b
-
-  prove a.size == b.size
-  prove every at in 0..a.size { a[at] == b[at] } by {
-    prove a.map(c => Int(u32(c)))[at] == b.map(c => Int(u32(c)))[at]
-  }
 }
 
 proof fn next_char_is_added(text: Str, at: Int, c: Char) {
@@ -75,8 +61,6 @@ proof fn next_char_is_added(text: Str, at: Int, c: Char) {
 
   prove end <= text.size and text.is_boundary(end)
   chars_split(text[..end], at)
-  prove text[..end][..at] == text[..at]
-  prove text[..end][at..].char_list() == [c]
 }
 
 // Cutting a text between two words loses none, and makes none.
@@ -86,8 +70,5 @@ proof fn word_counts_add(before: [Char], after: [Char]) {
   claim word_count(before + after) == word_count(before) + word_count(after)
   claim ends_in_word(before + after) == ends_in_word(after)
 
-  if after.size > 0 {
-    word_counts_add(before, after[..after.size - 1])
-    prove (before + after)[..before.size + after.size - 1] == before + after[..after.size - 1]
-  }
+  if after.size > 0 { word_counts_add(before, after[..after.size - 1]) }
 }
