@@ -72,6 +72,13 @@ export mutation set_cast(
 
 // Returns the play's id. Someone who is in the company already keeps his parts.
 export mutation join(user: User, edit db: State, code: Text) -> Text {
+  // The rules let anyone add himself to a company, since they can't see what he typed.
+  claim if succeeds {
+    db.plays.row(result)?.join_code == join_codes.tidy(code)
+      and db.company.has((result, user.id))
+      and db.company.differs_only_at(old db.company, (result, user.id))
+  }
+
   (play_id, _) = db.plays.find(it => it.join_code, join_codes.tidy(code))
     else fail calls.invalid("No play has that code. Check it with your director.", field: "code")
 
