@@ -33,23 +33,46 @@ There are two limits:
 - **Only the period after MR, MRS, MS, DR or ST is known to be part of a name,** and only when the rest of the name follows, in capitals and ended in one of the three ways. So `DR. Come in.` is said by DR. Any other name with a period in it, such as PROF. HIGGINS, needs a colon or a line to itself.
 
 ## What's proved
-These hold for every change that the server can make (src/rules.stet):
-- A speech is saved as learned only when its student's saved prompt was "none", and the attempt that's saved with it has the speech's words. It then stays learned until it's reset or cut, or he leaves the company.
+**Of every change that the server can make** (src/rules.stet):
+- A speech comes to count as learned only when its own student's saved prompt was "none", and the attempt that he saves has the speech's words. No edit or recasting makes it count, or brings back progress from before a reset.
+- It then stays learned until it's reset or cut, or he leaves the company.
 - Progress is saved only by its own student, in a part that he's cast in, and under the speech's current wording.
-- An edit resets each speech whose words or cue it changes, and no other. This takes it that no two speeches have the same id.
+- An edit resets each speech whose words or cue it changes, and no other. The cue is the one that he's shown, except that it counts as unchanged if the whole speech before still has the same words. However many edits there are, a speech's letters can't change without a reset.
 - Only its director changes a play or its script, or gives anyone a part.
+- A deleted play leaves nothing behind, and a cut speech leaves no progress.
 
-These are proved of the functions that decide them. That each is given the right rows, and that its answer is used and shown rightly, is only tested.
-- An attempt is turned away as out of date just when it was typed for another wording, or with another prompt.
-- A right attempt moves on to a later prompt, or with no prompt, makes the speech learned. A wrong one does neither.
-- Progress from before a reset is never reported as learned.
-- A scene is ready just when it has speeches, each has a player, and each of those has learned it.
-- The one function through which queries can read progress gives it only to its student and his director.
+**Of what the server answers,** from the saved script, casting and progress:
+- A student gets a speech's rehearsal screen just when he's cast in its part. It has the speech's cue, shows what his saved prompt shows, and says "learned" just when he has learned it.
+- His attempt is accepted just when he's cast, and it was typed for the current wording and prompt. It's right just when it has the speech's words. A right one moves him to the next prompt, or with no prompt makes the speech learned. A wrong one does neither.
+- A scene's report says that it's ready just when it has speeches, someone is cast in each, and everyone who is cast has learned his. Only the director gets a report.
+- Joining succeeds only with the play's current code.
+- Queries can reach a row of progress only through one function, which gives it only to its student and his director.
+
+**Of any text** (share/ and src/marking.stet):
+- Two texts have the same words just when they have the same letters, and no two letters touch in one and have a space between them in the other. So punctuation never makes them differ.
+- A cue is the last ten words of the speech before, or all of a shorter one. A scene's first speech has none.
+- Each prompt shows just the letters that its name says. After a success, either there's no prompt, or more letters are blanks and none has come back.
+- The marks cut the script and the attempt into pieces that spell out both. Each piece is marked right just when its two sides have the same words, and all are just when the attempt is right.
+- The function behind a director's warning lists just the speeches that her edit would reset.
+
+### Where the proofs stop
+- They take as given which characters are letters or apostrophes, and how capitals and accents are evened out (`is_letter`, `is_apostrophe` and `folded` in share/words.stet). Tests try every letter in both cases, and every punctuation mark.
+- They rely on Stet's store and its sign-in, and say nothing of a call that panics, which saves nothing.
+- They don't cover the page.
+
+## What's checked at run time
+- No two speeches in a scene have the same id. The proofs about resets rest on that, and it's checked on every edit.
+- A new release doesn't start on saved rows in which ids repeat, or progress has outlived its speech or is ahead of it. The proofs take it from there.
+- Only staff can set someone else's name.
 
 ## What's only tested
-The proofs take three things as given: when two texts have the same words (share/words.stet), which words make a cue (share/script.stet), and the lookup of a student's parts. Those are tested, the first on generated texts too, and runs of edits are compared with a plain model.
-
-The marks, what each prompt hides, the reading of pasted scripts, that outsiders see nothing of a play, and all of the page are only tested. So are races, lost replies and crashes. Generated scripts test that each pasted speech goes to its own part, and that no word is lost.
+- That an edit, a casting or a choice of prompt is accepted, and saves what was asked for. Runs of edits are compared with a plain model.
+- That lists of scenes and lines leave nothing out, and their counts, names and sticking points.
+- That the marks blame no more words than they have to.
+- That outsiders see nothing of a play, that only the director sees its code, and that no reply gives away a classmate's progress.
+- That a director can't leave her play.
+- The reading of pasted scripts. Generated scripts test that each speech goes to its own part, and that no word is lost.
+- All of the page, and races, lost replies and crashes.
 
 Nothing can tell whether a student has the script open beside him.
 
