@@ -30,6 +30,18 @@ test "a hyphen isn't marked, even beside a real mistake" {
   expect marked("Come tomorrow", "go to-morrow") == "[go>Come] tomorrow"
 }
 
+test "a hyphenated word that's typed as one isn't marked, whatever stands near it" {
+  expect marked("Speak to-night to me", "say tonight to me") == "[say>Speak] to-night to me"
+  expect marked("I am a-weary of it", "I aweary of it") == "I [-am] a-weary of it"
+  expect marked("A will-o'-the-wisp, my lord", "a willothewisp my liege")
+    == "A will-o'-the-wisp, my [liege>lord]"
+}
+
+test "a changed word is one mistake, even beside a word like it" {
+  expect marked("O that this too too solid flesh", "oh that this to too solid flesh")
+    == "[oh>O] that this [to>too] too solid flesh"
+}
+
 test "a wrong attempt shows a mistake, even if each of its words matches by itself" {
   // The stroke joins "=" to make "≠", which isn't a letter, but it counts as one when it's alone.
   expect marked("a =\u{338}", "a \u{338}") == "[a \u{338}>a =\u{338}]"
