@@ -73,6 +73,63 @@ test "one mistake is marked at its own word, and nothing else is" (
   expect marked(scripted.join(", "), typed.join(" ")) == expected.join(", ")
 }
 
+// Several of these are made of the others.
+table Sample | text: Str {
+  to         | "to"
+  too        | "too"
+  night      | "night"
+  tonight    | "to-night"
+  now        | "now"
+  here       | "here"
+  nowhere    | "nowhere"
+  ith        | "i'th'"
+  wisp       | "will-o'-the-wisp"
+}
+
+type Delivery = exact | run_together | spaced | dropped | after(Sample) | replaced(Sample)
+
+// The words that are wrong, in the script and the attempt together, and the marks that that takes.
+data Blame { words: Int = 0, marks: Int = 0 }
+
+fn Blame.add(edit self, scripted: Str, typed: Str) {
+  (in_script, in_typed) = (words.find_all(scripted).size, words.find_all(typed).size)
+  @words += in_script + in_typed
+  @marks += max(in_script, in_typed)
+}
+
+test "the marks never blame more than the student got wrong" (spoken: List<(Sample, Delivery)>) {
+  var attempt = "", deserved = Blame {}
+  for (sample, delivery) in spoken {
+    attempt.add(match delivery {
+      :exact => "{sample.text} "
+      :run_together => "{words.key(sample.text)} "
+      :spaced => "{sample.text.replace("-", " ").replace("'", " ")} "
+      :dropped => ""
+      :after(extra) => "{extra.text} {sample.text} "
+      :replaced(other) => "{other.text} "
+    })
+
+    match delivery {
+      :exact | :run_together | :spaced => {}
+      :dropped => deserved.add(sample.text, "")
+      :after(extra) => deserved.add("", extra.text)
+      :replaced(other) => deserved.add(sample.text, other.text)
+    }
+  }
+
+  var given = Blame {}
+  for piece in mark(spoken.map(((sample, _)) => sample.text).join(", "), attempt) {
+    match piece {
+      :right(_) => {}
+      :dropped(scripted) => given.add(scripted, "")
+      :added(typed) => given.add("", typed)
+      :changed(scripted, typed) => given.add(scripted, typed)
+    }
+  }
+
+  expect (given.words, given.marks) <= (deserved.words, deserved.marks)
+}
+
 const fragments: [Str] = ["to", "morrow", "To", "é", "a", " ", " ", ", ", "-", "'"]
 
 fn written(choices: [u8]) -> Text {
