@@ -68,7 +68,7 @@ There are two limits:
 ## What's only tested
 - That an edit, a casting or a choice of prompt is accepted, and saves what was asked for. Runs of edits are compared with a plain model.
 - That lists of scenes and lines leave nothing out, and their counts, names and sticking points.
-- That the marks blame no more words than they have to.
+- That the marks blame no more words than they have to. Generated attempts test that they never blame more than the student got wrong.
 - That outsiders see nothing of a play, that only the director sees its code, and that no reply gives away a classmate's progress.
 - That a director can't leave her play.
 - The reading of pasted scripts. Generated scripts test that each speech goes to its own part, and that no word is lost.

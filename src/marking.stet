@@ -1,5 +1,4 @@
 // Marks the words that an attempt dropped, added or changed.
-import diff
 import ../share/words
 import ../share/words { Word }
 
@@ -27,22 +26,20 @@ fn compare(speech: Str, attempt: Str) -> List<Piece> {
   if words.are_same(speech, attempt) { return [Piece { mark: :right(speech), typed: attempt }] }
 
   var pieces = List<Piece>(), script_done = 0, typed_done = 0
-  for slip in find_slips(speech, attempt) {
+  for pair in line_up(speech, attempt) {
     invariant 0 <= script_done <= speech.size and 0 <= typed_done <= attempt.size
     invariant are_fair(pieces, speech[..script_done], attempt[..typed_done])
     invariant pieces.any(it => it.mark is not :right(_)) or (script_done == 0 and typed_done == 0)
 
-    (scripted, typed) = (slip.scripted.within(speech), slip.typed.within(attempt))
-
-    // A long attempt's diff can miss words that match.
+    (scripted, typed) = (pair.scripted.within(speech), pair.typed.within(attempt))
     if words.are_same(scripted, typed) { continue }
-    between = judge(speech[script_done..slip.scripted.start], attempt[typed_done..slip.typed.start])
+    between = judge(speech[script_done..pair.scripted.start], attempt[typed_done..pair.typed.start])
     pieces.push(between)
 
     // This step saves a long search.
-    prove are_fair(pieces, speech[..slip.scripted.start], attempt[..slip.typed.start])
+    prove are_fair(pieces, speech[..pair.scripted.start], attempt[..pair.typed.start])
     pieces.push(judge(scripted, typed))
-    (script_done, typed_done) = (slip.scripted.end, slip.typed.end)
+    (script_done, typed_done) = (pair.scripted.end, pair.typed.end)
   }
 
   pieces.push(judge(speech[script_done..], attempt[typed_done..]))
@@ -90,86 +87,113 @@ fn judge(scripted: Str, typed: Str) -> Piece {
 // ## Lining the texts up
 // This only suggests where to cut them. A poor choice marks more than it has to, but never falsely.
 
-// The two words that make one mistake. One of them is empty if the other was dropped or added.
-data Slip { scripted: Word, typed: Word }
+// A stretch of each text. One of them is empty if the other was dropped or added.
+data Pair { scripted: Word, typed: Word }
 
-fn find_slips(speech: Str, attempt: Str) -> List<Slip> {
-  var marker = Marker { script: Side(speech), typed: Side(attempt) }
-  for change in diff.items(copy marker.script.keys, copy marker.typed.keys) {
-    :same(in_script, in_typed) = change else continue
-    marker.mark_differences(in_script, in_typed)
-    marker.accept(1, 1)
-  }
+// Pairs the words so that as few as possible are blamed. A diff wouldn't do, since one word may
+// match several, as "tomorrow" does "to-morrow".
+fn line_up(speech: Str, attempt: Str) -> List<Pair> {
+  (script, typed) = (tokens_of(speech), tokens_of(attempt))
 
-  marker.mark_differences(marker.script.keys.size, marker.typed.keys.size)
-  marker.slips
-}
-
-// One of the two texts. `next` is the first of its words that hasn't been marked.
-type Side { text: Text, words: List<Word>, keys: List<Text>, next: Int = 0 }
-
-fn Side.new(text: Str) -> Side {
-  found = words.find_all(text)
-  Side { text, keys: found.map(word => words.key(word.within(text))), words: found }
-}
-
-fn Side.upcoming(self, count: Int) -> Text {
-  Text(@text[@words[@next].start..@words[@next + count - 1].end])
-}
-
-fn Side.take_word(edit self) -> Word {
-  @next += 1
-  @words[@next - 1]
-}
-
-// The place just before the next word, for one that only the other side has.
-fn Side.no_word(self) -> Word {
-  start = @words.get(@next)?.start else @text.size
-  Word { start, end: start }
-}
-
-type Marker { script: Side, typed: Side, slips: List<Slip> = [] }
-
-// Marks the words that come before the next two that match, which are at these positions.
-fn Marker.mark_differences(edit self, script_end: Int, typed_end: Int) {
-  while @script.next < script_end or @typed.next < typed_end {
-    (script_left, typed_left) = (script_end - @script.next, typed_end - @typed.next)
-    if @respelling(script_left, typed_left) is some((script_count, typed_count)) {
-      @accept(script_count, typed_count)
-    } else if typed_left == 0 or (script_left > typed_left and @fits_better_after(1, 0)) {
-      @slips.push(Slip { scripted: @script.take_word(), typed: @typed.no_word() })
-    } else if script_left == 0 or (typed_left > script_left and @fits_better_after(0, 1)) {
-      @slips.push(Slip { scripted: @script.no_word(), typed: @typed.take_word() })
-    } else {
-      @slips.push(Slip { scripted: @script.take_word(), typed: @typed.take_word() })
+  // `costs[i * width + j]` is the least cost of what follows i scripted words and j typed ones.
+  width = typed.size + 1
+  var costs = List.filled((script.size + 1) * width, i32(0))
+  for i in reverse 0..=script.size {
+    for j in reverse 0..=typed.size {
+      if best_step(script[i..], typed[j..], costs[i * width + j..], width) is some(step) {
+        costs[i * width + j] = step.cost
+      }
     }
   }
+
+  var pairs = List<Pair>(), i = 0, j = 0
+  while best_step(script[i..], typed[j..], costs[i * width + j..], width) is some(step) {
+    pairs.push(Pair {
+      scripted: stretch(script[i..], step.scripted, speech),
+      typed: stretch(typed[j..], step.typed, attempt),
+    })
+
+    (i, j) = (i + step.scripted, j + step.typed)
+  }
+
+  pairs
 }
 
-// If one side's next word is several on the other, as "tomorrow" is in "to-morrow", returns how
-// many words that is on each side.
-fn Marker.respelling(self, script_left: Int, typed_left: Int) -> (Int, Int)? {
-  for (script_count, typed_count) in [(2, 1), (1, 2), (3, 1), (1, 3)] {
-    if script_count > script_left or typed_count > typed_left { continue }
-    if words.are_same(@script.upcoming(script_count), @typed.upcoming(typed_count)) {
-      return (script_count, typed_count)
-    }
+// How many words of each text the next pair takes, and the cost of that pair and all after it.
+data Step { scripted: Int, typed: Int, cost: i32 }
+
+// A changed word blames one in each text. The discounts only settle ties: first for one mark in
+// place of two, and then for pairing a misspelled word with the one that was meant.
+const word_cost = 100_000
+const changed_cost = 2 * word_cost - 100
+const misspelled_cost = changed_cost - 1
+
+// `costs` begins at the entry for these words. Returns none at the end of both texts.
+fn best_step(script: [Token], typed: [Token], costs: [i32], width: Int) -> Step? {
+  if script.is_empty() and typed.is_empty() { return none }
+  if typed.is_empty() { return step_of(1, 0, word_cost, costs, width) }
+  if script.is_empty() { return step_of(0, 1, word_cost, costs, width) }
+
+  pairing = if count_pieces(script, typed[0]) is some(count) {
+    step_of(count, 1, 0, costs, width)
+  } else if count_pieces(typed, script[0]) is some(count) {
+    step_of(1, count, 0, costs, width)
+  } else if script[0].key.first_bytes(2) == typed[0].key.first_bytes(2) {
+    step_of(1, 1, misspelled_cost, costs, width)
+  } else {
+    step_of(1, 1, changed_cost, costs, width)
+  }
+
+  pairing
+    .or_cheaper(step_of(1, 0, word_cost, costs, width))
+    .or_cheaper(step_of(0, 1, word_cost, costs, width))
+}
+
+fn step_of(scripted: Int, typed: Int, cost: i32, costs: [i32], width: Int) -> Step {
+  Step { scripted, typed, cost: cost + costs[scripted * width + typed] }
+}
+
+fn Step.or_cheaper(self, other: Step) -> Step {
+  if other.cost < @cost { other } else { self }
+}
+
+data Token { word: Word, key: Text, follows_space: Bool, has_apostrophe: Bool }
+
+// Lining up takes time for every two words, and no other change is saved meanwhile. The longest
+// speech has about 900 in real prose, and any words past this many share one mark.
+const max_lined_up = 1_200
+
+fn tokens_of(text: Str) -> List<Token> {
+  var tokens = List<Token>()
+  for word in words.find_all(text) {
+    if tokens.size == max_lined_up { break }
+    gap = text[(tokens.last()?.word.end else 0)..word.start]
+    tokens.push(Token {
+      word,
+      key: words.key(word.within(text)),
+      follows_space: gap.char_list().any(c => c.is_space()),
+      has_apostrophe: word.within(text).char_list().any(words.joins_letters),
+    })
+  }
+
+  tokens
+}
+
+// If the first few of these words spell `whole`, returns how many they are. A space can part them
+// only if `whole` has an apostrophe for it to stand for.
+fn count_pieces(pieces: [Token], whole: Token) -> Int? {
+  var rest: [u8] = whole.key.bytes
+  for at, piece in pieces {
+    if at > 0 and piece.follows_space and not whole.has_apostrophe { return none }
+    rest = try rest.strip_prefix(piece.key)
+    if rest.is_empty() { return at + 1 }
   }
 
   none
 }
 
-// Whether skipping these words would pair a misspelled word with the one that was meant.
-fn Marker.fits_better_after(self, script_skip: Int, typed_skip: Int) -> Bool {
-  not @begin_alike(0, 0) and @begin_alike(script_skip, typed_skip)
-}
-
-fn Marker.begin_alike(self, script_skip: Int, typed_skip: Int) -> Bool {
-  @script.keys[@script.next + script_skip].first_bytes(2)
-    == @typed.keys[@typed.next + typed_skip].first_bytes(2)
-}
-
-fn Marker.accept(edit self, script_count: Int, typed_count: Int) {
-  @script.next += script_count
-  @typed.next += typed_count
+// The first `count` of a text's remaining words, or for none, the place just before them.
+fn stretch(remaining: [Token], count: Int, text: Str) -> Word {
+  start = remaining.first()?.word.start else text.size
+  Word { start, end: if count == 0 { start } else { remaining[count - 1].word.end } }
 }

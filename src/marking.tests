@@ -47,6 +47,11 @@ test "a wrong attempt shows a mistake, even if each of its words matches by itse
   expect marked("a =\u{338}", "a \u{338}") == "[a \u{338}>a =\u{338}]"
 }
 
+test "words past the first 1,200 share one mark" {
+  start = "a ".repeat(1_199)
+  expect marked("{start}b c d", "{start}x y d") == "{start}[x>b][ y d> c d]"
+}
+
 type Mistake = dropped | added | changed
 
 // The proofs would let the marks blame the whole speech for one slip.
