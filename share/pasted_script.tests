@@ -72,6 +72,17 @@ test "a name and round brackets inside a long direction don't start a speech" {
   ]
 }
 
+test "a direction isn't spoken if it holds another, or a line that looks like a heading" {
+  direction = each("sits [slowly] by the stove", "Enter RANK and\nMRS. LINDE. They sit.")
+  expect read("HELMER: Well? [{direction}] Go on.")
+    == [Content { part: "HELMER", text: "Well? Go on.", direction: direction.replace("\n", " ") }]
+}
+
+test "a bracket that's left open doesn't take the words before the next direction" {
+  expect read("HELMER: Well? [sits\nGo on. [Exit]")
+    == [Content { part: "HELMER", text: "Well? [sits\nGo on.", direction: "Exit" }]
+}
+
 test "a bracket that's left open doesn't swallow the next speech" {
   unclosed = each("Well? [sits", "Well?\nRANK [sits", "Well?\nRANK (sits")
   pasted = "HELMER: {unclosed}\nNORA{each("", " [aside]", " (aside)")}: Oh :) [Exit]"
