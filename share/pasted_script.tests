@@ -241,3 +241,24 @@ test "a paste keeps each of its words once, or is refused with a reason" (scraps
   kept = contents.map(it => "{it.part} {it.direction} {it.text}").join(" ")
   expect sorted_words(kept) == sorted_words(pasted)
 }
+
+type FewScraps = List<Scrap> where it.size <= 20
+
+test "whatever is in a pair of square brackets is a direction, wherever it stands" (
+  scraps: FewScraps,
+) {
+  paired = scraps.filter(scrap => scrap is not :open_square | :close_square)
+  inside = "sits" + each(" ", "\n", "\nNORA") + paired.map(scrap => scrap.printed).join("")
+  pasted = each(
+    "[…]\nHELMER: Well? Go on.",
+    "HELMER […]: Well? Go on.",
+    "HELMER. […] Well? Go on.",
+    "HELMER: Well? […] Go on.",
+    "HELMER\nWell? Go on.\n[…]",
+  )
+
+  expect read(pasted.replace("…", inside) + "\nNORA: Yes.") == [
+    Content { part: "HELMER", text: "Well? Go on.", direction: unicode.words(inside).join(" ") },
+    Content { part: "NORA", text: "Yes." },
+  ]
+}
