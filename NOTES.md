@@ -47,7 +47,8 @@ Each says what the app does today.
 - Mistakes are marked word by word in a speech's first 1,200 words. Any after that share one mark.
 - Changing only a speech's capitals, punctuation, stage direction or part resets nothing. Nor does a new speaker for its cue.
 - A stage direction isn't learned, and isn't part of a cue.
-- A pasted heading can have several directions. Each can run over lines, but not into a line that begins like another heading.
+- A pasted heading can have several directions. Each can run over lines, but one in round brackets can't run into a line that begins like another heading.
+- A pasted square bracket that has no partner is just punctuation.
 - A part is known by its name, in capitals. Students can share a part or have several, and the director can take one.
 - Progress belongs to the student. He has it back if he's recast in a part, and loses it if he leaves or is removed.
 - Someone who is removed can join again until the director replaces the code.

@@ -36,29 +36,40 @@ pub fn read(pasted: Str) -> List<Content> {
   sections.map(to_content)
 }
 
-// Cuts the text before each line that may be a heading. So a heading's direction can run over
-// several lines, but one that's left open can't swallow the next speech.
+// Cuts the text before each line that may be a heading, unless it's in square brackets. So a
+// direction can run over several lines, but one that's left open can't swallow the next speech.
 fn split_passages(pasted: Str) -> List<Text> {
-  lines = pasted.lines()
-  var passages: List<Text> = [""]
-  for at, line in lines {
-    may_be_heading = with_plain_heading(line) is not none
-      or (name_before_bracket(line) is not none
-        and not is_in_direction(passages[passages.size - 1], lines[at..]))
+  text = pasted.lines().join("\n")
+  directions = find_directions(text)
+  var passages: List<Text> = [""], at = 0
+  for line in text.split('\n') {
+    may_be_heading = with_plain_heading(line) is not none or name_before_bracket(line) is not none
+    if may_be_heading and not directions.any(it => it.opening < at <= it.closing) {
+      passages.push("")
+    }
 
-    if may_be_heading { passages.push("") }
     passages[passages.size - 1].add("{line}\n")
+    at += line.size + 1
   }
 
   passages
 }
 
-// Whether a square bracket is open at the end of `before`, and is closed in the lines after it.
-fn is_in_direction(before: Str, after: [Str]) -> Bool {
-  before.cut_last('[').1 is some(opened)
-    and not opened.has(']')
-    and after.first_where(line => line.has('[') or line.has(']')) is some(next)
-    and next.cut('[').0.has(']')
+// Where a pair of square brackets stands, in bytes.
+data Brackets { opening: Int, closing: Int }
+
+// The outermost pairs, in order. A bracket with no partner is just punctuation.
+fn find_directions(text: Str) -> List<Brackets> {
+  var found = List<Brackets>(), unclosed = List<Int>()
+  for at, byte in text.bytes {
+    if byte == '[' { unclosed.push(at) }
+    if byte == ']' and unclosed.pop() is some(opening) {
+      found.truncate(found.partition_point(earlier => earlier.opening < opening))
+      found.push(Brackets { opening, closing: at })
+    }
+  }
+
+  found
 }
 
 // The period is tried last, since a name such as "PROF. HIGGINS" has one.
@@ -170,14 +181,12 @@ fn to_content(section: Section) -> Content {
 
 // Returns what's outside square brackets, and what's in each pair.
 fn split_directions(body: Str) -> (Text, List<Text>) {
-  var spoken = "", directions = List<Text>(), rest = body
-  loop {
-    (before, some(opened)) = rest.cut('[') else break
-    (inside, some(after)) = opened.cut(']') else break
-    spoken.add("{before} ")
-    directions.push(unicode.words(inside).join(" "))
-    rest = after
+  var spoken = "", directions = List<Text>(), done = 0
+  for pair in find_directions(body) {
+    spoken.add("{body[done..pair.opening]} ")
+    directions.push(unicode.words(body[pair.opening + 1..pair.closing]).join(" "))
+    done = pair.closing + 1
   }
 
-  (spoken + rest, directions)
+  (spoken + body[done..], directions)
 }
