@@ -4,6 +4,16 @@ test "a name can end with a colon, a period or its line" {
   expect read("MRS. MALAPROP{each(": ", ".\n")}Sir!")[0].part == "MRS. MALAPROP"
 }
 
+test "a name can have a sign in it, or characters that only look ordinary" {
+  name = each("GUARD #1", "NORA & RANK", "RENE\u{301}E", "FIRST\u{a0}WITCH", "NORA\u{a0}")
+  expect read("HELMER: Well?\n{name}: Halt!").map(it => Text(it.text)) == ["Well?", "Halt!"]
+}
+
+test "a line of shouted words isn't a name" {
+  verse = "Stay.\n{each("NO, NO.", "HELP!", "WHO?", "GO; NOW: go.")}\nWell."
+  expect read("OBERON: {verse}").map(it => Text(it.text)) == [verse]
+}
+
 test "a colon or a period in the verse doesn't start a speech" {
   verse = "Stay.\nTarry, rash wanton: am not I thy lord?\nO. Well."
   expect read("OBERON: {verse}\n\n2ND FAIRY: NO.").map(it => Text(it.text)) == [verse, "NO."]
