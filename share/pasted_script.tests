@@ -150,6 +150,9 @@ table Name          | printed: Str      | can_end_at_period: Bool {
   title_within      | "OLD MR. EKDAL"   | true
   two_titles        | "MRS. ST. JOHN"   | true
   title_and_initial | "MR. J. SMITH"    | false
+  hashed            | "GUARD #1"        | true
+  together          | "NORA & RANK"     | true
+  slashed           | "NORA/RANK"       | true
 }
 
 table Aside  | printed: Str                  | direction: Str {
@@ -216,6 +219,40 @@ test "every form of heading starts a speech, whether or not it's the first" {
         expect_read_back(Body.all.map(body => Printed { name, aside, ending, body }), true)
       }
     }
+  }
+}
+
+// The ways in which a word processor or a PDF changes text, without changing how it looks.
+type Typesetting =
+  | loose_accents
+  | hard_spaces
+  | thin_spaces
+  | hard_hyphens
+  | turned_quotes
+  | hidden_marks
+
+fn Typesetting.apply(self, text: Str) -> Text {
+  match self {
+    :loose_accents => unicode.nfd(text)
+    :hard_spaces => text.replace(" ", "\u{a0}").replace(":", "\u{a0}:")
+    :thin_spaces => text.replace(" ", "\u{202f}").replace(":", "\u{202f}:")
+    :hard_hyphens => text.replace("-", "\u{2011}")
+    :turned_quotes => text.replace("’", "‘")
+    :hidden_marks => "\u{feff}" + text.replace("\n", "\n\u{200b}")
+  }
+}
+
+test "a script is read the same, however it was typeset" (
+  speeches: List<Printed>,
+  typesetting: Typesetting,
+) {
+  plain = speeches.map(speech => speech.text()).join("")
+  (expected, contents) = (read(plain), read(typesetting.apply(plain)))
+  expect contents.size == expected.size
+  for at, content in contents {
+    expect words.are_same(content.part, expected[at].part)
+    expect words.are_same(content.text, expected[at].text)
+    expect words.are_same(content.direction, expected[at].direction)
   }
 }
 
