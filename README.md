@@ -26,7 +26,7 @@ A speech begins on a new line, with its part's name in capitals. The name is end
     MRS. LINDE. How do you do, Nora?
     DR. RANK [going]. Good night.
 
-A name has at least two capitals, and up to 40 characters. Any other line goes on with the speech before it. What's in square brackets is a direction wherever it stands, and a speech's directions are kept in order.
+A name has at least two capitals, and up to 40 characters. It may also have digits, spaces, hyphens, apostrophes and the signs #, & and /, but no comma and no small letter. Any other line goes on with the speech before it. What's in square brackets is a direction wherever it stands, and a speech's directions are kept in order.
 
 There are two limits:
 - **Round brackets make a direction only between a name and its colon, period or end of line.** Anywhere else they're spoken, as in `HELMER: I know (and so do you) the sum.`

@@ -141,25 +141,28 @@ fn cut_at_period(line: Str) -> (Str, Str?) {
 
 fn ends_with_title(text: Str) -> Bool {
   before_period = text.strip_suffix(".") else return false
-  (_, word) =
-    unicode.split_suffix_where(before_period, c => not c.is_space() and c is not '.' | '-')
-  word is "MR" | "MRS" | "MS" | "DR" | "ST"
+  unicode.split_suffix_where(before_period, words.is_letter).1 is "MR" | "MRS" | "MS" | "DR" | "ST"
 }
 
-fn to_part(name: Str) -> PartName? {
-  if is_name(name) { PartName.of(name.trim()) } else { none }
+// Invisible marks are left out, or they'd make a second part that looks like the first.
+fn to_part(printed: Str) -> PartName? {
+  name = unicode.split_where(printed, unicode.is_default_ignorable).join("")
+  if is_name(name) { PartName.of(unicode.trim(name)) } else { none }
 }
 
-// One capital isn't enough, or a line that begins "O." or "I:" would start a speech. Printers
-// often follow a title with a no-break space, so a name may have one there.
+// One capital isn't enough, or a line that begins "O." or "I:" would start a speech.
 fn is_name(text: Str) -> Bool {
   chars = text.char_list()
-  chars.count(unicode.is_upper) > 1
-    and not text.ends_with(".")
-    and chars.all(
-      c => unicode.is_upper(c) or c is '0'..='9' | ' ' | '\u{a0}' | '.' | '-' | '\'' | '’'
-    )
-    and text.split_text("\u{a0}")[..text.count("\u{a0}")].all(ends_with_title)
+  chars.count(unicode.is_upper) > 1 and not text.ends_with(".") and chars.all(may_be_in_name)
+}
+
+// A comma isn't allowed, or "NO, NO." would start a speech.
+fn may_be_in_name(c: Char) -> Bool {
+  unicode.is_upper(c)
+    or unicode.mark_category(c) is not none
+    or c.is_space()
+    or words.joins_letters(c)
+    or c is '0'..='9' | '.' | '-' | '\u{2010}' | '\u{2011}' | '#' | '&' | '/'
 }
 
 fn to_content(section: Section) -> Content {
