@@ -18,6 +18,16 @@ test "nobody has to type an invisible character that was pasted into the script"
   expect are_same("moon\u{feff}light", each("moonlight", "moon light"))
 }
 
+test "nobody has to type a musical note or a keycap" {
+  expect are_same("La \u{1d15f} la", "la la") and are_same("Press 1\u{fe0f}\u{20e3}", "press 1")
+}
+
+test "a Roman numeral or a fraction is a word, and can be typed with ordinary keys" {
+  expect not are_same("Henry Ⅷ", each("Henry", "Henry Ⅴ"))
+  expect not are_same("1½ pints", each("1 pints", "1¾ pints"))
+  expect are_same("Henry Ⅷ", "henry viii") and are_same("1½ pints", "1 1/2 pints")
+}
+
 test "every letter counts, and so does where the words are parted" {
   expect not are_same("to be or not", each("to be or", "to be or not to", "be to or not", ""))
   expect not are_same("now here", each("nowhere", "no where", "no-where"))
