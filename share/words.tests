@@ -40,7 +40,7 @@ test "a Turkish i matches its capital, which may or may not have a dot" {
   expect are_same("Işık", each("ışık", "IŞIK"))
 }
 
-// The proofs take `folded` and `is_letter` as given, so these two try them on every character.
+// The proofs take `folded` and `is_letter` as given, so these tests try them on every character.
 fn all_chars() -> List<Char> {
   var chars = List<Char>()
   for code in 0..0x11_0000 {
@@ -66,6 +66,24 @@ test "no punctuation or invisible mark has to be typed, or parts a word" {
   for c in all_chars() {
     if unicode.category(c).label.starts_with("P") or unicode.is_default_ignorable(c) {
       expect not is_letter(c) and are_same("{c}to{c}day{c} I", "today I")
+    }
+  }
+}
+
+test "a character has to be typed just when the prompts hide it" {
+  set_time_limit(2m)
+  for c in all_chars() {
+    if unicode.category(c) is :unassigned | :private_use { continue }
+    expect are_same("{c}", "") == not is_letter(c)
+  }
+}
+
+test "each numeral and fraction has to be typed, and may be spelled out" {
+  set_time_limit(2m)
+  for c in all_chars().filter(it => unicode.category(it).label.starts_with("N")) {
+    spelled = unicode.nfkd("{c}").replace("\u{2044}", "/")
+    if unicode.category(c) is :letter_number or spelled.has('/') {
+      expect not are_same("No. {c}", "No.") and are_same("No. {c}", "No. {spelled}")
     }
   }
 }
