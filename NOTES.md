@@ -38,6 +38,7 @@ Each says what the app does today.
 - A later mistake doesn't undo "learned".
 - Changing a speech back doesn't restore progress. Each change is a reset.
 - Accents count, so "beloved" isn't "belovèd". The dot on an i doesn't, since capitals lose or add it in Turkish.
+- A Roman numeral or a fraction is a word, and can be typed with ordinary keys, as in "VIII" or "1 1/2".
 - A student may read the script. "No prompt" means that the rehearsal screen showed none.
 - There are five prompts: the full text, every other word, initials, blanks, and none. A short speech skips any that would look the same as the last.
 - A mistake leaves the prompt as it was. A student can also choose any prompt, which clears what he has typed.

@@ -56,7 +56,7 @@ There are two limits:
 - The function behind a director's warning lists just the speeches that her edit would reset.
 
 ### Where the proofs stop
-- They take as given which characters are letters or apostrophes, and how capitals and accents are evened out (`is_letter`, `is_apostrophe` and `folded` in share/words.stet). Tests try every letter in both cases, and every punctuation mark.
+- They take as given which characters are letters or apostrophes, and how capitals and accents are evened out (`is_letter`, `is_apostrophe` and `folded` in share/words.stet). Tests try every letter in both cases, every numeral and every punctuation mark, and that a character has to be typed just when the prompts hide it.
 - They rely on Stet's store and its sign-in, and say nothing of a call that panics, which saves nothing.
 - They don't cover the page.
 

@@ -12,12 +12,21 @@ pub fn Word.within(self, text: Str) -> Str {
   text[@start..@end]
 }
 
-// Digits and accents count as letters. Unicode also counts one of the apostrophes, and some
-// invisible marks that no student could type.
+// Digits, numerals and accents count as letters. Unicode also counts one of the apostrophes, and
+// some invisible marks that no student could type. Saved speeches have to pass `has_any`, so a
+// character that counts can't be taken out of this.
 pub fn is_letter(c: Char) -> Bool {
   not is_apostrophe(c)
     and not unicode.is_default_ignorable(c)
-    and (unicode.is_letter(c) or unicode.is_digit(c) or unicode.mark_category(c) is not none)
+    and (unicode.is_letter(c)
+      or unicode.is_digit(c)
+      or is_numeral(c)
+      or unicode.mark_category(c) is not none)
+}
+
+// Such as Ⅷ or ½. A raised figure isn't one, since in a script it usually points to a footnote.
+fn is_numeral(c: Char) -> Bool {
+  c >= '¼' and (c is '¼'..='¾' | '⅐'..='⅟' | '↉' or unicode.category(c) is :letter_number)
 }
 
 fn is_apostrophe(c: Char) -> Bool { c is '\'' | '’' | '‘' | 'ʼ' }
@@ -135,10 +144,28 @@ pub fn are_same(a: Str, b: Str) -> Bool {
 
 // A text's characters, with no capitals, and with each accent written in one way.
 fn folded(text: Str) -> List<Char> {
-  lowered = unicode.fold_full(unicode.nfd(text))
+  lowered = unicode.fold_full(unicode.nfd(as_typed(text)))
 
   // Turkish pairs I with ı and İ with i, so the dot on an i can't count.
   unicode.nfc(lowered.replace("ı", "i").replace("i\u{307}", "i")).char_list()
+}
+
+// The text as a keyboard would have it. A hyphen lets "1½" be typed with a space or without.
+fn as_typed(text: Str) -> Text {
+  var typed = ""
+  without_keycaps = text.replace("\u{fe0f}\u{20e3}", "")
+  for c in without_keycaps.chars {
+    if is_numeral(c) {
+      typed.add("-{unicode.nfkd("{c}")}-")
+    } else if c is '\u{2adc}' | '\u{1d15e}'..='\u{1d164}' | '\u{1d1bb}'..='\u{1d1c0}' {
+      // Unicode would take these symbols apart, and leave a piece that counts as an accent.
+      typed.push('-')
+    } else {
+      typed.push_char(c)
+    }
+  }
+
+  typed
 }
 
 pub spec fn letters_of(text: Str) -> [Char] { folded(text).filter(is_letter) }
