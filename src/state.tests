@@ -1,5 +1,6 @@
 // These tests break each rule in `State.rules` on purpose. The mutations never do, so nothing else
 // would notice if a rule were weakened or removed.
+import sim
 import ../share/prompts { Prompt }
 import ./progress { Wording }
 
@@ -162,4 +163,17 @@ test "rows aren't valid if two speeches have the same id" {
   var rows = sample_state()
   _ = rows.scenes.update(("play", "scene"), scene => { scene.speeches[1].id = "first" })
   expect not rows.has_valid_rows()
+}
+
+test "a new release's check doesn't copy a scene for each row of progress" {
+  var rows = sample_state()
+  _ = rows.scenes.update(("play", "scene"), scene => {
+    scene.speeches[0].content.text = "a".repeat(4_000)
+  })
+
+  for n in 0..100 {
+    rows.progress.put(("play", "scene", "second", "{n}"), practiced(:half))
+  }
+
+  expect sim.bytes_allocated(() => { expect rows.has_valid_rows() }) < 100 * 4_000
 }
