@@ -72,6 +72,7 @@ There are two limits:
 - That outsiders see nothing of a play, that only the director sees its code, and that no reply gives away a classmate's progress.
 - That a director can't leave her play.
 - The reading of pasted scripts. Generated scripts test that each speech goes to its own part, and that no word is lost.
+- That a change doesn't slow down with the scenes that it leaves alone. The test goes by the memory that each asks for.
 - All of the page, and races, lost replies and crashes.
 
 Nothing can tell whether a student has the script open beside him.

@@ -99,6 +99,14 @@ pub fn Member.scene(self, db: State, scene_id: Str) -> Scene {
   db.scenes.get((@play_id, scene_id)) else fail calls.not_found("That scene has been cut.")
 }
 
+// This copies no scene, so a change can afford it.
+pub fn Member.is_in_script(self, db: State, part: Str) -> Bool {
+  @play(db).scene_ids.any(id => {
+    db.scenes.read((@play_id, id), scene => scene.speeches.any(it => it.content.part == part))
+      else panic("a play lists only its scenes")
+  })
+}
+
 pub fn position_of(speeches: [Speech], speech_id: Str) -> Size {
   speeches.find_where(speech => speech.id == speech_id)
     else fail calls.not_found("That speech has been cut.")

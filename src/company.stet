@@ -49,6 +49,11 @@ fn parts_in(db: State, member: Member) -> List<Part> {
   parts.values()
 }
 
+// Whether `parts_in` has this part, without counting the words of the whole play.
+fn is_listed(db: State, member: Member, part: Str) -> Bool {
+  member.is_in_script(db, part) or member.company(db).any((_, it) => it.parts.has(part))
+}
+
 // Several students may share a part, and one may have several parts.
 export mutation set_cast(
   user: User,
@@ -61,7 +66,7 @@ export mutation set_cast(
   director = access.director(db, user, play_id)
   var membership = db.company.get((play_id, player_id))
     else fail calls.invalid("That student has left the company.")
-  if is_cast and not parts_in(db, director.member).any(it => it.name == part) {
+  if is_cast and not is_listed(db, director.member, part) {
     fail calls.invalid("That part is no longer in the script.")
   }
 

@@ -51,6 +51,17 @@ test "a scene takes 500 speeches, and no more" {
   })
 }
 
+test "a part whose speeches are all cut can be cast for as long as anyone has it" {
+  with_server(() => {
+    stage = staged()
+    for at in [2, 0] { stage.cut(at) }
+    stage.troupe.cast("Ann", "OBERON")
+    for name in ["Ann", "Bo"] { stage.troupe.cast(name, "OBERON", is_cast: false) }
+    expect stage.troupe.cast("Ann", "OBERON") fails e
+      and e.message == "That part is no longer in the script."
+  })
+}
+
 test "only someone in the company is cast, and only in a part that's in the script" {
   with_server(() => {
     troupe = staged().troupe

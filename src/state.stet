@@ -119,8 +119,13 @@ fn State.find_speech(self, key: ProgressKey) -> Speech? {
   claim result == @speech_at(key)
 
   (play_id, scene_id, speech_id, _) = key
-  speeches = (try @scenes.get((play_id, scene_id))).speeches
-  speeches[try speeches.find_where(speech => speech.id == speech_id)]
+
+  // The rules call this for each row of progress, so it mustn't copy the scene, as `get` would.
+  try @scenes.read((play_id, scene_id), scene => scene.find_speech(speech_id))
+}
+
+fn Scene.find_speech(self, id: Str) -> Speech? {
+  @speeches[try @speeches.find_where(speech => speech.id == id)]
 }
 
 pub fn State.progress_row(self, key: ProgressKey) -> Private<Progress>? { @progress.get(key) }
