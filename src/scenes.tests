@@ -55,6 +55,30 @@ test "a rewrite says whose progress it will reset, and resets just that" with sc
   })
 }
 
+test "a stray click beside a dialog doesn't throw away what's typed in it"
+    with scenarios, test_tabs {
+  with_server(() => {
+    tab = open_editor(staged())
+    for button in each(
+      ["Edit {tarry}", "Rewrite"],
+      ["Edit {tarry}", "Add a speech before"],
+      ["Paste several"],
+      ["Play options", "Rename the play"],
+    ) {
+      tab.click(button)
+    }
+
+    field = css("dialog textarea, dialog input[required]")
+    tab.type(field, "An hour's work")
+    tab.point_at(css("dialog"), -20.0, -20.0)
+    tab.pointer_down()
+    tab.pointer_up()
+    expect tab.count(field) == 1 and tab.value(field) == "An hour's work"
+    tab.click("Cancel")
+    expect tab.count(field) == 0
+  })
+}
+
 test "a cut says whose cue it changes, and a student's copy follows it" with scenarios, test_tabs {
   with_server(() => {
     stage = staged()
