@@ -53,6 +53,7 @@ Each says what the app does today.
 - A part is known by its name, in capitals. Students can share a part or have several, and the director can take one.
 - Progress belongs to the student. He has it back if he's recast in a part, and loses it if he leaves or is removed.
 - Someone who is removed can join again until the director replaces the code.
+- A click beside a dialog that has a form does nothing. Cancel and Escape close it, and drop what was typed.
 - A cut can't be undone.
 - A sticking point is a speech that a student has missed at least twice and hasn't learned. The director sees the worst five.
 - A play has up to 100 scenes, a scene up to 500 speeches, and a speech up to 4,000 characters.

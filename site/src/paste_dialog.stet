@@ -24,7 +24,7 @@ pub view PasteDialog(play_id: Text, scene_id: Text, on.close) {
   var pasted = ""
   live reading = Reading(@pasted)
 
-  <dialog.Dialog class="roomy" aria-label="Paste speeches" on.close={on.close()}>
+  <dialog.AlertDialog class="roomy" aria-label="Paste speeches" on.close={on.close()}>
     <h2>"Paste speeches"</h2>
     <form
       on.submit={
@@ -66,5 +66,5 @@ pub view PasteDialog(play_id: Text, scene_id: Text, on.close) {
         </button>
       </footer>
     </form>
-  </dialog.Dialog>
+  </dialog.AlertDialog>
 }

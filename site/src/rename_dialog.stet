@@ -8,7 +8,7 @@ import ./layout { Field }
 pub view RenameDialog(play_id: Text, scene_id: Text? = none, title: Title, on.close) {
   var draft = Draft.of(title)
 
-  <dialog.Dialog aria-label="Rename" on.close={on.close()}>
+  <dialog.AlertDialog aria-label="Rename" on.close={on.close()}>
     <form
       edits={edit @draft}
       key={scene_id else play_id}
@@ -27,5 +27,5 @@ pub view RenameDialog(play_id: Text, scene_id: Text? = none, title: Title, on.cl
         <button class="primary">"Save"</button>
       </footer>
     </form>
-  </dialog.Dialog>
+  </dialog.AlertDialog>
 }

@@ -108,12 +108,12 @@ view SpeechRow(bench: Workbench, speech: Speech) {
   </div>
   if @open_form is some(open_form) {
     heading = if open_form is :rewrite { "Rewrite the speech" } else { "Add a speech" }
-    <dialog.Dialog class="roomy" aria-label={heading} on.close={@open_form = none}>
+    <dialog.AlertDialog class="roomy" aria-label={heading} on.close={@open_form = none}>
       <h2>{heading}</h2>
       match open_form {
         :rewrite => <RewriteForm bench={bench} speech={speech} on.close={@open_form = none}/>
         :insert => <NewSpeechForm bench={bench} next_id={speech.id} on.close={@open_form = none}/>
       }
-    </dialog.Dialog>
+    </dialog.AlertDialog>
   }
 }
