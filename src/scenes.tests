@@ -55,6 +55,19 @@ test "a rewrite says whose progress it will reset, and resets just that" with sc
   })
 }
 
+test "new words aren't called harmless while the part is blank" with scenarios, test_tabs {
+  with_server(() => {
+    stage = staged()
+    stage.learn_all()
+    tab = open_editor(stage)
+    tab.click("Edit {tarry}")
+    tab.click("Rewrite")
+    tab.type(css("dialog [role=combobox]"), "")
+    tab.type(css("dialog textarea"), "Stay!")
+    expect not tab.is_visible("Nobody loses any progress by this.")
+  })
+}
+
 test "a stray click beside a dialog doesn't throw away what's typed in it"
     with scenarios, test_tabs {
   with_server(() => {
