@@ -68,6 +68,28 @@ test "new words aren't called harmless while the part is blank" with scenarios, 
   })
 }
 
+test "a rewrite is called harmless just when it can be saved, and resets nobody"
+    with scenarios, test_tabs {
+  with_server(() => {
+    stage = staged()
+    stage.learn_all()
+    tab = open_editor(stage)
+    tab.click("Edit {tarry}")
+    tab.click("Rewrite")
+    for part in ["PUCK", ""] {
+      for direction in ["Aside", "a".repeat(201)] {
+        for text in [tarry.upper_ascii(), "Stay!", "…", "a".repeat(4_001)] {
+          tab.type(css("dialog [role=combobox]"), part)
+          tab.type(css("dialog input[placeholder^=Optional]"), direction)
+          tab.type(css("dialog textarea"), text)
+          expect tab.is_visible("Nobody loses any progress by this.")
+            == (part == "PUCK" and direction == "Aside" and text == tarry.upper_ascii())
+        }
+      }
+    }
+  })
+}
+
 test "a stray click beside a dialog doesn't throw away what's typed in it"
     with scenarios, test_tabs {
   with_server(() => {
