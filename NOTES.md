@@ -3,9 +3,12 @@
 ## Open questions
 Each says what the app does today.
 
-- **Should changing "now here" to "now-here", and later to "nowhere", reset a speech?** It doesn't, since each edit changes only punctuation, though one edit that did both would. So a speech can stay learned while its spaces move. Its letters can't change without a reset.
-- **Should `NORA [aside] Oh!` start a speech?** It doesn't, since no colon, period or end of line follows the direction. The line goes on with the speech before.
-- **Is `NORA. NO [stamping].` a speech or a heading?** It's a heading, for a part called NORA. NO, just as `NORA. NO.` is. Neither can be told from PROF. HIGGINS on a line to himself. A colon after NORA settles it.
+- **Should one account's use of the server be limited?** It isn't, and anyone can make an account. He can start plays of 200 MB each until memory is full, and then nobody's progress is saved. Each edit writes its whole scene again, so a run of edits to the longest scene adds some 100 MB a second to the store's log. Before the app is open to strangers, it needs invitations (share/joining.stet), or a quota of text and of calls for each account.
+- **Should signs that change what's said count as words?** They don't, so changing "£5" to "$5", "1.5" to "15" or "we'll" to "well" resets nothing. "Tom & Jerry" is learned by typing "Tom Jerry", and "Tom and Jerry" is marked wrong. If they counted, students would have to type them, and some punctuation would then matter.
+- **Should changing "now here" to "now-here", and later to "nowhere", reset a speech?** It doesn't, since each edit changes only punctuation, though one edit that did both would. So a speech can stay learned while its spaces move. Its letters can't change without a reset. The other choice is to reset whenever words are joined or parted, which "to-morrow" to "tomorrow" would then do too.
+- **Should a student have to see a rewrite before he can choose a prompt for it?** He doesn't. If his click on a prompt arrives just after the rewrite, he's told that the speech has changed but isn't shown how, and his director no longer sees it as "Changed". It isn't learned. The other choice is to refuse that click, as a late attempt is refused.
+- **Should `NORA [aside] Oh!`, `NORA, RANK: Oh!` or `McDUFF: Oh!` start a speech?** They don't, since the first has no colon, period or end of line after its direction, and the others aren't names by README.md. The line goes on with the speech before, name and all, which only the preview shows. Reading them as headings would also catch some spoken lines, such as "NO, NO."
+- **Is `NORA. NO [stamping].` a speech or a heading?** It's a heading, for a part called NORA. NO, just as `NORA. NO.` is. Likewise `NORA. I` on a line that wraps there, and `NORA. 10:30, I think.`, make parts called NORA. I and NORA. 10. They have the form of PROF. HIGGINS with a colon or a line to himself. A colon after NORA settles it.
 
 ## Rules that must always hold
 

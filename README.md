@@ -45,8 +45,8 @@ There are two limits:
 - A student gets a speech's rehearsal screen just when he's cast in its part. It has the speech's cue, shows what his saved prompt shows, and says "learned" just when he has learned it.
 - His attempt is accepted just when he's cast, and it was typed for the current wording and prompt. It's right just when it has the speech's words. A right one moves him to the next prompt, or with no prompt makes the speech learned. A wrong one does neither.
 - A scene's report says that it's ready just when it has speeches, someone is cast in each, and everyone who is cast has learned his. Only the director gets a report.
-- Joining succeeds only with the play's current code.
-- Queries can reach a row of progress only through one function, which gives it only to its student and his director.
+- The call to join succeeds only with the play's current code.
+- Outside src/state.stet and its rules, a row of progress can be read only through one function, which gives it only to its student and his director.
 
 **Of any text** (share/ and src/marking.stet):
 - Two texts have the same words just when they have the same letters, and no two letters touch in one and have a space between them in the other. So punctuation never makes them differ.
@@ -57,6 +57,7 @@ There are two limits:
 
 ### Where the proofs stop
 - They take as given which characters are letters or apostrophes, and how capitals and accents are evened out (`is_letter`, `is_apostrophe` and `folded` in share/words.stet). Tests try every letter in both cases, every numeral and every punctuation mark, and that a character has to be typed just when the prompts hide it.
+- They know a speech by its id, so an edit that gave one a new id would count as a cut, and lose its progress. That no edit does is only tested.
 - They rely on Stet's store and its sign-in, and say nothing of a call that panics, which saves nothing.
 - They don't cover the page.
 
@@ -70,7 +71,8 @@ There are two limits:
 - That lists of scenes and lines leave nothing out, and their counts, names and sticking points.
 - That the marks blame no more words than they have to. Generated attempts test that they never blame more than the student got wrong.
 - That outsiders see nothing of a play, that only the director sees its code, and that no reply gives away a classmate's progress.
-- That a director can't leave her play.
+- That no other call lets someone into a company, and that joining again keeps his parts.
+- That a director can't leave her play, and that a student's progress goes when he does.
 - The reading of pasted scripts. Generated scripts test that each speech goes to its own part, and that no word is lost.
 - That a change doesn't slow down with the scenes that it leaves alone. The test goes by the memory that each asks for.
 - All of the page, and races, lost replies and crashes.
