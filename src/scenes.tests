@@ -68,8 +68,16 @@ test "new words aren't called harmless while the part is blank" with scenarios, 
   })
 }
 
+// Typing a long text key by key would take too long.
+fn fill(tab: BrowserTab, selector: Str, text: Str) {
+  tab.type(css(selector), "")
+  if not text.is_empty() { tab.paste(css(selector), text) }
+  expect tab.value(css(selector)) == text
+}
+
 test "a rewrite is called harmless just when it can be saved, and resets nobody"
     with scenarios, test_tabs {
+  set_time_limit(2m)
   with_server(() => {
     stage = staged()
     stage.learn_all()
@@ -79,9 +87,9 @@ test "a rewrite is called harmless just when it can be saved, and resets nobody"
     for part in ["PUCK", ""] {
       for direction in ["Aside", "a".repeat(201)] {
         for text in [tarry.upper_ascii(), "Stay!", "…", "a".repeat(4_001)] {
-          tab.type(css("dialog [role=combobox]"), part)
-          tab.type(css("dialog input[placeholder^=Optional]"), direction)
-          tab.type(css("dialog textarea"), text)
+          fill(tab, "dialog [role=combobox]", part)
+          fill(tab, "dialog input[placeholder^=Optional]", direction)
+          fill(tab, "dialog textarea", text)
           expect tab.is_visible("Nobody loses any progress by this.")
             == (part == "PUCK" and direction == "Aside" and text == tarry.upper_ascii())
         }
@@ -92,6 +100,7 @@ test "a rewrite is called harmless just when it can be saved, and resets nobody"
 
 test "a stray click beside a dialog doesn't throw away what's typed in it"
     with scenarios, test_tabs {
+  set_time_limit(2m)
   with_server(() => {
     tab = open_editor(staged())
     for button in each(

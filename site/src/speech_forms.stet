@@ -62,7 +62,9 @@ pub view RewriteForm(bench: Workbench, speech: Speech, on.close) {
     }
   >
     <SpeechFields draft={edit @draft} bench={bench} warning={@warning}/>
-    if @warning is none and @draft.value() is not none { <p class="muted">"Nobody loses any progress by this."</p> }
+    if @warning is none and @draft.value() is not none {
+      <p class="muted">"Nobody loses any progress by this."</p>
+    }
     <footer>
       <button type="button" on.click={on.close()}>"Cancel"</button>
       <button class="primary">"Save"</button>
