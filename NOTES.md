@@ -48,7 +48,6 @@ Each says what the app does today.
 - An attempt is refused if the prompt was changed on another screen while he typed it.
 - The rehearsal screen doesn't take pasted text.
 - A hyphenated word can be typed as one word or as two. Otherwise, spaces between words count.
-- Mistakes are marked word by word in a speech's first 1,200 words. Any after that share one mark.
 - Changing only a speech's capitals, punctuation, stage direction or part resets nothing. Nor does a new speaker for its cue.
 - A stage direction isn't learned, and isn't part of a cue.
 - A pasted heading can have several directions. Each can run over lines, but one in round brackets can't run into a line that begins like another heading.

@@ -129,16 +129,18 @@ const changed_cost = 2 * word_cost - 100
 const misspelled_cost = changed_cost - 1
 
 // `costs` begins at the entry for these words. Returns none at the end of both texts.
-fn best_step(script: [Token], typed: [Token], costs: [i32], width: Int) -> Step? {
+inline fn best_step(script: [Token], typed: [Token], costs: [i32], width: Int) -> Step? {
   if script.is_empty() and typed.is_empty() { return none }
   if typed.is_empty() { return step_of(1, 0, word_cost, costs, width) }
   if script.is_empty() { return step_of(0, 1, word_cost, costs, width) }
 
-  pairing = if count_pieces(script, typed[0]) is some(count) {
+  pairing = if script[0].opening.0 != typed[0].opening.0 {
+    step_of(1, 1, changed_cost, costs, width)
+  } else if count_pieces(script, typed[0]) is some(count) {
     step_of(count, 1, 0, costs, width)
   } else if count_pieces(typed, script[0]) is some(count) {
     step_of(1, count, 0, costs, width)
-  } else if script[0].key.first_bytes(2) == typed[0].key.first_bytes(2) {
+  } else if script[0].opening == typed[0].opening {
     step_of(1, 1, misspelled_cost, costs, width)
   } else {
     step_of(1, 1, changed_cost, costs, width)
@@ -157,20 +159,18 @@ fn Step.or_cheaper(self, other: Step) -> Step {
   if other.cost < @cost { other } else { self }
 }
 
-data Token { word: Word, key: Text, follows_space: Bool, has_apostrophe: Bool }
-
-// Lining up takes time for every two words, and no other change is saved meanwhile. The longest
-// speech has about 900 in real prose, and any words past this many share one mark.
-const max_lined_up = 1_200
+// `opening` is the key's first two bytes, which a misspelling usually keeps.
+data Token { word: Word, key: Text, opening: (u8?, u8?), follows_space: Bool, has_apostrophe: Bool }
 
 fn tokens_of(text: Str) -> List<Token> {
   var tokens = List<Token>()
   for word in words.find_all(text) {
-    if tokens.size == max_lined_up { break }
     gap = text[(tokens.last()?.word.end else 0)..word.start]
+    key = words.key(word.within(text))
     tokens.push(Token {
       word,
-      key: words.key(word.within(text)),
+      opening: (key.bytes.get(0), key.bytes.get(1)),
+      key,
       follows_space: gap.char_list().any(c => c.is_space()),
       has_apostrophe: word.within(text).char_list().any(words.joins_letters),
     })
@@ -181,7 +181,7 @@ fn tokens_of(text: Str) -> List<Token> {
 
 // If the first few of these words spell `whole`, returns how many they are. A space can part them
 // only if `whole` has an apostrophe for it to stand for.
-fn count_pieces(pieces: [Token], whole: Token) -> Int? {
+inline fn count_pieces(pieces: [Token], whole: Token) -> Int? {
   var rest: [u8] = whole.key.bytes
   for at, piece in pieces {
     if at > 0 and piece.follows_space and not whole.has_apostrophe { return none }

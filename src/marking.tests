@@ -47,9 +47,10 @@ test "a wrong attempt shows a mistake, even if each of its words matches by itse
   expect marked("a =\u{338}", "a \u{338}") == "[a \u{338}>a =\u{338}]"
 }
 
-test "words past the first 1,200 share one mark" {
+test "a speech of over a thousand words is marked word by word to its end" {
+  set_time_limit(2m)
   start = "a ".repeat(1_199)
-  expect marked("{start}b c d", "{start}x y d") == "{start}[x>b][ y d> c d]"
+  expect marked("{start}b c d", "oh {start}x y d") == "[+oh]{start}[x>b] [y>c] d"
 }
 
 type Mistake = dropped | added | changed
