@@ -21,6 +21,15 @@ pub State is saved_state.Stored {
     kept_plays = tx.keeps_rule("only its director can change a play", only_own_plays)
     proved require kept_plays
 
+    has_few_plays = plays.all_new_values(
+      before.plays,
+      play => play.director_id,
+      id => after.count_directed(id) <= max_plays_directed,
+    )
+
+    kept_count = tx.keeps_rule("a new play leaves its director within her limit", has_few_plays)
+    proved require kept_count
+
     // Anyone else can only join with no parts, or leave.
     only_director_casts = company.all_changes(
       before.company,
@@ -36,6 +45,15 @@ pub State is saved_state.Stored {
       scenes.all_changes(before.scenes, ((play_id, _), _, _) => before.directs(tx.user_id, play_id))
     kept_script = tx.keeps_rule("only the director changes the script", only_director_edits)
     proved require kept_script
+
+    growth_fits = scenes.all_changes(before.scenes, ((play_id, _), old_scene, new_scene) => {
+      (new_scene?.length() else 0) <= (old_scene?.length() else 0)
+        or after.play_length(play_id) <= max_play_length
+    })
+
+    kept_length =
+      tx.keeps_rule("a scene grows only if its play is then within its limit", growth_fits)
+    proved require kept_length
 
     resets_are_exact = scenes.all_changes(before.scenes, (_, old_scene, new_scene) => {
       (some(earlier), some(later)) = (old_scene, new_scene) else return true

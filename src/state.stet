@@ -7,7 +7,7 @@ import server/private_rows { Private }
 import server/saved_state
 import server/store
 import ../share/script
-import ../share/script { Speech }
+import ../share/script { Content, Speech }
 import ../share/words
 import ./progress { Progress }
 import ./roles { Role }
@@ -21,11 +21,18 @@ pub type Title = Text
 
 // `scene_ids` is the running order.
 pub data Play { title: Title, director_id: Text, join_code: Text, scene_ids: List<Text> = [] }
-pub data PlayIndexes { join_code: store.Index<Text> }
+pub data PlayIndexes { join_code: store.Index<Text>, director: store.Index<Text> }
 
 pub PlayIndexes is store.Indexes<Text, Play> {
-  fn add_keys(edit self, _id: Text, play: Play) { @join_code.add_unique(play.join_code) }
+  fn add_keys(edit self, _id: Text, play: Play) {
+    @join_code.add_unique(play.join_code)
+    @director.add(play.director_id)
+  }
 }
+
+// These keep one account from filling the server. Rows that are older than them may be over them.
+pub const max_plays_directed = 50
+pub const max_play_length = 1_000_000
 
 // Someone's place in a play's company. The director has one too, so she can take a part.
 pub data Membership { parts: List<Text> = [] }
@@ -37,6 +44,23 @@ pub CompanyIndexes is store.Indexes<(Text, Text), Membership> {
 
 // A cue never crosses scenes, so all that an edit can reset is in this one row.
 pub data Scene { title: Title, speeches: List<Speech> = [] }
+
+// In characters.
+pub fn Scene.length(self) -> Int {
+  @speeches.sum(speech => {
+    Content { part, text, direction } = speech.content
+    part.char_count() + text.char_count() + direction.char_count()
+  })
+}
+
+// The store keeps each play's total, so an edit needn't read the other scenes.
+pub data SceneIndexes { play: store.Index<Text> }
+
+pub SceneIndexes is store.Indexes<(Text, Text), Scene> {
+  fn add_keys(edit self, key: (Text, Text), scene: Scene) {
+    @play.add_amount(key.0, scene.length())
+  }
+}
 
 // Where to find a speech.
 pub data Place { play_id: Text, scene_id: Text, speech_id: Text }
@@ -58,7 +82,7 @@ pub type State {
     store.Table(),
 
   // By play and scene.
-  pub scenes: store.Table<(Text, Text), Scene> = store.Table(),
+  pub scenes: store.Table<(Text, Text), Scene, store.InMemory, SceneIndexes> = store.Table(),
 
   // Each row is private to its student. access.stet lets his director read it too. The table isn't
   // public, since a count of its rows would tell who has practiced.
@@ -84,6 +108,12 @@ pub fn State.directs(self, user_id: Str, play_id: Str) -> Bool {
 
   @plays.get(play_id) is some(play) and play.director_id == user_id
 }
+
+pub fn State.count_directed(self, user_id: Str) -> Int {
+  @plays.count_by(it => it.director, user_id)
+}
+
+pub fn State.play_length(self, play_id: Str) -> Int { @scenes.sum_by(it => it.play, play_id) }
 
 pub spec fn State.is_cast(self, user_id: Str, play_id: Str, part: Str) -> Bool {
   @company.row((play_id, user_id)) is some(membership) and membership.parts.has(part)

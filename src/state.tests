@@ -47,6 +47,20 @@ test "only its director can change a play" {
   expect not is_allowed(each("ann", "dee"), current => current.plays.put("play", taken_over))
 }
 
+fn play_of(director_id: Str, code: Str) -> Play {
+  Play { title: "More", director_id, join_code: code }
+}
+
+test "a new play leaves its director within her limit" {
+  directed = each(49, 50, 61)
+  var before = sample_state()
+  for n in 1..directed { before.plays.insert("{n}", play_of("dee", "{n}")) }
+  expect is_allowed("dee", before: before, current => current.plays.put("new", play_of("dee", "B")))
+    == (directed < 50)
+  expect is_allowed("dee", before: before, current => current.plays.put("1", play_of("dee", "B")))
+  expect is_allowed("ann", before: before, current => current.plays.put("new", play_of("ann", "B")))
+}
+
 test "only the director casts a play" {
   lead = Membership { parts: ["HAMLET"] }
   expect is_allowed("dee", current => current.company.put(("play", "bo"), lead))
@@ -62,6 +76,29 @@ test "only the director changes the script" {
   expect not is_allowed("ann", current => current.scenes.put(("play", "new"), Scene {
     title: "Mine",
   }))
+}
+
+// Each speech has 4,000 characters, and twice as many bytes.
+fn long_scene(speech_count: Int) -> Scene {
+  content = Content { part: "ÉÉ", text: "é".repeat(3_995), direction: "ééé" }
+  Scene {
+    title: "Long",
+    speeches: List.filled_by(speech_count, n => Speech { id: "{n}", content }),
+  }
+}
+
+test "a scene grows only if its play is then within its limit" {
+  (elsewhere, earlier, later) = (each(248, 249, 300), each(0..3), each(0..3))
+  var before = State {}
+  before.plays.insert("play", play_of("dee", "A"))
+  before.scenes.insert(("play", "other"), long_scene(elsewhere))
+  before.scenes.insert(("play2", "other"), long_scene(1))
+  if earlier > 0 { before.scenes.insert(("play", "scene"), long_scene(earlier)) }
+  expect is_allowed(
+    "dee",
+    before: before,
+    current => current.scenes.put(("play", "scene"), long_scene(later)),
+  ) == (later <= earlier or elsewhere + later <= 250)
 }
 
 // Rewrites the ghost's speech, and gives the two speeches these revisions.
