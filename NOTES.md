@@ -3,7 +3,6 @@
 ## Open questions
 Each says what the app does today.
 
-- **Should one account's use of the server be limited?** It isn't, and anyone can make an account. He can start plays of 200 MB each until memory is full, and then nobody's progress is saved. Each edit writes its whole scene again, so a run of edits to the longest scene adds some 100 MB a second to the store's log. Before the app is open to strangers, it needs invitations (share/joining.stet), or a quota of text and of calls for each account.
 - **Should signs that change what's said count as words?** They don't, so changing "£5" to "$5", "1.5" to "15" or "we'll" to "well" resets nothing. "Tom & Jerry" is learned by typing "Tom Jerry", and "Tom and Jerry" is marked wrong. If they counted, students would have to type them, and some punctuation would then matter.
 - **Should changing "now here" to "now-here", and later to "nowhere", reset a speech?** It doesn't, since each edit changes only punctuation, though one edit that did both would. So a speech can stay learned while its spaces move. Its letters can't change without a reset. The other choice is to reset whenever words are joined or parted, which "to-morrow" to "tomorrow" would then do too.
 - **Should a student have to see a rewrite before he can choose a prompt for it?** He doesn't. If his click on a prompt arrives just after the rewrite, he's told that the speech has changed but isn't shown how, and his director no longer sees it as "Changed". It isn't learned. The other choice is to refuse that click, as a late attempt is refused.
@@ -30,6 +29,10 @@ Each says what the app does today.
 - A director's edit resets the speeches whose words or cues it changes, and no others.
 - Apart from that, nobody loses what he has learned while the speech is in the play and he's in the company.
 - A scene is ready only when it has speeches, each of its parts is cast, and everyone who is cast has learned all of his speeches in it.
+
+### Limits
+- No change takes an account over 50 plays directed, or a play over 1,000,000 characters, or takes either further over.
+- A refused change saves nothing.
 
 ### Pasting
 - A speech that's headed in one of the ways in README.md goes to the part that it names, and none of its heading is among anyone's words.
@@ -59,3 +62,5 @@ Each says what the app does today.
 - A cut can't be undone.
 - A sticking point is a speech that a student has missed at least twice and hasn't learned. The director sees the worst five.
 - A play has up to 100 scenes, a scene up to 500 speeches, and a speech up to 4,000 characters.
+- A play's characters are the Unicode code points of each speech's words, part and direction, as they're saved. Titles don't count.
+- A play or an account that's already over its limit works as any other does, but can't grow.

@@ -10,6 +10,8 @@ It needs no settings. Create an account with the code that's printed in place of
 
 Anyone can make an account, unless share/joining.stet says otherwise. Staff and admins only look after accounts, at /people, and any admin can demote or disable another.
 
+An account directs up to 50 plays, and can join any number. A play holds up to 1,000,000 characters, counting each speech's words, part and direction. An edit or a paste that would take it past that is refused whole.
+
 ## Pasting a script
 A speech begins on a new line, with its part's name in capitals. The name is ended by a colon, a period or the end of the line, and a direction may stand before that, in square or round brackets.
 
@@ -39,6 +41,7 @@ There are two limits:
 - Progress is saved only by its own student, in a part that he's cast in, and under the speech's current wording.
 - An edit resets each speech whose words or cue it changes, and no other. The cue is the one that he's shown, except that it counts as unchanged if the whole speech before still has the same words. However many edits there are, a speech's letters can't change without a reset.
 - Only its director changes a play or its script, or gives anyone a part.
+- No new play takes its director over 50, and no scene grows unless its play then has at most 1,000,000 characters. How they're counted is only tested.
 - A deleted play leaves nothing behind, and a cut speech leaves no progress.
 
 **Of what the server answers,** from the saved script, casting and progress:
@@ -68,6 +71,7 @@ There are two limits:
 
 ## What's only tested
 - That an edit, a casting or a choice of prompt is accepted, and saves what was asked for. Runs of edits are compared with a plain model.
+- That all that fits in the two limits is accepted, that deleting or cutting makes room, and that a play that's already too long can be rehearsed and edited.
 - That lists of scenes and lines leave nothing out, and their counts, names and sticking points.
 - That the marks blame no more words than they have to. Generated attempts test that they never blame more than the student got wrong.
 - That outsiders see nothing of a play, that only the director sees its code, and that no reply gives away a classmate's progress.
@@ -89,6 +93,8 @@ The page uses Stet's look, data table, sortable lists, diff view, dialogs, menus
 
 ## Putting it online
 Stet's pages are experimental, and `stet doc KNOWN.pages` lists their known bugs.
+
+**There's no limit on accounts, or on calls.** So someone who makes many accounts, or edits without stopping, can still fill the server, and then nobody's progress is saved. If strangers can reach it, use invitations: set `anyone_may_join` to false in share/joining.stet, and have staff invite people at /people.
 
 For a hosting service, run `stet release --verify --target x86_64-linux-gnu` and then `stet deploy docker`, which adds a Dockerfile and out/backup. Ship everything in out/, and give it these settings. `stet doc DEPLOY BACKUPS` has the rest.
 - HOST=0.0.0.0 serves other machines, and PORT is 8080 by default. HOSTS lists the names that people call it by, separated by commas, such as notes.example.com or a router's nas.lan or nas.fritz.box. The server refuses any other, apart from an address or a local name such as localhost.

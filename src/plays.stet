@@ -7,7 +7,7 @@ import ./account
 import ./join_codes
 import ./lines
 import ./readiness
-import ./state { Membership, Play, State }
+import ./state { Membership, Play, State, max_plays_directed }
 
 pub type Title = state.Title
 
@@ -67,6 +67,10 @@ data NewPlay { title: Title, join_code: Text }
 
 NewPlay is backend.Change {
   fn save(self, user: User, edit db: State, edit tx: Tx) -> Text {
+    if db.count_directed(user.id) >= max_plays_directed {
+      fail calls.invalid("You can direct up to {max_plays_directed} plays. Delete one to make room.")
+    }
+
     id = tx.new_id()
     db.plays.insert(id, Play { title: @title, director_id: user.id, join_code: @join_code })
     db.company.insert((id, user.id), Membership {})

@@ -21,6 +21,9 @@ pub fn config() -> http.Config {
   }
 }
 
+// The longest scene fits in any alphabet, so a paste that's too long is told the play's limit.
+const max_scene_bytes = 9_000_000
+
 // A file's add_routes serves its queries and mutations.
 pub fn add(edit router: backend.Router) {
   account.add_routes(edit router)
@@ -32,7 +35,7 @@ pub fn add(edit router: backend.Router) {
   rehearsal.add_routes(edit router)
   reset.add_routes(edit router)
   scenes.add_routes(edit router)
-  speeches.add_routes(edit router)
+  router.with(http.Options { max_body: max_scene_bytes }, group => speeches.add_routes(edit group))
   backend.add_sign_out(edit router, database)
   router.background(() => account_mail.send_codes(database))
   router.background(() => account_mail.send_links(database))

@@ -7,7 +7,7 @@ import ../share/script
 import ../share/script { Content, PartName, Speech }
 import ./access
 import ./access { Director }
-import ./state { State }
+import ./state { State, max_play_length }
 
 // Each edit saves its whole scene.
 const max_speeches = 500
@@ -77,9 +77,18 @@ export mutation cut(user: User, edit db: State, play_id: Text, scene_id: Text, s
 
 fn save(edit db: State, director: Director, scene_id: Str, edited: [Speech]) {
   if not script.has_distinct_ids(edited) { panic("each speech is given an id of its own") }
+  play_id = director.member.play_id
   var scene = director.member.scene(db, scene_id)
+  earlier_length = scene.length()
   scene.speeches = script.revised(scene.speeches, edited)
-  db.scenes.put((director.member.play_id, scene_id), scene)
+  has_grown = scene.length() > earlier_length
+  db.scenes.put((play_id, scene_id), scene)
+
+  // Failing takes the edit back.
+  if has_grown and db.play_length(play_id) > max_play_length {
+    limit = max_play_length.with_commas()
+    fail calls.invalid("A play can have up to {limit} characters, and this would take it past that.")
+  }
 }
 
 // A part is known by its name, so "Puck" and "PUCK " have to be saved alike.

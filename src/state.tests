@@ -5,7 +5,7 @@ import ../share/prompts { Prompt }
 import ./progress { Wording }
 
 // Dee directs one scene, in which Ann is Hamlet.
-fn sample_state() -> State {
+pub fn sample_state() -> State {
   var sample = State {}
   sample.plays.insert("play", Play { title: "Hamlet", director_id: "dee", join_code: "A" })
   sample.company.insert(("play", "ann"), Membership { parts: ["HAMLET"] })

@@ -19,7 +19,7 @@ const long_scene_bytes = 1_000_000
 // Beside the usual scene, the play has a long one, in which Ann has begun five speeches.
 fn with_long_scene() -> Stage {
   stage = staged()
-  speech = Content { part: "TITANIA", text: "a".repeat(4_000) }
+  speech = Content { part: "TITANIA", text: "é".repeat(2_000) }  // This has 4,000 bytes.
   long = stage.troupe.add_scene("The rest", List.filled(long_scene_bytes / 4_000, speech))
   for at in 0..5 {
     stage.troupe.ann.send(Server.rehearsal.choose_prompt(long.place(at), :half))

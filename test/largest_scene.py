@@ -1,10 +1,11 @@
 #!/usr/bin/env python3
-"""Runs the built server with a full-length play, the largest scene and the longest attempt."""
+"""Runs the built server with the longest play, a scene of 500 speeches and the longest attempt."""
 import http.cookiejar
 import json
 import os
 import subprocess
 import time
+import urllib.error
 import urllib.request
 
 URL = os.environ["URL"].rstrip("/")
@@ -36,6 +37,15 @@ def add_speeches(scene, text, count):
     call("speeches/add", **scene, contents=[{"part": "HAMLET", "text": text}] * count)
 
 
+def assert_full(scene):
+    try:
+        add_speeches(scene, "O", 1)
+    except urllib.error.HTTPError as refusal:
+        assert "1,000,000 characters" in json.load(refusal)["message"]
+    else:
+        raise AssertionError("the play took more than its limit")
+
+
 def rehearse():
     call("account/sign_in", email="dee@example.com", password="a-long-password")
     play_id = call("plays/start", title="Hamlet")
@@ -46,8 +56,9 @@ def rehearse():
     for scene in scenes[1:]:
         add_speeches(scene, "Words, words, words. " * 8, 60)
     longest = "a b " * 1000
-    for _ in range(2):
-        add_speeches(scenes[0], longest, 250)
+    add_speeches(scenes[0], "a " * 175, 332)
+    add_speeches(scenes[0], longest, 168)  # That makes just 1,000,000 characters.
+    assert_full(scenes[1])
 
     player_id = call("company/cast_list", play_id=play_id)["players"][0]["id"]
     call("company/set_cast", play_id=play_id, part="HAMLET", player_id=player_id, is_cast=True)
