@@ -52,6 +52,36 @@ test "a direction can stand between a name and its colon, period or end of line"
     == [Content { part: "NORA", text: "Yes, it is.", direction: "laughing" }]
 }
 
+test "a name and a direction in square brackets start a speech, with no colon or period" {
+  expect read("HELMER: Well?\nNORA [aside] Oh! [Sits] No.\nMRS. LINDE [rising] [coldly] Never.")
+    == [
+      Content { part: "HELMER", text: "Well?" },
+      Content { part: "NORA", text: "Oh! No.", direction: "aside; Sits" },
+      Content { part: "MRS. LINDE", text: "Never.", direction: "rising; coldly" },
+    ]
+}
+
+test "that doesn't go for round brackets, or for a name with a period that isn't a title's" {
+  expect read("NORA. I [sobbing] can't.\nHELMER (aside) Oh!")
+    == [Content { part: "NORA", text: "I can't.\nHELMER (aside) Oh!", direction: "sobbing" }]
+  expect read("NORA: No.\nHELMER (aside) [low] Oh!")
+    == [Content { part: "NORA", text: "No.\nHELMER (aside) Oh!", direction: "low" }]
+}
+
+test "a word in a name can have Mc or Mac before its capitals" {
+  pasted = "HARDING: Who are you?\nMcMURPHY: The new man.\nMcDonald sent me.\nLADY MacDUFF. Go."
+  expect read(pasted) == [
+    Content { part: "HARDING", text: "Who are you?" },
+    Content { part: "MCMURPHY", text: "The new man.\nMcDonald sent me." },
+    Content { part: "LADY MACDUFF", text: "Go." },
+  ]
+}
+
+test "no other small letter can be in a name" {
+  line = each("McDonald", "Mac", "Mc DUFF", "MacDUFFs", "mcDUFF", "OLDMcDUFF", "DeVERE", "BIG Mac")
+  expect read("NORA: Well?\n{line}: no.").map(it => Text(it.text)) == ["Well?\n{line}: no."]
+}
+
 test "a heading's direction isn't enough for a speech" {
   expect read("HELMER: Well?\nNORA [nods]:\nHELMER: Good.") fails e
     and e.reason == "NORA has a speech with no words."
