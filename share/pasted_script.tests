@@ -183,18 +183,24 @@ table Name          | printed: Str      | can_end_at_period: Bool {
   hashed            | "GUARD #1"        | true
   together          | "NORA & RANK"     | true
   slashed           | "NORA/RANK"       | true
+  mc                | "McMURPHY"        | true
+  mac               | "LADY MacDUFF"    | true
+  title_and_mc      | "MRS.McÉWAN"      | true
+  two_macs          | "MacKAY-McCOY"    | true
+  macs_together     | "McKAY&MacCOY"    | true
 }
 
-table Aside  | printed: Str                  | direction: Str {
-  absent     | ""                            | ""
-  square     | " [aside]"                    | "aside"
-  round      | " ( at the  door )"           | "at the door"
-  tight      | "(ASIDE)"                     | "ASIDE"
-  spaced     | "\u{a0}[aside] "              | "aside"
-  punctuated | " [to DR. RANK: softly.]"     | "to DR. RANK: softly."
-  nested     | " (to Rank (who nods) [low])" | "to Rank (who nods) [low]"
-  wrapped    | " (opening\n  parcels)"       | "opening parcels"
-  doubled    | " [rising] (coldly)"          | "rising; coldly"
+table Aside  | printed: Str                  | direction: Str             | is_square: Bool {
+  absent     | ""                            | ""                         | false
+  square     | " [aside]"                    | "aside"                    | true
+  round      | " ( at the  door )"           | "at the door"              | false
+  tight      | "(ASIDE)"                     | "ASIDE"                    | false
+  spaced     | "\u{a0}[aside] "              | "aside"                    | true
+  punctuated | " [to DR. RANK: softly.]"     | "to DR. RANK: softly."     | true
+  nested     | " (to Rank (who nods) [low])" | "to Rank (who nods) [low]" | false
+  wrapped    | " (opening\n  parcels)"       | "opening parcels"          | false
+  doubled    | " [rising] (coldly)"          | "rising; coldly"           | false
+  two_square | "[rising] [to\nRANK]"         | "rising; to RANK"          | true
 }
 
 table Ending      | printed: Str {
@@ -203,6 +209,8 @@ table Ending      | printed: Str {
   line            | "\n"
   colon_and_line  | ":\n"
   period_and_line | ".\r\n"
+  space           | " "
+  nothing         | ""
 }
 
 table Body  | printed: Str                | text: Str                   | direction: Str {
@@ -211,14 +219,26 @@ table Body  | printed: Str                | text: Str                   | direct
   directed  | "[Sits] Oh! [Hides it] No." | "Oh! No."                   | "Sits; Hides it"
   bracketed | "(I know.)\nAnd (so): you." | "(I know.)\nAnd (so): you." | ""
   left_open | "Ask\nRANK (or me"          | "Ask\nRANK (or me"          | ""
+  remarking | "(I know) you."             | "(I know) you."             | ""
+  unclosed  | "(I know you."              | "(I know you."              | ""
+  scottish  | "McDonald.\nMac: me."       | "McDonald.\nMac: me."       | ""
   closing   | "First, a)."                | "First, a)."                | ""
 }
 
 data Printed { name: Name, aside: Aside, ending: Ending, body: Body }
 
 fn Printed.text(self) -> Text {
-  ending = if @ending is :period and not @name.can_end_at_period { Ending.colon } else { @ending }
+  ending = if @can_end_as_drawn() { @ending } else { Ending.colon }
   "{@name.printed}{@aside.printed}{ending.printed}{@body.printed}\n"
+}
+
+// By the two limits in README.md. Round brackets that end a heading's line would be a direction.
+fn Printed.can_end_as_drawn(self) -> Bool {
+  match @ending {
+    :period => @name.can_end_at_period
+    :space | :nothing => @name.can_end_at_period and @aside.is_square and @body is not :bracketed
+    else => true
+  }
 }
 
 fn expect_read_back(speeches: [Printed], has_entrance: Bool) {
@@ -228,7 +248,7 @@ fn expect_read_back(speeches: [Printed], has_entrance: Bool) {
   for at, speech in speeches {
     opening = if has_entrance and at == 0 { "Enter all" } else { "" }
     directions = [opening, speech.aside.direction, speech.body.direction]
-    expect contents[at].part == speech.name.printed
+    expect contents[at].part == unicode.upper(speech.name.printed)
     expect contents[at].text == speech.body.text
     expect contents[at].direction == directions.filter(it => not it.is_empty()).join("; ")
   }
@@ -290,6 +310,7 @@ test "a script is read the same, however it was typeset" (
 table Scrap    | printed: Str {
   name         | "NORA"
   title        | "DR. "
+  mc           | "Mc"
   word         | "yes"
   direction    | "[aside]"
   remark       | "(low)"
@@ -303,8 +324,9 @@ table Scrap    | printed: Str {
   close_round  | ")"
 }
 
+// A part is saved in capitals.
 fn sorted_words(text: Str) -> List<Text> {
-  words.find_all(text).map(word => Text(word.within(text))).sorted()
+  words.find_all(text).map(word => word.within(text).replace("Mc", "MC")).sorted()
 }
 
 test "a paste keeps each of its words once, or is refused with a reason" (scraps: List<Scrap>) {
@@ -329,6 +351,7 @@ test "whatever is in a pair of square brackets is a direction, wherever it stand
   pasted = each(
     "[…]\nHELMER: Well? Go on.",
     "HELMER […]: Well? Go on.",
+    "HELMER […] Well? Go on.",
     "HELMER. […] Well? Go on.",
     "HELMER: Well? […] Go on.",
     "HELMER\nWell? Go on.\n[…]",
