@@ -6,7 +6,6 @@ Each says what the app does today.
 - **Should signs that change what's said count as words?** They don't, so changing "£5" to "$5", "1.5" to "15" or "we'll" to "well" resets nothing. "Tom & Jerry" is learned by typing "Tom Jerry", and "Tom and Jerry" is marked wrong. If they counted, students would have to type them, and some punctuation would then matter.
 - **Should changing "now here" to "now-here", and later to "nowhere", reset a speech?** It doesn't, since each edit changes only punctuation, though one edit that did both would. So a speech can stay learned while its spaces move. Its letters can't change without a reset. The other choice is to reset whenever words are joined or parted, which "to-morrow" to "tomorrow" would then do too.
 - **Should a student have to see a rewrite before he can choose a prompt for it?** He doesn't. If his click on a prompt arrives just after the rewrite, he's told that the speech has changed but isn't shown how, and his director no longer sees it as "Changed". It isn't learned. The other choice is to refuse that click, as a late attempt is refused.
-- **Should `NORA [aside] Oh!`, `NORA, RANK: Oh!` or `McDUFF: Oh!` start a speech?** They don't, since the first has no colon, period or end of line after its direction, and the others aren't names by README.md. The line goes on with the speech before, name and all, which only the preview shows. Reading them as headings would also catch some spoken lines, such as "NO, NO."
 - **Is `NORA. NO [stamping].` a speech or a heading?** It's a heading, for a part called NORA. NO, just as `NORA. NO.` is. Likewise `NORA. I` on a line that wraps there, and `NORA. 10:30, I think.`, make parts called NORA. I and NORA. 10. They have the form of PROF. HIGGINS with a colon or a line to himself. A colon after NORA settles it.
 
 ## Rules that must always hold
@@ -54,6 +53,7 @@ Each says what the app does today.
 - Changing only a speech's capitals, punctuation, stage direction or part resets nothing. Nor does a new speaker for its cue.
 - A stage direction isn't learned, and isn't part of a cue.
 - A pasted heading can have several directions. Each can run over lines, but one in round brackets can't run into a line that begins like another heading.
+- A title and capitals before a square bracket are one name, so `DR. I [sobbing] can't.` makes a part called DR. I, as `MR. X [aside] Oh!` does MR. X. A colon after DR settles it.
 - A pasted square bracket that has no partner is just punctuation.
 - A part is known by its name, in capitals. Students can share a part or have several, and the director can take one.
 - Progress belongs to the student. He has it back if he's recast in a part, and loses it if he leaves or is removed.

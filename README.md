@@ -13,7 +13,7 @@ Anyone can make an account, unless share/joining.stet says otherwise. Staff and 
 An account directs up to 50 plays, and can join any number. A play holds up to 1,000,000 characters, counting each speech's words, part and direction. An edit or a paste that would take it past that is refused whole.
 
 ## Pasting a script
-A speech begins on a new line, with its part's name in capitals. The name is ended by a colon, a period or the end of the line, and a direction may stand before that, in square or round brackets.
+A speech begins on a new line, with its part's name in capitals. The name is ended by a colon, a period or the end of the line, and a direction may stand before that, in square or round brackets. If the name is followed by a direction in square brackets, it needs nothing else to end it.
 
     HELMER: Is that my lark?
     HELMER. Is that my lark?
@@ -24,15 +24,17 @@ A speech begins on a new line, with its part's name in capitals. The name is end
     NORA (laughing). Yes, it is!
     NORA (at the door)
     Good night.
+    NORA [aside] Oh!
 
     MRS. LINDE. How do you do, Nora?
     DR. RANK [going]. Good night.
+    McMURPHY: Hello.
 
-A name has at least two capitals, and up to 40 characters. It may also have digits, spaces, hyphens, apostrophes and the signs #, & and /, but no comma and no small letter. Any other line goes on with the speech before it. What's in square brackets is a direction wherever it stands, and a speech's directions are kept in order.
+A name has at least two capitals, and up to 40 characters. It may also have digits, spaces, hyphens, apostrophes and the signs #, & and /, but no comma. It has no small letter, except that a word may have Mc or Mac before its capitals, and the part is then saved in capitals. Any other line goes on with the speech before it. What's in square brackets is a direction wherever it stands, and a speech's directions are kept in order.
 
 There are two limits:
 - **Round brackets make a direction only between a name and its colon, period or end of line.** Anywhere else they're spoken, as in `HELMER: I know (and so do you) the sum.`
-- **Only the period after MR, MRS, MS, DR or ST is known to be part of a name,** and only when the rest of the name follows, in capitals and ended in one of the three ways. So `DR. Come in.` is said by DR. Any other name with a period in it, such as PROF. HIGGINS, needs a colon or a line to itself.
+- **Only the period after MR, MRS, MS, DR or ST is known to be part of a name,** and only when the rest of the name follows, in capitals and ended in one of the ways above. So `DR. Come in.` is said by DR. Any other name with a period in it, such as PROF. HIGGINS, needs a colon or a line to itself.
 
 ## What's proved
 **Of every change that the server can make** (src/rules.stet):

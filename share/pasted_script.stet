@@ -1,5 +1,6 @@
 // Reads speeches from text that's laid out as scripts usually are. Each begins with a heading: a
 // part's name in capitals, perhaps a direction, and then a colon, a period or the end of the line.
+// After a direction in square brackets, it needs none of those.
 import unicode
 import ./script { Content, Direction, PartName, SpeechText }
 import ./words
@@ -13,7 +14,10 @@ pub fn read(pasted: Str) -> List<Content> {
   // What comes before the first name can only be a direction, and goes with the first speech.
   var preamble = "", sections = List<Section>()
   for passage in split_passages(pasted) {
-    if (with_directed_heading(passage) else with_plain_heading(passage)) is some(section) {
+    headed = with_directed_heading(passage)
+      else with_open_heading(passage)
+      else with_plain_heading(passage)
+    if headed is some(section) {
       sections.push(section)
     } else if sections.is_empty() {
       preamble.add(passage)
@@ -99,11 +103,21 @@ fn with_directed_heading(passage: Str) -> Section? {
   ending = rest.cut('\n').0
   is_ended = unicode.trim(ending) is "" | "."
     or ending.starts_with(":")
-    or (ending.starts_with(".") and cut_at_period(part).1 is none)
+    or (ending.starts_with(".") and is_all_one_name(part))
 
   if not is_ended { return none }
   Section { part, directions, body: rest.strip_prefix(":") else rest.trim_prefix(".") }
 }
+
+// Reads a passage that begins like "NORA [aside] Oh!". The direction stays in the body for now.
+fn with_open_heading(passage: Str) -> Section? {
+  (part, body) = try name_before_bracket(passage)
+  is_directed = body.starts_with("[") and cut_at_closing_bracket(body) is not none
+  if is_directed and is_all_one_name(part) { Section { part, body } } else { none }
+}
+
+// "MRS. LINDE" is, but "NORA. I" may be a name and the start of a speech.
+fn is_all_one_name(part: Str) -> Bool { cut_at_period(part).1 is none }
 
 // Also returns the rest of the text, from the bracket on.
 fn name_before_bracket(text: Str) -> (PartName, Str)? {
@@ -146,8 +160,24 @@ fn ends_with_title(text: Str) -> Bool {
 
 // Invisible marks are left out, or they'd make a second part that looks like the first.
 fn to_part(printed: Str) -> PartName? {
-  name = unicode.split_where(printed, unicode.is_default_ignorable).join("")
+  name = capitalize_macs(unicode.split_where(printed, unicode.is_default_ignorable).join(""))
   if is_name(name) { PartName.of(unicode.trim(name)) } else { none }
+}
+
+// "McMURPHY" becomes "MCMURPHY", and "McDonald" becomes "MCDonald", which still isn't a name.
+fn capitalize_macs(name: Str) -> Text {
+  var capitalized = "", done = 0
+  for word in words.find_all(name) {
+    spelled = word.within(name)
+    rest = spelled.strip_prefix("Mc") else spelled.strip_prefix("Mac") else continue
+    if rest.char_list().first() is some(next) and unicode.is_upper(next) {
+      prefix_end = word.end - rest.size
+      capitalized.add(name[done..word.start] + name[word.start..prefix_end].upper_ascii())
+      done = prefix_end
+    }
+  }
+
+  capitalized + name[done..]
 }
 
 // One capital isn't enough, or a line that begins "O." or "I:" would start a speech.

@@ -189,6 +189,7 @@ test "a printed play's speeches are shown and saved under their own parts"
     HELMER: Is that my lark?
     NORA [opening parcels]: Yes, it is!
     MRS. LINDE. How do you do, Nora?
+    McMURPHY [aside] Hello.
     """
 
   with_server(() => {
@@ -196,12 +197,13 @@ test "a printed play's speeches are shown and saved under their own parts"
     tab = open_editor(stage)
     tab.click("Paste several")
     tab.type("Script to paste", pasted)
-    expect tab.texts(css("dialog .part")) == ["HELMER", "NORA", "MRS. LINDE"]
-    tab.click("Add 3 speeches")
+    expect tab.texts(css("dialog .part")) == ["HELMER", "NORA", "MRS. LINDE", "MCMURPHY"]
+    tab.click("Add 4 speeches")
     expect stage.speeches().map(speech => speech.content) == [
       Content { part: "HELMER", text: "Is that my lark?" },
       Content { part: "NORA", text: "Yes, it is!", direction: "opening parcels" },
       Content { part: "MRS. LINDE", text: "How do you do, Nora?" },
+      Content { part: "MCMURPHY", text: "Hello.", direction: "aside" },
     ]
   })
 }
