@@ -100,6 +100,33 @@ test "a rewrite that overtakes an attempt is explained, and the attempt doesn't 
   })
 }
 
+const late_choice =
+  "Your director has just changed this speech or its cue. Read it, and then choose a prompt."
+
+test "a rewrite that overtakes a choice of prompt is shown, and the choice is refused"
+    with test_tabs {
+  with_server(() => {
+    stage = staged()
+    stage.rewrite(3, "Good night, Torvald.")
+    tab = open_rehearsal(stage)
+    recite(tab, "good night torvald")
+    tab.click("Go again")
+    tab.set_network(:late_request(2s))
+    tab.click("No prompt")
+    stage.rewrite(3, "Goodbye, Torvald.")
+    expect becomes_true(10s, () => tab.is_visible(late_choice))
+    expect becomes_true(10s, () => tab.texts(css(".prompt")) == ["Goodbye, Torvald."])
+    expect tab.texts(css(".change del")) == ["Good night"]
+    expect tab.texts(css(".change ins")) == ["Goodbye"]
+
+    dee = stage.troupe.dee.open_tab("/plays/{stage.troupe.play_id}/script/{stage.scene_id}")
+    expect dee.texts(css(".standing"))[3] == "Ann: Changed"
+    tab.set_network(:ok)
+    tab.click("No prompt")
+    expect becomes_true(10s, () => tab.texts(css("[aria-pressed=true]")) == ["No prompt"])
+  })
+}
+
 test "a new cue takes away what was typed for the old one, or the verdict on it" with test_tabs {
   with_server(() => {
     stage = staged()
