@@ -3,6 +3,7 @@ import test_tabs { BrowserTab, css }
 import server/scenarios { becomes_true, wait }
 import ./main { with_server }
 import ./rehearsal
+import ./speeches
 import ./troupe { Stage, jealous, staged }
 
 with scenarios
@@ -124,6 +125,58 @@ test "a rewrite that overtakes a choice of prompt is shown, and the choice is re
     tab.set_network(:ok)
     tab.click("No prompt")
     expect becomes_true(10s, () => tab.texts(css("[aria-pressed=true]")) == ["No prompt"])
+  })
+}
+
+// What a director may do while a student has his screen open.
+table Revising   | resets: Bool {
+  words          | true
+  words_and_back | true
+  cue            | true
+  cut_cue        | true
+  move           | true
+  punctuation    | false
+  other_speech   | false
+}
+
+fn Revising.apply(self, stage: Stage) {
+  (dee, play_id) = (stage.troupe.dee, stage.troupe.play_id)
+  match self {
+    :words => stage.rewrite(3, "Stay!")
+    :words_and_back => {
+      stage.rewrite(3, "Stay!")
+      stage.rewrite(3, lady)
+    }
+    :cue => stage.rewrite(2, "Stay!")
+    :cut_cue => stage.cut(2)
+    :move => dee.send(Server.speeches.move(play_id, stage.scene_id, stage.speech(2).id, none))
+    :punctuation => stage.rewrite(3, "Then I must be thy lady!")
+    :other_speech => stage.rewrite(0, "Stay!")
+  }
+}
+
+test "whatever a student presses is saved just when its wording and cue still stand"
+    with test_tabs {
+  set_time_limit(2m)
+  revising = each(Revising.all)
+  with_server(() => {
+    stage = staged()
+    (ann, place) = (stage.troupe.ann, stage.place(3))
+    _ = stage.say(ann, 3, lady)
+    tab = open_rehearsal(stage)
+    tab.type("Your speech", lady)
+    pressed = each("Full text", "Initials", "Blanks", "No prompt", "Check")
+    tab.set_network(:late_request(2s))
+    tab.click(pressed)
+    revising.apply(stage)
+    wait(10s)
+
+    card = ann.send(Server.rehearsal.card(place))
+    if revising.resets {
+      expect card.run[1].standing is :reset and card.earlier_wording is not none
+    } else {
+      expect card.conditions.prompt.label == if pressed == "Check" { "Initials" } else { pressed }
+    }
   })
 }
 
