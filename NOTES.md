@@ -5,7 +5,6 @@ Each says what the app does today.
 
 - **Should signs that change what's said count as words?** They don't, so changing "£5" to "$5", "1.5" to "15" or "we'll" to "well" resets nothing. "Tom & Jerry" is learned by typing "Tom Jerry", and "Tom and Jerry" is marked wrong. If they counted, students would have to type them, and some punctuation would then matter.
 - **Should changing "now here" to "now-here", and later to "nowhere", reset a speech?** It doesn't, since each edit changes only punctuation, though one edit that did both would. So a speech can stay learned while its spaces move. Its letters can't change without a reset. The other choice is to reset whenever words are joined or parted, which "to-morrow" to "tomorrow" would then do too.
-- **Should a student have to see a rewrite before he can choose a prompt for it?** He doesn't. If his click on a prompt arrives just after the rewrite, he's told that the speech has changed but isn't shown how, and his director no longer sees it as "Changed". It isn't learned. The other choice is to refuse that click, as a late attempt is refused.
 - **Is `NORA. NO [stamping].` a speech or a heading?** It's a heading, for a part called NORA. NO, just as `NORA. NO.` is. Likewise `NORA. I` on a line that wraps there, and `NORA. 10:30, I think.`, make parts called NORA. I and NORA. 10. They have the form of PROF. HIGGINS with a colon or a line to himself. A colon after NORA settles it.
 
 ## Rules that must always hold
@@ -22,7 +21,7 @@ Each says what the app does today.
 - A speech counts as learned only when it's typed whole and correctly with no prompt.
 - Capitals and punctuation never make an attempt wrong.
 - Each success hides more of the prompt, until there's none.
-- An attempt at the old wording never counts toward the new.
+- No attempt or choice of prompt that was made for an old wording or cue changes a student's progress with the new one. It's refused, and he's told why.
 
 ### Editing
 - A director's edit resets the speeches whose words or cues it changes, and no others.

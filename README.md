@@ -49,6 +49,7 @@ There are two limits:
 **Of what the server answers,** from the saved script, casting and progress:
 - A student gets a speech's rehearsal screen just when he's cast in its part. It has the speech's cue, shows what his saved prompt shows, and says "learned" just when he has learned it.
 - His attempt is accepted just when he's cast, and it was typed for the current wording and prompt. It's right just when it has the speech's words. A right one moves him to the next prompt, or with no prompt makes the speech learned. A wrong one does neither.
+- His choice of prompt is accepted just when he's cast, and it was made for the current wording and cue. It saves that prompt, and leaves "learned" as it was. Nothing but these two calls saves progress, outside src/state.stet. That the page says which wording it showed is only tested.
 - A scene's report says that it's ready just when it has speeches, someone is cast in each, and everyone who is cast has learned his. Only the director gets a report.
 - The call to join succeeds only with the play's current code.
 - Outside src/state.stet and its rules, a row of progress can be read only through one function, which gives it only to its student and his director.
@@ -72,7 +73,7 @@ There are two limits:
 - Only staff can set someone else's name.
 
 ## What's only tested
-- That an edit, a casting or a choice of prompt is accepted, and saves what was asked for. Runs of edits are compared with a plain model.
+- That an edit or a casting is accepted, and saves what was asked for. Runs of edits are compared with a plain model.
 - That all that fits in the two limits is accepted, that deleting or cutting makes room, and that a play that's already too long can be rehearsed and edited.
 - That lists of scenes and lines leave nothing out, and their counts, names and sticking points.
 - That the marks blame no more words than they have to. Generated attempts test that they never blame more than the student got wrong.

@@ -79,7 +79,7 @@ test "words that were copied from a prompt can't be carried off book" with test_
 test "off book, the speech isn't even sent to the page" with test_tabs {
   with_server(() => {
     stage = staged()
-    stage.troupe.ann.send(Server.rehearsal.choose_prompt(stage.place(3), :off_book))
+    stage.choose(stage.troupe.ann, 3, :off_book)
     received = open_rehearsal(stage).received_text()
     expect received.contains("thy lord") and not received.contains("thy lady")
   })

@@ -14,6 +14,7 @@ import server/private_rows
 import server/saved_state
 import ./access
 import ./people
+import ./rehearsal
 import ./routes
 import ./state { database }
 
@@ -25,6 +26,9 @@ claim never uses private_rows.read_as except [
   state.State.rules,
   state.State.invariants,
 ]
+
+// Each of these claims to succeed only for the wording and cue that were on the student's screen.
+claim never uses state.State.save_progress except [rehearsal.attempt, rehearsal.choose_prompt]
 
 fn main() {
   system.private_file_modes()  // so that this machine's other users can't read what it saves

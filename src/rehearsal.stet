@@ -162,9 +162,33 @@ fn check_conditions(seen: Conditions, current: Progress) {
   }
 }
 
-// For a student who is stuck, or who knows the speech already.
-export mutation choose_prompt(user: User, edit db: State, place: Place, prompt: Prompt) {
+// For a student who is stuck, or who knows the speech already. `revision` is the one on his screen.
+export mutation choose_prompt(
+  user: User,
+  edit db: State,
+  place: Place,
+  revision: Int,
+  prompt: Prompt,
+) {
+  spec key = place.key_for(user.id)
+  claim succeeds
+    == (access.may_practice(old db, user.id, place)
+      and (old db).speech_at(key)?.revision == revision)
+  claim if fails { identical(db, old db) }
+  claim if succeeds {
+    db.has_only_saved(old db, key)
+      and db.current_progress(key) is some(saved)
+      and saved.prompt == prompt
+      and saved.recital == recital_of(old db, key)
+  }
+
   var current = current_progress(db, access.own_speech(db, user, place))
+  if revision != current.revision {
+    fail calls.invalid(
+      "Your director has just changed this speech or its cue. Read it, and then choose a prompt."
+    )
+  }
+
   current.prompt = prompt
   db.save_progress(place, user.id, current)
 }

@@ -33,7 +33,7 @@ test "a speech that's partly typed, or has a word too many, isn't learned" {
   with_server(() => {
     stage = staged()
     ann = stage.troupe.ann
-    ann.send(Server.rehearsal.choose_prompt(stage.place(3), :off_book))
+    stage.choose(ann, 3, :off_book)
     for typed in ["then I must be thy", "{lady} love", "then I must be my lady", "?"] {
       expect not stage.say(ann, 3, typed).is_right
     }
@@ -47,7 +47,7 @@ test "a slip, or a look at the prompt, doesn't undo what's been learned" {
     stage = staged()
     ann = stage.troupe.ann
     stage.learn(ann, 3)
-    ann.send(Server.rehearsal.choose_prompt(stage.place(3), :half))
+    stage.choose(ann, 3, :half)
     expect stage.say(ann, 3, "no idea").next_prompt is :half
     expect stage.card(ann, 3).is_learned
   })
@@ -74,10 +74,10 @@ test "an attempt at the old wording or the old cue never counts, even if it has 
   with_server(() => {
     stage = staged()
     ann = stage.troupe.ann
-    ann.send(Server.rehearsal.choose_prompt(stage.place(3), :off_book))
+    stage.choose(ann, 3, :off_book)
     seen = stage.card(ann, 3).conditions
     stage.rewrite(each(2, 3), "Something new.")
-    ann.send(Server.rehearsal.choose_prompt(stage.place(3), :off_book))
+    stage.choose(ann, 3, :off_book)
 
     expect ann.send(
       Server.rehearsal.attempt(stage.place(3), seen, each(lady, "something new"))
@@ -91,7 +91,7 @@ test "an attempt from a screen that still showed a prompt doesn't count as one w
     stage = staged()
     ann = stage.troupe.ann
     seen = stage.card(ann, 3).conditions
-    ann.send(Server.rehearsal.choose_prompt(stage.place(3), :off_book))
+    stage.choose(ann, 3, :off_book)
     expect ann.send(Server.rehearsal.attempt(stage.place(3), seen, lady)) fails e
       and e.message.starts_with("Your prompt was changed on another screen")
   })
@@ -106,7 +106,7 @@ test "a student practices only his own part, and has his progress back if he's r
     for someone in [troupe.ann, troupe.bo, troupe.dee] {
       trying = Server.rehearsal.attempt(place, Conditions { revision: 1, prompt: :whole }, lady)
       expect someone.send(trying) fails e and e.message == "You aren't cast as TITANIA."
-      expect someone.send(Server.rehearsal.choose_prompt(place, :half)) fails e
+      expect someone.send(Server.rehearsal.choose_prompt(place, 1, :half)) fails e
         and e.kind is :forbidden
     }
 

@@ -21,7 +21,7 @@ test "whether an attempt or a rewrite arrives first, the new wording isn't learn
   with_server(() => {
     stage = staged()
     Troupe { dee, ann, bo, play_id } = stage.troupe
-    ann.send(Server.rehearsal.choose_prompt(stage.place(3), :off_book))
+    stage.choose(ann, 3, :off_book)
     trying = Server.rehearsal.attempt(stage.place(3), stage.card(ann, 3).conditions, lady)
     speech = stage.speech(3)
     change =
@@ -77,7 +77,7 @@ test "an attempt that races a new cue, or a cut of its cue, never leaves the spe
     stage = solo()
     Troupe { dee, play_id, .. } = stage.troupe
     (cue, place) = (stage.speech(0), stage.place(1))
-    dee.send(Server.rehearsal.choose_prompt(place, :off_book))
+    dee.send(Server.rehearsal.choose_prompt(place, 1, :off_book))
     trying = Server.rehearsal.attempt(place, Conditions { revision: 1, prompt: :off_book }, "no")
     change = Edit.of(cue.content, content_of(:now_count))
     simulate(only: [], () => {
@@ -104,7 +104,7 @@ test "an attempt that races a change of prompt counts only for the prompt that w
     trying = Server.rehearsal.attempt(place, Conditions { revision: 1, prompt: :whole }, "no")
     simulate(only: [], () => {
       replies = race(lead, actor => match actor {
-        0 => dee.post_call(Server.rehearsal.choose_prompt(place, :off_book))
+        0 => dee.post_call(Server.rehearsal.choose_prompt(place, 1, :off_book))
         else => dee.post_call(trying)
       })
 
@@ -112,6 +112,25 @@ test "an attempt that races a change of prompt counts only for the prompt that w
     })
 
     expect stage.standings(dee, 1) == [:unstarted, :learning(:off_book)]
+  })
+}
+
+test "whether a choice of prompt or a rewrite arrives first, the speech is shown as changed" {
+  lead = each(0..3)
+  with_server(() => {
+    stage = solo()
+    Troupe { dee, play_id, .. } = stage.troupe
+    (speech, place) = (stage.speech(1), stage.place(1))
+    stage.choose(dee, 1, :half)
+    change = Edit.of(speech.content, content_of(:ay))
+    simulate(only: [], () => {
+      _ = race(lead, actor => match actor {
+        0 => dee.post_call(Server.speeches.rewrite(play_id, stage.scene_id, speech.id, change))
+        else => dee.post_call(Server.rehearsal.choose_prompt(place, 1, :off_book))
+      })
+    })
+
+    expect stage.standings(dee, 1) == [:unstarted, :reset]
   })
 }
 

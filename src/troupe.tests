@@ -1,6 +1,7 @@
 // A small company for the tests to share.
 import calls { Edit, Seen }
 import server/scenarios { TestClient }
+import ../share/prompts { Prompt }
 import ../share/script { Content, Speech, SpeechText }
 import ./account { joined }
 import ./company
@@ -97,8 +98,12 @@ pub fn Stage.say(self, student: TestClient, at: Int, typed: Attempt) -> Verdict 
   student.send(Server.rehearsal.attempt(@place(at), @card(student, at).conditions, typed))
 }
 
+pub fn Stage.choose(self, student: TestClient, at: Int, prompt: Prompt) {
+  student.send(Server.rehearsal.choose_prompt(@place(at), @speech(at).revision, prompt))
+}
+
 pub fn Stage.learn(self, student: TestClient, at: Int) {
-  student.send(Server.rehearsal.choose_prompt(@place(at), :off_book))
+  @choose(student, at, :off_book)
   expect @say(student, at, @speech(at).content.text).is_right
 }
 

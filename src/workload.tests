@@ -21,9 +21,7 @@ fn with_long_scene() -> Stage {
   stage = staged()
   speech = Content { part: "TITANIA", text: "é".repeat(2_000) }  // This has 4,000 bytes.
   long = stage.troupe.add_scene("The rest", List.filled(long_scene_bytes / 4_000, speech))
-  for at in 0..5 {
-    stage.troupe.ann.send(Server.rehearsal.choose_prompt(long.place(at), :half))
-  }
+  for at in 0..5 { long.choose(stage.troupe.ann, at, :half) }
 
   stage
 }
@@ -55,7 +53,7 @@ test "no change costs more for the scenes that it leaves alone" {
     change = Edit.of(speech.content, Content { ..speech.content, text: "Well met." })
     cost = sim.bytes_allocated(() => match each(Change.all) {
       :attempt => _ = ann.send(Server.rehearsal.attempt(place, seen, "Line!"))
-      :choose_prompt => ann.send(Server.rehearsal.choose_prompt(place, :half))
+      :choose_prompt => ann.send(Server.rehearsal.choose_prompt(place, 1, :half))
       :add_speech => dee.send(Server.speeches.add(play_id, scene_id, none, [speech.content]))
       :rewrite => _ = dee.send(Server.speeches.rewrite(play_id, scene_id, speech.id, change))
       :move_speech => dee.send(Server.speeches.move(play_id, scene_id, speech.id, none))

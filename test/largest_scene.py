@@ -64,7 +64,7 @@ def rehearse():
     call("company/set_cast", play_id=play_id, part="HAMLET", player_id=player_id, is_cast=True)
     speeches = call("scenes/text", **scenes[0])["speeches"]
     place = {**scenes[0], "speech_id": speeches[-1]["id"]}
-    call("rehearsal/choose_prompt", place=place, prompt="off_book")
+    call("rehearsal/choose_prompt", place=place, revision=1, prompt="off_book")
     seen = call("rehearsal/card", place=place)["conditions"]
     assert not call("rehearsal/attempt", place=place, seen=seen, typed="c b b " * 1000)["is_right"]
     assert call("rehearsal/attempt", place=place, seen=seen, typed=longest)["is_right"]

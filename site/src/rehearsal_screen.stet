@@ -116,7 +116,7 @@ view PromptBox(place: Place, card: Card) {
     for prompt in Prompt.all {
       <button
         aria-pressed={prompt == card.conditions.prompt}
-        on.click={await Server.rehearsal.choose_prompt(place, prompt)}
+        on.click={await Server.rehearsal.choose_prompt(place, card.conditions.revision, prompt)}
       >
         {prompt.label}
       </button>
