@@ -29,6 +29,12 @@ test "a short speech skips the steps that would hide nothing more" {
   expect ladder("O!") == ["O!", "_!", ""]
 }
 
+test "& is hidden as a word of one letter is" {
+  expect ladder("Salt & pepper, please.")[1..4]
+    == ["Salt & pepper, p_____.", "S___ & p_____, p_____.", "____ _ ______, ______."]
+  expect ladder("Tom&Jerry") == ["Tom&Jerry", "T__&J____", "_________", ""]
+}
+
 fn letters_in(text: Str) -> Int {
   var count = 0
   for c in text.chars {

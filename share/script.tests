@@ -37,6 +37,11 @@ test "a cue keeps all of a speech of ten words, and never begins at an apostroph
   expect cue([speech("a", "Où? {ten}"), speech("b", "Ay.")], 1) == ten.replace("“", "")
 }
 
+test "a cue counts & as a word" {
+  cueing = speech("a", "One two & four five six&eight nine ten & twelve.")
+  expect cue([cueing, speech("b", "Ay.")], 1) == "& four five six&eight nine ten & twelve."
+}
+
 test "a rewrite resets its speech, and the next one only if it reaches the cue" {
   expect rewriting(1, long.replace("three", "thrice")) == "b"
   expect rewriting(1, long.replace("four", "forty")) == "bc"

@@ -28,6 +28,16 @@ test "a Roman numeral or a fraction is a word, and can be typed with ordinary ke
   expect are_same("Henry Ⅷ", "henry viii") and are_same("1½ pints", "1 1/2 pints")
 }
 
+test "& is the word and, whatever it touches" {
+  salt = "Salt & pepper, please."
+  expect are_same(
+    salt,
+    each("salt and pepper please", "salt & pepper please", "salt&pepper please"),
+  )
+  expect not are_same(salt, "salt pepper please") and not are_same("band", "b&")
+  expect words_in("R&D && &'s") == ["R", "&", "D", "&", "&", "&", "s"]
+}
+
 test "every letter counts, and so does where the words are parted" {
   expect not are_same("to be or not", each("to be or", "to be or not to", "be to or not", ""))
   expect not are_same("now here", each("nowhere", "no where", "no-where"))

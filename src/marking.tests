@@ -37,6 +37,12 @@ test "a hyphenated word that's typed as one isn't marked, whatever stands near i
     == "A will-o'-the-wisp, my [liege>lord]"
 }
 
+test "& is marked as any word is" {
+  expect marked("Salt & pepper, please.", "salt pepper please") == "Salt [-&] pepper, please."
+  expect marked("Salt&pepper, please.", "salt and pepper") == "Salt&pepper, [-please]."
+  expect marked("Salt, pepper", "salt & pepper") == "Salt, [+&]pepper"
+}
+
 test "a changed word is one mistake, even beside a word like it" {
   expect marked("O that this too too solid flesh", "oh that this to too solid flesh")
     == "[oh>O] that this [to>too] too solid flesh"

@@ -70,6 +70,26 @@ test "an edit resets the speeches whose words or cues it changes, and no others"
   })
 }
 
+test "& has to be said, and may be spelled out with no reset, but not taken out" {
+  with_server(() => {
+    stage = staged()
+    (ann, bo) = (stage.troupe.ann, stage.troupe.bo)
+    stage.rewrite(2, "Salt & pepper, please.")
+    expect not stage.say(bo, 2, "salt pepper please").is_right
+    expect stage.say(bo, 2, each("salt and pepper please", "salt & pepper please")).is_right
+    stage.learn_all()
+
+    (text, standing) = each(
+      ("Salt and pepper, please.", Standing.learned),
+      ("Salt, pepper, please.", Standing.reset),
+    )
+
+    stage.rewrite(2, text)
+    expect stage.standings(bo, 2) == [:learned, standing]
+    expect stage.standings(ann, 3) == [:learned, standing]
+  })
+}
+
 test "an attempt at the old wording or the old cue never counts, even if it has the new words" {
   with_server(() => {
     stage = staged()
