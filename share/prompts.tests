@@ -49,3 +49,12 @@ test "each success shows fewer letters, until not even the blanks are left" (spe
   expect shown[0] == speech and shown[shown.size - 1] == ""
   for at in 1..shown.size - 1 { expect letters_in(shown[at]) < letters_in(shown[at - 1]) }
 }
+
+test "wherever & stands, each prompt treats it as it would a word of one letter" (
+  choices: List<u8>,
+) {
+  speech = words.from_fragments(choices)
+  prompt = each(Prompt.all)
+  lettered = prompt.show(speech.replace("&", "<x>"))
+  expect prompt.show(speech) == lettered.replace("<x>", "&").replace("<_>", "_")
+}

@@ -129,6 +129,25 @@ test "each word is found whole, wherever it stands" (words: List<(Sample, Filler
   expect words_in(written(words)) == words.map(((word, _)) => word.name.upper_ascii())
 }
 
+const fragments: [Str] = ["&", "&", "and", "b", "\u{301}", "½", " ", ", ", "-", "'"]
+
+pub fn from_fragments(choices: [u8]) -> Text {
+  choices.map(choice => Text(fragments[Int(choice) % fragments.size])).join("")
+}
+
+test "wherever & stands, a text has the words that it would with that spelled out" (
+  choices: List<u8>,
+  others: List<u8>,
+) {
+  text = from_fragments(choices)
+  spelled = text.replace("&", " and ")
+  expect words_in(text).map(word => word.replace("&", "and")) == words_in(spelled)
+  expect has_any(text) == has_any(spelled)
+  for attempt in [spelled, text.replace("&", each("and", " ", "")), from_fragments(others)] {
+    expect are_same(text, attempt) == are_same(spelled, attempt)
+  }
+}
+
 test "the order of two texts doesn't matter" (a: Text, b: Text) {
   expect are_same(a, b) == are_same(b, a)
   expect are_same(a, "“{a}”")

@@ -96,6 +96,8 @@ table Sample | text: Str {
   nowhere    | "nowhere"
   ith        | "i'th'"
   wisp       | "will-o'-the-wisp"
+  ampersand  | "&"
+  spelled    | "and"
 }
 
 type Delivery = exact | run_together | spaced | dropped | after(Sample) | replaced(Sample)
@@ -142,7 +144,7 @@ test "the marks never blame more than the student got wrong" (spoken: List<(Samp
   expect (given.words, given.marks) <= (deserved.words, deserved.marks)
 }
 
-const fragments: [Str] = ["to", "morrow", "To", "é", "a", " ", " ", ", ", "-", "'"]
+const fragments: [Str] = ["to", "morrow", "To", "é", "a", " ", " ", ", ", "-", "'", "&", "nd"]
 
 fn written(choices: [u8]) -> Text {
   choices.map(choice => Text(fragments[Int(choice) % fragments.size])).join("")
