@@ -3,7 +3,7 @@
 ## Open questions
 Each says what the app does today.
 
-- **Should signs that change what's said count as words?** They don't, so changing "£5" to "$5", "1.5" to "15" or "we'll" to "well" resets nothing. "Tom & Jerry" is learned by typing "Tom Jerry", and "Tom and Jerry" is marked wrong. If they counted, students would have to type them, and some punctuation would then matter.
+- **Should signs that change what's said count as words?** They don't, so changing "£5" to "$5", "1.5" to "15" or "we'll" to "well" resets nothing. If they counted, students would have to type them, and some punctuation would then matter.
 - **Should changing "now here" to "now-here", and later to "nowhere", reset a speech?** It doesn't, since each edit changes only punctuation, though one edit that did both would. So a speech can stay learned while its spaces move. Its letters can't change without a reset. The other choice is to reset whenever words are joined or parted, which "to-morrow" to "tomorrow" would then do too.
 - **Is `NORA. NO [stamping].` a speech or a heading?** It's a heading, for a part called NORA. NO, just as `NORA. NO.` is. Likewise `NORA. I` on a line that wraps there, and `NORA. 10:30, I think.`, make parts called NORA. I and NORA. 10. They have the form of PROF. HIGGINS with a colon or a line to himself. A colon after NORA settles it.
 
@@ -43,6 +43,8 @@ Each says what the app does today.
 - Changing a speech back doesn't restore progress. Each change is a reset.
 - Accents count, so "beloved" isn't "belovèd". The dot on an i doesn't, since capitals lose or add it in Turkish.
 - A Roman numeral or a fraction is a word, and can be typed with ordinary keys, as in "VIII" or "1 1/2".
+- "&" is the word "and", in a speech or an attempt. It's a word by itself whatever it touches, so "R&D" is "R and D", and "b&" isn't "band". Cues count it, and prompts hide it as they would a word of one letter. It's enough for a speech, but not for a part's name.
+- A speech that was learned without its "&", when that was punctuation, stays learned.
 - A student may read the script. "No prompt" means that the rehearsal screen showed none.
 - There are five prompts: the full text, every other word, initials, blanks, and none. A short speech skips any that would look the same as the last.
 - A mistake leaves the prompt as it was. A student can also choose any prompt, which clears what he has typed.

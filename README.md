@@ -54,7 +54,7 @@ There are two limits:
 - The call to join succeeds only with the play's current code.
 - Outside src/state.stet and its rules, a row of progress can be read only through one function, which gives it only to its student and his director.
 
-**Of any text** (share/ and src/marking.stet):
+**Of any text** (share/ and src/marking.stet), where "&" is a word, which is compared as "and" and shown as one letter:
 - Two texts have the same words just when they have the same letters, and no two letters touch in one and have a space between them in the other. So punctuation never makes them differ.
 - A cue is the last ten words of the speech before, or all of a shorter one. A scene's first speech has none.
 - Each prompt shows just the letters that its name says. After a success, either there's no prompt, or more letters are blanks and none has come back.
@@ -62,7 +62,7 @@ There are two limits:
 - The function behind a director's warning lists just the speeches that her edit would reset.
 
 ### Where the proofs stop
-- They take as given which characters are letters or apostrophes, and how capitals and accents are evened out (`is_letter`, `is_apostrophe` and `folded` in share/words.stet). Tests try every letter in both cases, every numeral and every punctuation mark, and that a character has to be typed just when the prompts hide it.
+- They take as given which characters are letters or apostrophes, and how capitals, accents and "&" are evened out (`is_letter`, `is_spoken`, `is_apostrophe` and `folded` in share/words.stet). Tests try every letter in both cases, every numeral, every punctuation mark and "&" in drawn texts, and that a character has to be typed just when the prompts hide it.
 - They know a speech by its id, so an edit that gave one a new id would count as a cut, and lose its progress. That no edit does is only tested.
 - They rely on Stet's store and its sign-in, and say nothing of a call that panics, which saves nothing.
 - They don't cover the page.

@@ -9,7 +9,7 @@ pub table Prompt | label: Str {
   off_book       | "No prompt"
 }
 
-// The speech as this prompt shows it, with an underscore for each hidden letter.
+// The speech as this prompt shows it, with an underscore for each hidden letter or "&".
 pub fn Prompt.show(self, speech: Str) -> Text {
   claim if self is :off_book {
     result == ""
@@ -26,9 +26,9 @@ pub fn Prompt.show(self, speech: Str) -> Text {
     invariant shown.char_list().size == at
 
     is_letter = words.is_letter(c)
-    is_initial = is_letter and not is_in_word
+    is_initial = c == '&' or (is_letter and not is_in_word)
     if is_initial { word_number += 1 }
-    next = if is_letter and @hides(word_number, is_initial) { '_' } else { c }
+    next = if words.is_spoken(c) and @hides(word_number, is_initial) { '_' } else { c }
     shown.push_char(next)
     is_in_word = is_letter or (is_in_word and words.joins_letters(c))
   }
@@ -52,10 +52,10 @@ pub spec fn is_faded(shown: [Char], speech: [Char], prompt: Prompt) -> Bool {
 spec fn shown_at(speech: [Char], at: Int, prompt: Prompt) -> Char {
   require 0 <= at < speech.size
 
-  is_shown = not words.is_letter(speech[at])
+  is_shown = not words.is_spoken(speech[at])
     or prompt is :whole
     or (prompt is :half and words.word_count(speech[..at + 1]) % 2 == 1)
-    or (prompt is :half | :initials and not words.ends_in_word(speech[..at]))
+    or (prompt is :half | :initials and words.is_initial(speech[at], speech[..at]))
 
   if is_shown { speech[at] } else { '_' }
 }
@@ -80,6 +80,6 @@ pub fn Prompt.after_success(self, speech: Str) -> Prompt {
 pub spec fn hides_more(later: Str, earlier: Str) -> Bool {
   (now, before) = (later.char_list(), earlier.char_list())
   later != earlier and now.size == before.size and every at, c in now {
-    c == before[at] or (c == '_' and words.is_letter(before[at]))
+    c == before[at] or (c == '_' and words.is_spoken(before[at]))
   }
 }

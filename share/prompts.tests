@@ -38,7 +38,7 @@ test "& is hidden as a word of one letter is" {
 fn letters_in(text: Str) -> Int {
   var count = 0
   for c in text.chars {
-    if words.is_letter(c) { count += 1 }
+    if words.is_spoken(c) { count += 1 }
   }
 
   count

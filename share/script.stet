@@ -3,7 +3,8 @@
 import ./words
 
 pub type PartName = Text
-  where words.has_any(it) and it.char_count() <= 40, "Name the part, in up to 40 characters."
+  where it.char_list().any(words.is_letter) and it.char_count() <= 40,
+    "Name the part, in up to 40 characters."
 
 pub type SpeechText = Text
   where words.has_any(it) and it.char_count() <= 4_000,

@@ -42,6 +42,10 @@ test "a cue counts & as a word" {
   expect cue([cueing, speech("b", "Ay.")], 1) == "& four five six&eight nine ten & twelve."
 }
 
+test "& is enough for a speech, but not for a part's name" {
+  expect SpeechText.of("&") is not none and PartName.of("&") is none
+}
+
 test "a rewrite resets its speech, and the next one only if it reaches the cue" {
   expect rewriting(1, long.replace("three", "thrice")) == "b"
   expect rewriting(1, long.replace("four", "forty")) == "bc"

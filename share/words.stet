@@ -1,4 +1,5 @@
 // What a word is, and when two texts have the same ones. Capitals and punctuation never count.
+// "&" isn't punctuation. It's the word "and", and is a word by itself whatever it touches.
 part proofs/words
 
 import unicode
@@ -24,6 +25,9 @@ pub fn is_letter(c: Char) -> Bool {
       or unicode.mark_category(c) is not none)
 }
 
+// What a student has to type, and a prompt can hide.
+pub fn is_spoken(c: Char) -> Bool { is_letter(c) or c == '&' }
+
 // Such as Ⅷ or ½. A raised figure isn't one, since in a script it usually points to a footnote.
 fn is_numeral(c: Char) -> Bool {
   c >= '¼' and (c is '¼'..='¾' | '⅐'..='⅟' | '↉' or unicode.category(c) is :letter_number)
@@ -35,7 +39,7 @@ pub fn joins_letters(c: Char) -> Bool { is_apostrophe(c) }
 
 pub fn has_any(text: Str) -> Bool {
   for c in text.chars {
-    if is_letter(c) { return true }
+    if is_spoken(c) { return true }
   }
 
   false
@@ -52,7 +56,12 @@ pub spec fn word_count(chars: [Char]) -> Int {
 
   last = chars.last() else return 0
   earlier = chars[..chars.size - 1]
-  word_count(earlier) + if is_letter(last) and not ends_in_word(earlier) { 1 } else { 0 }
+  word_count(earlier) + if is_initial(last, earlier) { 1 } else { 0 }
+}
+
+// Whether this character begins a word, when it follows those.
+pub spec fn is_initial(c: Char, earlier: [Char]) -> Bool {
+  c == '&' or (is_letter(c) and not ends_in_word(earlier))
 }
 
 // Whether a word begins at this byte.
@@ -60,8 +69,7 @@ pub spec fn begins_word(text: Str, at: Int) -> Bool {
   0 <= at < text.size
     and text.is_boundary(at)
     and text[at..].char_list().first() is some(first)
-    and is_letter(first)
-    and not ends_in_word(text[..at].char_list())
+    and is_initial(first, text[..at].char_list())
 }
 
 pub fn find_all(text: Str) -> List<Word> {
@@ -82,6 +90,7 @@ pub fn find_all(text: Str) -> List<Word> {
       if is_in_word { found[found.size - 1].end = end } else { found.push(Word { start: at, end }) }
       is_in_word = true
     } else if not is_apostrophe(c) {
+      if c == '&' { found.push(Word { start: at, end }) }
       is_in_word = false
     }
 
@@ -150,13 +159,16 @@ fn folded(text: Str) -> List<Char> {
   unicode.nfc(lowered.replace("ı", "i").replace("i\u{307}", "i")).char_list()
 }
 
-// The text as a keyboard would have it. A hyphen lets "1½" be typed with a space or without.
+// The text as a keyboard would have it, with "&" spelled out. A hyphen lets "1½" be typed with a
+// space or without.
 fn as_typed(text: Str) -> Text {
   var typed = ""
   without_keycaps = text.replace("\u{fe0f}\u{20e3}", "")
   for c in without_keycaps.chars {
     if is_numeral(c) {
       typed.add("-{unicode.nfkd("{c}")}-")
+    } else if c == '&' {
+      typed.add(" and ")
     } else if c is '\u{2adc}' | '\u{1d15e}'..='\u{1d164}' | '\u{1d1bb}'..='\u{1d1c0}' {
       // Unicode would take these symbols apart, and leave a piece that counts as an accent.
       typed.push('-')

@@ -74,8 +74,9 @@ test "any letter has to be typed, and may be typed in either case" {
 test "no punctuation or invisible mark has to be typed, or parts a word" {
   set_time_limit(2m)
   for c in all_chars() {
-    if unicode.category(c).label.starts_with("P") or unicode.is_default_ignorable(c) {
-      expect not is_letter(c) and are_same("{c}to{c}day{c} I", "today I")
+    if (unicode.category(c).label.starts_with("P") and c != '&')
+        or unicode.is_default_ignorable(c) {
+      expect not is_spoken(c) and are_same("{c}to{c}day{c} I", "today I")
     }
   }
 }
@@ -84,7 +85,7 @@ test "a character has to be typed just when the prompts hide it" {
   set_time_limit(2m)
   for c in all_chars() {
     if unicode.category(c) is :unassigned | :private_use { continue }
-    expect are_same("{c}", "") == not is_letter(c)
+    expect are_same("{c}", "") == not is_spoken(c)
   }
 }
 

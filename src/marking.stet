@@ -159,7 +159,8 @@ fn Step.or_cheaper(self, other: Step) -> Step {
   if other.cost < @cost { other } else { self }
 }
 
-// `opening` is the key's first two bytes, which a misspelling usually keeps.
+// `opening` is the key's first two bytes, which a misspelling usually keeps. "&" counts as having a
+// space on each side.
 data Token { word: Word, key: Text, opening: (u8?, u8?), follows_space: Bool, has_apostrophe: Bool }
 
 fn tokens_of(text: Str) -> List<Token> {
@@ -167,11 +168,12 @@ fn tokens_of(text: Str) -> List<Token> {
   for word in words.find_all(text) {
     gap = text[(tokens.last()?.word.end else 0)..word.start]
     key = words.key(word.within(text))
+    is_beside_ampersand = text[(tokens.last()?.word.start else 0)..word.end].has('&')
     tokens.push(Token {
       word,
       opening: (key.bytes.get(0), key.bytes.get(1)),
       key,
-      follows_space: gap.char_list().any(c => c.is_space()),
+      follows_space: is_beside_ampersand or gap.char_list().any(c => c.is_space()),
       has_apostrophe: word.within(text).char_list().any(words.joins_letters),
     })
   }

@@ -41,6 +41,7 @@ test "& is marked as any word is" {
   expect marked("Salt & pepper, please.", "salt pepper please") == "Salt [-&] pepper, please."
   expect marked("Salt&pepper, please.", "salt and pepper") == "Salt&pepper, [-please]."
   expect marked("Salt, pepper", "salt & pepper") == "Salt, [+&]pepper"
+  expect marked("Sand S", "s&") == "[-Sand] S[+&]"
 }
 
 test "a changed word is one mistake, even beside a word like it" {

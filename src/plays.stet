@@ -68,7 +68,9 @@ data NewPlay { title: Title, join_code: Text }
 NewPlay is backend.Change {
   fn save(self, user: User, edit db: State, edit tx: Tx) -> Text {
     if db.count_directed(user.id) >= max_plays_directed {
-      fail calls.invalid("You can direct up to {max_plays_directed} plays. Delete one to make room.")
+      fail calls.invalid(
+        "You can direct up to {max_plays_directed} plays. Delete one to make room."
+      )
     }
 
     id = tx.new_id()

@@ -87,7 +87,9 @@ fn save(edit db: State, director: Director, scene_id: Str, edited: [Speech]) {
   // Failing takes the edit back.
   if has_grown and db.play_length(play_id) > max_play_length {
     limit = max_play_length.with_commas()
-    fail calls.invalid("A play can have up to {limit} characters, and this would take it past that.")
+    fail calls.invalid(
+      "A play can have up to {limit} characters, and this would take it past that."
+    )
   }
 }
 

@@ -167,6 +167,21 @@ test "a speech is learned by typing it right with no prompt, and then stays lear
   expect not may_progress(learned, practiced(:off_book))
 }
 
+test "a speech that was learned when & was punctuation stays learned" {
+  learned = practiced(:off_book, "salt pepper")
+  var before = with_progress(learned)
+  _ = before.scenes.update(("play", "scene"), scene => {
+    scene.speeches[1].content.text = "Salt & pepper."
+  })
+
+  expect before.has_valid_rows()
+  expect is_allowed(
+    "ann",
+    before: before,
+    current => current.progress.put(anns_key, practiced(:half, "salt pepper")),
+  )
+}
+
 test "progress is only deleted with its speech, or when its student leaves" {
   before = with_progress(practiced(:half))
   expect not is_allowed(

@@ -57,7 +57,8 @@ def rehearse():
         add_speeches(scene, "Words, words, words. " * 8, 60)
     longest = "a b " * 1000
     add_speeches(scenes[0], "a " * 175, 332)
-    add_speeches(scenes[0], longest, 168)  # That makes just 1,000,000 characters.
+    add_speeches(scenes[0], "&" * 4000, 1)
+    add_speeches(scenes[0], longest, 167)  # That makes just 1,000,000 characters.
     assert_full(scenes[1])
 
     player_id = call("company/cast_list", play_id=play_id)["players"][0]["id"]
@@ -68,6 +69,12 @@ def rehearse():
     seen = call("rehearsal/card", place=place)["conditions"]
     assert not call("rehearsal/attempt", place=place, seen=seen, typed="c b b " * 1000)["is_right"]
     assert call("rehearsal/attempt", place=place, seen=seen, typed=longest)["is_right"]
+
+    # No speech or attempt has more words than these.
+    wordy = {**scenes[0], "speech_id": speeches[332]["id"]}
+    seen = call("rehearsal/card", place=wordy)["conditions"]
+    marks = call("rehearsal/attempt", place=wordy, seen=seen, typed="&" * 6000)["marks"]
+    assert marks.count({"added": "&"}) == 2000
 
     call("speeches/cut", **scenes[0], seen=speeches[0])
     assert call("readiness/of_play", play_id=play_id)[0]["speeches"][-1]["status"] == "learned"

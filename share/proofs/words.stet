@@ -65,10 +65,10 @@ proof fn next_char_is_added(text: Str, at: Int, c: Char) {
 
 // Cutting a text between two words loses none, and makes none.
 proof fn word_counts_add(before: [Char], after: [Char]) {
-  require not ends_in_word(before)
+  require not ends_in_word(before) or after.first() == '&'
   decreases after.size
   claim word_count(before + after) == word_count(before) + word_count(after)
   claim ends_in_word(before + after) == ends_in_word(after)
 
-  if after.size > 0 { word_counts_add(before, after[..after.size - 1]) }
+  if after.size > 1 { word_counts_add(before, after[..after.size - 1]) }
 }
