@@ -12,6 +12,7 @@ Each says what the app does today.
 ### Who may see and do what
 - Anyone who is signed in can start a play, and is its director for good.
 - Only a play's company can see it. People join the company with a code, which only the director is shown.
+- A code is too long to guess: it has ten characters besides its hyphen, each drawn at random from 31.
 - Only its director can change a play, its script or its casting.
 - A student's progress is seen only by him and by the play's director.
 - Staff and admins look after accounts. That gives them no way into a play.

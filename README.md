@@ -78,6 +78,7 @@ There are two limits:
 - That lists of scenes and lines leave nothing out, and their counts, names and sticking points.
 - That the marks blame no more words than they have to. Generated attempts test that they never blame more than the student got wrong.
 - That outsiders see nothing of a play, that only the director sees its code, and that no reply gives away a classmate's progress.
+- That a code to join has ten characters, each of which can be any of 31.
 - That no other call lets someone into a company, and that joining again keeps his parts.
 - That a director can't leave her play, and that a student's progress goes when he does.
 - The reading of pasted scripts. Generated scripts test that each speech goes to its own part, and that no word is lost.

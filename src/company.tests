@@ -2,6 +2,7 @@ import calls { Edit, Seen }
 import test_tabs { css, role }
 import server/scenarios { becomes_true }
 import ./account { joined }
+import ./join_codes { characters_of }
 import ./main { with_server }
 import ./plays
 import ./troupe { gather, staged }
@@ -17,6 +18,21 @@ test "a code lets people in, however it's typed, until it's replaced" {
     expect eve.send(Server.company.join(each(code, "", "é".repeat(9_000)))) fails e
       and e.message == "No play has that code. Check it with your director."
     expect troupe.cast_list().players.map(player => player.name) == ["Ann", "Bo", "Cy", "Dee"]
+  })
+}
+
+test "a new play's code and a replaced one each have ten characters, drawn from all 31" {
+  with_server(() => {
+    dee = joined("Dee")
+    var first_codes = List<Char>(), later_codes = List<Char>()
+    for _ in 0..50 {
+      id = dee.send(Server.plays.start("Hamlet"))
+      first_codes.extend(characters_of(dee.send(Server.company.cast_list(id)).join_code))
+      dee.send(Server.company.replace_code(id))
+      later_codes.extend(characters_of(dee.send(Server.company.cast_list(id)).join_code))
+    }
+
+    expect Set.of(first_codes).size == 31 and Set.of(later_codes).size == 31
   })
 }
 
