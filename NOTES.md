@@ -3,9 +3,7 @@
 ## Open questions
 Each says what the app does today.
 
-- **Should signs that change what's said count as words?** They don't, so changing "£5" to "$5", "1.5" to "15" or "we'll" to "well" resets nothing. If they counted, students would have to type them, and some punctuation would then matter.
-- **Should changing "now here" to "now-here", and later to "nowhere", reset a speech?** It doesn't, since each edit changes only punctuation, though one edit that did both would. So a speech can stay learned while its spaces move. Its letters can't change without a reset. The other choice is to reset whenever words are joined or parted, which "to-morrow" to "tomorrow" would then do too.
-- **Is `NORA. NO [stamping].` a speech or a heading?** It's a heading, for a part called NORA. NO, just as `NORA. NO.` is. Likewise `NORA. I` on a line that wraps there, and `NORA. 10:30, I think.`, make parts called NORA. I and NORA. 10. They have the form of PROF. HIGGINS with a colon or a line to himself. A colon after NORA settles it.
+- **Who says `DR. I [sobbing] can't.`?** A part called DR. I does, since the line has just the form of `MR. X [aside] Oh!`. It only affects a part whose whole name is MR, MRS, MS, DR or ST, and a colon after DR settles it. The other choice is to ask for two capitals after a title here, and then MR. X would need the colon.
 
 ## Rules that must always hold
 
@@ -45,6 +43,8 @@ Each says what the app does today.
 - Accents count, so "beloved" isn't "belovèd". The dot on an i doesn't, since capitals lose or add it in Turkish.
 - A Roman numeral or a fraction is a word, and can be typed with ordinary keys, as in "VIII" or "1 1/2".
 - "&" is the word "and", in a speech or an attempt. It's a word by itself whatever it touches, so "R&D" is "R and D", and "b&" isn't "band". Cues count it, and prompts hide it as they would a word of one letter. It's enough for a speech, but not for a part's name.
+- Other signs aren't words, so changing "£5" to "$5", "1.5" to "15" or "we'll" to "well" resets nothing.
+- Changing "now here" to "now-here", and later to "nowhere", resets nothing, though one edit that did both would.
 - A speech that was learned without its "&", when that was punctuation, stays learned.
 - A student may read the script. "No prompt" means that the rehearsal screen showed none.
 - There are five prompts: the full text, every other word, initials, blanks, and none. A short speech skips any that would look the same as the last.
@@ -55,7 +55,7 @@ Each says what the app does today.
 - Changing only a speech's capitals, punctuation, stage direction or part resets nothing. Nor does a new speaker for its cue.
 - A stage direction isn't learned, and isn't part of a cue.
 - A pasted heading can have several directions. Each can run over lines, but one in round brackets can't run into a line that begins like another heading.
-- A title and capitals before a square bracket are one name, so `DR. I [sobbing] can't.` makes a part called DR. I, as `MR. X [aside] Oh!` does MR. X. A colon after DR settles it.
+- `NORA, RANK:` isn't a heading. `NORA. NO.` and `NORA. 10:30` are, and a colon after NORA settles them.
 - A pasted square bracket that has no partner is just punctuation.
 - A part is known by its name, in capitals. Students can share a part or have several, and the director can take one.
 - Progress belongs to the student. He has it back if he's recast in a part, and loses it if he leaves or is removed.

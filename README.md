@@ -32,9 +32,11 @@ A speech begins on a new line, with its part's name in capitals. The name is end
 
 A name has at least two capitals, and up to 40 characters. It may also have digits, spaces, hyphens, apostrophes and the signs #, & and /, but no comma. It has no small letter, except that a word may have Mc or Mac before its capitals, and the part is then saved in capitals. Any other line goes on with the speech before it. What's in square brackets is a direction wherever it stands, and a speech's directions are kept in order.
 
-There are two limits:
+There are some limits, so look over the preview before you add the speeches:
 - **Round brackets make a direction only between a name and its colon, period or end of line.** Anywhere else they're spoken, as in `HELMER: I know (and so do you) the sum.`
 - **Only the period after MR, MRS, MS, DR or ST is known to be part of a name,** and only when the rest of the name follows, in capitals and ended in one of the ways above. So `DR. Come in.` is said by DR. Any other name with a period in it, such as PROF. HIGGINS, needs a colon or a line to itself.
+- **Capitals after a name's period can be taken for more of the name.** `NORA. NO.` is a heading for a part called NORA. NO, and `NORA. 10:30` for one called NORA. 10, since they look just like PROF. HIGGINS. A colon after NORA settles them.
+- **`NORA, RANK:` isn't a heading,** so it goes on with the speech before. Write `NORA & RANK:`, which is a part of its own.
 
 ## What's proved
 **Of every change that the server can make** (src/rules.stet):
@@ -49,7 +51,8 @@ There are two limits:
 **Of what the server answers,** from the saved script, casting and progress:
 - A student gets a speech's rehearsal screen just when he's cast in its part. It has the speech's cue, shows what his saved prompt shows, and says "learned" just when he has learned it.
 - His attempt is accepted just when he's cast, and it was typed for the current wording and prompt. It's right just when it has the speech's words. A right one moves him to the next prompt, or with no prompt makes the speech learned. A wrong one does neither.
-- His choice of prompt is accepted just when he's cast, and it was made for the current wording and cue. It saves that prompt, and leaves "learned" as it was. Nothing but these two calls saves progress, outside src/state.stet. That the page says which wording it showed is only tested.
+- His choice of prompt is accepted just when he's cast, and it was made for the current wording and cue. It saves that prompt, and leaves "learned" as it was. That the page says which wording it showed is only tested.
+- No other call can use the function that saves progress.
 - A scene's report says that it's ready just when it has speeches, someone is cast in each, and everyone who is cast has learned his. Only the director gets a report.
 - The call to join succeeds only with the play's current code.
 - Outside src/state.stet and its rules, a row of progress can be read only through one function, which gives it only to its student and his director.

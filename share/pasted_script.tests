@@ -165,6 +165,19 @@ test "any other period ends a name that has no colon or line of its own" {
   expect read("{part}. NO [aside]. Never.")[0].part == part
 }
 
+test "capitals after a name's period can be more of the name, unless a colon comes first" {
+  (line, part) = each(("NO.\nGo.", "NORA. NO"), ("10:30, I think.", "NORA. 10"))
+  expect read("NORA. {line}")[0].part == part
+  expect read("NORA: {line.replace("\n", " ")}").map(it => it.part) == ["NORA"]
+  expect read("DR. I [sobbing] can't.")[0].part == "DR. I"
+  expect read("DR: I [sobbing] can't.")[0].part == "DR"
+}
+
+test "two names with a comma aren't a heading" {
+  expect read("HELMER: Well?\nNORA, RANK: Oh!").map(it => Text(it.text))
+    == ["Well?\nNORA, RANK: Oh!"]
+}
+
 // The pieces from which a script is printed, each beside what it should be read as.
 table Name          | printed: Str      | can_end_at_period: Bool {
   plain             | "NORA"            | true
@@ -232,7 +245,7 @@ fn Printed.text(self) -> Text {
   "{@name.printed}{@aside.printed}{ending.printed}{@body.printed}\n"
 }
 
-// By the two limits in README.md. Round brackets that end a heading's line would be a direction.
+// By the limits in README.md. Round brackets that end a heading's line would be a direction.
 fn Printed.can_end_as_drawn(self) -> Bool {
   match @ending {
     :period => @name.can_end_at_period

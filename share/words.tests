@@ -38,6 +38,10 @@ test "& is the word and, whatever it touches" {
   expect words_in("R&D && &'s") == ["R", "&", "D", "&", "&", "&", "s"]
 }
 
+test "no other sign is a word" {
+  expect are_same("£5", "$5") and are_same("1.5", "15") and are_same("a + b", "a b")
+}
+
 test "every letter counts, and so does where the words are parted" {
   expect not are_same("to be or not", each("to be or", "to be or not to", "be to or not", ""))
   expect not are_same("now here", each("nowhere", "no where", "no-where"))
