@@ -45,7 +45,7 @@ There are some limits, so look over the preview before you add the speeches:
 - Progress is saved only by its own student, in a part that he's cast in, and under the speech's current wording.
 - An edit resets each speech whose words or cue it changes, and no other. The cue is the one that he's shown, except that it counts as unchanged if the whole speech before still has the same words. However many edits there are, a speech's letters can't change without a reset.
 - Only its director changes a play or its script, or gives anyone a part.
-- No new play takes its director over 50, and no scene grows unless its play then has at most 1,000,000 characters. How they're counted is only tested.
+- No new play takes its director over 50, and no scene grows unless its play then has at most 1,000,000 characters. The two figures, and the counting, are only tested.
 - A deleted play leaves nothing behind, and a cut speech leaves no progress.
 
 **Of what the server answers,** from the saved script, casting and progress:
