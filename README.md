@@ -101,7 +101,7 @@ The page uses Stet's look, data table, sortable lists, diff view, dialogs, menus
 ## Putting it online
 Stet's pages are experimental, and `stet doc KNOWN.pages` lists their known bugs.
 
-**There's no limit on accounts, or on calls.** So someone who makes many accounts, or edits without stopping, can still fill the server, and then nobody's progress is saved. If strangers can reach it, use invitations: set `anyone_may_join` to false in share/joining.stet, and have staff invite people at /people.
+**There's no limit on accounts, or on calls.** Nor does progress count toward a play's length. So someone who makes many accounts, or edits or rehearses without stopping, can still fill the server, and then nobody's progress is saved. If strangers can reach it, use invitations: set `anyone_may_join` to false in share/joining.stet, and have staff invite people at /people.
 
 For a hosting service, run `stet release --verify --target x86_64-linux-gnu` and then `stet deploy docker`, which adds a Dockerfile and out/backup. Ship everything in out/, and give it these settings. `stet doc DEPLOY BACKUPS` has the rest.
 - HOST=0.0.0.0 serves other machines, and PORT is 8080 by default. HOSTS lists the names that people call it by, separated by commas, such as notes.example.com or a router's nas.lan or nas.fritz.box. The server refuses any other, apart from an address or a local name such as localhost.
