@@ -3,7 +3,8 @@
 ## Open questions
 Each says what the app does today.
 
-- **Who says `DR. I [sobbing] can't.`?** A part called DR. I does, since the line has just the form of `MR. X [aside] Oh!`. It only affects a part whose whole name is MR, MRS, MS, DR or ST, and a colon after DR settles it. The other choice is to ask for two capitals after a title here, and then MR. X would need the colon.
+- **Should looking a speech up end a run?** It doesn't. In the middle of one, a student can read the script, or open a rehearsal screen and see its prompt. Only an attempt or a choice of prompt there abandons the run.
+- **Is a student rusty in a part that he no longer has?** No. It isn't listed, and doesn't keep the scene from being run clean, since no run of his could clear it. It's back if he's recast in the part.
 
 ## Rules that must always hold
 
@@ -12,7 +13,7 @@ Each says what the app does today.
 - Only a play's company can see it. People join the company with a code, which only the director is shown.
 - A code is too long to guess: it has ten characters besides its hyphen, each drawn at random from 31.
 - Only its director can change a play, its script or its casting.
-- A student's progress is seen only by him and by the play's director.
+- A student's progress, results and rusty speeches are seen only by him and by the play's director.
 - Staff and admins look after accounts. That gives them no way into a play.
 
 ### Learning
@@ -26,6 +27,11 @@ Each says what the app does today.
 - A director's edit resets the speeches whose words or cues it changes, and no others.
 - Apart from that, nobody loses what he has learned while the speech is in the play and he's in the company.
 - A scene is ready only when it has speeches, each of its parts is cast, and everyone who is cast has learned all of his speeches in it.
+
+### Runs
+- A scene is "Run clean" only if everyone cast in it has typed all his speeches, as they now stand, in one run, in order, each right at the first try.
+- A run shows no prompt for a speech, and takes one answer to it. A refused answer saves nothing.
+- No run takes away what a student has learned.
 
 ### Limits
 - No change takes an account over 50 plays directed, or a play over 1,000,000 characters, or takes either further over.
@@ -46,16 +52,17 @@ Each says what the app does today.
 - Other signs aren't words, so changing "£5" to "$5", "1.5" to "15" or "we'll" to "well" resets nothing.
 - Changing "now here" to "now-here", and later to "nowhere", resets nothing, though one edit that did both would.
 - A speech that was learned without its "&", when that was punctuation, stays learned.
-- A student may read the script. "No prompt" means that the rehearsal screen showed none.
+- A student may read the script. "No prompt" means that the screen on which he typed showed none.
 - There are five prompts: the full text, every other word, initials, blanks, and none. A short speech skips any that would look the same as the last.
 - A mistake leaves the prompt as it was. A student can also choose any prompt, which clears what he has typed.
 - An attempt is refused if the prompt was changed on another screen while he typed it.
-- The rehearsal screen doesn't take pasted text.
+- Neither the rehearsal screen nor a run takes pasted text.
 - A hyphenated word can be typed as one word or as two. Otherwise, spaces between words count.
 - Changing only a speech's capitals, punctuation, stage direction or part resets nothing. Nor does a new speaker for its cue.
 - A stage direction isn't learned, and isn't part of a cue.
 - A pasted heading can have several directions. Each can run over lines, but one in round brackets can't run into a line that begins like another heading.
 - `NORA, RANK:` isn't a heading. `NORA. NO.` and `NORA. 10:30` are, and a colon after NORA settles them.
+- `DR. I [sobbing] can't.` is said by a part called DR. I, since it has just the form of `MR. X [aside] Oh!`. A colon after DR settles it.
 - A pasted square bracket that has no partner is just punctuation.
 - A part is known by its name, in capitals. Students can share a part or have several, and the director can take one.
 - Progress belongs to the student. He has it back if he's recast in a part, and loses it if he leaves or is removed.
@@ -66,3 +73,16 @@ Each says what the app does today.
 - A play has up to 100 scenes, a scene up to 500 speeches, and a speech up to 4,000 characters.
 - A play's characters are the Unicode code points of each speech's words, part and direction, as they're saved. Titles don't count.
 - A play or an account that's already over its limit works as any other does, but can't grow.
+
+### Runs
+- A student can run any scene in which he speaks, learned or not, unless one of his speeches there is "Changed". The run has all his speeches in the scene, in order.
+- He has one try at each, or calls "Line!", which is a miss. Enter checks a try and then goes on. In an empty field it does nothing, so a second press can't cost him a speech.
+- His place is saved. A second answer to a speech, or one from an earlier run, is refused with a reason.
+- He has one open run for each scene. Starting again abandons it, and so does an attempt or a choice of prompt in that scene, of which the rehearsal screen warns him. A call that's refused abandons nothing.
+- Each answer counts at once, even if the run is then abandoned. A right one makes the speech learned, at "No prompt". A miss counts as any other, and leaves the prompt and "learned" as they were.
+- A learned speech that's missed in a run is "Rusty" until he gets it right in a later run, finished or not, or it's reset. Ordinary practice neither sets nor clears that.
+- A finished run replaces his result for the scene, which has when it began, his score and the speeches that he missed. He's shown those by their cues, and the director by their first words.
+- His result and his open run go when he leaves the company or the scene is cut. While he has no speech in the scene, they're kept but not listed.
+- A run, open or finished, is out of date for good once any of its speeches is reset. It's also out of date while his speeches in the scene aren't the same ones in the same order, and stands again once they are.
+- An open run that's out of date takes no answer, and he's told why. Such a result says "Out of date", with only its date and score.
+- A scene is "Run clean" when it's ready, and everyone who is cast in it has a result that's up to date and has no miss, and isn't rusty in it. A result doesn't expire with age.
