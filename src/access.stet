@@ -5,6 +5,7 @@ import server/backend { User }
 import server/private_rows
 import ../share/script { Speech }
 import ./progress { Progress }
+import ./runs { Runs }
 import ./state { Membership, Place, Play, Scene, State }
 
 // A caller who is in a play's company. Only this module can make one, so nothing can skip the
@@ -135,6 +136,13 @@ pub fn Member.progress(self, db: State, place: Place, student_id: Str) -> Progre
 
   if place.play_id != @play_id or (student_id != @user_id and not @is_director) { return none }
   row = try db.progress_row(place.key_for(student_id))
+  copy (row.read(private_rows.read_as(student_id)) else panic("a student owns his rows"))
+}
+
+// The only way to show anyone a student's runs. To anyone else, he has none.
+pub fn Member.runs(self, db: State, scene_id: Str, student_id: Str) -> Runs {
+  if student_id != @user_id and not @is_director { return Runs {} }
+  row = db.runs_row((@play_id, Text(scene_id), Text(student_id))) else return Runs {}
   copy (row.read(private_rows.read_as(student_id)) else panic("a student owns his rows"))
 }
 

@@ -12,6 +12,7 @@ import ./plays
 import ./readiness
 import ./rehearsal
 import ./reset
+import ./run_through
 import ./scenes
 import ./speeches
 import ./troupe { Stage, Troupe, staged }
@@ -68,6 +69,8 @@ fn pry(stage: Stage, outsiders: [TestClient]) {
     _ = outsider.post_call(Server.scenes.text(play_id, stage.scene_id))
     _ = outsider.post_call(Server.readiness.of_scene(play_id, stage.scene_id))
     _ = outsider.post_call(Server.company.set_cast(play_id, "TITANIA", bo_id, true))
+    _ = outsider.post_call(Server.run_through.screen(play_id, stage.scene_id))
+    _ = outsider.post_call(Server.run_through.start(play_id, stage.scene_id))
     for at, speech in stage.speeches() {
       _ = outsider.post_call(Server.rehearsal.card(stage.place(at)))
       _ = outsider.post_call(Server.rehearsal.attempt(stage.place(at), seen, speech.content.text))
@@ -174,5 +177,6 @@ fn put_on_play(name: Str, director: TestClient, student: TestClient) {
   }
 
   stage.learn(director, 1)
+  for player in [director, student] { stage.start_run(player) }
   troupe.bo.send(Server.company.leave(play_id))
 }

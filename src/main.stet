@@ -18,11 +18,13 @@ import ./rehearsal
 import ./routes
 import ./state { database }
 
-// Nothing else can tell whether a student has any progress, or look inside it.
+// Nothing else can tell whether a student has any progress or runs, or look inside them.
 claim never uses state.State.progress_row except [access.Member.progress]
+claim never uses state.State.runs_row except [access.Member.runs]
 
 claim never uses private_rows.read_as except [
   access.Member.progress,
+  access.Member.runs,
   state.State.rules,
   state.State.invariants,
 ]

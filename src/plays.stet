@@ -92,5 +92,6 @@ export mutation delete(user: User, edit db: State, play_id: Text, title: Seen<Ti
   _ = db.company.remove_range(:under(play_id))
   _ = db.scenes.remove_range(:under(play_id))
   db.remove_progress(:under(play_id))
+  db.remove_runs(:under(play_id))
   db.plays.remove(play_id)
 }

@@ -10,6 +10,7 @@ import ./plays
 import ./readiness
 import ./rehearsal
 import ./reset
+import ./run_through
 import ./scenes
 import ./speeches
 import ./state { database }
@@ -34,6 +35,7 @@ pub fn add(edit router: backend.Router) {
   readiness.add_routes(edit router)
   rehearsal.add_routes(edit router)
   reset.add_routes(edit router)
+  run_through.add_routes(edit router)
   scenes.add_routes(edit router)
   router.with(http.Options { max_body: max_scene_bytes }, group => speeches.add_routes(edit group))
   backend.add_sign_out(edit router, database)

@@ -8,7 +8,7 @@ pub State is saved_state.Stored {
   staff_role = Role.staff.rank()  // The lowest rank for an export that takes `Staff`.
 
   fn rules(before: State, after: State, edit tx: saved_state.Tx) {
-    State { names, plays, company, scenes, progress } = after
+    State { names, plays, company, scenes, progress, run_throughs } = after
 
     only_own_name = names.all_changes(before.names, (user_id, _, _) => user_id == tx.user_id)
     tx.guard_rule(
@@ -97,6 +97,16 @@ pub State is saved_state.Stored {
     )
     proved require kept_progress
 
+    runs_are_kept = run_throughs.all_changes(before.run_throughs, (key, _, row) => {
+      row is not none or not scenes.has((key.0, key.1)) or not company.has((key.0, key.2))
+    })
+
+    kept_runs = tx.keeps_rule(
+      "a result is only deleted with its scene, or when its student leaves",
+      runs_are_kept,
+    )
+    proved require kept_runs
+
     // The rules above are about the rows that change. These are about what then counts as learned.
     if not tx.skips_proof {
       proved require if before.is_valid() { nothing_is_learned_unfairly(before, after, tx.user_id) }
@@ -105,12 +115,13 @@ pub State is saved_state.Stored {
   }
 
   fn invariants(before: State, after: State, edit checks: saved_state.Checks) {
-    State { plays, company, scenes, progress, .. } = after
+    State { plays, company, scenes, progress, run_throughs, .. } = after
     nothing_is_left = plays.all_changes(before.plays, (id, _, play) => {
       play is not none
         or (company.count_under(id) == 0
           and scenes.count_under(id) == 0
-          and progress.count_under(id) == 0)
+          and progress.count_under(id) == 0
+          and run_throughs.count_under(id) == 0)
     })
 
     kept_tidy = checks.keeps_rule("a deleted play leaves nothing behind", nothing_is_left)
@@ -166,6 +177,7 @@ spec fn has_recited(before: State, after: State, key: ProgressKey) -> Bool {
 }
 
 // Progress that outlived its speech, or was ahead of it, could come to count after a later edit.
+// So could a run, if its student left and joined again.
 pub spec fn State.is_valid(self) -> Bool {
   (every key: (Text, Text) {
     if @scenes.row(key) is some(scene) { scene.speeches.all_distinct(speech => speech.id) }
@@ -175,6 +187,13 @@ pub spec fn State.is_valid(self) -> Bool {
         @speech_at(key) is some(speech) and unseal(row).revision <= speech.revision
       }
     }
+    and every key: RunKey {
+      if @run_throughs.row(key) is not none { @has_place_for(key) }
+    }
+}
+
+fn State.has_place_for(self, key: RunKey) -> Bool {
+  @scenes.has((key.0, key.1)) and @company.has((key.0, key.2))
 }
 
 pub proof fn new_state_is_valid() { claim State {}.is_valid() }
@@ -192,6 +211,10 @@ fn State.has_valid_rows(self) -> Bool {
     row = @progress.get(key) else continue
     speech = @find_speech(key) else return false
     if unseal(row).revision > speech.revision { return false }
+  }
+
+  for key in @run_throughs.keys_in(:all) {
+    if not @has_place_for(key) { return false }
   }
 
   true

@@ -70,4 +70,5 @@ export mutation cut(user: User, edit db: State, play_id: Text, seen: Seen<Listed
   db.plays.put(play_id, play)
   db.scenes.remove((play_id, scene_id))
   db.remove_progress(:under((play_id, scene_id)))
+  db.remove_runs(:under((play_id, scene_id)))
 }

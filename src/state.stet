@@ -11,6 +11,8 @@ import ../share/script { Content, Speech }
 import ../share/words
 import ./progress { Progress }
 import ./roles { Role }
+import ./runs
+import ./runs { Run, Runs }
 
 // A form shows the message that follows each `where`.
 pub type UserName = Text
@@ -72,6 +74,9 @@ pub fn Place.key_for(self, student_id: Str) -> ProgressKey {
   (@play_id, @scene_id, @speech_id, Text(student_id))
 }
 
+// The ids of a play, a scene and a student.
+pub type RunKey = (Text, Text, Text)
+
 pub type State {
   // By user id. Show these to others, and not email addresses.
   pub names: store.Table<Text, UserName> = store.Table(),
@@ -87,6 +92,9 @@ pub type State {
   // Each row is private to its student. access.stet lets his director read it too. The table isn't
   // public, since a count of its rows would tell who has practiced.
   progress: store.Table<ProgressKey, Private<Progress>> = store.Table(),
+
+  // These are private in the same way.
+  run_throughs: store.Table<RunKey, Private<Runs>> = store.Table(),
 }
 
 pub State is store.Tables
@@ -177,9 +185,24 @@ pub fn State.remove_progress(edit self, range: store.Range<ProgressKey>) {
   _ = @progress.remove_range(range)
 }
 
+pub fn State.runs_row(self, key: RunKey) -> Private<Runs>? { @run_throughs.get(key) }
+
+pub fn State.save_runs(edit self, key: RunKey, take saved: Runs) {
+  @run_throughs.put(key, Private(key.2, saved))
+}
+
+// For a play or a scene that has gone.
+pub fn State.remove_runs(edit self, range: store.Range<RunKey>) {
+  _ = @run_throughs.remove_range(range)
+}
+
 pub fn State.remove_player(edit self, play_id: Str, user_id: Str) {
   @company.remove((play_id, user_id))
   for key in @progress.keys_in(:under(play_id)) {
     if key.3 == user_id { @progress.remove(key) }
+  }
+
+  for key in @run_throughs.keys_in(:under(play_id)) {
+    if key.2 == user_id { @run_throughs.remove(key) }
   }
 }

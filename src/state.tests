@@ -217,6 +217,32 @@ test "rows aren't valid if two speeches have the same id" {
   expect not rows.has_valid_rows()
 }
 
+const anns_runs: RunKey = ("play", "scene", "ann")
+
+fn with_runs(take saved: Runs) -> State {
+  var sample = sample_state()
+  sample.save_runs(anns_runs, saved)
+  sample
+}
+
+test "a result is only deleted with its scene, or when its student leaves" {
+  before = with_runs(Runs {})
+  expect not is_allowed(each("ann", "dee"), before: before, current => current.remove_runs(:all))
+  expect is_allowed("dee", before: before, current => current.remove_player("play", "ann"))
+}
+
+test "rows aren't valid if a run has outlived its scene, or its student has left" {
+  var rows = with_runs(Runs {})
+  expect rows.has_valid_rows()
+  if each(false, true) {
+    rows.scenes.remove(("play", "scene"))
+  } else {
+    rows.company.remove(("play", "ann"))
+  }
+
+  expect not rows.has_valid_rows()
+}
+
 test "a new release's check doesn't copy a scene for each row of progress" {
   var rows = sample_state()
   _ = rows.scenes.update(("play", "scene"), scene => {

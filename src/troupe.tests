@@ -8,6 +8,7 @@ import ./company
 import ./plays
 import ./progress { Standing }
 import ./rehearsal { Attempt, Card, Place, Verdict }
+import ./run_through { CueCard }
 import ./scenes
 import ./speeches
 
@@ -111,4 +112,31 @@ pub fn Stage.learn(self, student: TestClient, at: Int) {
 pub fn Stage.learn_all(self) {
   for at in [0, 2] { @learn(@troupe.bo, at) }
   for at in [1, 3] { @learn(@troupe.ann, at) }
+}
+
+// ## Runs
+
+// A longer quarrel, in which Bo and Ann have three speeches each. Ann's are at 1, 3 and 5.
+pub fn staged_for_runs() -> Stage {
+  stage = gather().add_scene("The quarrel", [
+    Content { part: "OBERON", text: "Ill met by moonlight, proud Titania." },
+    Content { part: "TITANIA", text: "What, jealous Oberon!", direction: "Turning" },
+    Content { part: "OBERON", text: "Tarry, rash wanton: am not I thy lord?" },
+    Content { part: "TITANIA", text: "Then I must be thy lady." },
+    Content { part: "OBERON", text: "Give me that boy." },
+    Content { part: "TITANIA", text: "Not for thy fairy kingdom." },
+  ])
+
+  stage.troupe.cast("Bo", "OBERON")
+  stage.troupe.cast("Ann", "TITANIA")
+  stage
+}
+
+pub fn Stage.start_run(self, student: TestClient) {
+  student.send(Server.run_through.start(@troupe.play_id, @scene_id))
+}
+
+// This is none unless he has a run open that takes answers.
+pub fn Stage.cue_card(self, student: TestClient) -> CueCard? {
+  student.send(Server.run_through.screen(@troupe.play_id, @scene_id)).card
 }

@@ -1,0 +1,64 @@
+// A student running a scene. The server keeps his place, and sends him one cue at a time.
+import calls
+import server/backend { Tx, User }
+import ../share/script
+import ../share/script { Speech }
+import ./access
+import ./lines
+import ./runs
+import ./runs { Run, Runs }
+import ./state { State }
+
+// Which speech of which run is on the student's screen. The first is at position 0.
+pub data Turn { run_id: Text, position: Int }
+
+// All that he's given to say a speech by.
+pub data CueCard {
+  turn: Turn,
+  total: Int,
+  part: Text,
+  direction: Text,
+  cue: Text,
+  cue_part: Text?,  // This is none if the speech opens its scene.
+}
+
+pub data RunScreen { scene_title: Text, card: CueCard? }
+
+export query screen(user: User, db: State, play_id: Text, scene_id: Text) -> RunScreen {
+  member = access.member(db, user, play_id)
+  scene = member.scene(db, scene_id)
+  var shown = RunScreen { scene_title: scene.title, card: none }
+  if member.runs(db, scene_id, user.id).open is some(run)
+      and run.is_up_to_date(scene.speeches, db.parts_of(user.id, play_id)) {
+    shown.card = next_card(run, scene.speeches)
+  }
+
+  shown
+}
+
+fn next_card(run: Run, speeches: [Speech]) -> CueCard {
+  at = access.position_of(speeches, run.next_id())
+  CueCard {
+    turn: Turn { run_id: run.id, position: run.answers.size },
+    total: run.speeches.size,
+    part: speeches[at].content.part,
+    direction: speeches[at].content.direction,
+    cue: script.cue(speeches, at),
+    cue_part: speeches.get(at - 1)?.content.part,
+  }
+}
+
+// This abandons any run of the scene that he has open.
+export mutation start(user: User, edit db: State, edit tx: Tx, play_id: Text, scene_id: Text) {
+  member = access.member(db, user, play_id)
+  scene = member.scene(db, scene_id)
+  speeches = runs.versions(scene.speeches, db.parts_of(user.id, play_id))
+  if speeches.is_empty() { fail calls.forbidden("You have no speech in that scene.") }
+  if lines.in_scene(db, member, scene_id, scene).any(line => line.standing is :reset) {
+    fail calls.invalid("Your director has changed one of your speeches. Practice it first.")
+  }
+
+  open = Run { id: tx.new_id(), began: tx.now, speeches }
+  finished = member.runs(db, scene_id, user.id).finished
+  db.save_runs((play_id, scene_id, user.id), Runs { open, finished })
+}

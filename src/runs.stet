@@ -1,0 +1,28 @@
+// A student's runs of one scene, in which he says all his speeches from start to end.
+import ../share/script { Speech }
+
+// A speech as it stood when a run began.
+pub data Version { speech_id: Text, revision: Int }
+
+// `answers` says whether he was right, for each speech that he has answered so far.
+pub data Run { id: Text, began: Moment, speeches: List<Version>, answers: List<Bool> = [] }
+
+// He has at most one run under way, and only the last that he finished is kept.
+pub data Runs { open: Run? = none, finished: Run? = none }
+  where (open is none or open is some(run) and run.answers.size < run.speeches.size)
+    and (finished is none or finished is some(last) and last.answers.size == last.speeches.size)
+
+// What a run would have if he began it now.
+pub fn versions(speeches: [Speech], parts: [Text]) -> List<Version> {
+  speeches
+    .filter(speech => parts.has(speech.content.part))
+    .map(speech => Version { speech_id: speech.id, revision: speech.revision })
+}
+
+// A revision never goes back, so a reset ends this for good. Other changes can be undone.
+pub fn Run.is_up_to_date(self, speeches: [Speech], parts: [Text]) -> Bool {
+  @speeches == versions(speeches, parts)
+}
+
+// The speech that an open run asks for.
+pub fn Run.next_id(self) -> Text { @speeches[@answers.size].speech_id }
