@@ -177,6 +177,6 @@ fn put_on_play(name: Str, director: TestClient, student: TestClient) {
   }
 
   stage.learn(director, 1)
-  for player in [director, student] { stage.start_run(player) }
+  for player in [director, student] { stage.run(player, [none]) }
   troupe.bo.send(Server.company.leave(play_id))
 }

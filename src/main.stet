@@ -16,6 +16,7 @@ import ./access
 import ./people
 import ./rehearsal
 import ./routes
+import ./run_through
 import ./state { database }
 
 // Nothing else can tell whether a student has any progress or runs, or look inside them.
@@ -30,7 +31,11 @@ claim never uses private_rows.read_as except [
 ]
 
 // Each of these claims to succeed only for the wording and cue that were on the student's screen.
-claim never uses state.State.save_progress except [rehearsal.attempt, rehearsal.choose_prompt]
+claim never uses state.State.save_progress except [
+  rehearsal.attempt,
+  rehearsal.choose_prompt,
+  run_through.answer,
+]
 
 fn main() {
   system.private_file_modes()  // so that this machine's other users can't read what it saves

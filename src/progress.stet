@@ -11,6 +11,7 @@ pub data Progress {
   recital: Text? = none,    // This is what he typed when he learned the speech, if he has.
   misses: Int = 0,
   last_attempt: Moment? = none,
+  is_rusty: Bool = false,  // He'd learned it, and then missed it in the last run that asked for it.
 }
 
 pub fn Progress.is_learned(self) -> Bool { @recital is not none }
@@ -41,6 +42,20 @@ pub fn Progress.record(edit self, speech: Str, typed: Str, now: Moment) -> Bool 
   is_right
 }
 
+// A run shows no prompt, whatever his own is. `typed` is none if he called for the line. Returns
+// whether he was right.
+pub fn Progress.record_in_run(edit self, speech: Str, typed: Text?, now: Moment) -> Bool {
+  @last_attempt = now
+  if typed is some(said) and words.are_same(speech, said) {
+    (@recital, @prompt, @is_rusty) = (some(said), :off_book, false)
+    return true
+  }
+
+  @misses += 1
+  @is_rusty = @is_learned()
+  false
+}
+
 // `reset` is a speech that he'd worked on before the director changed it or its cue.
 pub type Standing = unstarted | reset | learning(Prompt) | learned
 
@@ -51,4 +66,8 @@ pub fn standing(saved: Progress?, revision: Int) -> Standing {
   progress = saved else return :unstarted
   if progress.revision != revision { return :reset }
   if progress.is_learned() { :learned } else { :learning(progress.prompt) }
+}
+
+pub fn is_rusty(saved: Progress?, revision: Int) -> Bool {
+  saved is some(it) and it.revision == revision and it.is_rusty
 }

@@ -15,6 +15,7 @@ pub data Effort {
   standing: Standing,
   misses: Int = 0,
   last_attempt: Moment? = none,
+  is_rusty: Bool = false,
 }
 
 // It has an effort for each student who is cast in the speech's part.
@@ -153,6 +154,7 @@ fn effort(db: State, director: Director, scene_id: Str, speech: Speech, student_
     standing,
     misses: if standing is :reset { 0 } else { saved?.misses else 0 },
     last_attempt: if saved is some(it) { it.last_attempt } else { none },
+    is_rusty: progress.is_rusty(saved, speech.revision),
   }
 }
 

@@ -194,7 +194,7 @@ export mutation choose_prompt(
 }
 
 // His progress with the speech as it now stands. Nothing carries over from an earlier revision.
-fn current_progress(db: State, own: OwnSpeech) -> Progress {
+pub fn current_progress(db: State, own: OwnSpeech) -> Progress {
   spec key = own.place.key_for(own.member.user_id)
   proved require own.is_in(db)
   claim conditions_of(db, key) == Conditions { revision: result.revision, prompt: result.prompt }

@@ -79,6 +79,7 @@ pub State is saved_state.Stored {
     learning_is_earned = progress.all_changes(before.progress, (key, old_row, new_row) => {
       written = new_row else return true
       is_earned(before, key, old_row, written)
+        or (is_answered(before, after, key, true) and is_recital(before, key, unseal(written)))
     })
 
     kept_learning = tx.keeps_rule(
@@ -96,6 +97,17 @@ pub State is saved_state.Stored {
       progress_is_kept,
     )
     proved require kept_progress
+
+    runs_are_fair = run_throughs.all_changes(before.run_throughs, (key, _, row) => {
+      written = row else return true
+      key.2 == tx.user_id and written.owner == key.2 and is_fair_step(before, after, key)
+    })
+
+    kept_order = tx.keeps_rule(
+      "a run takes one answer to each of its own student's speeches, in order, as they now stand",
+      runs_are_fair,
+    )
+    proved require kept_order
 
     runs_are_kept = run_throughs.all_changes(before.run_throughs, (key, _, row) => {
       row is not none or not scenes.has((key.0, key.1)) or not company.has((key.0, key.2))
@@ -170,7 +182,7 @@ spec fn is_not_reset(before: State, after: State, key: ProgressKey) -> Bool {
 }
 
 spec fn has_recited(before: State, after: State, key: ProgressKey) -> Bool {
-  before.current_progress(key)?.prompt is some(:off_book)
+  (before.current_progress(key)?.prompt is some(:off_book) or is_answered(before, after, key, true))
     and after.current_progress(key)?.recital is some(typed)
     and after.speech_at(key) is some(speech)
     and words.are_same(speech.content.text, typed)
@@ -239,13 +251,49 @@ fn is_earned(
   if earlier.revision != later.revision { return not later.is_learned() }
   if later.recital == earlier.recital { return true }
 
-  earlier.prompt is :off_book
-    and later.recital is some(typed)
+  earlier.prompt is :off_book and is_recital(db, key, later)
+}
+
+fn is_recital(db: State, key: ProgressKey, saved: Progress) -> Bool {
+  saved.recital is some(typed)
     and db.find_speech(key) is some(speech)
     and words.are_same(speech.content.text, typed)
 }
 
-// The rules may look at anyone's progress, since they show it to nobody.
-fn unseal(row: Private<Progress>) -> Progress {
+// Whether his open run asked for this speech, and the change moves it on with this answer.
+fn is_answered(before: State, after: State, key: ProgressKey, is_right: Bool) -> Bool {
+  run_key = (key.0, key.1, key.3)
+  earlier = before.runs_at(run_key)
+  earlier.open is some(run)
+    and run.next_id() == key.2
+    and before.has_speeches_of(run_key, run)
+    and after.runs_at(run_key) == earlier.after_answer(is_right)
+}
+
+// A run is begun, abandoned, or moved on by one answer. Nothing else makes or changes a result.
+fn is_fair_step(before: State, after: State, key: RunKey) -> Bool {
+  (earlier, later) = (before.runs_at(key), after.runs_at(key))
+  if later.finished == earlier.finished {
+    begun = later.open else return true
+    if begun.answers.is_empty() { return before.has_speeches_of(key, begun) }
+  }
+
+  asked = (key.0, key.1, (earlier.open else return false).next_id(), key.2)
+  is_answered(before, after, asked, false)
+    or (is_answered(before, after, asked, true)
+      and after.progress.get(asked) is some(row)
+      and is_recital(before, asked, unseal(row)))
+}
+
+// Whether the run has all of its student's speeches in the scene, in order, as they now stand.
+fn State.has_speeches_of(self, key: RunKey, run: Run) -> Bool {
+  parts = @parts_of(key.2, key.0)
+  @scenes.read((key.0, key.1), scene => run.is_up_to_date(scene.speeches, parts)) else false
+}
+
+fn State.runs_at(self, key: RunKey) -> Runs { unseal(@run_throughs.get(key) else return Runs {}) }
+
+// The rules may look at anyone's progress and runs, since they show them to nobody.
+fn unseal<T: Copy + Owned>(row: Private<T>) -> T {
   row.read(private_rows.read_as(row.owner)) else panic("a row's owner can read it")
 }

@@ -1,10 +1,10 @@
 import calls { Seen }
-import server/scenarios
+import server/scenarios { kill, start }
 import ./company
 import ./main { with_server }
 import ./plays
 import ./scenes
-import ./troupe { Stage, Troupe, staged_for_runs }
+import ./troupe { Stage, Troupe, run_clean, staged_for_runs, titania }
 
 with scenarios
 
@@ -75,5 +75,125 @@ test "a run goes when its student does, and doesn't stop a scene or a play from 
     }
 
     expect stage.cue_card(bo) fails e and e.kind is :not_found
+  })
+}
+
+// ## Answers
+
+test "a right answer makes a speech learned, at no prompt, whatever its prompt was" {
+  with_server(() => {
+    stage = staged_for_runs()
+    ann = stage.troupe.ann
+    stage.choose(ann, 3, :half)
+    stage.start_run(ann)
+    for done, typed in titania {
+      expect stage.turn(ann).position == done and not stage.card(ann, 2 * done + 1).is_learned
+      expect stage.answer(ann, typed) is :right(_)
+      card = stage.card(ann, 2 * done + 1)
+      expect card.is_learned and card.conditions.prompt is :off_book
+    }
+
+    expect stage.cue_card(ann) is none
+  })
+}
+
+test "a miss counts as any other, and a second answer changes nothing, even after a restart" {
+  with_server(() => {
+    stage = staged_for_runs()
+    ann = stage.troupe.ann
+    stage.choose(ann, 1, :initials)
+    stage.start_run(ann)
+    first = stage.turn(ann)
+    expect stage.answer(ann, each(some(rehearsal.Attempt("what jealous puck")), none))
+      is not :right(_)
+    missed = stage.report()
+    effort = missed.speeches[1].efforts[0]
+    expect effort.misses == 1 and effort.standing == :learning(:initials) and not effort.is_rusty
+    expect effort.last_attempt is not none
+
+    kill()
+    start([])
+    expect stage.answer_at(ann, first, titania[0]) fails e
+      and e.message.starts_with("You've already answered that speech")
+    expect stage.answer_at(ann, Turn { ..first, position: 2 }, titania[2]) fails e
+      and e.message == "Your run hasn't got to that speech yet."
+    expect stage.report() == missed and stage.turn(ann) == Turn { ..first, position: 1 }
+  })
+}
+
+test "a learned speech that's missed is rusty, and only a run or a reset changes that" {
+  with_server(() => {
+    stage = run_clean()
+    ann = stage.troupe.ann
+    _ = stage.say(ann, 1, "no idea")
+    stage.run(ann, titania[..1])
+    expect stage.answer(ann, "then I must be my lady") is :wrong(marks)
+      and marks.has(:changed("thy", "my"))
+    expect stage.answer(ann, none) == :prompted("Not for thy fairy kingdom.")
+    expect stage.rusty() == [3, 5] and stage.standings(ann, 1) == [:learned, :learned, :learned]
+
+    stage.learn(ann, 3)
+    _ = stage.say(ann, 1, "no idea")
+    expect stage.rusty() == [3, 5]
+    stage.run(ann, titania[..2])
+    expect stage.rusty() == [5]
+    stage.rewrite(5, "Never.")
+    expect stage.rusty() == []
+    stage.learn(ann, 5)
+    expect stage.rusty() == []
+  })
+}
+
+test "an answer from a run that's over is refused, and so is one from someone else's" {
+  with_server(() => {
+    stage = run_clean()
+    Troupe { dee, ann, bo, .. } = stage.troupe
+    stage.start_run(ann)
+    earlier = stage.turn(ann)
+    _ = stage.answer(ann, none)
+    if each(false, true) {
+      stage.start_run(ann)
+    } else {
+      for typed in titania[1..] { _ = stage.answer(ann, typed) }
+    }
+
+    for someone in [ann, bo, dee] {
+      expect stage.answer_at(someone, earlier, titania[0]) fails e
+        and e.message.starts_with("That run has been finished or abandoned")
+    }
+
+    expect stage.rusty() == [1]
+  })
+}
+
+test "a reset ends an open run for good, but new punctuation doesn't disturb it" {
+  with_server(() => {
+    stage = run_clean()
+    ann = stage.troupe.ann
+    stage.run(ann, titania[..1])
+    turn = stage.turn(ann)
+    stage.rewrite(2, "Tarry, rash wanton: am not I thy lord!")
+    expect stage.turn(ann) == turn
+
+    stage.rewrite(2, "Tarry, rash wanton: am not I thy king!")
+    if each(false, true) { stage.rewrite(2, "Tarry, rash wanton: am not I thy lord!") }
+    expect stage.answer_at(ann, turn, titania[1]) fails e
+      and e.message.contains("your director has changed one of its speeches or cues")
+    expect stage.standings(ann, 3) == [:learned, :reset, :learned] and stage.cue_card(ann) is none
+  })
+}
+
+test "an open run takes no answer while his parts are different, and goes on once they're back" {
+  with_server(() => {
+    stage = staged_for_runs()
+    ann = stage.troupe.ann
+    stage.run(ann, titania[..1])
+    turn = stage.turn(ann)
+    (part, is_cast) = each(("OBERON", true), ("TITANIA", false))
+    stage.troupe.cast("Ann", part, is_cast)
+    expect stage.answer_at(ann, turn, titania[1]) fails e
+      and e.message.contains("your speeches in the scene are no longer the same")
+    stage.troupe.cast("Ann", part, not is_cast)
+    expect stage.answer_at(ann, turn, titania[1]) is :right(_)
   })
 }

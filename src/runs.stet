@@ -26,3 +26,24 @@ pub fn Run.is_up_to_date(self, speeches: [Speech], parts: [Text]) -> Bool {
 
 // The speech that an open run asks for.
 pub fn Run.next_id(self) -> Text { @speeches[@answers.size].speech_id }
+
+// The last answer finishes the open run, which then replaces his result.
+pub fn Runs.after_answer(self, is_right: Bool) -> Runs {
+  earlier = @open else panic("only an open run is answered")
+  run = Run { ..earlier, answers: earlier.answers + [is_right] }
+  if run.answers.size == run.speeches.size {
+    Runs { finished: run }
+  } else {
+    Runs { open: run, finished: @finished }
+  }
+}
+
+// For a run that isn't up to date.
+pub fn Run.why_out_of_date(self, speeches: [Speech]) -> Str {
+  revisions = Map.of(speeches, speech => (speech.id, speech.revision))
+  if @speeches.any(it => revisions.get(it.speech_id) is some(now) and now != it.revision) {
+    "This run is out of date, since your director has changed one of its speeches or cues."
+  } else {
+    "This run is out of date, since your speeches in the scene are no longer the same."
+  }
+}

@@ -225,6 +225,43 @@ fn with_runs(take saved: Runs) -> State {
   sample
 }
 
+// Ann has only one speech, so an answer finishes her run.
+fn run_of(answers: List<Bool>, revision: Int = 1) -> Run {
+  speeches: List<runs.Version> = [runs.Version { speech_id: "second", revision }]
+  Run { id: "run", began: Moment.epoch(), speeches, answers }
+}
+
+fn may_run(from: Runs, to: Runs, row: Private<Progress>? = none, user_id: Str = "ann") -> Bool {
+  is_allowed(user_id, before: with_runs(from), current => {
+    current.save_runs(anns_runs, to)
+    if row is some(written) { current.progress.put(anns_key, written) }
+  })
+}
+
+test "only its own student begins or abandons a run, and it has his speeches as they stand" {
+  (user_id, begun) = (each("ann", "dee"), Runs { open: run_of([]) })
+  expect may_run(Runs {}, begun, user_id: user_id) == (user_id == "ann")
+  expect may_run(begun, Runs {}, user_id: user_id) == (user_id == "ann")
+  expect not may_run(Runs {}, Runs { open: run_of([], revision: 0) })
+
+  var doubled = run_of([])
+  doubled.speeches.push(doubled.speeches[0])
+  expect not may_run(Runs {}, Runs { open: doubled })
+}
+
+test "a result is made only by answering an open run, and is right only with the speech's words" {
+  (begun, learned) = (Runs { open: run_of([]) }, practiced(:off_book, "i will"))
+  (clean, missed) = (Runs { finished: run_of([true]) }, Runs { finished: run_of([false]) })
+  expect may_run(begun, clean, learned) and may_run(begun, missed, practiced(:whole))
+  expect not may_run(begun, clean, each(none, some(practiced(:off_book, "i"))))
+  expect not may_run(each(Runs {}, missed), clean, learned)
+  expect not may_run(missed, each(Runs {}, begun))
+  expect not may_run(begun, each(begun, missed), learned)
+
+  stale = Runs { open: run_of([], revision: 0) }
+  expect not may_run(stale, Runs { finished: run_of([false], revision: 0) })
+}
+
 test "a result is only deleted with its scene, or when its student leaves" {
   before = with_runs(Runs {})
   expect not is_allowed(each("ann", "dee"), before: before, current => current.remove_runs(:all))

@@ -7,8 +7,9 @@ import ./account { joined }
 import ./company
 import ./plays
 import ./progress { Standing }
+import ./readiness
 import ./rehearsal { Attempt, Card, Place, Verdict }
-import ./run_through { CueCard }
+import ./run_through { CueCard, Outcome, Turn }
 import ./scenes
 import ./speeches
 
@@ -139,4 +140,56 @@ pub fn Stage.start_run(self, student: TestClient) {
 // This is none unless he has a run open that takes answers.
 pub fn Stage.cue_card(self, student: TestClient) -> CueCard? {
   student.send(Server.run_through.screen(@troupe.play_id, @scene_id)).card
+}
+
+pub fn Stage.turn(self, student: TestClient) -> Turn {
+  @cue_card(student)?.turn else panic("he has no run open")
+}
+
+pub fn Stage.answer_at(self, student: TestClient, turn: Turn, typed: Attempt?) -> Outcome {
+  student.send(Server.run_through.answer(@troupe.play_id, @scene_id, turn, typed))
+}
+
+pub fn Stage.answer(self, student: TestClient, typed: Attempt?) -> Outcome {
+  @answer_at(student, @turn(student), typed)
+}
+
+// Starts a run, and gives these answers.
+pub fn Stage.run(self, student: TestClient, answers: [Attempt?]) {
+  @start_run(student)
+  for typed in answers { _ = @answer(student, typed) }
+}
+
+pub const titania: List<Attempt?> = [
+  "what jealous oberon",
+  "then i must be thy lady",
+  "not for thy fairy kingdom",
+]
+
+pub const oberon: List<Attempt?> = [
+  "ill met by moonlight proud titania",
+  "tarry rash wanton am not i thy lord",
+  "give me that boy",
+]
+
+// Both have run the scene with no miss.
+pub fn run_clean() -> Stage {
+  stage = staged_for_runs()
+  stage.run(stage.troupe.ann, titania)
+  stage.run(stage.troupe.bo, oberon)
+  stage
+}
+
+pub fn Stage.report(self) -> readiness.SceneReport {
+  @troupe.dee.send(Server.readiness.of_scene(@troupe.play_id, @scene_id))
+}
+
+// The positions of the speeches in which anyone is rusty.
+pub fn Stage.rusty(self) -> List<Int> {
+  var found = List<Int>()
+  for at, speech in @report().speeches {
+    if speech.efforts.any(it => it.is_rusty) { found.push(at) }
+  }
+
+  found
 }
