@@ -235,3 +235,18 @@ test "a student is told if the speech that he's rehearsing is cut" with test_tab
     expect becomes_true(5s, () => tab.is_visible("That speech has been cut."))
   })
 }
+
+test "the rehearsal screen warns a student just while he has a run of the scene open"
+    with test_tabs {
+  with_server(() => {
+    stage = staged()
+    tab = open_rehearsal(stage)
+    warning =
+      "You have a run of this scene open. Checking a speech or choosing a prompt will abandon it."
+    expect not tab.is_visible(warning)
+    stage.start_run(stage.troupe.ann)
+    expect becomes_true(2s, () => tab.is_visible(warning))
+    tab.click("Blanks")
+    expect not tab.is_visible(warning) and stage.cue_card(stage.troupe.ann) is none
+  })
+}

@@ -12,6 +12,7 @@ import ./marking
 import ./marking { Mark }
 import ./progress
 import ./progress { Progress, Standing, Wording }
+import ./runs { Runs }
 import ./state { State }
 
 pub type Place = state.Place
@@ -34,6 +35,7 @@ pub data Card {
   is_learned: Bool,
   earlier_wording: Wording?,  // After a reset, this is what he'd been working on.
   run: List<Step>,            // These are all of his speeches in the scene.
+  has_open_run: Bool,         // Practicing here would abandon it.
 }
 
 pub data Step { key speech_id: Text, standing: Standing }
@@ -71,6 +73,7 @@ export query card(user: User, db: State, place: Place) -> Card {
       else => none
     },
     run: run_of(db, own),
+    has_open_run: own.member.runs(db, place.scene_id, user.id).open is not none,
   }
 }
 
@@ -127,6 +130,7 @@ export mutation attempt(
   text = own.speech().content.text
   is_right = current.record(text, typed, tx.now)
   db.save_progress(place, user.id, current)
+  abandon_run(edit db, own)
   Verdict {
     is_right,
     marks: marking.mark(text, typed),
@@ -182,7 +186,8 @@ export mutation choose_prompt(
       and saved.recital == recital_of(old db, key)
   }
 
-  var current = current_progress(db, access.own_speech(db, user, place))
+  own = access.own_speech(db, user, place)
+  var current = current_progress(db, own)
   if revision != current.revision {
     fail calls.invalid(
       "Your director has just changed this speech or its cue. Read it, and then choose a prompt."
@@ -191,6 +196,15 @@ export mutation choose_prompt(
 
   current.prompt = prompt
   db.save_progress(place, user.id, current)
+  abandon_run(edit db, own)
+}
+
+// Otherwise he could practice each speech just before his run asks for it.
+fn abandon_run(edit db: State, own: OwnSpeech) {
+  (member, scene_id) = (own.member, own.place.scene_id)
+  his_runs = member.runs(db, scene_id, member.user_id)
+  if his_runs.open is none { return }
+  db.save_runs((member.play_id, scene_id, member.user_id), Runs { finished: his_runs.finished })
 }
 
 // His progress with the speech as it now stands. Nothing carries over from an earlier revision.

@@ -197,3 +197,20 @@ test "an open run takes no answer while his parts are different, and goes on onc
     expect stage.answer_at(ann, turn, titania[1]) is :right(_)
   })
 }
+
+test "an attempt or a choice of prompt abandons his run of that scene, unless it's refused" {
+  with_server(() => {
+    stage = staged_for_runs()
+    Troupe { ann, bo, .. } = stage.troupe
+    other = stage.troupe.add_scene("The bower", [stage.speech(1).content])
+    for (scene, student) in [(stage, ann), (stage, bo), (other, ann)] { scene.start_run(student) }
+    turn = stage.turn(ann)
+    expect ann.post_call(Server.rehearsal.choose_prompt(stage.place(5), 0, :half)).status() == 400
+    expect stage.card(ann, 5).has_open_run
+
+    if each(false, true) { stage.choose(ann, 5, :whole) } else { _ = stage.say(ann, 5, "x") }
+    expect not stage.card(ann, 5).has_open_run
+    expect stage.answer_at(ann, turn, titania[0]) fails e and e.message.contains("abandoned")
+    expect stage.cue_card(bo) is not none and other.cue_card(ann) is not none
+  })
+}

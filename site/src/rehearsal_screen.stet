@@ -38,6 +38,11 @@ view RehearsalScreen(
     <a class="back" href="/plays/{play_id}/lines"><Icon name={icons.arrow_left}/>"My lines"</a>
     <h1>{@card.scene_title}</h1>
     <SceneRun place={@place} card={@card}/>
+    if @card.has_open_run {
+      <p class="alert warning" role="status">
+        "You have a run of this scene open. Checking a speech or choosing a prompt will abandon it."
+      </p>
+    }
     if @has_news { <ChangeNotice card={@card}/> }
     <Cue card={@card}/>
     <div class="card stack">
