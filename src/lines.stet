@@ -5,10 +5,18 @@ import ./access
 import ./access { Member }
 import ./progress
 import ./progress { Standing }
+import ./runs { OpenRun, RunResult }
 import ./state { Place, Scene, State }
 
-pub data Line { key speech_id: Text, part: Text, cue: Text, standing: Standing }
-pub data SceneLines { key scene_id: Text, title: Text, lines: List<Line> }
+pub data Line { key speech_id: Text, part: Text, cue: Text, standing: Standing, is_rusty: Bool }
+
+pub data SceneLines {
+  key scene_id: Text,
+  title: Text,
+  lines: List<Line>,
+  open_run: OpenRun?,
+  result: RunResult?,
+}
 
 // This has every scene, even one in which he doesn't speak.
 export query mine(user: User, db: State, play_id: Text) -> List<SceneLines> {
@@ -16,9 +24,19 @@ export query mine(user: User, db: State, play_id: Text) -> List<SceneLines> {
 }
 
 pub fn in_play(db: State, member: Member) -> List<SceneLines> {
-  member.scenes(db).map((scene_id, scene) => {
-    SceneLines { scene_id, title: scene.title, lines: in_scene(db, member, scene_id, scene) }
-  })
+  member.scenes(db).map((scene_id, scene) => SceneLines(db, member, scene_id, scene))
+}
+
+pub fn SceneLines.new(db: State, member: Member, scene_id: Str, scene: Scene) -> SceneLines {
+  parts = db.parts_of(member.user_id, member.play_id)
+  his_runs = member.runs(db, scene_id, member.user_id)
+  SceneLines {
+    scene_id,
+    title: scene.title,
+    lines: in_scene(db, member, scene_id, scene),
+    open_run: his_runs.open.map(run => run.while_open(scene.speeches, parts)),
+    result: his_runs.finished.map(run => run.result(scene.speeches, parts)),
+  }
 }
 
 pub fn in_scene(db: State, member: Member, scene_id: Str, scene: Scene) -> List<Line> {
@@ -29,11 +47,13 @@ pub fn in_scene(db: State, member: Member, scene_id: Str, scene: Scene) -> List<
   for position, speech in scene.speeches {
     if not parts.has(speech.content.part) { continue }
     place = Place { play_id: member.play_id, scene_id, speech_id: speech.id }
+    saved = member.progress(db, place, member.user_id)
     lines.push(Line {
       speech_id: speech.id,
       part: speech.content.part,
       cue: script.cue(scene.speeches, position),
-      standing: progress.standing(member.progress(db, place, member.user_id), speech.revision),
+      standing: progress.standing(saved, speech.revision),
+      is_rusty: progress.is_rusty(saved, speech.revision),
     })
   }
 

@@ -6,6 +6,7 @@ import ./access { Director }
 import ./account
 import ./progress
 import ./progress { Standing }
+import ./runs { RunResult }
 import ./state { Membership, Place, Scene, State }
 
 // One student's work on one speech.
@@ -30,7 +31,17 @@ pub data SpeechReport {
 // `reset` means that someone has yet to come back to the speech since it changed.
 pub type Status = learned | learning | reset | unstarted | uncast
 
-pub data SceneReport { key id: Text, title: Text, speeches: List<SpeechReport>, is_ready: Bool }
+// Someone who is cast in a scene, and his last finished run of it.
+pub data Runner { key student_id: Text, name: Text, result: RunResult? }
+
+pub data SceneReport {
+  key id: Text,
+  title: Text,
+  speeches: List<SpeechReport>,
+  runners: List<Runner>,
+  is_ready: Bool,
+  is_run_clean: Bool,
+}
 
 export query of_play(user: User, db: State, play_id: Text) -> List<SceneReport> {
   claim if succeeds { db.directs(user.id, play_id) }
@@ -96,7 +107,27 @@ fn report_scene(db: State, director: Director, scene_id: Str, scene: Scene) -> S
     }
   }
 
-  SceneReport { id: scene_id, title: scene.title, is_ready: is_ready(speeches), speeches }
+  runners = company.keys()
+    .filter(id => scene.speeches.any(speech => company[id].parts.has(speech.content.part)))
+    .map(id => runner(db, director, scene_id, scene, id))
+  SceneReport {
+    id: scene_id,
+    title: scene.title,
+    is_ready: is_ready(speeches),
+    is_run_clean: is_run_clean(speeches, runners),
+    speeches,
+    runners,
+  }
+}
+
+fn runner(db: State, director: Director, scene_id: Str, scene: Scene, student_id: Str) -> Runner {
+  parts = db.parts_of(student_id, director.member.play_id)
+  finished = director.member.runs(db, scene_id, student_id).finished
+  Runner {
+    student_id,
+    name: account.name_of(db, student_id),
+    result: finished.map(run => run.result(scene.speeches, parts)),
+  }
 }
 
 fn report_speech(
@@ -171,4 +202,10 @@ fn is_ready(speeches: [SpeechReport]) -> Bool {
   claim result == (speeches.size > 0 and every it in speeches { are_all_learned(it.efforts) })
 
   not speeches.is_empty() and speeches.all(speech => status_of(speech.efforts) is :learned)
+}
+
+fn is_run_clean(speeches: [SpeechReport], runners: [Runner]) -> Bool {
+  is_ready(speeches)
+    and runners.all(it => it.result is some(last) and last.is_clean())
+    and speeches.all(speech => speech.efforts.all(it => not it.is_rusty))
 }

@@ -47,3 +47,40 @@ pub fn Run.why_out_of_date(self, speeches: [Speech]) -> Str {
     "This run is out of date, since your speeches in the scene are no longer the same."
   }
 }
+
+// `missed` has the ids of speeches. It's left empty while the result is out of date.
+pub data RunResult {
+  began: Moment,
+  right: Int,
+  total: Int,
+  is_up_to_date: Bool,
+  missed: List<Text>,
+}
+
+pub fn Run.result(self, speeches: [Speech], parts: [Text]) -> RunResult {
+  is_up_to_date = @is_up_to_date(speeches, parts)
+  var missed = List<Text>()
+  for at, is_right in @answers {
+    if is_up_to_date and not is_right { missed.push(@speeches[at].speech_id) }
+  }
+
+  RunResult {
+    began: @began,
+    right: @answers.count(it => it),
+    total: @speeches.size,
+    is_up_to_date,
+    missed,
+  }
+}
+
+pub fn RunResult.is_clean(self) -> Bool { @is_up_to_date and @right == @total }
+
+pub type OpenRun = under_way(answered: Int) | out_of_date(why: Text)
+
+pub fn Run.while_open(self, speeches: [Speech], parts: [Text]) -> OpenRun {
+  if @is_up_to_date(speeches, parts) {
+    :under_way(@answers.size)
+  } else {
+    :out_of_date(@why_out_of_date(speeches))
+  }
+}
