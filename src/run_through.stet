@@ -5,6 +5,7 @@ import ../share/script
 import ../share/script { Speech }
 import ./access
 import ./lines
+import ./lines { SceneLines }
 import ./marking
 import ./marking { Mark }
 import ./rehearsal
@@ -26,18 +27,18 @@ pub data CueCard {
   cue_part: Text?,  // This is none if the speech opens its scene.
 }
 
-pub data RunScreen { scene_title: Text, card: CueCard? }
+// It has one or the other, since a list of his cues could give away the speech that he's asked for.
+pub data RunScreen { scene_title: Text, card: CueCard? = none, stopped: SceneLines? = none }
 
 export query screen(user: User, db: State, play_id: Text, scene_id: Text) -> RunScreen {
   member = access.member(db, user, play_id)
   scene = member.scene(db, scene_id)
-  var shown = RunScreen { scene_title: scene.title, card: none }
   if member.runs(db, scene_id, user.id).open is some(run)
       and run.is_up_to_date(scene.speeches, db.parts_of(user.id, play_id)) {
-    shown.card = next_card(run, scene.speeches)
+    return RunScreen { scene_title: scene.title, card: next_card(run, scene.speeches) }
   }
 
-  shown
+  RunScreen { scene_title: scene.title, stopped: SceneLines(db, member, scene_id, scene) }
 }
 
 fn next_card(run: Run, speeches: [Speech]) -> CueCard {

@@ -4,9 +4,9 @@ import ../share/script { Content }
 import ./company
 import ./lines { SceneLines }
 import ./main { with_server }
+import ./run_through
 import ./speeches
 import ./troupe { Stage, Troupe, oberon, run_clean, staged_for_runs, titania }
-import ./run_through
 
 with scenarios
 

@@ -11,6 +11,7 @@ import ./people_screen
 import ./readiness_screen
 import ./rehearsal_screen
 import ./reset_screens
+import ./run_screen
 import ./scene_screen
 import ./script_screen
 import ./welcome { Welcome }

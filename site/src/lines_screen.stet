@@ -1,8 +1,10 @@
 // A student's speeches, scene by scene. Each is listed by its cue, which gives none of it away.
 import icons { Icon }
+import router
 import ../../src/lines { Line, SceneLines }
 import ./play_layout { PlayLayout }
-import ./standings { StandingBadge }
+import ./run_panel { RunPanel }
+import ./standings { RustyBadge, StandingBadge }
 
 view LinesScreen(play_id: Text) at "/plays/{play_id}/lines" in PlayLayout {
   live scenes = await Server.lines.mine(play_id)
@@ -50,12 +52,17 @@ fn first_unlearned(scenes: [SceneLines]) -> (Text, Text)? {
   none
 }
 
-view SceneSection(play_id: Str, scene: SceneLines) {
+view SceneSection(play_id: Text, scene: SceneLines) {
   <section>
     <header>
       <h2>{scene.title}</h2>
       <span class="muted">"{scene.lines.count(is_learned)} of {scene.lines.size} learned"</span>
     </header>
+    <RunPanel
+      play_id={play_id}
+      scene={scene}
+      on.start={router.push("/run/{play_id}/{scene.scene_id}")}
+    />
     <ul class="list">
       for line in scene.lines {
         <li>
@@ -65,6 +72,7 @@ view SceneSection(play_id: Str, scene: SceneLines) {
             </span>
             <small class="muted">"Cue for {line.part}"</small>
           </a>
+          if line.is_rusty { <RustyBadge/> }
           <StandingBadge standing={line.standing}/>
         </li>
       }

@@ -27,16 +27,12 @@ view RehearsalScreen(
   action check(seen: Conditions, typed: Text) {
     skip if running
 
-    attempt =
-      Attempt.of(typed) else fail calls.invalid("Type your speech, in up to 6,000 characters.")
-    @verdict = await Server.rehearsal.attempt(@place, seen, attempt)
+    @verdict = await Server.rehearsal.attempt(@place, seen, read_attempt(typed))
     @tried_revision = seen.revision
   }
 
   <title>"Rehearsing {@card.scene_title}"</title>
-  <div class="rehearsal">
-    <a class="back" href="/plays/{play_id}/lines"><Icon name={icons.arrow_left}/>"My lines"</a>
-    <h1>{@card.scene_title}</h1>
+  <Booth play_id={play_id} title={@card.scene_title}>
     <SceneRun place={@place} card={@card}/>
     if @card.has_open_run {
       <p class="alert warning" role="status">
@@ -44,7 +40,7 @@ view RehearsalScreen(
       </p>
     }
     if @has_news { <ChangeNotice card={@card}/> }
-    <Cue card={@card}/>
+    <Cue cue={@card.cue} speaker={@card.cue_part}/>
     <div class="card stack">
       <div class="row">
         <p class="part">"YOU, AS {@card.part}"</p>
@@ -66,6 +62,19 @@ view RehearsalScreen(
         />
       }
     </div>
+  </Booth>
+}
+
+pub fn read_attempt(typed: Str) -> Attempt {
+  Attempt.of(typed) else fail calls.invalid("Type your speech, in up to 6,000 characters.")
+}
+
+// The frame of this screen, and of a run.
+pub view Booth(play_id: Str, title: Str, children: view()) {
+  <div class="rehearsal">
+    <a class="back" href="/plays/{play_id}/lines"><Icon name={icons.arrow_left}/>"My lines"</a>
+    <h1>{title}</h1>
+    children()
   </div>
 }
 
@@ -104,11 +113,11 @@ view Change(label: Str, before: Str, after: Str) {
   }
 }
 
-view Cue(card: Card) {
+pub view Cue(cue: Str, speaker: Text?) {
   <div class="cue">
-    if card.cue_part is some(part) {
+    if speaker is some(part) {
       <p class="part">"YOUR CUE, FROM {part}"</p>
-      <p class="speech">{card.cue}</p>
+      <p class="speech">{cue}</p>
     } else {
       <p class="part">"LIGHTS UP"</p>
       <p class="speech"><i>"You open the scene."</i></p>
@@ -135,7 +144,7 @@ view PromptBox(place: Place, card: Card) {
 }
 
 // Taking the focus scrolls to the field, which could leave a notice unread.
-view AttemptForm(takes_focus: Bool, on.check: Text) {
+pub view AttemptForm(takes_focus: Bool, on.check: Text, children: view()) {
   var typed = ""
 
   <form data-never-store="" on.submit={on.check(@typed)}>
@@ -153,6 +162,7 @@ view AttemptForm(takes_focus: Bool, on.check: Text) {
       on.drop.prevent={toasts.show("A speech has to be typed, not pasted.")}
     ></textarea>
     <div class="row">
+      children()
       <small class="muted">
         "Capitals, punctuation and line breaks don't count. Enter checks it."
       </small>

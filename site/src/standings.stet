@@ -24,3 +24,5 @@ pub view StandingBadge(standing: Standing, name: Str? = none) {
     {describe(standing)}
   </span>
 }
+
+pub view RustyBadge() { <span class="badge warning rusty">"Rusty"</span> }

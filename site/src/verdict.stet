@@ -21,9 +21,7 @@ pub view VerdictPanel(verdict: Verdict, place: Place, run: List<Step>, on.again)
       "Word perfect. Next time, more of it will be hidden."
     }
   </p>
-  <p class="speech marked">
-    for position, mark in verdict.marks key position { <MarkedWords mark={mark}/> }
-  </p>
+  <MarkedSpeech marks={verdict.marks}/>
   <div class="row">
     <button
       class.primary={not @is_finished}
@@ -61,7 +59,7 @@ fn next_after(run: [Step], speech_id: Str) -> Text? {
   run.get(position + 1)?.speech_id
 }
 
-fn count_mistakes(marks: [Mark]) -> Text {
+pub fn count_mistakes(marks: [Mark]) -> Text {
   counts = [
     (marks.count(mark => mark is :dropped(_)), "dropped"),
     (marks.count(mark => mark is :added(_)), "added"),
@@ -72,6 +70,12 @@ fn count_mistakes(marks: [Mark]) -> Text {
     .filter(((count, _)) => count > 0)
     .map(((count, kind)) => "{count.with_noun("word", "words")} {kind}")
     .join(", ")
+}
+
+pub view MarkedSpeech(marks: List<Mark>) {
+  <p class="speech marked">
+    for position, mark in marks key position { <MarkedWords mark={mark}/> }
+  </p>
 }
 
 // Each mistake is named above it, as a prompter would pencil it in, so nothing rests on its color.

@@ -1,0 +1,67 @@
+// A student's last result for a scene, and the way into his next run of it.
+import icons { Icon }
+import locale
+import ../../src/lines { Line, SceneLines }
+import ../../src/run_through
+import ../../src/runs { RunResult }
+
+pub view RunPanel(play_id: Text, scene: SceneLines, on.start) {
+  <div class="card stack run-panel">
+    <Score result={scene.result}/>
+    if scene.result is some(result) and not result.missed.is_empty() {
+      missed = Set.of(result.missed)
+      <ul class="missed" aria-label="Missed in {scene.title}">
+        for line in scene.lines if missed.has(line.speech_id) {
+          <li>
+            <a href="/rehearse/{play_id}/{scene.scene_id}/{line.speech_id}">
+              if line.cue.is_empty() {
+                "Practice the opening speech"
+              } else {
+                "Practice the speech after “{line.cue}”"
+              }
+            </a>
+          </li>
+        }
+      </ul>
+    }
+    if scene.open_run is some(:out_of_date(why)) {
+      <p class="alert warning" role="status">{why}</p>
+    }
+    if scene.lines.first_where(line => line.standing is :reset) is some(changed) {
+      <div class="row">
+        <a class="button" href="/rehearse/{play_id}/{scene.scene_id}/{changed.speech_id}">
+          "Practice the changed speech"
+        </a>
+        <small class="muted">"That has to come before you run the scene."</small>
+      </div>
+    } else if not scene.lines.is_empty() {
+      <div class="row">
+        if scene.open_run is some(:under_way(answered)) {
+          <a class="button" href="/run/{play_id}/{scene.scene_id}">
+            <Icon name={icons.play}/>"Go on from {answered + 1} of {scene.lines.size}"
+          </a>
+        }
+        <button
+          on.click={
+            await Server.run_through.start(play_id, scene.scene_id)
+            await on.start()
+          }
+        >
+          if scene.open_run is none { "Run the scene" } else { "Start again" }
+        </button>
+      </div>
+    }
+  </div>
+}
+
+pub view Score(result: RunResult?) {
+  <p class="row score">
+    if result is some(last) {
+      <strong>"{last.right} of {last.total} right"</strong>
+      if not last.is_up_to_date { <span class="badge warning">"Out of date"</span> }
+      <small class="muted">"Run begun {locale.date_time(last.began)}"</small>
+    } else {
+      <span class="muted">"Not run yet"</span>
+    }
+  </p>
+}
