@@ -4,7 +4,7 @@ import ../share/script { Content, PartName }
 import ./company
 import ./main { with_server }
 import ./plays { Tally }
-import ./troupe { Stage, staged }
+import ./troupe { Stage, oberon, run_clean, staged, titania }
 
 with scenarios
 
@@ -79,7 +79,7 @@ test "the director's screen adds up each scene and each student" with test_tabs 
   with_server(() => {
     troupe = mid_rehearsal().troupe
     tab = troupe.dee.open_tab("/plays/{troupe.play_id}/readiness")
-    expect tab.texts(css(".stats dd")) == ["1 of 3", "5 of 9", "1"]
+    expect tab.texts(css(".stats dd")) == ["1 of 3", "0 of 3", "5 of 9", "1"]
     expect tab.texts(css(".scene .badge")) == ["Ready", "1 of 5", "0 of 0"]
     expect tab.texts(css(".scene p")) == [
       "Everyone is off book.",
@@ -115,5 +115,44 @@ test "the worst sticking point comes first, and a single slip isn't one" with te
     tab = stage.troupe.dee.open_tab("/plays/{stage.troupe.play_id}/readiness")
     expect tab.texts(css(".stumbles small"))
       == ["Ann has missed it 3 times.", "Bo has missed it 2 times."]
+  })
+}
+
+test "the director's screen has each player's result and rusty speeches, and counts clean scenes"
+    with test_tabs {
+  with_server(() => {
+    quarrel = run_clean()
+    troupe = quarrel.troupe
+    bower = troupe.add_scene("The bower", quarrel.speeches().map(speech => speech.content))
+    bower.learn(troupe.ann, 3)
+    bower.run(troupe.ann, [titania[0], none, none])
+    bower.run(troupe.ann, [none])
+    _ = troupe.add_scene("Epilogue", [Content { part: "PUCK", text: "Good night." }])
+
+    tab = troupe.dee.open_tab("/plays/{troupe.play_id}/readiness")
+    expect tab.texts(css(".stats dd"))[..2] == ["1 of 3", "1 of 3"]
+    expect tab.texts(css(".scene .badge")) == ["Ready", "Run clean", "2 of 6", "0 of 1"]
+    shown = css(".scene-runs :is(h3, strong, span)")
+    expect tab.texts(shown).join(" | ")
+      == [
+        "The quarrel | Run clean | Ann | 3 of 3 right | Bo | 3 of 3 right",
+        "The bower | Ann | 1 of 3 right",
+        "What, jealous Oberon! | Rusty",
+        "Then I must be thy lady. | Missed | Rusty",
+        "Not for thy fairy kingdom. | Missed",
+        "Bo | Not run yet",
+      ].join(" | ")
+
+    bower.rewrite(3, "Never.")
+    quarrel.run(troupe.bo, [oberon[0], none])
+    expect becomes_true(5s, () => tab.texts(css(".stats dd"))[..2] == ["1 of 3", "0 of 3"])
+    expect tab.texts(shown).join(" | ")
+      == [
+        "The quarrel | Ann | 3 of 3 right | Bo | 3 of 3 right",
+        "Tarry, rash wanton: am not I thy lord? | Rusty",
+        "The bower | Ann | 1 of 3 right | Out of date",
+        "What, jealous Oberon! | Rusty",
+        "Bo | Not run yet",
+      ].join(" | ")
   })
 }

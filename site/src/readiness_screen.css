@@ -20,3 +20,9 @@ i { height: 1.25rem; border-radius: 3px; background: var(--fill) }
 .legend { --gap: .25rem .875rem }
 .legend small { display: flex; align-items: center; gap: .375rem }
 .legend i { width: .75rem; height: .75rem }
+
+dl.stats { grid-template-columns: repeat(4, minmax(0, 1fr)) }
+
+@media (width < 40rem) {
+  dl.stats { grid-template-columns: repeat(2, minmax(0, 1fr)) }
+}

@@ -3,6 +3,7 @@ import icons { Icon }
 import widgets/tooltips
 import ../../src/readiness { SceneReport, Status }
 import ./play_layout { PlayLayout }
+import ./run_report { RunCleanBadge, RunReport }
 import ./student_table { StudentTable }
 
 view ReadinessScreen(play_id: Text) at "/plays/{play_id}/readiness" in PlayLayout {
@@ -24,6 +25,10 @@ view ReadinessScreen(play_id: Text) at "/plays/{play_id}/readiness" in PlayLayou
     <div>
       <dt>"Scenes ready"</dt><dd>"{@scenes.count(scene => scene.is_ready)} of {@scenes.size}"</dd>
     </div>
+    <div>
+      <dt>"Scenes run clean"</dt>
+      <dd>"{@scenes.count(scene => scene.is_run_clean)} of {@scenes.size}"</dd>
+    </div>
     <div><dt>"Speeches learned"</dt><dd>"{learned} of {@speeches.size}"</dd></div>
     <div>
       <dt>"Reset by your edits"</dt><dd>"{@speeches.count(speech => speech.status is :reset)}"</dd>
@@ -42,6 +47,7 @@ view ReadinessScreen(play_id: Text) at "/plays/{play_id}/readiness" in PlayLayou
       for scene in @scenes { <li><SceneCard play_id={play_id} scene={scene}/></li> }
     </ul>
   </section>
+  <RunReport scenes={@scenes}/>
   <section>
     <h2>"Students"</h2>
     <StudentTable speeches={@speeches}/>
@@ -69,6 +75,7 @@ view SceneCard(play_id: Str, scene: SceneReport) {
       } else {
         <span class="badge end">"{@learned} of {scene.speeches.size}"</span>
       }
+      if scene.is_run_clean { <RunCleanBadge/> }
     </div>
     <div class="strip" role="img" aria-label="{@learned} of {scene.speeches.size} speeches learned">
       for speech in scene.speeches {
