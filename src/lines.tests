@@ -246,6 +246,8 @@ test "the rehearsal screen warns a student just while he has a run of the scene 
     expect not tab.is_visible(warning)
     stage.start_run(stage.troupe.ann)
     expect becomes_true(2s, () => tab.is_visible(warning))
+    tab.reload()
+    expect not tab.is_focused("Your speech")  // That could scroll the warning out of sight.
     tab.click("Blanks")
     expect not tab.is_visible(warning) and stage.cue_card(stage.troupe.ann) is none
   })

@@ -85,6 +85,7 @@ test "a miss shows the marks or the speech, and the result leads to practicing i
     ]
     expect tab.is_visible("1 of 3 right") and tab.texts(css(".missed a")) == links
     tab.click("Back to my lines")
+    expect tab.is_visible("You missed 2 speeches:")
     expect tab.is_visible("1 of 3 right") and tab.texts(css(".missed a")) == links
     expect tab.texts(css(".score small"))[0].starts_with("Run begun Mar 1, 2027")
     expect tab.texts(css(".list .badge")) == ["Learned", "Rusty", "Learned", "Rusty", "Learned"]
@@ -141,7 +142,8 @@ test "a rewrite that overtakes an answer is explained, and he's sent to practice
     tab.set_network(:late_request(2s))
     recite(tab, titania[1])
     stage.rewrite(2, "Tarry, rash wanton: am not I thy king!")
-    why = "This run is out of date, since your director has changed one of its speeches or cues."
+    why =
+      "Your open run is out of date, since your director has changed one of its speeches or cues."
     expect becomes_true(10s, () => tab.screen().contains("That answer doesn't count."))
     expect becomes_true(10s, () => tab.is_visible(why))
 

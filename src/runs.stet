@@ -42,9 +42,9 @@ pub fn Runs.after_answer(self, is_right: Bool) -> Runs {
 pub fn Run.why_out_of_date(self, speeches: [Speech]) -> Str {
   revisions = Map.of(speeches, speech => (speech.id, speech.revision))
   if @speeches.any(it => revisions.get(it.speech_id) is some(now) and now != it.revision) {
-    "This run is out of date, since your director has changed one of its speeches or cues."
+    "Your open run is out of date, since your director has changed one of its speeches or cues."
   } else {
-    "This run is out of date, since your speeches in the scene are no longer the same."
+    "Your open run is out of date, since your speeches in the scene are no longer the same."
   }
 }
 

@@ -57,7 +57,7 @@ view RehearsalScreen(
         // The key throws away what was typed with another prompt, or for another wording.
         <AttemptForm
           key={(@card.conditions.revision, @card.conditions.prompt)}
-          takes_focus={not @has_news}
+          takes_focus={not @has_news and not @card.has_open_run}
           on.check={check(@card.conditions, value)}
         />
       }

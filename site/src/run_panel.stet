@@ -7,32 +7,35 @@ import ../../src/runs { RunResult }
 
 pub view RunPanel(play_id: Text, scene: SceneLines, on.start) {
   <div class="card stack run-panel">
+    if scene.open_run is some(:out_of_date(why)) {
+      <p class="alert warning" role="status">{why}</p>
+    }
     <Score result={scene.result}/>
     if scene.result is some(result) and not result.missed.is_empty() {
       missed = Set.of(result.missed)
-      <ul class="missed" aria-label="Missed in {scene.title}">
-        for line in scene.lines if missed.has(line.speech_id) {
-          <li>
-            <a href="/rehearse/{play_id}/{scene.scene_id}/{line.speech_id}">
-              if line.cue.is_empty() {
-                "Practice the opening speech"
-              } else {
-                "Practice the speech after “{line.cue}”"
-              }
-            </a>
-          </li>
-        }
-      </ul>
-    }
-    if scene.open_run is some(:out_of_date(why)) {
-      <p class="alert warning" role="status">{why}</p>
+      <div class="missed">
+        <p>"You missed {missed.size.with_noun("speech", "speeches")}:"</p>
+        <ul>
+          for line in scene.lines if missed.has(line.speech_id) {
+            <li>
+              <a href="/rehearse/{play_id}/{scene.scene_id}/{line.speech_id}">
+                if line.cue.is_empty() {
+                  "Practice the opening speech"
+                } else {
+                  "Practice the speech after “{line.cue}”"
+                }
+              </a>
+            </li>
+          }
+        </ul>
+      </div>
     }
     if scene.lines.first_where(line => line.standing is :reset) is some(changed) {
       <div class="row">
         <a class="button" href="/rehearse/{play_id}/{scene.scene_id}/{changed.speech_id}">
           "Practice the changed speech"
         </a>
-        <small class="muted">"That has to come before you run the scene."</small>
+        <small class="muted">"You can run the scene once you have."</small>
       </div>
     } else if not scene.lines.is_empty() {
       <div class="row">
