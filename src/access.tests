@@ -47,6 +47,22 @@ test "only a student and his director can tell how he's getting on" with scenari
   })
 }
 
+test "only a student and his director can tell how his run went" with scenarios {
+  set_time_limit(5m)
+  two_worlds.run(with_server, worlds => {
+    stage = staged()
+    Troupe { ann, bo, play_id, .. } = stage.troupe
+    stage.troupe.cast("Bo", "TITANIA")
+    stage.learn(ann, 3)
+    stage.run(ann, [none])
+    missing = Server.run_through.answer(play_id, stage.scene_id, stage.turn(ann), none)
+    outsiders = [bo, signed_in("admin")]
+    _ = worlds.secretly(owner: ann, outsiders: outsiders, () => ann.post_call(missing))
+    for outsider in outsiders { _ = outsider.post_call(missing) }
+    pry(stage, outsiders)
+  })
+}
+
 test "only the director is shown the code to join" with scenarios {
   set_time_limit(5m)
 
@@ -62,14 +78,18 @@ test "only the director is shown the code to join" with scenarios {
 }
 
 // Sends the calls that two_worlds can't make up, since several of their arguments have to agree.
+// The first outsider has to be in the cast.
 fn pry(stage: Stage, outsiders: [TestClient]) {
   (play_id, bo_id) = (stage.troupe.play_id, stage.troupe.id_of("Bo"))
   seen = rehearsal.Conditions { revision: 1, prompt: :whole }
+  stage.run(outsiders[0], [none])
+  turn = stage.turn(outsiders[0])
   for number, outsider in outsiders {
     _ = outsider.post_call(Server.scenes.text(play_id, stage.scene_id))
     _ = outsider.post_call(Server.readiness.of_scene(play_id, stage.scene_id))
     _ = outsider.post_call(Server.company.set_cast(play_id, "TITANIA", bo_id, true))
     _ = outsider.post_call(Server.run_through.screen(play_id, stage.scene_id))
+    _ = outsider.post_call(Server.run_through.answer(play_id, stage.scene_id, turn, none))
     _ = outsider.post_call(Server.run_through.start(play_id, stage.scene_id))
     for at, speech in stage.speeches() {
       _ = outsider.post_call(Server.rehearsal.card(stage.place(at)))
@@ -92,6 +112,9 @@ test "only staff can tell what a member's email address is" with scenarios {
       () => admin.post_call(Server.people.invite("Ann", "ann@example.com", :member)),
       () => admin.post_call(Server.people.invite("Ann", "amy@example.com", :member)),
     )
+
+    place = rehearsal.Place { play_id: "ann@example.com", scene_id: "", speech_id: "" }
+    for outsider in [bo, anonymous()] { _ = outsider.post_call(Server.rehearsal.card(place)) }
   })
 }
 

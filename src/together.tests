@@ -9,6 +9,7 @@ import ./readiness
 import ./rehearsal { Conditions }
 import ./company
 import ./plays
+import ./run_through
 import ./speeches
 import ./troupe { Stage, Troupe, gather, staged }
 
@@ -148,6 +149,79 @@ test "an attempt is saved once, and progress lasts, if the server crashes or its
     kill()
     start([])
     expect stage.standings(ann, 3) == [:learned, :learning(:half)]
+  })
+}
+
+// ## Runs
+
+test "of several answers to one speech of a run, just one is taken, and only it counts" {
+  lead = each(0..3)
+  with_server(() => {
+    stage = solo()
+    Troupe { dee, play_id, .. } = stage.troupe
+    stage.start_run(dee)
+    turn = stage.turn(dee)
+    answers: List<rehearsal.Attempt?> = ["ay", "no", none]
+    var is_right = false
+    simulate(only: [], () => {
+      replies = race(
+        lead,
+        actor => dee.post_call(
+          Server.run_through.answer(play_id, stage.scene_id, turn, answers[actor])
+        ),
+      )
+      expect replies.count(reply => reply.status() == 200) == 1
+      is_right = replies[0].status() == 200
+    })
+
+    effort = stage.report().speeches[0].efforts[0]
+    expect (effort.standing is :learned) == is_right
+      and effort.misses == if is_right { 0 } else { 1 }
+    expect stage.turn(dee).position == 1
+  })
+}
+
+test "a last answer that races a rewrite and a fresh start never leaves the scene run clean" {
+  lead = each(0..3)
+  with_server(() => {
+    stage = solo()
+    Troupe { dee, play_id, .. } = stage.troupe
+    stage.run(dee, ["ay"])
+    (turn, speech) = (stage.turn(dee), stage.speech(1))
+    change = Edit.of(speech.content, content_of(:now_count))
+    var was_taken = false
+    simulate(only: [], () => {
+      replies = race(lead, actor => match actor {
+        0 => dee.post_call(Server.run_through.answer(play_id, stage.scene_id, turn, "no"))
+        1 => dee.post_call(Server.speeches.rewrite(play_id, stage.scene_id, speech.id, change))
+        else => dee.post_call(Server.run_through.start(play_id, stage.scene_id))
+      })
+
+      was_taken = replies[0].status() == 200
+    })
+
+    expect stage.standings(dee, 1) == [:learned, if was_taken { :reset } else { :unstarted }]
+    stage.learn(dee, 1)
+    report = stage.report()
+    expect report.is_ready and not report.is_run_clean
+    expect (report.runners[0].result is not none) == was_taken
+  })
+}
+
+test "an answer and his place are saved together and once, if the server crashes or its disk fails" {
+  set_time_limit(5m)
+  with_server(() => {
+    stage = solo()
+    Troupe { dee, play_id, .. } = stage.troupe
+    stage.start_run(dee)
+    calling = Server.run_through.answer(play_id, stage.scene_id, stage.turn(dee), none)
+    same_call = dee.with_header("idempotency-key", "first-answer")
+    _ = simulate(() => same_call.post_call(calling))
+    expect same_call.send(calling) == :prompted("Ay.")
+
+    kill()
+    start([])
+    expect stage.turn(dee).position == 1 and stage.report().speeches[0].efforts[0].misses == 1
   })
 }
 

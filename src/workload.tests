@@ -51,9 +51,13 @@ test "no change costs more for the scenes that it leaves alone" {
     scene = dee.send(Server.scenes.list(play_id))[0]
     code = stage.troupe.cast_list().join_code
     change = Edit.of(speech.content, Content { ..speech.content, text: "Well met." })
+    stage.start_run(ann)
+    turn = stage.turn(ann)
     cost = sim.bytes_allocated(() => match each(Change.all) {
       :attempt => _ = ann.send(Server.rehearsal.attempt(place, seen, "Line!"))
       :choose_prompt => ann.send(Server.rehearsal.choose_prompt(place, 1, :half))
+      :start_run => stage.start_run(ann)
+      :answer => _ = stage.answer_at(ann, turn, none)
       :add_speech => dee.send(Server.speeches.add(play_id, scene_id, none, [speech.content]))
       :rewrite => _ = dee.send(Server.speeches.rewrite(play_id, scene_id, speech.id, change))
       :move_speech => dee.send(Server.speeches.move(play_id, scene_id, speech.id, none))
@@ -81,6 +85,8 @@ test "no change costs more for the scenes that it leaves alone" {
 type Change =
   | attempt
   | choose_prompt
+  | start_run
+  | answer
   | add_speech
   | rewrite
   | move_speech
