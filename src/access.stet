@@ -141,6 +141,13 @@ pub fn Member.progress(self, db: State, place: Place, student_id: Str) -> Progre
 
 // The only way to show anyone a student's runs. To anyone else, he has none.
 pub fn Member.runs(self, db: State, scene_id: Str, student_id: Str) -> Runs {
+  claim result
+    == if student_id == @user_id or @is_director {
+      db.saved_runs((@play_id, Text(scene_id), Text(student_id)))
+    } else {
+      Runs {}
+    }
+
   if student_id != @user_id and not @is_director { return Runs {} }
   row = db.runs_row((@play_id, Text(scene_id), Text(student_id))) else return Runs {}
   copy (row.read(private_rows.read_as(student_id)) else panic("a student owns his rows"))

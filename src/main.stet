@@ -37,6 +37,13 @@ claim never uses state.State.save_progress except [
   run_through.answer,
 ]
 
+claim never uses state.State.save_runs except [
+  rehearsal.attempt,
+  rehearsal.choose_prompt,
+  run_through.start,
+  run_through.answer,
+]
+
 fn main() {
   system.private_file_modes()  // so that this machine's other users can't read what it saves
   host = settings.host("HOST") else "127.0.0.1"

@@ -27,7 +27,7 @@ pub fn Progress.record(edit self, speech: Str, typed: Str, now: Moment) -> Bool 
     @prompt == old @prompt
   }
 
-  claim @revision == old @revision
+  claim @revision == old @revision and @is_rusty == old @is_rusty
 
   is_right = words.are_same(speech, typed)
   @last_attempt = now
@@ -45,6 +45,19 @@ pub fn Progress.record(edit self, speech: Str, typed: Str, now: Moment) -> Bool 
 // A run shows no prompt, whatever his own is. `typed` is none if he called for the line. Returns
 // whether he was right.
 pub fn Progress.record_in_run(edit self, speech: Str, typed: Text?, now: Moment) -> Bool {
+  claim result == (typed is some(said) and words.are_same(speech, said))
+  claim self
+    == if result {
+      Progress { ..old self, recital: typed, prompt: :off_book, is_rusty: false, last_attempt: now }
+    } else {
+      Progress {
+        ..old self,
+        misses: old @misses + 1,
+        is_rusty: old @recital is not none,
+        last_attempt: now,
+      }
+    }
+
   @last_attempt = now
   if typed is some(said) and words.are_same(speech, said) {
     (@recital, @prompt, @is_rusty) = (some(said), :off_book, false)

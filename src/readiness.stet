@@ -7,7 +7,7 @@ import ./account
 import ./progress
 import ./progress { Standing }
 import ./runs { RunResult }
-import ./state { Membership, Place, Scene, State }
+import ./state { Membership, Place, RunKey, Scene, State }
 
 // One student's work on one speech.
 pub data Effort {
@@ -49,12 +49,19 @@ export query of_play(user: User, db: State, play_id: Text) -> List<SceneReport> 
     every scene in result { scene.is_ready == is_ready_to_play(db, play_id, scene.id) }
   }
 
+  claim if succeeds and db.is_valid() {
+    every scene in result { scene.is_run_clean == has_run_clean(db, play_id, scene.id) }
+  }
+
   report_play(db, access.director(db, user, play_id))
 }
 
 export query of_scene(user: User, db: State, play_id: Text, scene_id: Text) -> SceneReport {
   claim if succeeds { db.directs(user.id, play_id) }
   claim if succeeds and db.is_valid() { result.is_ready == is_ready_to_play(db, play_id, scene_id) }
+  claim if succeeds and db.is_valid() {
+    result.is_run_clean == has_run_clean(db, play_id, scene_id)
+  }
 
   director = access.director(db, user, play_id)
   report_scene(db, director, scene_id, director.member.scene(db, scene_id))
@@ -76,10 +83,53 @@ spec fn is_known(db: State, play_id: Text, scene_id: Text, speech: Speech) -> Bo
   }
 }
 
+spec fn has_run_clean(db: State, play_id: Text, scene_id: Text) -> Bool {
+  scene = db.scenes.row((play_id, scene_id)) else return false
+  is_ready_to_play(db, play_id, scene_id)
+    and have_clean_results(db, play_id, scene_id, scene)
+    and every speech in scene.speeches { is_fresh(db, play_id, scene_id, speech) }
+}
+
+spec fn have_clean_results(db: State, play_id: Text, scene_id: Text, scene: Scene) -> Bool {
+  every id: Text {
+    if any speech in scene.speeches { db.is_cast(id, play_id, speech.content.part) } {
+      has_clean_result(db, (play_id, scene_id, id))
+    }
+  }
+}
+
+// Nobody who is cast in the speech is rusty in it.
+spec fn is_fresh(db: State, play_id: Text, scene_id: Text, speech: Speech) -> Bool {
+  every id: Text {
+    if db.is_cast(id, play_id, speech.content.part) {
+      not db.is_rusty((play_id, scene_id, speech.id, id))
+    }
+  }
+}
+
+spec fn has_clean_result(db: State, key: RunKey) -> Bool {
+  db.saved_runs(key).finished is some(run)
+    and db.is_up_to_date(key, run)
+    and every is_right in run.answers { is_right }
+}
+
+// A director never trusts a scene in which someone's run skipped a speech, missed it, or had it in
+// an older wording.
+pub proof fn clean_means_said(db: State, play_id: Text, scene_id: Text, speech: Speech, id: Text) {
+  require has_run_clean(db, play_id, scene_id) and db.is_cast(id, play_id, speech.content.part)
+  require db.scenes.row((play_id, scene_id)) is some(scene) and scene.speeches.has(speech)
+
+  claim db.saved_runs((play_id, scene_id, id)).finished is some(run)
+    and any at, said in run.speeches {
+      said.speech_id == speech.id and said.revision == speech.revision and run.answers[at]
+    }
+}
+
 pub fn report_play(db: State, director: Director) -> List<SceneReport> {
   claim if succeeds and db.is_valid() {
     every scene in result {
       scene.is_ready == is_ready_to_play(db, director.member.play_id, scene.id)
+        and scene.is_run_clean == has_run_clean(db, director.member.play_id, scene.id)
     }
   }
 
@@ -91,6 +141,7 @@ fn report_scene(db: State, director: Director, scene_id: Str, scene: Scene) -> S
   claim result.id == scene_id
   claim if db.is_valid() and db.scenes.row((play_id, scene_id)) == scene {
     result.is_ready == is_ready_to_play(db, play_id, scene_id)
+      and result.is_run_clean == has_run_clean(db, play_id, scene_id)
   }
 
   company = director.member.company(db)
@@ -104,12 +155,12 @@ fn report_scene(db: State, director: Director, scene_id: Str, scene: Scene) -> S
   prove if db.is_valid() and db.scenes.row((play_id, scene_id)) == scene {
     every at, speech in scene.speeches {
       are_all_learned(speeches[at].efforts) == is_known(db, play_id, scene_id, speech)
+        and speeches[at].efforts.all(it => not it.is_rusty)
+          == is_fresh(db, play_id, scene_id, speech)
     }
   }
 
-  runners = company.keys()
-    .filter(id => scene.speeches.any(speech => company[id].parts.has(speech.content.part)))
-    .map(id => runner(db, director, scene_id, scene, id))
+  runners = runners_in(db, director, company, scene_id, scene)
   SceneReport {
     id: scene_id,
     title: scene.title,
@@ -120,7 +171,43 @@ fn report_scene(db: State, director: Director, scene_id: Str, scene: Scene) -> S
   }
 }
 
+fn runners_in(
+  db: State,
+  director: Director,
+  company: Map<Text, Membership>,
+  scene_id: Str,
+  scene: Scene,
+) -> List<Runner> {
+  spec play_id = director.member.play_id
+  proved require every id: Text { company.get(id) == db.company.row((play_id, id)) }
+  claim if db.scenes.row((play_id, scene_id)) == scene {
+    result.all(it => it.is_clean()) == have_clean_results(db, play_id, scene_id, scene)
+  }
+
+  players = company.keys()
+    .filter(id => scene.speeches.any(speech => company[id].parts.has(speech.content.part)))
+  prove every id: Text {
+    players.has(id) == any speech in scene.speeches { db.is_cast(id, play_id, speech.content.part) }
+  }
+
+  runners = players.map(id => runner(db, director, scene_id, scene, id))
+  prove if db.scenes.row((play_id, scene_id)) == scene {
+    every at, id in players {
+      runners[at].is_clean() == has_clean_result(db, (play_id, scene_id, id))
+    }
+  }
+
+  runners
+}
+
+fn Runner.is_clean(self) -> Bool {
+  @result is some(last) and last.is_up_to_date and last.right == last.total
+}
+
 fn runner(db: State, director: Director, scene_id: Str, scene: Scene, student_id: Str) -> Runner {
+  spec key = (director.member.play_id, Text(scene_id), Text(student_id))
+  claim if db.scenes.row((key.0, key.1)) == scene { result.is_clean() == has_clean_result(db, key) }
+
   parts = db.parts_of(student_id, director.member.play_id)
   finished = director.member.runs(db, scene_id, student_id).finished
   Runner {
@@ -141,6 +228,7 @@ fn report_speech(
   proved require every id: Text { company.get(id) == db.company.row((play_id, id)) }
   claim if every id: Text { db.speech_at((play_id, scene_id, speech.id, id)) == speech } {
     are_all_learned(result.efforts) == is_known(db, play_id, scene_id, speech)
+      and result.efforts.all(it => not it.is_rusty) == is_fresh(db, play_id, scene_id, speech)
   }
 
   players = players_of(company, speech.content.part)
@@ -175,6 +263,7 @@ fn players_of(company: Map<Text, Membership>, part: Str) -> List<Text> {
 fn effort(db: State, director: Director, scene_id: Str, speech: Speech, student_id: Str) -> Effort {
   spec key = (director.member.play_id, Text(scene_id), speech.id, Text(student_id))
   claim if db.speech_at(key) == speech { (result.standing is :learned) == db.has_learned(key) }
+  claim if db.speech_at(key) == speech { result.is_rusty == db.is_rusty(key) }
 
   place = Place { play_id: director.member.play_id, scene_id, speech_id: speech.id }
   saved = director.member.progress(db, place, student_id)
@@ -206,6 +295,6 @@ fn is_ready(speeches: [SpeechReport]) -> Bool {
 
 fn is_run_clean(speeches: [SpeechReport], runners: [Runner]) -> Bool {
   is_ready(speeches)
-    and runners.all(it => it.result is some(last) and last.is_clean())
+    and runners.all(it => it.is_clean())
     and speeches.all(speech => speech.efforts.all(it => not it.is_rusty))
 }

@@ -13,7 +13,7 @@ import ./marking { Mark }
 import ./progress
 import ./progress { Progress, Standing, Wording }
 import ./runs { Runs }
-import ./state { State }
+import ./state { State, run_key_of }
 
 pub type Place = state.Place
 
@@ -56,6 +56,9 @@ export query card(user: User, db: State, place: Place) -> Card {
   }
 
   claim if succeeds { is_cue_for(result.cue, db, place) }
+  claim if succeeds {
+    result.has_open_run == (db.saved_runs(run_key_of(key)).open is not none)
+  }
 
   own = access.own_speech(db, user, place)
   (speeches, speech, current) = (own.scene.speeches, own.speech(), current_progress(db, own))
@@ -123,6 +126,8 @@ export mutation attempt(
       }
   }
 
+  claim if succeeds { is_ordinary_practice(old db, db, key) }
+
   own = access.own_speech(db, user, place)
   var current = current_progress(db, own)
   check_conditions(seen, current)
@@ -150,6 +155,13 @@ spec fn is_fair(verdict: Verdict, speech: Str, typed: Str, prompt: Prompt) -> Bo
 
 spec fn recital_of(db: State, key: state.ProgressKey) -> Text? {
   (try db.current_progress(key)).recital
+}
+
+// It abandons his open run, and leaves his result and "Rusty" as they were.
+spec fn is_ordinary_practice(before: State, after: State, key: state.ProgressKey) -> Bool {
+  after.is_rusty(key) == before.is_rusty(key)
+    and after.saved_runs(run_key_of(key))
+      == Runs { finished: before.saved_runs(run_key_of(key)).finished }
 }
 
 fn check_conditions(seen: Conditions, current: Progress) {
@@ -186,6 +198,8 @@ export mutation choose_prompt(
       and saved.recital == recital_of(old db, key)
   }
 
+  claim if succeeds { is_ordinary_practice(old db, db, key) }
+
   own = access.own_speech(db, user, place)
   var current = current_progress(db, own)
   if revision != current.revision {
@@ -216,6 +230,9 @@ pub fn current_progress(db: State, own: OwnSpeech) -> Progress {
     result == saved
   } else {
     result.recital is none
+      and result.prompt is :whole
+      and result.misses == 0
+      and not result.is_rusty
   }
 
   speech = own.speech()

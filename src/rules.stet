@@ -154,6 +154,15 @@ pub State is saved_state.Stored {
       before.scenes.size() > 0 or after.has_valid_rows(),
     )
     proved require if before.is_valid() and checks.have_passed() { after.is_valid() }
+
+    runs_have_place = run_throughs.all_changes(
+      before.run_throughs,
+      (key, _, row) => row is none or after.has_place_for(key),
+    )
+    checks.guard_rule("a run is of a scene in the play, by someone in its company", runs_have_place)
+    proved require if before.has_no_stray_runs() and checks.have_passed() {
+      after.has_no_stray_runs()
+    }
   }
 }
 
@@ -189,7 +198,6 @@ spec fn has_recited(before: State, after: State, key: ProgressKey) -> Bool {
 }
 
 // Progress that outlived its speech, or was ahead of it, could come to count after a later edit.
-// So could a run, if its student left and joined again.
 pub spec fn State.is_valid(self) -> Bool {
   (every key: (Text, Text) {
     if @scenes.row(key) is some(scene) { scene.speeches.all_distinct(speech => speech.id) }
@@ -199,16 +207,20 @@ pub spec fn State.is_valid(self) -> Bool {
         @speech_at(key) is some(speech) and unseal(row).revision <= speech.revision
       }
     }
-    and every key: RunKey {
-      if @run_throughs.row(key) is not none { @has_place_for(key) }
-    }
+}
+
+// A run that outlived its student's place in the company would count if he joined again.
+spec fn State.has_no_stray_runs(self) -> Bool {
+  every key: RunKey {
+    if @run_throughs.row(key) is not none { @has_place_for(key) }
+  }
 }
 
 fn State.has_place_for(self, key: RunKey) -> Bool {
   @scenes.has((key.0, key.1)) and @company.has((key.0, key.2))
 }
 
-pub proof fn new_state_is_valid() { claim State {}.is_valid() }
+pub proof fn new_state_is_valid() { claim State {}.is_valid() and State {}.has_no_stray_runs() }
 
 fn State.has_valid_rows(self) -> Bool {
   claim if result { @is_valid() }
@@ -223,10 +235,6 @@ fn State.has_valid_rows(self) -> Bool {
     row = @progress.get(key) else continue
     speech = @find_speech(key) else return false
     if unseal(row).revision > speech.revision { return false }
-  }
-
-  for key in @run_throughs.keys_in(:all) {
-    if not @has_place_for(key) { return false }
   }
 
   true
@@ -262,7 +270,7 @@ fn is_recital(db: State, key: ProgressKey, saved: Progress) -> Bool {
 
 // Whether his open run asked for this speech, and the change moves it on with this answer.
 fn is_answered(before: State, after: State, key: ProgressKey, is_right: Bool) -> Bool {
-  run_key = (key.0, key.1, key.3)
+  run_key = run_key_of(key)
   earlier = before.runs_at(run_key)
   earlier.open is some(run)
     and run.next_id() == key.2
@@ -285,13 +293,19 @@ fn is_fair_step(before: State, after: State, key: RunKey) -> Bool {
       and is_recital(before, asked, unseal(row)))
 }
 
-// Whether the run has all of its student's speeches in the scene, in order, as they now stand.
 fn State.has_speeches_of(self, key: RunKey, run: Run) -> Bool {
+  claim result == @is_up_to_date(key, run)
+
   parts = @parts_of(key.2, key.0)
   @scenes.read((key.0, key.1), scene => run.is_up_to_date(scene.speeches, parts)) else false
 }
 
-fn State.runs_at(self, key: RunKey) -> Runs { unseal(@run_throughs.get(key) else return Runs {}) }
+fn State.runs_at(self, key: RunKey) -> Runs {
+  claim result == @saved_runs(key)
+
+  row = @run_throughs.get(key) else return Runs {}
+  unseal(row)
+}
 
 // The rules may look at anyone's progress and runs, since they show them to nobody.
 fn unseal<T: Copy + Owned>(row: Private<T>) -> T {

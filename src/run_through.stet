@@ -3,16 +3,18 @@ import calls
 import server/backend { Tx, User }
 import ../share/script
 import ../share/script { Speech }
+import ../share/words
 import ./access
-import ./lines
+import ./access { Member }
 import ./lines { SceneLines }
 import ./marking
 import ./marking { Mark }
+import ./progress
 import ./rehearsal
 import ./rehearsal { Attempt }
 import ./runs
-import ./runs { Run, Runs }
-import ./state { Place, State }
+import ./runs { Run, Runs, Version }
+import ./state { Place, ProgressKey, RunKey, State }
 
 // Which speech of which run is on the student's screen. The first is at position 0.
 pub data Turn { run_id: Text, position: Int }
@@ -31,6 +33,21 @@ pub data CueCard {
 pub data RunScreen { scene_title: Text, card: CueCard? = none, stopped: SceneLines? = none }
 
 export query screen(user: User, db: State, play_id: Text, scene_id: Text) -> RunScreen {
+  spec key = (play_id, scene_id, user.id)
+  claim if succeeds {
+    (result.card is not none)
+      == (db.saved_runs(key).open is some(run) and db.is_up_to_date(key, run))
+  }
+
+  // While he's asked for a speech, he's sent nothing of the script but its cue, part and direction.
+  claim if succeeds and result.card is some(card) {
+    result.stopped is none
+      and db.saved_runs(key).open is some(run)
+      and db.scenes.row((play_id, scene_id)) is some(saved)
+      and result.scene_title == saved.title
+      and is_card_for(card, run, saved.speeches)
+  }
+
   member = access.member(db, user, play_id)
   scene = member.scene(db, scene_id)
   if member.runs(db, scene_id, user.id).open is some(run)
@@ -39,6 +56,17 @@ export query screen(user: User, db: State, play_id: Text, scene_id: Text) -> Run
   }
 
   RunScreen { scene_title: scene.title, stopped: SceneLines(db, member, scene_id, scene) }
+}
+
+spec fn is_card_for(card: CueCard, run: Run, speeches: [Speech]) -> Bool {
+  card.turn == Turn { run_id: run.id, position: run.answers.size }
+    and card.total == run.speeches.size
+    and any at, speech in speeches {
+      speech.id == run.speeches[card.turn.position].speech_id
+        and (card.part, card.direction) == (speech.content.part, speech.content.direction)
+        and card.cue == script.cue(speeches, at)
+        and card.cue_part == if at == 0 { none } else { some(speeches[at - 1].content.part) }
+    }
 }
 
 fn next_card(run: Run, speeches: [Speech]) -> CueCard {
@@ -55,17 +83,45 @@ fn next_card(run: Run, speeches: [Speech]) -> CueCard {
 
 // This abandons any run of the scene that he has open.
 export mutation start(user: User, edit db: State, edit tx: Tx, play_id: Text, scene_id: Text) {
+  spec key = (play_id, scene_id, user.id)
+  claim succeeds == may_start(old db, key)
+  claim if fails { identical(db, old db) }
+  claim if succeeds {
+    db.saved_runs(key).open is some(run)
+      and run.answers.is_empty()
+      and run.began == tx.now
+      and db.is_up_to_date(key, run)
+      and db.saved_runs(key).finished == (old db).saved_runs(key).finished
+  }
+
   member = access.member(db, user, play_id)
   scene = member.scene(db, scene_id)
   speeches = runs.versions(scene.speeches, db.parts_of(user.id, play_id))
   if speeches.is_empty() { fail calls.forbidden("You have no speech in that scene.") }
-  if lines.in_scene(db, member, scene_id, scene).any(line => line.standing is :reset) {
+  if speeches.any(it => is_changed(db, member, scene_id, it)) {
     fail calls.invalid("Your director has changed one of your speeches. Practice it first.")
   }
 
   open = Run { id: tx.new_id(), began: tx.now, speeches }
   finished = member.runs(db, scene_id, user.id).finished
   db.save_runs((play_id, scene_id, user.id), Runs { open, finished })
+}
+
+spec fn may_start(db: State, key: RunKey) -> Bool {
+  (play_id, scene_id, user_id) = key
+  scene = db.scenes.row((play_id, scene_id)) else return false
+  (any speech in scene.speeches { db.is_cast(user_id, play_id, speech.content.part) })
+    and every speech in scene.speeches {
+      if db.is_cast(user_id, play_id, speech.content.part)
+          and db.saved_progress((play_id, scene_id, speech.id, user_id)) is some(saved) {
+        saved.revision == speech.revision
+      }
+    }
+}
+
+fn is_changed(db: State, member: Member, scene_id: Str, speech: Version) -> Bool {
+  place = Place { play_id: member.play_id, scene_id, speech_id: speech.speech_id }
+  progress.standing(member.progress(db, place, member.user_id), speech.revision) is :reset
 }
 
 pub type Outcome = right(List<Mark>) | wrong(List<Mark>) | prompted(speech: Text)
@@ -80,6 +136,25 @@ export mutation answer(
   turn: Turn,
   typed: Attempt?,
 ) -> Outcome {
+  spec run_key = (play_id, scene_id, user.id)
+  spec earlier = (old db).saved_runs(run_key)
+  claim if succeeds { is_due(old db, run_key, turn) }
+  claim if (old db).is_valid() and is_due(old db, run_key, turn) { succeeds }
+  claim if fails { identical(db, old db) }
+  claim identical(tx, old tx)
+  claim if succeeds {
+    db.saved_runs(run_key) == earlier.after_answer(result is :right(_))
+  }
+
+  claim if succeeds and earlier.open is some(asking) {
+    key = (play_id, scene_id, asking.next_id(), user.id)
+    db.has_only_saved(old db, key)
+      and db.speech_at(key) is some(speech)
+      and db.is_cast(user.id, play_id, speech.content.part)
+      and is_fair(result, speech.content.text, typed)
+      and has_counted(old db, db, key, if result is :right(_) { typed } else { none })
+  }
+
   member = access.member(db, user, play_id)
   speeches = member.scene(db, scene_id).speeches
   his_runs = member.runs(db, scene_id, user.id)
@@ -98,6 +173,40 @@ export mutation answer(
 
   marks = marking.mark(text, typed else return :prompted(text))
   if is_right { :right(marks) } else { :wrong(marks) }
+}
+
+spec fn is_due(db: State, key: RunKey, turn: Turn) -> Bool {
+  db.saved_runs(key).open is some(run)
+    and turn == Turn { run_id: run.id, position: run.answers.size }
+    and db.is_up_to_date(key, run)
+}
+
+spec fn is_fair(outcome: Outcome, speech: Str, typed: Text?) -> Bool {
+  match outcome {
+    :right(marks) =>
+      typed is some(said) and words.are_same(speech, said) and marks == marking.mark(speech, said)
+    :wrong(marks) => typed is some(said)
+      and not words.are_same(speech, said)
+      and marks == marking.mark(speech, said)
+    :prompted(given) => typed is none and given == speech
+  }
+}
+
+// `recital` is what he typed if he was right, and none for a miss.
+spec fn has_counted(before: State, after: State, key: ProgressKey, recital: Text?) -> Bool {
+  earlier = before.current_progress(key)
+  later = after.current_progress(key) else return false
+  if recital is not none {
+    later.recital == recital
+      and later.prompt is :off_book
+      and not later.is_rusty
+      and later.misses == (earlier?.misses else 0)
+  } else {
+    later.recital == (if earlier is some(it) { it.recital } else { none })
+      and later.prompt == (earlier?.prompt else :whole)
+      and later.is_rusty == before.has_learned(key)
+      and later.misses == (earlier?.misses else 0) + 1
+  }
 }
 
 // His open run, if it has got to just this turn.

@@ -14,6 +14,21 @@ pub data Runs { open: Run? = none, finished: Run? = none }
 
 // What a run would have if he began it now.
 pub fn versions(speeches: [Speech], parts: [Text]) -> List<Version> {
+  claim every version: Version {
+    result.has(version) == any speech in speeches {
+      parts.has(speech.content.part)
+        and version.speech_id == speech.id
+        and version.revision == speech.revision
+    }
+  }
+
+  claim every at in 1..result.size {
+    any later, speech in speeches {
+      speech.id == result[at].speech_id
+        and speeches[..later].any(it => it.id == result[at - 1].speech_id)
+    }
+  }
+
   speeches
     .filter(speech => parts.has(speech.content.part))
     .map(speech => Version { speech_id: speech.id, revision: speech.revision })
@@ -29,6 +44,10 @@ pub fn Run.next_id(self) -> Text { @speeches[@answers.size].speech_id }
 
 // The last answer finishes the open run, which then replaces his result.
 pub fn Runs.after_answer(self, is_right: Bool) -> Runs {
+  claim @open is some(asking)
+    and is_next_step(asking, is_right, result)
+    and (result.open is none or result.finished == @finished)
+
   earlier = @open else panic("only an open run is answered")
   run = Run { ..earlier, answers: earlier.answers + [is_right] }
   if run.answers.size == run.speeches.size {
@@ -36,6 +55,14 @@ pub fn Runs.after_answer(self, is_right: Bool) -> Runs {
   } else {
     Runs { open: run, finished: @finished }
   }
+}
+
+spec fn is_next_step(earlier: Run, is_right: Bool, later: Runs) -> Bool {
+  was_last = earlier.answers.size + 1 == earlier.speeches.size
+  (later.open is none) == was_last
+    and (if was_last { later.finished } else { later.open }) is some(run)
+    and (run.id, run.began, run.speeches) == (earlier.id, earlier.began, earlier.speeches)
+    and run.answers == earlier.answers + [is_right]
 }
 
 // For a run that isn't up to date.
@@ -72,8 +99,6 @@ pub fn Run.result(self, speeches: [Speech], parts: [Text]) -> RunResult {
     missed,
   }
 }
-
-pub fn RunResult.is_clean(self) -> Bool { @is_up_to_date and @right == @total }
 
 pub type OpenRun = under_way(answered: Int) | out_of_date(why: Text)
 

@@ -77,6 +77,8 @@ pub fn Place.key_for(self, student_id: Str) -> ProgressKey {
 // The ids of a play, a scene and a student.
 pub type RunKey = (Text, Text, Text)
 
+pub fn run_key_of(key: ProgressKey) -> RunKey { (key.0, key.1, key.3) }
+
 pub type State {
   // By user id. Show these to others, and not email addresses.
   pub names: store.Table<Text, UserName> = store.Table(),
@@ -153,6 +155,21 @@ pub spec fn State.has_learned(self, key: ProgressKey) -> Bool {
   @current_progress(key) is some(saved) and saved.recital is not none
 }
 
+pub spec fn State.is_rusty(self, key: ProgressKey) -> Bool {
+  @current_progress(key) is some(saved) and saved.is_rusty
+}
+
+pub spec fn State.saved_runs(self, key: RunKey) -> Runs {
+  row = @run_throughs.row(key) else return Runs {}
+  unseal(row)
+}
+
+// Whether a run has all of its student's speeches in the scene, in order, as they now stand.
+pub spec fn State.is_up_to_date(self, key: RunKey, run: Run) -> Bool {
+  @scenes.row((key.0, key.1)) is some(scene)
+    and run.speeches == runs.versions(scene.speeches, @company.row((key.0, key.2))?.parts else [])
+}
+
 fn State.find_speech(self, key: ProgressKey) -> Speech? {
   claim result == @speech_at(key)
 
@@ -172,12 +189,21 @@ pub fn State.save_progress(edit self, place: Place, student_id: Str, take saved:
   @progress.put(place.key_for(student_id), Private(student_id, saved))
 }
 
-// Whether this is `before` with one student's progress at one speech saved, and no other change.
+// Whether this is `before` with one student's progress at one speech saved, and no other change
+// but to his runs of its scene.
 pub spec fn State.has_only_saved(self, before: State, key: ProgressKey) -> Bool {
-  identical(self, State { ..before, progress: @progress })
+  identical(self, State { ..before, progress: @progress, run_throughs: @run_throughs })
+    and @has_only_run(before, run_key_of(key))
     and @progress.differs_only_at(before.progress, key)
     and @progress.row(key)?.owner == key.3
     and @current_progress(key) is not none
+}
+
+// Whether no row of runs has changed but this one, which is then its student's.
+pub spec fn State.has_only_run(self, before: State, key: RunKey) -> Bool {
+  @run_throughs.differs_only_at(before.run_throughs, key)
+    and (@run_throughs.row(key) == before.run_throughs.row(key)
+      or @run_throughs.row(key)?.owner == key.2)
 }
 
 // For a play, a scene or a speech that has gone.
@@ -202,7 +228,21 @@ pub fn State.remove_player(edit self, play_id: Str, user_id: Str) {
     if key.3 == user_id { @progress.remove(key) }
   }
 
-  for key in @run_throughs.keys_in(:under(play_id)) {
-    if key.2 == user_id { @run_throughs.remove(key) }
+  remove_runs_by(edit @run_throughs, play_id, user_id)
+}
+
+fn remove_runs_by(edit rows: store.Table<RunKey, Private<Runs>>, play_id: Str, user_id: Str) {
+  claim every key: RunKey {
+    rows.row(key) == if key.0 == play_id and key.2 == user_id { none } else { (old rows).row(key) }
+  }
+
+  keys = rows.keys_in(:under(play_id))
+  for done, key in keys {
+    invariant every other: RunKey {
+      rows.row(other)
+        == if other.2 == user_id and keys[..done].has(other) { none } else { (old rows).row(other) }
+    }
+
+    if key.2 == user_id { rows.remove(key) }
   }
 }

@@ -268,16 +268,16 @@ test "a result is only deleted with its scene, or when its student leaves" {
   expect is_allowed("dee", before: before, current => current.remove_player("play", "ann"))
 }
 
-test "rows aren't valid if a run has outlived its scene, or its student has left" {
-  var rows = with_runs(Runs {})
-  expect rows.has_valid_rows()
+test "a run is of a scene in the play, by someone in its company" {
+  var rows = sample_state()
+  expect is_allowed("ann", before: rows, current => current.save_runs(anns_runs, Runs {}))
   if each(false, true) {
     rows.scenes.remove(("play", "scene"))
   } else {
     rows.company.remove(("play", "ann"))
   }
 
-  expect not rows.has_valid_rows()
+  expect not is_allowed("ann", before: rows, current => current.save_runs(anns_runs, Runs {}))
 }
 
 test "a new release's check doesn't copy a scene for each row of progress" {
