@@ -37,6 +37,7 @@ claim never uses state.State.save_progress except [
   run_through.answer,
 ]
 
+// Each of these claims what it does to his open run and his result.
 claim never uses state.State.save_runs except [
   rehearsal.attempt,
   rehearsal.choose_prompt,

@@ -37,6 +37,9 @@ test "Enter alone takes a student through a run, and he's sent no speech before 
 
     tab.paste("Your speech", "what jealous oberon")
     expect tab.value("Your speech") == ""
+    tab.click("Check")
+    expect tab.is_visible("Type your speech, in up to 6,000 characters.")
+    tab.click("Your speech")
     for done, giveaway in ["jealous", "thy lady", "kingdom"] {
       tab.press("enter")  // One press too many costs him nothing.
       expect tab.is_visible("{done + 1} of 3") and tab.is_focused("Your speech")

@@ -34,6 +34,7 @@ pub data RunScreen { scene_title: Text, card: CueCard? = none, stopped: SceneLin
 
 export query screen(user: User, db: State, play_id: Text, scene_id: Text) -> RunScreen {
   spec key = (play_id, scene_id, user.id)
+  claim succeeds == (db.company.has((play_id, user.id)) and db.scenes.has((play_id, scene_id)))
   claim if succeeds {
     (result.card is not none)
       == (db.saved_runs(key).open is some(run) and db.is_up_to_date(key, run))
