@@ -1,6 +1,6 @@
 # Learning Lines by Cue
 
-A rehearsal app for drama students, written in Stet. A director types or pastes a play's speeches, invites her students with a code, and casts them. A student is given his cue and types his speech. The app marks what he dropped, added or changed, and hides more of the prompt after each success, until he's off book. The director sees which scenes are ready, and before she rewrites, moves or cuts a speech, whose progress that will reset.
+A rehearsal app for drama students, written in Stet. A director types or pastes a play's speeches, invites her students with a code, and casts them. A student is given his cue and types his speech. The app marks what he dropped, added or changed, and hides more of the prompt after each success, until he's off book. From "My lines" he can also run a scene from start to end, with no prompt and one try at each speech. The director sees which scenes are ready and which have been run clean, and before she rewrites, moves or cuts a speech, whose progress that will reset.
 
     stet run --watch    # serves it at http://127.0.0.1:8081, and needs Node 22.15 or later
     stet test           # add --scripts to try the built server too
@@ -40,9 +40,11 @@ There are some limits, so look over the preview before you add the speeches:
 
 ## What's proved
 **Of every change that the server can make** (src/rules.stet):
-- A speech comes to count as learned only when its own student's saved prompt was "none", and the attempt that he saves has the speech's words. No edit or recasting makes it count, or brings back progress from before a reset.
-- It then stays learned until it's reset or cut, or he leaves the company.
+- A speech comes to count as learned only when its own student's saved prompt was "none" or his open run has just asked for it, and the attempt that he saves has the speech's words. No edit or recasting makes it count, or brings back progress from before a reset.
+- It then stays learned until it's reset or cut, or he leaves the company. So no run takes it away.
 - Progress is saved only by its own student, in a part that he's cast in, and under the speech's current wording.
+- A run begins with all its student's speeches in the scene, in order. Only he can move it on, by one answer to its next speech, and only while it's up to date. An answer is saved as right only if he then has the speech's words saved for it.
+- A result is made or replaced only by a run's last answer. It goes, with any open run, just when its scene does or he leaves.
 - An edit resets each speech whose words or cue it changes, and no other. The cue is the one that he's shown, except that it counts as unchanged if the whole speech before still has the same words. However many edits there are, a speech's letters can't change without a reset.
 - Only its director changes a play or its script, or gives anyone a part.
 - No new play takes its director over 50, and no scene grows unless its play then has at most 1,000,000 characters. The two figures, and the counting, are only tested.
@@ -52,10 +54,15 @@ There are some limits, so look over the preview before you add the speeches:
 - A student gets a speech's rehearsal screen just when he's cast in its part. It has the speech's cue, shows what his saved prompt shows, and says "learned" just when he has learned it.
 - His attempt is accepted just when he's cast, and it was typed for the current wording and prompt. It's right just when it has the speech's words. A right one moves him to the next prompt, or with no prompt makes the speech learned. A wrong one does neither.
 - His choice of prompt is accepted just when he's cast, and it was made for the current wording and cue. It saves that prompt, and leaves "learned" as it was. That the page says which wording it showed is only tested.
-- No other call can use the function that saves progress.
+- An attempt or a choice of prompt abandons his open run of that scene, and leaves his result and "Rusty" as they were. The rehearsal screen is told just when he has a run open.
+- He can start a run just when he speaks in the scene, and none of his speeches there is "Changed". Starting leaves his result as it was.
+- While his open run is up to date, its screen is sent the scene's title, his place, and the next speech's cue, speaker, part and direction, and nothing else.
+- His answer is accepted just when it's for the next speech of his open run, and that's up to date. A refused one saves nothing. It's right just when it has the speech's words, and then the speech is learned, at no prompt, and isn't rusty. Otherwise it has one more miss, keeps its prompt and "learned", and is rusty just if it's learned.
+- No other call can use the functions that save progress and runs.
 - A scene's report says that it's ready just when it has speeches, someone is cast in each, and everyone who is cast has learned his. Only the director gets a report.
+- It says "Run clean" just when the scene is ready, and everyone who is cast has a result that's up to date and has no miss, and isn't rusty in one of his speeches there. Each of those speeches, as it now stands, then has a right answer in his last finished run.
 - The call to join succeeds only with the play's current code.
-- Outside src/state.stet and its rules, a row of progress can be read only through one function, which gives it only to its student and his director.
+- Outside src/state.stet and its rules, a row of progress or of runs can be read only through one function for each, which gives it only to its student and his director.
 
 **Of any text** (share/ and src/marking.stet), where "&" is a word, which is compared as "and" and shown as one letter:
 - Two texts have the same words just when they have the same letters, and no two letters touch in one and have a space between them in the other. So punctuation never makes them differ.
@@ -67,20 +74,22 @@ There are some limits, so look over the preview before you add the speeches:
 ### Where the proofs stop
 - They take as given which characters are letters or apostrophes, and how capitals, accents and "&" are evened out (`is_letter`, `is_spoken`, `is_apostrophe` and `folded` in share/words.stet). Tests try every letter in both cases, every numeral, every punctuation mark and "&" in drawn texts, and that a character has to be typed just when the prompts hide it.
 - They know a speech by its id, so an edit that gave one a new id would count as a cut, and lose its progress. That no edit does is only tested.
+- They know a run by its id too. That each gets a new one, so that an answer from an earlier run is refused, is only tested.
 - They rely on Stet's store and its sign-in, and say nothing of a call that panics, which saves nothing.
 - They don't cover the page.
 
 ## What's checked at run time
 - No two speeches in a scene have the same id. The proofs about resets rest on that, and it's checked on every edit.
-- A new release doesn't start on saved rows in which ids repeat, or progress has outlived its speech or is ahead of it. The proofs take it from there.
+- A new release doesn't start on saved rows in which ids repeat, progress has outlived its speech or is ahead of it, or a run has outlived its scene or its student's place in the company. The proofs take it from there.
 - Only staff can set someone else's name.
 
 ## What's only tested
 - That an edit or a casting is accepted, and saves what was asked for. Runs of edits are compared with a plain model.
 - That all that fits in the two limits is accepted, that deleting or cutting makes room, and that a play that's already too long can be rehearsed and edited.
-- That lists of scenes and lines leave nothing out, and their counts, names and sticking points.
+- That lists of scenes, lines and players leave nothing out, and their counts, names and sticking points.
+- The date, score and missed speeches that a result shows, which speeches are listed as rusty, and the reason that's given for a refusal. Runs, practice, edits and casting in any order are compared with a plain model.
 - That the marks blame no more words than they have to. Generated attempts test that they never blame more than the student got wrong.
-- That outsiders see nothing of a play, that only the director sees its code, and that no reply gives away a classmate's progress.
+- That outsiders see nothing of a play, that only the director sees its code, and that no reply gives away a classmate's progress or result.
 - That a code to join has ten characters, each of which can be any of 31.
 - That no other call lets someone into a company, and that joining again keeps his parts.
 - That a director can't leave her play, and that a student's progress goes when he does.
@@ -91,17 +100,18 @@ There are some limits, so look over the preview before you add the speeches:
 Nothing can tell whether a student has the script open beside him.
 
 ## Finding your way
-NOTES.md has the rules and the open questions. In the code, start with share/script.stet and src/progress.stet, and then src/state.stet and src/access.stet. The screens are in site/src/, and their tests are in src/. After changing a saved type, run `stet accept`.
+NOTES.md has the rules and the open questions. In the code, start with share/script.stet, src/progress.stet and src/runs.stet, and then src/state.stet and src/access.stet. The screens are in site/src/, and their tests are in src/. After changing a saved type, run `stet accept`.
 
-The page uses Stet's look, data table, sortable lists, diff view, dialogs, menus, toasts, tooltips and comboboxes. It leaves three parts that might have fitted:
+The page uses Stet's look, data table, sortable lists, diff view, dialogs, menus, toasts, tooltips and comboboxes. It leaves four parts that might have fitted:
 - **extra/diff_view** shows a director's changes, but not an attempt's marks, which have to ignore capitals and punctuation and name each kind of mistake.
+- **extra/data_table** shows the students, but not each scene's run-throughs, where each player has a list of speeches under his name.
 - **widgets/tabs,** since a play's sections are screens with addresses, and so are links.
-- **widgets/shortcuts,** since rehearsing needs only Enter.
+- **widgets/shortcuts,** since rehearsing and running need only Enter.
 
 ## Putting it online
 Stet's pages are experimental, and `stet doc KNOWN.pages` lists their known bugs.
 
-**There's no limit on accounts, or on calls.** Nor does progress count toward a play's length. So someone who makes many accounts, or edits or rehearses without stopping, can still fill the server, and then nobody's progress is saved. If strangers can reach it, use invitations: set `anyone_may_join` to false in share/joining.stet, and have staff invite people at /people.
+**There's no limit on accounts, or on calls.** Nor do progress and runs count toward a play's length. So someone who makes many accounts, or edits or rehearses without stopping, can still fill the server, and then nobody's progress is saved. If strangers can reach it, use invitations: set `anyone_may_join` to false in share/joining.stet, and have staff invite people at /people.
 
 For a hosting service, run `stet release --verify --target x86_64-linux-gnu` and then `stet deploy docker`, which adds a Dockerfile and out/backup. Ship everything in out/, and give it these settings. `stet doc DEPLOY BACKUPS` has the rest.
 - HOST=0.0.0.0 serves other machines, and PORT is 8080 by default. HOSTS lists the names that people call it by, separated by commas, such as notes.example.com or a router's nas.lan or nas.fritz.box. The server refuses any other, apart from an address or a local name such as localhost.
