@@ -3,8 +3,7 @@
 ## Open questions
 Each says what the app does today.
 
-- **Should looking a speech up end a run?** It doesn't. In the middle of one, a student can read the script, or open a rehearsal screen and see its prompt. Only an attempt or a choice of prompt there abandons the run.
-- **Is a student rusty in a part that he no longer has?** No. It isn't listed, and doesn't keep the scene from being run clean, since no run of his could clear it. It's back if he's recast in the part.
+- **What should a run from part way do to "Run clean"?** It can't earn it, even with no miss, since he hasn't said all his speeches in one run. With no miss it doesn't take it away either: his last run of the whole scene still counts, though it's no longer shown. So a student who dried has to run the whole scene again before it's run clean.
 
 ## Rules that must always hold
 
@@ -32,6 +31,8 @@ Each says what the app does today.
 - A scene is "Run clean" only if everyone cast in it has typed all his speeches, as they now stand, in one run, in order, each right at the first try.
 - A run shows no prompt for a speech, and takes one answer to it. A refused answer saves nothing.
 - No run takes away what a student has learned.
+- A run from a chosen speech asks for that one and each of his later ones in the scene, in order, and no other.
+- It changes nothing of his progress with the speeches before it.
 
 ### Limits
 - No change takes an account over 50 plays directed, or a play over 1,000,000 characters, or takes either further over.
@@ -76,13 +77,20 @@ Each says what the app does today.
 
 ### Runs
 - A student can run any scene in which he speaks, learned or not, unless one of his speeches there is "Changed". The run has all his speeches in the scene, in order.
+- "Run from here" starts a run at any of his speeches, and his place counts from there. Only a "Changed" speech that would be in the run stops him. From his first speech it's a run of the whole scene, and from any other it's "from part way".
+- Starting from a speech that has been cut, or isn't his, is refused with a reason.
 - He has one try at each, or calls "Line!", which is a miss. Enter checks a try and then goes on. In an empty field it does nothing, so a second press can't cost him a speech.
 - His place is saved. A second answer to a speech, or one from an earlier run, is refused with a reason.
 - He has one open run for each scene. Starting again abandons it, and so does an attempt or a choice of prompt in that scene, of which the rehearsal screen warns him. A call that's refused abandons nothing.
+- Looking a speech up, in the script or on its rehearsal screen, doesn't end a run.
 - Each answer counts at once, even if the run is then abandoned. A right one makes the speech learned, at "No prompt". A miss counts as any other, and leaves the prompt and "learned" as they were.
 - A learned speech that's missed in a run is "Rusty" until he gets it right in a later run, finished or not, or it's reset. Ordinary practice neither sets nor clears that.
+- Nobody is rusty in a part that he no longer has. It's back if he's recast in the part.
+- While he has a rusty speech, "My lines" says how many, and doesn't say "Break a leg!". The director's card for the scene says who is rusty, and doesn't say "Everyone is off book." Both say so even while there's more to learn.
 - A finished run replaces his result for the scene, which has when it began, his score and the speeches that he missed. He's shown those by their cues, and the director by their first words.
+- A result from part way also says where he began, in the same two ways. While it's out of date, it only says "From part way".
 - His result and his open run go when he leaves the company or the scene is cut. While he has no speech in the scene, they're kept but not listed.
-- A run, open or finished, is out of date for good once any of its speeches is reset. It's also out of date while his speeches in the scene aren't the same ones in the same order, and stands again once they are.
-- An open run that's out of date takes no answer, and he's told why. Such a result says "Out of date", with only its date and score.
+- A run, open or finished, is out of date for good once any of its speeches is reset. It's also out of date while his speeches in the scene aren't the same ones in the same order, and stands again once they are. For a run from part way, only his speeches from its first to the scene's end count.
+- An open run that's out of date takes no answer, and he's told why. Such a result says "Out of date", with only its date, its score and any "From part way".
 - A scene is "Run clean" when it's ready, and everyone who is cast in it has a result that's up to date and has no miss, and isn't rusty in it. A result doesn't expire with age.
+- If that result is from part way, his last run of the whole scene also has to be up to date and have no miss. That isn't needed while cuts or casting leave him no earlier speech, since the result then has them all.
