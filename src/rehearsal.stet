@@ -161,7 +161,7 @@ spec fn recital_of(db: State, key: state.ProgressKey) -> Text? {
 spec fn is_ordinary_practice(before: State, after: State, key: state.ProgressKey) -> Bool {
   after.is_rusty(key) == before.is_rusty(key)
     and after.saved_runs(run_key_of(key))
-      == Runs { finished: before.saved_runs(run_key_of(key)).finished }
+      == Runs { ..before.saved_runs(run_key_of(key)), open: none }
 }
 
 fn check_conditions(seen: Conditions, current: Progress) {
@@ -218,7 +218,7 @@ fn abandon_run(edit db: State, own: OwnSpeech) {
   (member, scene_id) = (own.member, own.place.scene_id)
   his_runs = member.runs(db, scene_id, member.user_id)
   if his_runs.open is none { return }
-  db.save_runs((member.play_id, scene_id, member.user_id), Runs { finished: his_runs.finished })
+  db.save_runs((member.play_id, scene_id, member.user_id), Runs { ..his_runs, open: none })
 }
 
 // His progress with the speech as it now stands. Nothing carries over from an earlier revision.

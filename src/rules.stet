@@ -281,7 +281,7 @@ fn is_answered(before: State, after: State, key: ProgressKey, is_right: Bool) ->
 // A run is begun, abandoned, or moved on by one answer. Nothing else makes or changes a result.
 fn is_fair_step(before: State, after: State, key: RunKey) -> Bool {
   (earlier, later) = (before.runs_at(key), after.runs_at(key))
-  if later.finished == earlier.finished {
+  if later.has_results_of(earlier) {
     begun = later.open else return true
     if begun.answers.is_empty() { return before.has_speeches_of(key, begun) }
   }

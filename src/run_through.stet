@@ -82,37 +82,59 @@ fn next_card(run: Run, speeches: [Speech]) -> CueCard {
   }
 }
 
-// This abandons any run of the scene that he has open.
-export mutation start(user: User, edit db: State, edit tx: Tx, play_id: Text, scene_id: Text) {
+// This abandons any run of the scene that he has open. With no `speech_id`, he begins at his first.
+export mutation start(
+  user: User,
+  edit db: State,
+  edit tx: Tx,
+  play_id: Text,
+  scene_id: Text,
+  speech_id: Text? = none,
+) {
   spec key = (play_id, scene_id, user.id)
-  claim succeeds == may_start(old db, key)
+  claim succeeds == may_start(old db, key, speech_id)
   claim if fails { identical(db, old db) }
   claim if succeeds {
     db.saved_runs(key).open is some(run)
       and run.answers.is_empty()
       and run.began == tx.now
       and db.is_up_to_date(key, run)
-      and db.saved_runs(key).finished == (old db).saved_runs(key).finished
+      and db.saved_runs(key).has_results_of((old db).saved_runs(key))
   }
 
   member = access.member(db, user, play_id)
   scene = member.scene(db, scene_id)
-  speeches = runs.versions(scene.speeches, db.parts_of(user.id, play_id))
+  parts = db.parts_of(user.id, play_id)
+  at = match speech_id {
+    some(id) => access.own_speech(db, user, Place { play_id, scene_id, speech_id: id }).position
+    none => 0
+  }
+
+  speeches = runs.versions(scene.speeches[at..], parts)
   if speeches.is_empty() { fail calls.forbidden("You have no speech in that scene.") }
   if speeches.any(it => is_changed(db, member, scene_id, it)) {
     fail calls.invalid("Your director has changed one of your speeches. Practice it first.")
   }
 
-  open = Run { id: tx.new_id(), began: tx.now, speeches }
-  finished = member.runs(db, scene_id, user.id).finished
-  db.save_runs((play_id, scene_id, user.id), Runs { open, finished })
+  is_from_part_way = scene.speeches[..at].any(speech => parts.has(speech.content.part))
+  open = Run { id: tx.new_id(), began: tx.now, speeches, is_from_part_way }
+  db.save_runs((play_id, scene_id, user.id), Runs { ..member.runs(db, scene_id, user.id), open })
 }
 
-spec fn may_start(db: State, key: RunKey) -> Bool {
+spec fn may_start(db: State, key: RunKey, speech_id: Text?) -> Bool {
   (play_id, scene_id, user_id) = key
   scene = db.scenes.row((play_id, scene_id)) else return false
-  (any speech in scene.speeches { db.is_cast(user_id, play_id, speech.content.part) })
-    and every speech in scene.speeches {
+  id = speech_id else return may_run(db, key, scene.speeches)
+  scene.speeches.find_where(speech => speech.id == id) is some(at)
+    and db.is_cast(user_id, play_id, scene.speeches[at].content.part)
+    and may_run(db, key, scene.speeches[at..])
+}
+
+// Some of these speeches are his, and none of those says "Changed".
+spec fn may_run(db: State, key: RunKey, speeches: [Speech]) -> Bool {
+  (play_id, scene_id, user_id) = key
+  (any speech in speeches { db.is_cast(user_id, play_id, speech.content.part) })
+    and every speech in speeches {
       if db.is_cast(user_id, play_id, speech.content.part)
           and db.saved_progress((play_id, scene_id, speech.id, user_id)) is some(saved) {
         saved.revision == speech.revision

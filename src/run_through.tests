@@ -214,3 +214,98 @@ test "an attempt or a choice of prompt abandons his run of that scene, unless it
     expect stage.cue_card(bo) is not none and other.cue_card(ann) is not none
   })
 }
+
+// ## From part way
+
+test "a run from a speech asks for it and his later ones, and leaves the earlier ones alone" {
+  with_server(() => {
+    stage = staged_for_runs()
+    ann = stage.troupe.ann
+    if each(false, true) { stage.learn(ann, 1) }
+    if each(false, true) { stage.run(ann, [none]) }
+    earlier = stage.report().speeches[..3].list()
+    stage.start_from(ann, 3)
+    for position, cue in ["Tarry, rash wanton: am not I thy lord?", "Give me that boy."] {
+      expect stage.cue_card(ann) is some(card)
+        and (card.turn.position, card.total) == (position, 2)
+        and card.cue == cue
+      expect stage.answer(ann, titania[position + 1]) is :right(_)
+      practice = stage.card(ann, 2 * position + 3)
+      expect practice.is_learned and practice.conditions.prompt is :off_book
+    }
+
+    expect stage.cue_card(ann) is none and stage.report().speeches[..3] == earlier
+  })
+}
+
+test "a run from a speech has his later ones in every part" {
+  with_server(() => {
+    stage = staged_for_runs()
+    ann = stage.troupe.ann
+    stage.troupe.cast("Ann", "OBERON")
+    at = each(0..6)
+    stage.start_from(ann, at)
+    for speech in stage.speeches()[at..] {
+      expect stage.answer(ann, none) == :prompted(speech.content.text)
+    }
+
+    expect stage.cue_card(ann) is none
+  })
+}
+
+test "only a Changed speech that would be in the run stops him from starting" {
+  with_server(() => {
+    stage = staged_for_runs()
+    ann = stage.troupe.ann
+    (changed, at) = (each(1, 3, 5), each(1, 3, 5))
+    stage.learn(ann, changed)
+    stage.rewrite(changed - 1, "Ill met by moonlight, proud queen.")
+    expect stage.start_run(ann) fails _
+    if changed < at {
+      stage.run_from(ann, at, titania[at / 2..])
+    } else {
+      expect stage.start_from(ann, at) fails e and e.message.ends_with("Practice it first.")
+    }
+
+    expect stage.standings(ann, 1)[changed / 2] is :reset
+  })
+}
+
+test "starting from a speech that's cut or isn't his is refused, and abandons nothing" {
+  with_server(() => {
+    stage = staged_for_runs()
+    Troupe { dee, ann, play_id, .. } = stage.troupe
+    elsewhere = stage.troupe.add_scene("The bower", [stage.speech(1).content]).speech(0).id
+    cut = stage.speech(5).id
+    stage.cut(5)
+    stage.run(ann, titania[..1])
+    turn = stage.turn(ann)
+    expect stage.start_from(ann, 2) fails e and e.message == "You aren't cast as OBERON."
+    expect stage.start_from(dee, 3) fails e and e.message == "You aren't cast as TITANIA."
+    for id in [cut, elsewhere, ""] {
+      expect ann.send(Server.run_through.start(play_id, stage.scene_id, id)) fails e
+        and e.message == "That speech has been cut."
+    }
+
+    expect stage.turn(ann) == turn
+  })
+}
+
+test "an open run from part way is disturbed only by changes from its first speech on" {
+  with_server(() => {
+    stage = staged_for_runs()
+    ann = stage.troupe.ann
+    stage.run_from(ann, 3, titania[1..2])
+    turn = stage.turn(ann)
+    stage.rewrite(1, "Begone.")
+    expect stage.turn(ann) == turn
+    stage.troupe.cast("Ann", "OBERON")
+    expect stage.answer_at(ann, turn, titania[2]) fails e
+      and e.message.contains("no longer the same")
+    stage.troupe.cast("Ann", "OBERON", is_cast: false)
+    expect stage.turn(ann) == turn
+    stage.rewrite(2, "Stay!")
+    expect stage.answer_at(ann, turn, titania[2]) fails e
+      and e.message.contains("your director has changed")
+  })
+}

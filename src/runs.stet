@@ -1,18 +1,32 @@
-// A student's runs of one scene, in which he says all his speeches from start to end.
+// A student's runs of one scene, in which he says his speeches in order, up to its end.
 import ../share/script { Speech }
 
 // A speech as it stood when a run began.
 pub data Version { speech_id: Text, revision: Int }
 
 // `answers` says whether he was right, for each speech that he has answered so far.
-pub data Run { id: Text, began: Moment, speeches: List<Version>, answers: List<Bool> = [] }
+pub data Run {
+  id: Text,
+  began: Moment,
+  speeches: List<Version>,
+  answers: List<Bool> = [],
+  is_from_part_way: Bool = false,  // He began it at a later speech than his first.
+}
 
-// He has at most one run under way, and only the last that he finished is kept.
-pub data Runs { open: Run? = none, finished: Run? = none }
+// He has at most one run under way. `finished` is his last run of the whole scene, and `stretch` is
+// his last from part way, if he has finished one since.
+pub data Runs { open: Run? = none, finished: Run? = none, stretch: Run? = none }
   where (open is none or open is some(run) and run.answers.size < run.speeches.size)
     and (finished is none or finished is some(last) and last.answers.size == last.speeches.size)
+    and (stretch is none or stretch is some(later) and later.answers.size == later.speeches.size)
 
-// What a run would have if he began it now.
+// The run that's shown as his result.
+pub fn Runs.latest(self) -> read Run? {
+  if @stretch is some(run) { return run }
+  try @finished
+}
+
+// What a run of the whole scene would have if he began it now.
 pub fn versions(speeches: [Speech], parts: [Text]) -> List<Version> {
   claim every version: Version {
     result.has(version) == any speech in speeches {
@@ -36,7 +50,9 @@ pub fn versions(speeches: [Speech], parts: [Text]) -> List<Version> {
 
 // A revision never goes back, so a reset ends this for good. Other changes can be undone.
 pub fn Run.is_up_to_date(self, speeches: [Speech], parts: [Text]) -> Bool {
-  @speeches == versions(speeches, parts)
+  own = versions(speeches, parts)
+  skipped = if @is_from_part_way { own.size - @speeches.size } else { 0 }
+  skipped >= 0 and own[skipped..] == @speeches
 }
 
 // The speech that an open run asks for.
@@ -46,22 +62,30 @@ pub fn Run.next_id(self) -> Text { @speeches[@answers.size].speech_id }
 pub fn Runs.after_answer(self, is_right: Bool) -> Runs {
   claim @open is some(asking)
     and is_next_step(asking, is_right, result)
-    and (result.open is none or result.finished == @finished)
+    and (result.open is none or result.has_results_of(self))
+    and (not asking.is_from_part_way or result.finished == @finished)
 
   earlier = @open else panic("only an open run is answered")
   run = Run { ..earlier, answers: earlier.answers + [is_right] }
-  if run.answers.size == run.speeches.size {
-    Runs { finished: run }
+  if run.answers.size < run.speeches.size {
+    Runs { ..self, open: run }
+  } else if run.is_from_part_way {
+    Runs { finished: @finished, stretch: run }
   } else {
-    Runs { open: run, finished: @finished }
+    Runs { finished: run }
   }
+}
+
+pub fn Runs.has_results_of(self, other: Runs) -> Bool {
+  @finished == other.finished and @stretch == other.stretch
 }
 
 spec fn is_next_step(earlier: Run, is_right: Bool, later: Runs) -> Bool {
   was_last = earlier.answers.size + 1 == earlier.speeches.size
   (later.open is none) == was_last
-    and (if was_last { later.finished } else { later.open }) is some(run)
+    and (if was_last { later.latest() } else { later.open }) is some(run)
     and (run.id, run.began, run.speeches) == (earlier.id, earlier.began, earlier.speeches)
+    and run.is_from_part_way == earlier.is_from_part_way
     and run.answers == earlier.answers + [is_right]
 }
 

@@ -165,9 +165,17 @@ pub spec fn State.saved_runs(self, key: RunKey) -> Runs {
 }
 
 // Whether a run has all of its student's speeches in the scene, in order, as they now stand.
-pub spec fn State.is_up_to_date(self, key: RunKey, run: Run) -> Bool {
+pub spec fn State.is_whole(self, key: RunKey, run: Run) -> Bool {
   @scenes.row((key.0, key.1)) is some(scene)
     and run.speeches == runs.versions(scene.speeches, @company.row((key.0, key.2))?.parts else [])
+}
+
+// The same, except that a run from part way needs only those from its first to the scene's end.
+pub spec fn State.is_up_to_date(self, key: RunKey, run: Run) -> Bool {
+  if not run.is_from_part_way { return @is_whole(key, run) }
+  scene = @scenes.row((key.0, key.1)) else return false
+  own = runs.versions(scene.speeches, @company.row((key.0, key.2))?.parts else [])
+  run.speeches.size <= own.size and run.speeches == own[own.size - run.speeches.size..]
 }
 
 fn State.find_speech(self, key: ProgressKey) -> Speech? {

@@ -262,6 +262,30 @@ test "a result is made only by answering an open run, and is right only with the
   expect not may_run(stale, Runs { finished: run_of([false], revision: 0) })
 }
 
+// Ann is the ghost too, and begins a run from part way that has these speeches.
+fn may_begin(ids: [Text], is_from_part_way: Bool = true) -> Bool {
+  var before = sample_state()
+  before.company.put(("play", "ann"), Membership { parts: ["GHOST", "HAMLET"] })
+  speeches = ids.map(speech_id => runs.Version { speech_id, revision: 1 })
+  open = Run { ..run_of([]), speeches, is_from_part_way }
+  is_allowed("ann", before: before, current => current.save_runs(anns_runs, Runs { open }))
+}
+
+test "only a run from part way leaves out speeches, and only those before its first" {
+  expect may_begin(["second"]) and not may_begin(["second"], is_from_part_way: false)
+  expect not may_begin(["first"]) and not may_begin(["second", "first"])
+  expect not may_begin(["first", "first", "second"])
+}
+
+test "a result from part way is made only by its run, and leaves the whole run before it" {
+  open = Run { ..run_of([]), is_from_part_way: true }
+  (whole, stretch) = (run_of([true]), Run { ..open, answers: [false] })
+  begun = Runs { open, finished: whole }
+  expect may_run(begun, Runs { finished: whole, stretch })
+  expect not may_run(begun, each(Runs { stretch }, Runs { finished: stretch }))
+  expect not may_run(Runs {}, Runs { stretch }) and not may_run(Runs { stretch }, Runs {})
+}
+
 test "a result is only deleted with its scene, or when its student leaves" {
   before = with_runs(Runs {})
   expect not is_allowed(each("ann", "dee"), before: before, current => current.remove_runs(:all))

@@ -137,6 +137,10 @@ pub fn Stage.start_run(self, student: TestClient) {
   student.send(Server.run_through.start(@troupe.play_id, @scene_id))
 }
 
+pub fn Stage.start_from(self, student: TestClient, at: Int) {
+  student.send(Server.run_through.start(@troupe.play_id, @scene_id, @speech(at).id))
+}
+
 // This is none unless he has a run open that takes answers.
 pub fn Stage.cue_card(self, student: TestClient) -> CueCard? {
   student.send(Server.run_through.screen(@troupe.play_id, @scene_id)).card
@@ -157,6 +161,12 @@ pub fn Stage.answer(self, student: TestClient, typed: Attempt?) -> Outcome {
 // Starts a run, and gives these answers.
 pub fn Stage.run(self, student: TestClient, answers: [Attempt?]) {
   @start_run(student)
+  for typed in answers { _ = @answer(student, typed) }
+}
+
+// The same, from the speech at this position.
+pub fn Stage.run_from(self, student: TestClient, at: Int, answers: [Attempt?]) {
+  @start_from(student, at)
   for typed in answers { _ = @answer(student, typed) }
 }
 
