@@ -35,7 +35,7 @@ pub fn SceneLines.new(db: State, member: Member, scene_id: Str, scene: Scene) ->
     title: scene.title,
     lines: in_scene(db, member, scene_id, scene),
     open_run: his_runs.open.map(run => run.while_open(scene.speeches, parts)),
-    result: his_runs.finished.map(run => run.result(scene.speeches, parts)),
+    result: his_runs.latest().map(run => run.result(scene.speeches, parts)),
   }
 }
 

@@ -6,7 +6,7 @@ import ./access { Director }
 import ./account
 import ./progress
 import ./progress { Standing }
-import ./runs { RunResult }
+import ./runs { Run, RunResult }
 import ./state { Membership, Place, RunKey, Scene, State }
 
 // One student's work on one speech.
@@ -31,8 +31,9 @@ pub data SpeechReport {
 // `reset` means that someone has yet to come back to the speech since it changed.
 pub type Status = learned | learning | reset | unstarted | uncast
 
-// Someone who is cast in a scene, and his last finished run of it.
-pub data Runner { key student_id: Text, name: Text, result: RunResult? }
+// Someone who is cast in a scene, and his last finished run of it. That may be from part way, so
+// `has_said_all` says whether he has got all his speeches right in one run.
+pub data Runner { key student_id: Text, name: Text, result: RunResult?, has_said_all: Bool }
 
 pub data SceneReport {
   key id: Text,
@@ -108,21 +109,32 @@ spec fn is_fresh(db: State, play_id: Text, scene_id: Text, speech: Speech) -> Bo
 }
 
 spec fn has_clean_result(db: State, key: RunKey) -> Bool {
-  db.saved_runs(key).finished is some(run)
+  saved = db.saved_runs(key)
+  saved.latest() is some(run)
     and db.is_up_to_date(key, run)
-    and every is_right in run.answers { is_right }
+    and (every is_right in run.answers { is_right })
+    and (is_perfect(db, key, run) or saved.finished is some(whole) and is_perfect(db, key, whole))
+}
+
+spec fn is_perfect(db: State, key: RunKey, run: Run) -> Bool {
+  db.is_whole(key, run) and every is_right in run.answers { is_right }
 }
 
 // A director never trusts a scene in which someone's run skipped a speech, missed it, or had it in
-// an older wording.
+// an older wording, or in which it took him two runs to get them all right.
 pub proof fn clean_means_said(db: State, play_id: Text, scene_id: Text, speech: Speech, id: Text) {
   require has_run_clean(db, play_id, scene_id) and db.is_cast(id, play_id, speech.content.part)
   require db.scenes.row((play_id, scene_id)) is some(scene) and scene.speeches.has(speech)
 
-  claim db.saved_runs((play_id, scene_id, id)).finished is some(run)
-    and any at, said in run.speeches {
-      said.speech_id == speech.id and said.revision == speech.revision and run.answers[at]
-    }
+  claim fullest_run(db, (play_id, scene_id, id)) is some(run) and any at, said in run.speeches {
+    said.speech_id == speech.id and said.revision == speech.revision and run.answers[at]
+  }
+}
+
+// This is one run, whichever speech is asked about.
+spec fn fullest_run(db: State, key: RunKey) -> Run? {
+  saved = db.saved_runs(key)
+  if saved.stretch is some(run) and db.is_whole(key, run) { saved.stretch } else { saved.finished }
 }
 
 pub fn report_play(db: State, director: Director) -> List<SceneReport> {
@@ -201,7 +213,7 @@ fn runners_in(
 }
 
 fn Runner.is_clean(self) -> Bool {
-  @result is some(last) and last.is_up_to_date and last.right == last.total
+  @result is some(last) and last.is_up_to_date and last.right == last.total and @has_said_all
 }
 
 fn runner(db: State, director: Director, scene_id: Str, scene: Scene, student_id: Str) -> Runner {
@@ -209,11 +221,12 @@ fn runner(db: State, director: Director, scene_id: Str, scene: Scene, student_id
   claim if db.scenes.row((key.0, key.1)) == scene { result.is_clean() == has_clean_result(db, key) }
 
   parts = db.parts_of(student_id, director.member.play_id)
-  finished = director.member.runs(db, scene_id, student_id).finished
+  his_runs = director.member.runs(db, scene_id, student_id)
   Runner {
     student_id,
     name: account.name_of(db, student_id),
-    result: finished.map(run => run.result(scene.speeches, parts)),
+    result: his_runs.latest().map(run => run.result(scene.speeches, parts)),
+    has_said_all: his_runs.has_said_all(scene.speeches, parts),
   }
 }
 

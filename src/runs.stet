@@ -99,13 +99,16 @@ pub fn Run.why_out_of_date(self, speeches: [Speech]) -> Str {
   }
 }
 
-// `missed` has the ids of speeches. It's left empty while the result is out of date.
+// `missed` and `began_at` have the ids of speeches. They're left empty while the result is out of
+// date, and so is `began_at` for a run of the whole scene.
 pub data RunResult {
   began: Moment,
   right: Int,
   total: Int,
   is_up_to_date: Bool,
   missed: List<Text>,
+  is_from_part_way: Bool,
+  began_at: Text?,
 }
 
 pub fn Run.result(self, speeches: [Speech], parts: [Text]) -> RunResult {
@@ -121,8 +124,20 @@ pub fn Run.result(self, speeches: [Speech], parts: [Text]) -> RunResult {
     total: @speeches.size,
     is_up_to_date,
     missed,
+    is_from_part_way: @is_from_part_way,
+    began_at: if @is_from_part_way and is_up_to_date { @speeches.first()?.speech_id } else { none },
   }
 }
+
+// Whether his result, or the whole run before it, has a right answer to every speech that he now
+// has. A result from part way has them all only if he has since lost the earlier ones.
+pub fn Runs.has_said_all(self, speeches: [Speech], parts: [Text]) -> Bool {
+  own = versions(speeches, parts)
+  (@finished is some(whole) and whole.speeches == own and whole.has_no_miss())
+    or (@stretch is some(later) and later.speeches == own and later.has_no_miss())
+}
+
+fn Run.has_no_miss(self) -> Bool { @answers.all(it => it) }
 
 pub type OpenRun = under_way(answered: Int) | out_of_date(why: Text)
 

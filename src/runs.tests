@@ -16,7 +16,8 @@ fn own_view(stage: Stage, student: TestClient) -> SceneLines {
 
 fn describe(last: RunResult?) -> Text {
   shown = last else return "not run"
-  "{shown.right} of {shown.total}{if shown.is_up_to_date { "" } else { ", out of date" }}"
+  start = if shown.is_from_part_way { " from part way" } else { "" }
+  "{shown.right} of {shown.total}{start}{if shown.is_up_to_date { "" } else { ", out of date" }}"
 }
 
 // What Dee is told, with the students in the order of their names.
@@ -208,5 +209,103 @@ test "a run of 500 speeches is scored, and leaves the runs of another scene alon
     expect told(long) == "neither; Ann: 499 of 500" and long.rusty() == []
     expect long.standings(ann, 0).count(it => it is :learned) == 499
     expect own_view(stage, ann) == earlier
+  })
+}
+
+// ## From part way
+
+test "a run from part way is his latest result, until he next runs the whole scene" {
+  with_server(() => {
+    stage = staged_for_runs()
+    ann = stage.troupe.ann
+    for at in [1, 3, 5] { stage.learn(ann, at) }
+    stage.run(ann, [none, titania[1], none])
+    stage.run_from(ann, 3, [none, titania[2]])
+    fourth = stage.speech(3).id
+    expect told(stage) == "neither; Ann: 1 of 2 from part way; Bo: not run"
+    expect own_view(stage, ann).result is some(last)
+      and last.missed == [fourth]
+      and last.began_at == fourth
+    expect stage.rusty() == [1, 3]
+
+    stage.start_run(ann)
+    stage.choose(ann, 1, :half)
+    expect told(stage) == "neither; Ann: 1 of 2 from part way; Bo: not run"
+    stage.run_from(ann, 1, titania)
+    expect told(stage) == "neither; Ann: 3 of 3; Bo: not run"
+    expect own_view(stage, ann).result is some(last) and last.began_at is none
+  })
+}
+
+test "a result from part way is out of date only for changes from its first speech on" {
+  with_server(() => {
+    stage = staged_for_runs()
+    Troupe { dee, ann, play_id, .. } = stage.troupe
+    stage.run_from(ann, 3, titania[1..])
+    stands = "neither; Ann: 2 of 2 from part way; Bo: not run"
+    stale = "neither; Ann: 2 of 2 from part way, out of date; Bo: not run"
+    stage.rewrite(0, "Ill met by moonlight, proud queen.")
+    expect told(stage) == stands
+
+    added: List<Content> = [Content { part: "TITANIA", text: "Fairies, away!" }]
+    dee.send(Server.speeches.add(play_id, stage.scene_id, none, added))
+    expect told(stage) == stale
+    stage.cut(6)
+    expect told(stage) == stands
+    dee.send(Server.speeches.add(play_id, stage.scene_id, stage.speech(0).id, added))
+    expect told(stage) == stands
+
+    if each(false, true) { stage.cut(4) } else { stage.rewrite(6, "Never.") }
+    expect told(stage) == stale
+    expect own_view(stage, ann).result is some(last) and last.began_at is none
+  })
+}
+
+test "runs from part way never add up to a scene that's run clean" {
+  with_server(() => {
+    stage = staged_for_runs()
+    Troupe { ann, bo, .. } = stage.troupe
+    stage.run(bo, oberon)
+    match each(0..4) {
+      0 => stage.learn(ann, 1)
+      1 => stage.run(ann, titania[..1])
+      2 => stage.run(ann, [titania[0], titania[1], none])
+      else => {
+        stage.run(ann, titania)
+        stage.rewrite(5, "Never.")
+        stage.rewrite(5, "Not for thy fairy kingdom.")
+        stage.learn(ann, 5)
+      }
+    }
+
+    stage.run_from(ann, 3, titania[1..])
+    expect told(stage) == "ready; Ann: 2 of 2 from part way; Bo: 3 of 3"
+    stage.run_from(ann, 1, titania)
+    expect told(stage) == all_clean
+  })
+}
+
+test "a scene that was run clean stays so after a run from part way, unless that has a miss" {
+  with_server(() => {
+    stage = run_clean()
+    ann = stage.troupe.ann
+    stage.run_from(ann, 5, titania[2..])
+    expect told(stage) == "clean; Ann: 1 of 1 from part way; Bo: 3 of 3"
+    stage.run_from(ann, 3, [none, titania[2]])
+    stage.run_from(ann, 3, titania[1..2])
+    expect stage.rusty() == [] and told(stage) == "ready; Ann: 1 of 2 from part way; Bo: 3 of 3"
+    _ = stage.answer(ann, titania[2])
+    expect told(stage) == "clean; Ann: 2 of 2 from part way; Bo: 3 of 3"
+  })
+}
+
+test "a result from part way counts as whole once his earlier speeches are cut" {
+  with_server(() => {
+    stage = staged_for_runs()
+    Troupe { ann, bo, .. } = stage.troupe
+    stage.run_from(ann, 3, titania[1..])
+    stage.cut(1)
+    stage.run(bo, oberon)
+    expect told(stage) == "clean; Ann: 2 of 2 from part way; Bo: 3 of 3"
   })
 }
