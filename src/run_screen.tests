@@ -178,3 +178,84 @@ test "starting again begins at the first cue, and each scene has its own run" {
     expect tab.is_visible("1 of 3") and tab.is_visible("The quarrel")
   })
 }
+
+// ## From part way
+
+// `row` counts his speeches from 1.
+fn run_button(row: Int) -> Text {
+  css(".list li:nth-child({row}) button", text: "Run from here")
+}
+
+test "Run from here counts his place from that speech" {
+  with_server(() => {
+    stage = staged_for_runs()
+    tab = open_lines(stage)
+    tab.click(run_button(2))
+    expect tab.is_visible("1 of 2") and tab.is_visible("Tarry, rash wanton: am not I thy lord?")
+    expect not tab.received_text().contains("thy lady")
+    recite(tab, titania[1])
+    tab.click("My lines")
+    expect tab.texts(css(".run-panel :is(a, button)")) == ["Go on from 2 of 2", "Run the scene"]
+    tab.click("Go on from 2 of 2")
+    recite(tab, titania[2])
+    tab.click("See your result")
+    tab.click("Back to my lines")
+    expect tab.is_visible("2 of 2 right")
+    expect tab.texts(css(".standing")) == ["Not started", "Learned", "Learned"]
+  })
+}
+
+test "Run from here abandons the run in another tab, and outlasts a restart" {
+  with_server(() => {
+    stage = staged_for_runs()
+    stage.run(stage.troupe.ann, titania[..1])
+    (tab, second) = (open_run(stage), open_lines(stage))
+    expect tab.is_visible("2 of 3")
+    tab.set_network(:late_request(2s))
+    recite(tab, titania[1])
+    second.click(run_button(3))
+    expect becomes_true(10s, () => tab.screen().contains("That run has been finished or abandoned"))
+    expect not stage.card(stage.troupe.ann, 3).is_learned
+
+    kill()
+    start([])
+    second.reload()
+    expect second.is_visible("1 of 1")
+    second.click("Line!")
+    second.click("See your result")
+    expect second.is_visible("0 of 1 right")
+  })
+}
+
+test "he can run from after a Changed speech, and go on with that run" {
+  with_server(() => {
+    stage = staged_for_runs()
+    stage.learn(stage.troupe.ann, 1)
+    stage.rewrite(0, "Ill met by moonlight, proud queen.")
+    tab = open_lines(stage)
+    expect tab.texts(css(".run-panel :is(a, button)")) == ["Practice the changed speech"]
+    expect [1, 2, 3].map(row => tab.is_disabled(run_button(row))) == [true, false, false]
+    tab.click(run_button(2))
+    expect tab.is_visible("1 of 2")
+    tab.click("My lines")
+    expect tab.texts(css(".run-panel :is(a, button)"))
+      == ["Go on from 1 of 2", "Practice the changed speech"]
+
+    stage.learn(stage.troupe.ann, 3)
+    stage.rewrite(3, "Never.")
+    expect becomes_true(10s, () => tab.is_disabled(run_button(2)))
+    expect not tab.is_disabled(run_button(3))
+  })
+}
+
+test "he's told why if a cut overtakes Run from here" {
+  with_server(() => {
+    stage = staged_for_runs()
+    tab = open_lines(stage)
+    tab.set_network(:late_request(2s))
+    tab.click(run_button(3))
+    stage.cut(5)
+    expect becomes_true(10s, () => tab.screen().contains("That speech has been cut."))
+    expect tab.address().ends_with("/lines") and stage.cue_card(stage.troupe.ann) is none
+  })
+}

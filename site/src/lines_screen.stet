@@ -5,6 +5,7 @@ import ../../src/lines { Line, SceneLines }
 import ./play_layout { PlayLayout }
 import ./run_panel { RunPanel }
 import ./standings { RustyBadge, StandingBadge }
+import ../../src/run_through
 
 view LinesScreen(play_id: Text) at "/plays/{play_id}/lines" in PlayLayout {
   live scenes = await Server.lines.mine(play_id)
@@ -53,27 +54,39 @@ fn first_unlearned(scenes: [SceneLines]) -> (Text, Text)? {
 }
 
 view SceneSection(play_id: Text, scene: SceneLines) {
+  // A run can't have a "Changed" speech in it, so he has to begin after the last of those.
+  live last_changed = scene.lines.find_last_where(line => line.standing is :reset)
+
+  fn show_run() { router.push("/run/{play_id}/{scene.scene_id}") }
+
   <section>
     <header>
       <h2>{scene.title}</h2>
       <span class="muted">"{scene.lines.count(is_learned)} of {scene.lines.size} learned"</span>
     </header>
-    <RunPanel
-      play_id={play_id}
-      scene={scene}
-      on.start={router.push("/run/{play_id}/{scene.scene_id}")}
-    />
+    <RunPanel play_id={play_id} scene={scene} on.start={show_run()}/>
     <ul class="list">
-      for line in scene.lines {
+      for position, line in scene.lines {
         <li>
           <a class="line" href="/rehearse/{play_id}/{scene.scene_id}/{line.speech_id}">
-            <span class="speech">
+            <span class="speech" id="cue-{line.speech_id}">
               if line.cue.is_empty() { <i>"You open the scene."</i> } else { "“{line.cue}”" }
             </span>
             <small class="muted">"Cue for {line.part}"</small>
           </a>
           if line.is_rusty { <RustyBadge/> }
           <StandingBadge standing={line.standing}/>
+          <button
+            class="small end"
+            aria-describedby="cue-{line.speech_id}"
+            disabled={@last_changed is some(changed) and position <= changed}
+            on.click={
+              await Server.run_through.start(play_id, scene.scene_id, line.speech_id)
+              show_run()
+            }
+          >
+            "Run from here"
+          </button>
         </li>
       }
     </ul>

@@ -30,28 +30,33 @@ pub view RunPanel(play_id: Text, scene: SceneLines, on.start) {
         </ul>
       </div>
     }
-    if scene.lines.first_where(line => line.standing is :reset) is some(changed) {
+    if not scene.lines.is_empty() {
       <div class="row">
-        <a class="button" href="/rehearse/{play_id}/{scene.scene_id}/{changed.speech_id}">
-          "Practice the changed speech"
-        </a>
-        <small class="muted">"You can run the scene once you have."</small>
-      </div>
-    } else if not scene.lines.is_empty() {
-      <div class="row">
-        if scene.open_run is some(:under_way(answered)) {
+        // A run from part way can be under way while an earlier speech says "Changed".
+        if scene.open_run is some(:under_way(answered, total)) {
           <a class="button" href="/run/{play_id}/{scene.scene_id}">
-            <Icon name={icons.play}/>"Go on from {answered + 1} of {scene.lines.size}"
+            <Icon name={icons.play}/>"Go on from {answered + 1} of {total}"
           </a>
         }
-        <button
-          on.click={
-            await Server.run_through.start(play_id, scene.scene_id)
-            await on.start()
-          }
-        >
-          if scene.open_run is none { "Run the scene" } else { "Start again" }
-        </button>
+        if scene.lines.first_where(line => line.standing is :reset) is some(changed) {
+          <a class="button" href="/rehearse/{play_id}/{scene.scene_id}/{changed.speech_id}">
+            "Practice the changed speech"
+          </a>
+          <small class="muted">"You can run the scene once you have."</small>
+        } else {
+          <button
+            on.click={
+              await Server.run_through.start(play_id, scene.scene_id)
+              await on.start()
+            }
+          >
+            if scene.open_run is none or scene.is_open_from_part_way {
+              "Run the scene"
+            } else {
+              "Start again"
+            }
+          </button>
+        }
       </div>
     }
   </div>
