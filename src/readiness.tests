@@ -4,7 +4,7 @@ import ../share/script { Content, PartName }
 import ./company
 import ./main { with_server }
 import ./plays { Tally }
-import ./troupe { Stage, oberon, run_clean, staged, titania }
+import ./troupe { Stage, oberon, run_clean, staged, staged_for_runs, titania }
 
 with scenarios
 
@@ -154,5 +154,20 @@ test "the director's screen has each player's result and rusty speeches, and cou
         "What, jealous Oberon! | Rusty",
         "Bo | Not run yet",
       ].join(" | ")
+  })
+}
+
+test "the director is told where a run from part way began, until it's out of date" with test_tabs {
+  with_server(() => {
+    stage = staged_for_runs()
+    stage.run_from(stage.troupe.ann, 3, titania[1..])
+    tab = stage.troupe.dee.open_tab("/plays/{stage.troupe.play_id}/readiness")
+    shown = css(".runner > :not(.score), .score > :not(small)")
+    expect tab.texts(shown)
+      == ["Ann", "2 of 2 right", "From “Then I must be thy lady.”", "Bo", "Not run yet"]
+    stage.cut(3)
+    expect becomes_true(5s, () => tab.is_visible("Out of date"))
+    expect tab.texts(shown)
+      == ["Ann", "2 of 2 right", "From part way", "Out of date", "Bo", "Not run yet"]
   })
 }

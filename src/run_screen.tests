@@ -259,3 +259,41 @@ test "he's told why if a cut overtakes Run from here" {
     expect tab.address().ends_with("/lines") and stage.cue_card(stage.troupe.ann) is none
   })
 }
+
+test "a result from part way gives its first cue, until it's out of date" {
+  with_server(() => {
+    stage = staged_for_runs()
+    stage.run_from(stage.troupe.ann, 3, [none, titania[2]])
+    (tab, shown) = (open_lines(stage), css(".run-panel :is(strong, span, a, p:not(.score))"))
+    expect tab.texts(shown) == [
+      "1 of 2 right",
+      "From the cue “Tarry, rash wanton: am not I thy lord?”",
+      "You missed 1 speech:",
+      "Practice the speech after “Tarry, rash wanton: am not I thy lord?”",
+    ]
+
+    if each(false, true) { stage.cut(3) } else { stage.troupe.cast("Ann", "OBERON") }
+    expect becomes_true(
+      10s,
+      () => tab.texts(shown) == ["1 of 2 right", "From part way", "Out of date"],
+    )
+    expect tab.texts(css(".score small"))[0].starts_with("Run begun Mar 1, 2027")
+  })
+}
+
+test "from his first speech it's a run of the scene, whose result doesn't say where he began" {
+  with_server(() => {
+    stage = staged_for_runs()
+    stage.run_from(stage.troupe.ann, 5, [none])
+    stage.run(stage.troupe.ann, titania[..1])
+    tab = open_lines(stage)
+    tab.click(run_button(1))
+    expect tab.is_visible("1 of 3")
+    for typed in titania {
+      recite(tab, typed)
+      tab.press("enter")
+    }
+
+    expect tab.is_visible("3 of 3 right") and not tab.screen().contains("From")
+  })
+}

@@ -11,6 +11,9 @@ pub view RunPanel(play_id: Text, scene: SceneLines, on.start) {
       <p class="alert warning" role="status">{why}</p>
     }
     <Score result={scene.result}/>
+    if scene.lines.first_where(line => scene.result?.began_at == line.speech_id) is some(first) {
+      <p>"From the cue “{first.cue}”"</p>
+    }
     if scene.result is some(result) and not result.missed.is_empty() {
       missed = Set.of(result.missed)
       <div class="missed">
@@ -66,7 +69,10 @@ pub view Score(result: RunResult?) {
   <p class="row score">
     if result is some(last) {
       <strong>"{last.right} of {last.total} right"</strong>
-      if not last.is_up_to_date { <span class="badge warning">"Out of date"</span> }
+      if not last.is_up_to_date {
+        if last.is_from_part_way { <span>"From part way"</span> }
+        <span class="badge warning">"Out of date"</span>
+      }
       <small class="muted">"Run begun {locale.date_time(last.began)}"</small>
     } else {
       <span class="muted">"Not run yet"</span>

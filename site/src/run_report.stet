@@ -36,6 +36,9 @@ view RunnerRow(scene: SceneReport, runner: Runner) {
   <div class="runner">
     <strong>{runner.name}</strong>
     <Score result={runner.result}/>
+    if scene.speeches.first_where(speech => runner.result?.began_at == speech.id) is some(first) {
+      <p>"From " <span class="speech">"“{first.opening}”"</span></p>
+    }
     for speech in scene.speeches {
       is_missed = @missed.has(speech.id)
       is_rusty = speech.efforts.any(it => it.student_id == runner.student_id and it.is_rusty)
