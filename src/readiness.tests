@@ -171,3 +171,22 @@ test "the director is told where a run from part way began, until it's out of da
       == ["Ann", "2 of 2 right", "From part way", "Out of date", "Bo", "Not run yet"]
   })
 }
+
+test "a scene's card says who is rusty, in place of saying that everyone is off book"
+    with test_tabs {
+  with_server(() => {
+    stage = run_clean()
+    troupe = stage.troupe
+    stage.run(troupe.ann, [titania[0], none, none])
+    tab = troupe.dee.open_tab("/plays/{troupe.play_id}/readiness")
+    says = css(".scene :is(.badge, p)")
+    expect tab.texts(says) == ["Ready", "Ann is rusty."]
+    stage.run(troupe.bo, [none])
+    expect becomes_true(5s, () => tab.texts(says) == ["Ready", "Ann and Bo are rusty."])
+    troupe.cast("Ann", "TITANIA", is_cast: false)
+    expect becomes_true(
+      5s,
+      () => tab.texts(says) == ["3 of 6", "Waiting for someone to play TITANIA. Bo is rusty."],
+    )
+  })
+}

@@ -10,6 +10,7 @@ import ../../src/run_through
 view LinesScreen(play_id: Text) at "/plays/{play_id}/lines" in PlayLayout {
   live scenes = await Server.lines.mine(play_id)
   live all_lines = @scenes.flat_map(scene => scene.lines)
+  live rusty = @all_lines.count(line => line.is_rusty)
 
   if @all_lines.is_empty() {
     <div class="empty">
@@ -26,13 +27,18 @@ view LinesScreen(play_id: Text) at "/plays/{play_id}/lines" in PlayLayout {
     </div>
     <div><dt>"Changed"</dt><dd>"{@all_lines.count(line => line.standing is :reset)}"</dd></div>
   </dl>
+  if @rusty > 0 {
+    <p class="alert warning">
+      "{@rusty.with_noun("speech is", "speeches are")} rusty. A right answer in a run clears that."
+    </p>
+  }
   if first_unlearned(@scenes) is some((scene_id, speech_id)) {
     <div class="row">
       <a class="button primary" href="/rehearse/{play_id}/{scene_id}/{speech_id}">
         <Icon name={icons.play}/>"Rehearse"
       </a>
     </div>
-  } else {
+  } else if @rusty == 0 {
     <p class="alert success">"You're off book for the whole play. Break a leg!"</p>
   }
   for scene in @scenes if not scene.lines.is_empty() {

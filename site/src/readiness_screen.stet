@@ -90,7 +90,8 @@ view SceneCard(play_id: Str, scene: SceneReport) {
 }
 
 fn summary(scene: SceneReport) -> Text {
-  if scene.is_ready { return "Everyone is off book." }
+  rusty = who_is_rusty(scene)
+  if scene.is_ready { return rusty else "Everyone is off book." }
   if scene.speeches.is_empty() { return "It has no speeches yet." }
 
   var uncast = Set<Text>(), left = Map<(Text, Text), Int>()
@@ -105,7 +106,14 @@ fn summary(scene: SceneReport) -> Text {
 
   var awaited = left.map(((_, name), count) => "{name} ({count} to learn)")
   for part in uncast { awaited.push("someone to play {part}") }
-  "Waiting for {awaited.join(", ")}."
+  "Waiting for {awaited.join(", ")}.{if rusty is some(sentence) { " {sentence}" } else { "" }}"
+}
+
+fn who_is_rusty(scene: SceneReport) -> Text? {
+  rusty = scene.speeches.flat_map(speech => speech.efforts.filter(it => it.is_rusty))
+  var names = Map.of(rusty, it => (it.student_id, it.name)).values().sorted()
+  last = try names.pop()
+  if names.is_empty() { "{last} is rusty." } else { "{names.join(", ")} and {last} are rusty." }
 }
 
 data Stumble { scene_id: Text, opening: Text, name: Text, misses: Int }
