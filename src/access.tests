@@ -49,12 +49,13 @@ test "only a student and his director can tell how he's getting on" with scenari
 
 test "only a student and his director can tell how his run went" with scenarios {
   set_time_limit(5m)
+  is_from_part_way = each(false, true)
   two_worlds.run(with_server, worlds => {
     stage = staged()
     Troupe { ann, bo, play_id, .. } = stage.troupe
     stage.troupe.cast("Bo", "TITANIA")
     stage.learn(ann, 3)
-    stage.run(ann, [none])
+    if is_from_part_way { stage.start_from(ann, 3) } else { stage.run(ann, [none]) }
     missing = Server.run_through.answer(play_id, stage.scene_id, stage.turn(ann), none)
     outsiders = [bo, signed_in("admin")]
     _ = worlds.secretly(owner: ann, outsiders: outsiders, () => ann.post_call(missing))
@@ -92,6 +93,7 @@ fn pry(stage: Stage, outsiders: [TestClient]) {
     _ = outsider.post_call(Server.run_through.answer(play_id, stage.scene_id, turn, none))
     _ = outsider.post_call(Server.run_through.start(play_id, stage.scene_id))
     for at, speech in stage.speeches() {
+      _ = outsider.post_call(Server.run_through.start(play_id, stage.scene_id, speech.id))
       _ = outsider.post_call(Server.rehearsal.card(stage.place(at)))
       _ = outsider.post_call(Server.rehearsal.attempt(stage.place(at), seen, speech.content.text))
     }

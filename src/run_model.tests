@@ -23,9 +23,11 @@ type Word = ay | no
 
 type Step =
   | start(Student)
+  | start_from(Student, u8)
   | answer(Student, is_right: Bool)
   | finish(Student)
   | run_again(Student)
+  | run_from(Student, u8)
   | learn(Student, u8)
   | recast(Student, Part)
   | rewrite(u8, Word)
@@ -46,8 +48,10 @@ data Line {
   known: [Known; 2] = [:unstarted, :unstarted],
 }
 
-data Run { ids: List<Text>, answers: List<Bool> = [], was_reset: Bool = false }
-data Player { parts: List<Part>, open: Run? = none, last: Run? = none }
+data Run { ids: List<Text>, is_part_way: Bool, answers: List<Bool> = [], was_reset: Bool = false }
+
+// `finished` has every run that he has finished, in order.
+data Player { parts: List<Part>, open: Run? = none, finished: List<Run> = [] }
 data Model { lines: List<Line> = [], players: List<Player> }
 
 fn Student.client(self, stage: Stage) -> TestClient {
@@ -59,7 +63,13 @@ fn Model.own(self, who: Student) -> List<Line> {
 }
 
 fn Model.stands(self, who: Student, run: Run) -> Bool {
-  not run.was_reset and run.ids == @own(who).map(line => line.id)
+  ids = @own(who).map(line => line.id)
+  first = if run.is_part_way { ids.find(run.ids[0]) else return false } else { 0 }
+  not run.was_reset and run.ids == ids[first..]
+}
+
+fn Model.has_said_all(self, who: Student, run: Run) -> Bool {
+  @stands(who, run) and run.ids.size == @own(who).size and not run.answers.has(false)
 }
 
 fn Model.start(edit self, stage: Stage, who: Student) {
@@ -70,7 +80,23 @@ fn Model.start(edit self, stage: Stage, who: Student) {
   }
 
   stage.start_run(who.client(stage))
-  @players[Int(who)].open = Run { ids: own.map(line => line.id) }
+  @players[Int(who)].open = Run { ids: own.map(line => line.id), is_part_way: false }
+}
+
+fn Model.start_from(edit self, stage: Stage, who: Student, at: Int) {
+  own = @own(who)
+  first = own.find_where(line => line.id == @lines[at].id) else {
+    expect stage.start_from(who.client(stage), at) fails _
+    return
+  }
+
+  if own[first..].any(line => line.known[Int(who)] is :changed) {
+    expect stage.start_from(who.client(stage), at) fails _
+    return
+  }
+
+  stage.start_from(who.client(stage), at)
+  @players[Int(who)].open = Run { ids: own[first..].map(line => line.id), is_part_way: first > 0 }
 }
 
 // Returns whether he had a run that took the answer.
@@ -91,7 +117,7 @@ fn Model.answer(edit self, stage: Stage, who: Student, is_right: Bool) -> Bool {
 
   run.answers.push(is_right)
   edit player = @players[Int(who)]
-  if run.answers.size == run.ids.size { player.last = run } else { player.open = run }
+  if run.answers.size == run.ids.size { player.finished.push(run) } else { player.open = run }
   true
 }
 
@@ -102,7 +128,9 @@ fn Model.reset(edit self, at: Int) {
 
   for edit player in @players {
     if edit player.open is some(run) and run.ids.has(@lines[at].id) { run.was_reset = true }
-    if edit player.last is some(run) and run.ids.has(@lines[at].id) { run.was_reset = true }
+    for edit run in player.finished {
+      if run.ids.has(@lines[at].id) { run.was_reset = true }
+    }
   }
 }
 
@@ -111,10 +139,15 @@ fn Model.take_step(edit self, stage: Stage, step: Step) {
   size = @lines.size
   match step {
     :start(who) => @start(stage, who)
+    :start_from(who, n) => @start_from(stage, who, Int(n) % size)
     :answer(who, is_right) => _ = @answer(stage, who, is_right)
     :finish(who) => while @answer(stage, who, true) {}
     :run_again(who) => {
       @start(stage, who)
+      while @answer(stage, who, true) {}
+    }
+    :run_from(who, n) => {
+      @start_from(stage, who, Int(n) % size)
       while @answer(stage, who, true) {}
     }
     :learn(who, n) => {
@@ -164,7 +197,8 @@ fn Model.check(self, stage: Stage) {
   report = stage.report()
   var is_clean = @lines.all(line => @players.any(player => player.parts.has(line.part)))
   for who in Student.all {
-    (own, last) = (@own(who), @players[Int(who)].last)
+    (own, finished) = (@own(who), @players[Int(who)].finished)
+    last = finished.last()
     runner = report.runners.first_where(it => it.name == who.label)
     expect (runner is none) == own.is_empty()
     if runner is none { continue }
@@ -175,10 +209,17 @@ fn Model.check(self, stage: Stage) {
     )
     expect runner?.result.map(it => (it.right, it.total, it.is_up_to_date))
       == last.map(run => (Int(run.answers.count(it => it)), Int(run.ids.size), @stands(who, run)))
+    if runner?.result is some(shown) and last is some(run) {
+      expect shown.is_from_part_way == run.is_part_way
+      expect shown.began_at == if run.is_part_way and @stands(who, run) { run.ids[0] } else { none }
+    }
 
+    last_whole = finished.last_where(run => not run.is_part_way)
     is_clean = is_clean
       and own.all(line => line.known[Int(who)] is :learned)
       and (last is some(run) and @stands(who, run) and not run.answers.has(false))
+      and ((last is some(latest) and @has_said_all(who, latest))
+        or (last_whole is some(whole) and @has_said_all(who, whole)))
   }
 
   expect report.is_run_clean == is_clean

@@ -208,6 +208,34 @@ test "a last answer that races a rewrite and a fresh start never leaves the scen
   })
 }
 
+test "of several starts from different speeches, one run is left, and it's taken as a whole" {
+  lead = each(0..3)
+  with_server(() => {
+    stage = solo()
+    Troupe { dee, play_id, .. } = stage.troupe
+    stage.start_run(dee)
+    (turn, ids) = (stage.turn(dee), stage.speeches().map(speech => speech.id))
+    var was_taken = false
+    simulate(only: [], () => {
+      replies = race(lead, actor => match actor {
+        2 => dee.post_call(Server.run_through.answer(play_id, stage.scene_id, turn, "ay"))
+        else => dee.post_call(Server.run_through.start(play_id, stage.scene_id, ids[actor]))
+      })
+
+      expect replies[..2].all(reply => reply.status() == 200)
+      was_taken = replies[2].status() == 200
+    })
+
+    expect (stage.standings(dee, 0)[0] is :learned) == was_taken
+    card = stage.cue_card(dee) else panic("one of the runs is open")
+    expect card.turn.position == 0 and card.turn.run_id != turn.run_id
+    for _ in 0..card.total { _ = stage.answer(dee, none) }
+    expect stage.report().runners[0].result is some(last)
+      and last.missed == ids[2 - card.total..]
+      and last.is_from_part_way == (card.total == 1)
+  })
+}
+
 test "an answer and his place are saved together and once, if the server crashes or its disk fails" {
   set_time_limit(5m)
   with_server(() => {

@@ -1,5 +1,5 @@
 #!/usr/bin/env python3
-"""Runs the built server with the longest play, a run of 500 speeches and the longest attempt."""
+"""Runs the built server with the longest play, runs of 500 and 499 speeches and the longest attempt."""
 import http.cookiejar
 import json
 import os
@@ -81,20 +81,23 @@ def rehearse():
     assert call("plays/mine")[0]["speeches"] == {"done": 1, "total": 1699}
 
     add_speeches(scenes[0], "a " * 175, 1)  # That makes 500 again.
-    run(scenes[0])
+    run(scenes[0], first=0)
+    run(scenes[0], first=1)
 
 
-def run(scene):
-    """Runs the longest scene, and calls for the last line alone."""
-    speeches = call("scenes/text", **scene)["speeches"]
-    call("run_through/start", **scene)
+def run(scene, first):
+    """Runs the longest scene from this speech, and calls for the last line alone."""
+    speeches = call("scenes/text", **scene)["speeches"][first:]
+    began_at = speeches[0]["id"] if first else None
+    call("run_through/start", **scene, speech_id=began_at)
     for speech in speeches:
         turn = call("run_through/screen", **scene)["card"]["turn"]
         typed = None if speech is speeches[-1] else speech["content"]["text"]
         call("run_through/answer", **scene, turn=turn, typed=typed)
 
     result = call("run_through/screen", **scene)["stopped"]["result"]
-    assert (result["right"], result["total"], result["missed"]) == (499, 500, [speeches[-1]["id"]])
+    assert (result["right"], result["total"], result["missed"]) == (499 - first, 500 - first, [speeches[-1]["id"]])
+    assert result.get("began_at") == began_at
     assert call("lines/mine", play_id=scene["play_id"])[0]["result"] == result
     assert call("readiness/of_play", play_id=scene["play_id"])[0]["runners"][0]["result"] == result
 
