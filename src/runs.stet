@@ -139,11 +139,11 @@ pub fn Runs.has_said_all(self, speeches: [Speech], parts: [Text]) -> Bool {
 
 fn Run.has_no_miss(self) -> Bool { @answers.all(it => it) }
 
-pub type OpenRun = under_way(answered: Int, total: Int) | out_of_date(why: Text)
+pub type OpenRun = under_way(answered: Int) | out_of_date(why: Text)
 
 pub fn Run.while_open(self, speeches: [Speech], parts: [Text]) -> OpenRun {
   if @is_up_to_date(speeches, parts) {
-    :under_way(@answers.size, @speeches.size)
+    :under_way(@answers.size)
   } else {
     :out_of_date(@why_out_of_date(speeches))
   }

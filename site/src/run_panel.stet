@@ -36,7 +36,8 @@ pub view RunPanel(play_id: Text, scene: SceneLines, on.start) {
     if not scene.lines.is_empty() {
       <div class="row">
         // A run from part way can be under way while an earlier speech says "Changed".
-        if scene.open_run is some(:under_way(answered, total)) {
+        if scene.open_run is some(:under_way(answered)) {
+          total = scene.open_stretch_size else scene.lines.size
           <a class="button" href="/run/{play_id}/{scene.scene_id}">
             <Icon name={icons.play}/>"Go on from {answered + 1} of {total}"
           </a>
@@ -53,7 +54,7 @@ pub view RunPanel(play_id: Text, scene: SceneLines, on.start) {
               await on.start()
             }
           >
-            if scene.open_run is none or scene.is_open_from_part_way {
+            if scene.open_run is none or scene.open_stretch_size is not none {
               "Run the scene"
             } else {
               "Start again"
