@@ -14,7 +14,7 @@ import ./rehearsal
 import ./rehearsal { Attempt }
 import ./runs
 import ./runs { Run, Runs, Version }
-import ./state { Place, ProgressKey, RunKey, State }
+import ./state { Place, ProgressKey, RunKey, Scene, State }
 
 // Which speech of which run is on the student's screen. The first is at position 0.
 pub data Turn { run_id: Text, position: Int }
@@ -99,25 +99,21 @@ export mutation start(
       and run.answers.is_empty()
       and run.began == tx.now
       and db.is_up_to_date(key, run)
+      and begins_at(db, key, speech_id, run)
       and db.saved_runs(key).has_results_of((old db).saved_runs(key))
   }
 
+  claim every other: ProgressKey { db.saved_progress(other) == (old db).saved_progress(other) }
+
   member = access.member(db, user, play_id)
   scene = member.scene(db, scene_id)
-  parts = db.parts_of(user.id, play_id)
   at = match speech_id {
     some(id) => access.own_speech(db, user, Place { play_id, scene_id, speech_id: id }).position
     none => 0
   }
 
-  speeches = runs.versions(scene.speeches[at..], parts)
-  if speeches.is_empty() { fail calls.forbidden("You have no speech in that scene.") }
-  if speeches.any(it => is_changed(db, member, scene_id, it)) {
-    fail calls.invalid("Your director has changed one of your speeches. Practice it first.")
-  }
-
-  is_from_part_way = scene.speeches[..at].any(speech => parts.has(speech.content.part))
-  open = Run { id: tx.new_id(), began: tx.now, speeches, is_from_part_way }
+  check_may_run(db, member, scene_id, scene.speeches[at..])
+  open = Run(tx.new_id(), tx.now, scene.speeches, db.parts_of(user.id, play_id), at)
   db.save_runs((play_id, scene_id, user.id), Runs { ..member.runs(db, scene_id, user.id), open })
 }
 
@@ -130,6 +126,17 @@ spec fn may_start(db: State, key: RunKey, speech_id: Text?) -> Bool {
     and may_run(db, key, scene.speeches[at..])
 }
 
+// The run has the chosen speech and his later ones, and is from part way just if he has another.
+spec fn begins_at(db: State, key: RunKey, speech_id: Text?, run: Run) -> Bool {
+  id = speech_id else return not run.is_from_part_way
+  parts = db.company.row((key.0, key.2))?.parts else []
+  db.scenes.row((key.0, key.1)) is some(scene)
+    and scene.speeches.find_where(speech => speech.id == id) is some(at)
+    and run.speeches == runs.versions(scene.speeches[at..], parts)
+    and run.speeches[0].speech_id == id
+    and run.is_from_part_way == not db.is_whole(key, run)
+}
+
 // Some of these speeches are his, and none of those says "Changed".
 spec fn may_run(db: State, key: RunKey, speeches: [Speech]) -> Bool {
   (play_id, scene_id, user_id) = key
@@ -140,6 +147,16 @@ spec fn may_run(db: State, key: RunKey, speeches: [Speech]) -> Bool {
         saved.revision == speech.revision
       }
     }
+}
+
+fn check_may_run(db: State, member: Member, scene_id: Text, speeches: [Speech]) {
+  claim succeeds == may_run(db, (member.play_id, scene_id, member.user_id), speeches)
+
+  own = runs.versions(speeches, db.parts_of(member.user_id, member.play_id))
+  if own.is_empty() { fail calls.forbidden("You have no speech in that scene.") }
+  if own.any(it => is_changed(db, member, scene_id, it)) {
+    fail calls.invalid("Your director has changed one of your speeches. Practice it first.")
+  }
 }
 
 fn is_changed(db: State, member: Member, scene_id: Str, speech: Version) -> Bool {
@@ -196,6 +213,28 @@ export mutation answer(
 
   marks = marking.mark(text, typed else return :prompted(text))
   if is_right { :right(marks) } else { :wrong(marks) }
+}
+
+// What `answer` claims is enough to leave his progress with the speeches before his run as it was.
+pub proof fn earlier_speeches_are_spared(
+  before: State,
+  after: State,
+  key: RunKey,
+  run: Run,
+  scene: Scene,
+  first: Size,
+) {
+  require before.is_valid() and before.scenes.row((key.0, key.1)) == scene
+  require before.saved_runs(key).open == run and before.is_up_to_date(key, run)
+  require first < scene.speeches.size and scene.speeches[first].id == run.speeches[0].speech_id
+  require after.has_only_saved(before, (key.0, key.1, run.next_id(), key.2))
+
+  claim every speech in scene.speeches[..first] {
+    earlier = (key.0, key.1, speech.id, key.2)
+    after.saved_progress(earlier) == before.saved_progress(earlier)
+  }
+
+  runs.runs_to_end(run, scene.speeches, before.parts_of(key.2, key.0), first)
 }
 
 spec fn is_due(db: State, key: RunKey, turn: Turn) -> Bool {

@@ -48,11 +48,46 @@ pub fn versions(speeches: [Speech], parts: [Text]) -> List<Version> {
     .map(speech => Version { speech_id: speech.id, revision: speech.revision })
 }
 
+proof fn versions_split(speeches: [Speech], parts: [Text], at: Size) {
+  require at <= speeches.size
+  claim versions(speeches, parts)
+    == versions(speeches[..at], parts) + versions(speeches[at..], parts)
+}
+
+// A run of his speeches from position `at` to the scene's end.
+pub fn Run.new(id: Text, began: Moment, speeches: [Speech], parts: [Text], at: Int) -> Run {
+  require 0 <= at <= speeches.size
+  claim result.began == began and result.answers.is_empty()
+  claim result.speeches == versions(speeches[at..], parts) and result.is_up_to_date(speeches, parts)
+  claim result.is_from_part_way == (result.speeches != versions(speeches, parts))
+  claim if speeches.get(at) is some(first) and parts.has(first.content.part) {
+    result.speeches.first()?.speech_id == first.id
+  }
+
+  proof versions_split(speeches, parts, at)
+  Run {
+    id,
+    began,
+    speeches: versions(speeches[at..], parts),
+    is_from_part_way: not versions(speeches[..at], parts).is_empty(),
+  }
+}
+
 // A revision never goes back, so a reset ends this for good. Other changes can be undone.
 pub fn Run.is_up_to_date(self, speeches: [Speech], parts: [Text]) -> Bool {
   own = versions(speeches, parts)
   skipped = if @is_from_part_way { own.size - @speeches.size } else { 0 }
   skipped >= 0 and own[skipped..] == @speeches
+}
+
+// Whatever has been edited since, a run that's up to date has just his speeches from its first on.
+pub proof fn runs_to_end(run: Run, speeches: [Speech], parts: [Text], first: Size) {
+  require run.is_up_to_date(speeches, parts) and speeches.all_distinct(speech => speech.id)
+  require first < speeches.size and run.speeches.first()?.speech_id == speeches[first].id
+  claim run.speeches == versions(speeches[first..], parts)
+  claim every asked in run.speeches { speeches[..first].all(it => it.id != asked.speech_id) }
+
+  versions_split(speeches, parts, first)
 }
 
 // The speech that an open run asks for.
