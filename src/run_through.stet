@@ -126,7 +126,7 @@ spec fn may_start(db: State, key: RunKey, speech_id: Text?) -> Bool {
     and may_run(db, key, scene.speeches[at..])
 }
 
-// The run has the chosen speech and his later ones, and is from part way just if he has another.
+// The run has the chosen speech and his later ones. It's from part way unless that's all of his.
 spec fn begins_at(db: State, key: RunKey, speech_id: Text?, run: Run) -> Bool {
   id = speech_id else return not run.is_from_part_way
   parts = db.company.row((key.0, key.2))?.parts else []

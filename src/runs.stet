@@ -64,7 +64,6 @@ pub fn Run.new(id: Text, began: Moment, speeches: [Speech], parts: [Text], at: I
     result.speeches.first()?.speech_id == first.id
   }
 
-  proof versions_split(speeches, parts, at)
   Run {
     id,
     began,
@@ -98,7 +97,11 @@ pub fn Runs.after_answer(self, is_right: Bool) -> Runs {
   claim @open is some(asking)
     and is_next_step(asking, is_right, result)
     and (result.open is none or result.has_results_of(self))
-    and (not asking.is_from_part_way or result.finished == @finished)
+    and if asking.is_from_part_way {
+      result.finished == @finished
+    } else {
+      result.open is not none or result.stretch is none
+    }
 
   earlier = @open else panic("only an open run is answered")
   run = Run { ..earlier, answers: earlier.answers + [is_right] }
