@@ -77,7 +77,8 @@ Each says what the app does today.
 
 ### Runs
 - A student can run any scene in which he speaks, learned or not, unless one of his speeches there is "Changed". The run has all his speeches in the scene, in order.
-- "Run from here" starts a run at any of his speeches, and his place counts from there. Only a "Changed" speech that would be in the run stops him. From his first speech it's a run of the whole scene, and from any other it's "from part way".
+- "Run from here" starts a run at any of his speeches, and his place counts from there. Only a "Changed" speech that would be in the run stops him, and the button is then disabled. From his first speech it's a run of the whole scene, and from any other it's "from part way".
+- While a run from part way is open, the scene's button says "Run the scene" in place of "Start again", since it begins at his first speech.
 - Starting from a speech that has been cut, or isn't his, is refused with a reason.
 - He has one try at each, or calls "Line!", which is a miss. Enter checks a try and then goes on. In an empty field it does nothing, so a second press can't cost him a speech.
 - His place is saved. A second answer to a speech, or one from an earlier run, is refused with a reason.

@@ -1,6 +1,6 @@
 # Learning Lines by Cue
 
-A rehearsal app for drama students, written in Stet. A director types or pastes a play's speeches, invites her students with a code, and casts them. A student is given his cue and types his speech. The app marks what he dropped, added or changed, and hides more of the prompt after each success, until he's off book. From "My lines" he can also run a scene from start to end, with no prompt and one try at each speech. The director sees which scenes are ready and which have been run clean, and before she rewrites, moves or cuts a speech, whose progress that will reset.
+A rehearsal app for drama students, written in Stet. A director types or pastes a play's speeches, invites her students with a code, and casts them. A student is given his cue and types his speech. The app marks what he dropped, added or changed, and hides more of the prompt after each success, until he's off book. From "My lines" he can also run a scene to its end, from its start or from any of his speeches, with no prompt and one try at each speech. The director sees which scenes are ready and which have been run clean, and before she rewrites, moves or cuts a speech, whose progress that will reset.
 
     stet run --watch    # serves it at http://127.0.0.1:8081, and needs Node 22.15 or later
     stet test           # add --scripts to try the built server too
@@ -43,7 +43,7 @@ There are some limits, so look over the preview before you add the speeches:
 - A speech comes to count as learned only when its own student's saved prompt was "none" or his open run has just asked for it, and the attempt that he saves has the speech's words. No edit or recasting makes it count, or brings back progress from before a reset.
 - It then stays learned until it's reset or cut, or he leaves the company. So no run takes it away.
 - Progress is saved only by its own student, in a part that he's cast in, and under the speech's current wording.
-- A run begins with all its student's speeches in the scene, in order. Only he can move it on, by one answer to its next speech, and only while it's up to date. An answer is saved as right only if he then has the speech's words saved for it.
+- A run begins with all its student's speeches in the scene, in order, or if it's from part way, with all from one of them on. Only he can move it on, by one answer to its next speech, and only while it's up to date. An answer is saved as right only if he then has the speech's words saved for it.
 - A result is made or replaced only by a run's last answer. It goes, with any open run, just when its scene does or he leaves.
 - An edit resets each speech whose words or cue it changes, and no other. The cue is the one that he's shown, except that it counts as unchanged if the whole speech before still has the same words. However many edits there are, a speech's letters can't change without a reset.
 - Only its director changes a play or its script, or gives anyone a part.
@@ -55,12 +55,14 @@ There are some limits, so look over the preview before you add the speeches:
 - His attempt is accepted just when he's cast, and it was typed for the current wording and prompt. It's right just when it has the speech's words. A right one moves him to the next prompt, or with no prompt makes the speech learned. A wrong one does neither.
 - His choice of prompt is accepted just when he's cast, and it was made for the current wording and cue. It saves that prompt, and leaves "learned" as it was. That the page says which wording it showed is only tested.
 - An attempt or a choice of prompt abandons his open run of that scene, and leaves his result and "Rusty" as they were. The rehearsal screen is told just when he has a run open.
-- He can start a run just when he speaks in the scene, and none of his speeches there is "Changed". Starting leaves his result as it was.
+- He can start a run of the scene just when he speaks in it, and none of his speeches there is "Changed". Starting any run leaves his result and all progress as they were.
+- He can start from a chosen speech just when it's in the scene and his, and neither it nor a later one of his is "Changed". The run has that one and each of his later ones, in order, and no other. It's from part way just when he has an earlier one. A refused start saves nothing.
+- An answer changes his progress only with the speech that was asked for, which is never one before the run's first.
 - While his open run is up to date, its screen is sent the scene's title, his place, and the next speech's cue, speaker, part and direction, and nothing else.
 - His answer is accepted just when it's for the next speech of his open run, and that's up to date. A refused one saves nothing. It's right just when it has the speech's words, and then the speech is learned, at no prompt, and isn't rusty. Otherwise it has one more miss, keeps its prompt and "learned", and is rusty just if it's learned.
 - No other call can use the functions that save progress and runs.
 - A scene's report says that it's ready just when it has speeches, someone is cast in each, and everyone who is cast has learned his. Only the director gets a report.
-- It says "Run clean" just when the scene is ready, and everyone who is cast has a result that's up to date and has no miss, and isn't rusty in one of his speeches there. Each of those speeches, as it now stands, then has a right answer in his last finished run.
+- It says "Run clean" just when the scene is ready, and everyone who is cast has a result that's up to date and has no miss, and isn't rusty in one of his speeches there, and that result or his last run of the whole scene has all those speeches and no miss. Each of them, as it now stands, then has a right answer in that one run. So a run that leaves out one of his speeches never earns it.
 - The call to join succeeds only with the play's current code.
 - Outside src/state.stet and its rules, a row of progress or of runs can be read only through one function for each, which gives it only to its student and his director.
 
@@ -87,7 +89,7 @@ There are some limits, so look over the preview before you add the speeches:
 - That an edit or a casting is accepted, and saves what was asked for. Runs of edits are compared with a plain model.
 - That all that fits in the two limits is accepted, that deleting or cutting makes room, and that a play that's already too long can be rehearsed and edited.
 - That lists of scenes, lines and players leave nothing out, and their counts, names and sticking points.
-- The date, score and missed speeches that a result shows, which speeches are listed as rusty, and the reason that's given for a refusal. Runs, practice, edits and casting in any order are compared with a plain model.
+- The date, score, starting point and missed speeches that a result shows, which speeches and students are listed or counted as rusty, and the reason that's given for a refusal. Runs, practice, edits and casting in any order are compared with a plain model.
 - That the marks blame no more words than they have to. Generated attempts test that they never blame more than the student got wrong.
 - That outsiders see nothing of a play, that only the director sees its code, and that no reply gives away a classmate's progress or result.
 - That a code to join has ten characters, each of which can be any of 31.
