@@ -39,46 +39,60 @@ There are some limits, so look over the preview before you add the speeches:
 - **`NORA, RANK:` isn't a heading,** so it goes on with the speech before. Write `NORA & RANK:`, which is a part of its own.
 
 ## What's proved
-**Of every change that the server can make** (src/rules.stet):
-- A speech comes to count as learned only when its own student's saved prompt was "none" or his open run has just asked for it, and the attempt that he saves has the speech's words. No edit or recasting makes it count, or brings back progress from before a reset.
-- It then stays learned until it's reset or cut, or he leaves the company. So no run takes it away.
-- Progress is saved only by its own student, in a part that he's cast in, and under the speech's current wording.
-- A run begins with all its student's speeches in the scene, in order, or if it's from part way, with all from one of them on. Only he can move it on, by one answer to its next speech, and only while it's up to date. An answer is saved as right only if he then has the speech's words saved for it.
-- A result is made or replaced only by a run's last answer. It goes, with any open run, just when its scene does or he leaves.
-- An edit resets each speech whose words or cue it changes, and no other. The cue is the one that he's shown, except that it counts as unchanged if the whole speech before still has the same words. However many edits there are, a speech's letters can't change without a reset.
-- Only its director changes a play or its script, or gives anyone a part.
-- No new play takes its director over 50, and no scene grows unless its play then has at most 1,000,000 characters. The two figures, and the counting, are only tested.
-- A deleted play leaves nothing behind, and a cut speech leaves no progress.
+The proofs are about what the server saves and sends. **The page is only tested,** and the other gaps are under "Where the proofs stop".
 
-**Of what the server answers,** from the saved script, casting and progress:
-- A student gets a speech's rehearsal screen just when he's cast in its part. It has the speech's cue, shows what his saved prompt shows, and says "learned" just when he has learned it.
-- His attempt is accepted just when he's cast, and it was typed for the current wording and prompt. It's right just when it has the speech's words. A right one moves him to the next prompt, or with no prompt makes the speech learned. A wrong one does neither.
-- His choice of prompt is accepted just when he's cast, and it was made for the current wording and cue. It saves that prompt, and leaves "learned" as it was. That the page says which wording it showed is only tested.
-- An attempt or a choice of prompt abandons his open run of that scene, and leaves his result and "Rusty" as they were. The rehearsal screen is told just when he has a run open.
-- He can start a run of the scene just when he speaks in it, and none of his speeches there is "Changed". Starting any run leaves his result and all progress as they were.
-- He can start from a chosen speech just when it's in the scene and his, and neither it nor a later one of his is "Changed". The run has that one and each of his later ones, in order, and no other. It's from part way just when he has an earlier one. A refused start saves nothing.
-- An answer changes his progress only with the speech that was asked for, which is never one before the run's first.
-- While his open run is up to date, its screen is sent the scene's title, his place, and the next speech's cue, speaker, part and direction, and nothing else.
-- His answer is accepted just when it's for the next speech of his open run, and that's up to date. A refused one saves nothing. It's right just when it has the speech's words, and then the speech is learned, at no prompt, and isn't rusty. Otherwise it has one more miss, keeps its prompt and "learned", and is rusty just if it's learned.
-- No other call can use the functions that save progress and runs.
-- A scene's report says that it's ready just when it has speeches, someone is cast in each, and everyone who is cast has learned his. Only the director gets a report.
-- It says "Run clean" just when the scene is ready, and everyone who is cast has a result that's up to date and has no miss, and isn't rusty in one of his speeches there, and that result or his last run of the whole scene has all those speeches and no miss. Each of them, as it now stands, then has a right answer in that one run. So a run that leaves out one of his speeches never earns it.
-- The call to join succeeds only with the play's current code.
-- Outside src/state.stet and its rules, a row of progress or of runs can be read only through one function for each, which gives it only to its student and his director.
+A speech is *reset* when an edit makes its students start it afresh, and it then says "Changed" to those who had worked on it. A run is *up to date* while it has just its student's speeches, in order and with none reset. For a run from part way, only those from its first to the scene's end count.
 
-**Of any text** (share/ and src/marking.stet), where "&" is a word, which is compared as "and" and shown as one letter:
-- Two texts have the same words just when they have the same letters, and no two letters touch in one and have a space between them in the other. So punctuation never makes them differ.
+**Who may do what**
+- Only its director changes a play or its script, casts anyone, or gets its report.
+- Joining succeeds only with the play's current code.
+- Only the student himself saves his progress or answers in his run. He can do so only in a part that he's cast in, and for a speech's current wording.
+- The code that fetches a student's progress and runs gives them only to him and his director. That no reply passes them on to a classmate is only tested.
+
+**Words, cues and marks**
+- Two texts have the same words just when they have the same letters and digits, and no two of those touch in one text and have a space between them in the other. Punctuation and signs never count, so "we'll" is "well", and "£1.5" is "$15". The exception is "&", which is the word "and".
 - A cue is the last ten words of the speech before, or all of a shorter one. A scene's first speech has none.
-- Each prompt shows just the letters that its name says. After a success, either there's no prompt, or more letters are blanks and none has come back.
-- The marks cut the script and the attempt into pieces that spell out both. Each piece is marked right just when its two sides have the same words, and all are just when the attempt is right.
-- The function behind a director's warning lists just the speeches that her edit would reset.
+- Each prompt shows just the letters that its name says. After a success, either there's no prompt, or more letters are hidden and none has come back.
+- The marks leave out nothing of the speech or the attempt, and show a mistake just when the attempt is wrong. What they mark as right is right. It isn't proved that they blame only the words that were wrong.
+
+**Learning**
+- A speech becomes learned only when its student gives its words, either at "No prompt" or as the answer that his run has just asked for. No edit or casting makes it learned, or brings back progress from before a reset.
+- It then stays learned until it's reset or cut, or he's no longer in the company. So no run takes it away.
+- He gets a speech's rehearsal screen just when he's cast in its part. It's sent the speech's cue, what his prompt shows, and whether he has learned it.
+- His attempt is accepted just when he's cast, and it was typed for the current wording, cue and prompt. It's right just when it has the speech's words. A right one moves him to the next prompt, or with no prompt makes the speech learned. A wrong one does neither.
+- His choice of prompt is accepted just when he's cast, and it was made for the current wording and cue. It saves that prompt, and leaves "learned" as it was.
+- An attempt or a choice of prompt abandons his open run of that scene, and leaves his result and "Rusty" as they were. The rehearsal screen is told just when he has a run open.
+
+**Runs**
+- He can run a scene just when he speaks in it, and none of his speeches there is "Changed". The run has all of them, in order.
+- He can run from a chosen speech just when it's his, and neither it nor a later one of his in the scene is "Changed". The run has that one and each of his later ones, in order, and no other. It's from part way just when he has an earlier one.
+- Starting a run leaves his result and all progress as they were.
+- While he's asked for a speech, his screen is sent only the scene's title, his place, the cue and who says it, and his part and direction.
+- His answer is accepted just when it's for the next speech of his open run, and that run is up to date. It changes his progress with that speech alone, so never with one before the run's first.
+- An answer is right just when it has the speech's words. The speech is then learned, at "No prompt", and isn't rusty. Any other answer adds a miss and leaves the prompt and "learned" as they were, and a learned speech is then rusty.
+- A refused start or answer saves nothing.
+- Only a run's last answer makes or replaces a result. A result is deleted, with any open run, just when its scene is, or he's no longer in the company.
+
+**The director's report**
+- A scene is "Ready" just when it has speeches, someone is cast in each, and everyone who is cast has learned his.
+- It's "Run clean" just when it's ready, and all three of these are true of everyone who is cast in it:
+  - He isn't rusty in any of his speeches there.
+  - His latest result is up to date, and has no miss.
+  - He got all his speeches right, as they now stand, in one run. That run is either his latest result or his last finished run of the whole scene.
+- So a run that leaves out one of his speeches is never enough by itself. It can bring "Run clean" back, though, as long as his last finished run of the whole scene had no miss.
+
+**Edits and limits**
+- An edit resets each speech whose words or cue it changes, and no other. A cue counts as unchanged if the whole speech before still has the same words.
+- However many edits there are, a speech's letters can't change without a reset. Its spaces can, as from "now here" to "now-here" and then to "nowhere".
+- The warning before an edit is given just the speeches that the edit would reset. Which students it names is only tested, and it names only those who are now cast.
+- A deleted play leaves no script, company, progress or runs, and a cut speech leaves no progress.
+- No new play takes its director over 50, and no scene grows unless its play then has at most 1,000,000 characters. The two figures, and the counting, are only tested.
 
 ### Where the proofs stop
-- They take as given which characters are letters or apostrophes, and how capitals, accents and "&" are evened out (`is_letter`, `is_spoken`, `is_apostrophe` and `folded` in share/words.stet). Tests try every letter in both cases, every numeral, every punctuation mark and "&" in drawn texts, and that a character has to be typed just when the prompts hide it.
-- They know a speech by its id, so an edit that gave one a new id would count as a cut, and lose its progress. That no edit does is only tested.
-- They know a run by its id too. That each gets a new one, so that an answer from an earlier run is refused, is only tested.
+- "No prompt" is proved of the prompt that the server has saved, and not of what's on the student's screen. The server also takes the page's word for which wording and prompt it showed.
+- The proofs take as given which characters are letters or apostrophes, and how capitals, accents and "&" are evened out (`is_letter`, `is_spoken`, `is_apostrophe` and `folded` in share/words.stet). Tests try every letter in both cases, every numeral, every punctuation mark and "&" in drawn texts, and that a character has to be typed just when the prompts hide it.
+- They know speeches and runs by their ids. It's only tested that a speech keeps its id through an edit, and so its progress, and that each run gets a new one, so that an answer from an earlier run is refused.
 - They rely on Stet's store and its sign-in, and say nothing of a call that panics, which saves nothing.
-- They don't cover the page.
 
 ## What's checked at run time
 - No two speeches in a scene have the same id. The proofs about resets rest on that, and it's checked on every edit.
@@ -89,8 +103,8 @@ There are some limits, so look over the preview before you add the speeches:
 - That an edit or a casting is accepted, and saves what was asked for. Runs of edits are compared with a plain model.
 - That all that fits in the two limits is accepted, that deleting or cutting makes room, and that a play that's already too long can be rehearsed and edited.
 - That lists of scenes, lines and players leave nothing out, and their counts, names and sticking points.
-- The date, score, starting point and missed speeches that a result shows, which speeches and students are listed or counted as rusty, and the reason that's given for a refusal. Runs, practice, edits and casting in any order are compared with a plain model.
-- That the marks blame no more words than they have to. Generated attempts test that they never blame more than the student got wrong.
+- The date, score, starting point and missed speeches that a result shows, where "Out of date" and "Changed" are shown, which speeches and students are listed or counted as rusty, and the reason that's given for a refusal. Runs, practice, edits and casting in any order are compared with a plain model.
+- That the marks blame no more words than they have to. Generated attempts test that for plain words, hyphens, apostrophes and "&", but not for fractions.
 - That outsiders see nothing of a play, that only the director sees its code, and that no reply gives away a classmate's progress or result.
 - That a code to join has ten characters, each of which can be any of 31.
 - That no other call lets someone into a company, and that joining again keeps his parts.
