@@ -18,6 +18,8 @@ Each says what the app does today.
 ### Learning
 - Only a student who is cast in a speech's part can practice it, and nobody can practice for someone else.
 - A speech counts as learned only when it's typed whole and correctly with no prompt.
+- A screen that takes an attempt at "No prompt", or an answer in a run, shows none of the speech beyond what he's typing for that try.
+- Nothing typed under one prompt or wording is shown under another, or in a run. He loses it instead.
 - Capitals and punctuation never make an attempt wrong.
 - Each success hides more of the prompt, until there's none.
 - No attempt or choice of prompt that was made for an old wording or cue changes a student's progress with the new one. It's refused, and he's told why.
@@ -56,7 +58,8 @@ Each says what the app does today.
 - A student may read the script. "No prompt" means that the screen on which he typed showed none.
 - There are five prompts: the full text, every other word, initials, blanks, and none. A short speech skips any that would look the same as the last.
 - A mistake leaves the prompt as it was. A student can also choose any prompt, which clears what he has typed.
-- An attempt is refused if the prompt was changed on another screen while he typed it.
+- An attempt is refused, and isn't a miss, if his prompt has changed since he began it. That may be on another screen, or by his own choice on a slow connection.
+- Other screens quote unsent text that they can't put back in its field. The rehearsal screen and a run drop every such notice, whichever screen it came from.
 - Neither the rehearsal screen nor a run takes pasted text.
 - A hyphenated word can be typed as one word or as two. Otherwise, spaces between words count.
 - Changing only a speech's capitals, punctuation, stage direction or part resets nothing. Nor does a new speaker for its cue.

@@ -111,6 +111,7 @@ A speech is *reset* when an edit makes its students start it afresh, and it then
 - That a director can't leave her play, and that a student's progress goes when he does.
 - The reading of pasted scripts. Generated scripts test that each speech goes to its own part, and that no word is lost.
 - That a change doesn't slow down with the scenes that it leaves alone. The test goes by the memory that each asks for.
+- That a screen with no prompt doesn't show what was typed for another prompt, wording or turn. Prompts, edits, runs, Back, reloads and slow connections are tried in any order.
 - All of the page, and races, lost replies and crashes.
 
 Nothing can tell whether a student has the script open beside him.

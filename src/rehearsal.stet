@@ -174,7 +174,7 @@ fn check_conditions(seen: Conditions, current: Progress) {
   }
 
   if seen.prompt != current.prompt {
-    fail calls.invalid("Your prompt was changed on another screen, so that try doesn't count.")
+    fail calls.invalid("Your prompt has changed since you began, so that try doesn't count.")
   }
 }
 

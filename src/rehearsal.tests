@@ -113,7 +113,7 @@ test "an attempt from a screen that still showed a prompt doesn't count as one w
     seen = stage.card(ann, 3).conditions
     stage.choose(ann, 3, :off_book)
     expect ann.send(Server.rehearsal.attempt(stage.place(3), seen, lady)) fails e
-      and e.message.starts_with("Your prompt was changed on another screen")
+      and e.message == "Your prompt has changed since you began, so that try doesn't count."
   })
 }
 

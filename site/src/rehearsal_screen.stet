@@ -1,6 +1,7 @@
 // Where a student is given his cue, and types his speech.
 import calls
 import icons { Icon }
+import notices
 import extra/diff_view
 import extra/prose_diff
 import widgets/toasts
@@ -71,6 +72,16 @@ pub fn read_attempt(typed: Str) -> Attempt {
 
 // The frame of this screen, and of a run.
 pub view Booth(play_id: Str, title: Str, children: view()) {
+  // When a field goes with unsent text in it, Stet quotes that in a notice, which follows him from
+  // screen to screen. It may be the whole speech, copied from a prompt that he no longer has.
+  live quoting = notices.all.filter(notice => not notice.quote.is_empty())
+
+  task drop_quotes {
+    restart on @quoting
+
+    for notice in @quoting { notice.choose(:dismiss) }
+  }
+
   <div class="rehearsal">
     <a class="back" href="/plays/{play_id}/lines"><Icon name={icons.arrow_left}/>"My lines"</a>
     <h1>{title}</h1>
