@@ -3,7 +3,7 @@ import test_tabs { BrowserTab, css }
 import server/scenarios { becomes_true, wait }
 import ../share/script { Content }
 import ./main { with_server }
-import ./troupe { Stage, gather, jealous, staged }
+import ./troupe { Stage, gather, jealous, staged, staged_for_runs }
 
 fn address(stage: Stage) -> Text { "/plays/{stage.troupe.play_id}/script/{stage.scene_id}" }
 fn open_editor(stage: Stage) -> BrowserTab { stage.troupe.dee.open_tab(address(stage)) }
@@ -135,6 +135,32 @@ test "a cut says whose cue it changes, and a student's copy follows it" with sce
     dee.click("Cut it")
     expect dee.texts(css(".standing")) == ["Ann: Changed", "Bo: Learned", "Ann: Learned"]
     expect becomes_true(2s, () => ann.texts(css(".part")) == ["TITANIA", "OBERON", "TITANIA"])
+  })
+}
+
+fn ask_to_cut(tab: BrowserTab, opening: Str) {
+  tab.click("Edit {opening}")
+  tab.click("Cut")
+}
+
+test "a passage is cut from the top down, but not a speech that's rewritten while she confirms"
+    with scenarios, test_tabs {
+  with_server(() => {
+    stage = staged_for_runs()
+    (tab, texts) = (open_editor(stage), stage.speeches().map(speech => speech.content.text))
+    for text in texts[1..5] {
+      ask_to_cut(tab, text)
+      tab.click("Cut it")
+      expect not tab.screen().contains("wasn't saved") and not tab.is_visible(text)
+    }
+
+    expect tab.texts(css(".printed .speech")) == [ill_met, "Not for thy fairy kingdom."]
+    ask_to_cut(tab, texts[5])
+    stage.rewrite(1, "Not for thy fairy land.")
+    wait(each(0s, 5s))
+    tab.click("Cut it")
+    expect tab.screen().contains("That wasn't saved, because this has changed")
+    expect tab.texts(css(".printed .speech")) == [ill_met, "Not for thy fairy land."]
   })
 }
 
