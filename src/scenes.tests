@@ -1,4 +1,5 @@
 // The screen on which a scene is read and edited.
+import test_server { NetworkMode }
 import test_tabs { BrowserTab, css }
 import server/scenarios { becomes_true, wait }
 import ../share/script { Content }
@@ -138,6 +139,9 @@ test "a cut says whose cue it changes, and a student's copy follows it" with sce
   })
 }
 
+// The page and the server each have their own words for it, and both have these.
+const refusal = "because this has changed since you"
+
 fn ask_to_cut(tab: BrowserTab, opening: Str) {
   tab.click("Edit {opening}")
   tab.click("Cut")
@@ -151,7 +155,7 @@ test "a passage is cut from the top down, but not a speech that's rewritten whil
     for text in texts[1..5] {
       ask_to_cut(tab, text)
       tab.click("Cut it")
-      expect not tab.screen().contains("wasn't saved") and not tab.is_visible(text)
+      expect not tab.screen().contains(refusal) and not tab.is_visible(text)
     }
 
     expect tab.texts(css(".printed .speech")) == [ill_met, "Not for thy fairy kingdom."]
@@ -159,8 +163,74 @@ test "a passage is cut from the top down, but not a speech that's rewritten whil
     stage.rewrite(1, "Not for thy fairy land.")
     wait(each(0s, 5s))
     tab.click("Cut it")
-    expect tab.screen().contains("That wasn't saved, because this has changed")
+    expect tab.screen().contains(refusal)
     expect tab.texts(css(".printed .speech")) == [ill_met, "Not for thy fairy land."]
+  })
+}
+
+type Change = cut | rewrite | insert | move_down
+type Connection = quick | late_request | late_reply | lost_reply
+
+table Connection.mode(self) -> NetworkMode {
+  :quick        => :ok
+  :late_request => :late_request(3s)
+  :late_reply   => :late_reply(3s)
+  :lost_reply   => :lost_reply(1)
+}
+
+// Changes the third speech. A cut or a move may still be on its way when this returns.
+fn Change.make(self, tab: BrowserTab, edit texts: List<Text>) {
+  match self {
+    :cut => {
+      ask_to_cut(tab, texts.remove(2))
+      tab.click("Cut it")
+    }
+    :rewrite | :insert => {
+      tab.click("Edit {texts[2]}")
+      tab.click(if self is :rewrite { "Rewrite" } else { "Add a speech before" })
+      tab.type(css("dialog [role=combobox]"), "Puck")
+      tab.type(css("dialog textarea"), "Hark!")
+      tab.click(css("dialog .primary"))
+      expect becomes_true(30s, () => tab.count(css("dialog textarea")) == 0)
+      if self is :rewrite { texts[2] = "Hark!" } else { texts.insert(2, "Hark!") }
+    }
+    :move_down => {
+      tab.press_in("Move {texts[2]}", "space")
+      tab.press("down")
+      tab.press("space")
+      texts.swap(2, 3)
+    }
+  }
+}
+
+fn saved_texts(stage: Stage) -> List<Text> { stage.speeches().map(it => Text(it.content.text)) }
+
+test "after any edit of her own, a cut is refused just if it's rewritten while she confirms"
+    with scenarios, test_tabs {
+  set_time_limit(2m)
+  with_server(() => {
+    stage = staged_for_runs()
+    tab = open_editor(stage)
+    var texts = saved_texts(stage)
+    tab.set_network(each(Connection.all).mode(), optional: true)
+    each(Change.all).make(tab, edit texts)
+
+    if each(false, true) {
+      ask_to_cut(tab, texts[0])
+      stage.rewrite(0, "Stay!")
+      texts[0] = "Stay!"
+      wait(15s)
+      tab.click("Cut it")
+      expect tab.screen().contains(refusal) and saved_texts(stage) == texts
+    }
+
+    // She cuts the speeches around her edit, and then all the others.
+    while not texts.is_empty() {
+      ask_to_cut(tab, texts.remove(if texts.size > 2 { 2 } else { 0 }))
+      tab.click("Cut it")
+      expect becomes_true(30s, () => tab.texts(css(".printed .speech")) == texts)
+      expect not tab.screen().contains(refusal) and saved_texts(stage) == texts
+    }
   })
 }
 
