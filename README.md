@@ -100,7 +100,7 @@ A speech is *reset* when an edit makes its students start it afresh, and it then
 - Only staff can set someone else's name.
 
 ## What's only tested
-- That an edit or a casting is accepted, and saves what was asked for. Runs of edits are compared with a plain model.
+- That an edit or a casting is accepted, and saves what was asked for. Runs of edits are compared with a plain model. A cut is tried after each kind of edit, and during a rewrite from elsewhere.
 - That all that fits in the two limits is accepted, that deleting or cutting makes room, and that a play that's already too long can be rehearsed and edited.
 - That lists of scenes, lines and players leave nothing out, and their counts, names and sticking points.
 - The date, score, starting point and missed speeches that a result shows, where "Out of date" and "Changed" are shown, which speeches and students are listed or counted as rusty, and the reason that's given for a refusal. Runs, practice, edits and casting in any order are compared with a plain model.

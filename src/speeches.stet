@@ -69,7 +69,10 @@ export mutation cut(user: User, edit db: State, play_id: Text, scene_id: Text, s
   director = access.director(db, user, play_id)
   var speeches = director.member.scene(db, scene_id).speeches
   speech_id = seen.value.id
-  seen.check_unchanged(speeches[access.position_of(speeches, speech_id)])
+  saved = speeches[access.position_of(speeches, speech_id)]
+
+  // A new cue raises the revision, but it's still the speech that she chose to cut.
+  seen.check_unchanged(Speech { ..saved, revision: seen.value.revision })
   speeches.retain(speech => speech.id != speech_id)
   save(edit db, director, scene_id, speeches)
   db.remove_progress(:under((play_id, scene_id, speech_id)))

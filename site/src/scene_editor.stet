@@ -70,7 +70,8 @@ view SpeechList(bench: Workbench) {
 type OpenForm = rewrite | insert
 
 view SpeechRow(bench: Workbench, speech: Speech) {
-  live decision = calls.deciding_on(speech)
+  // This leaves out the revision, which her own edit to the speech before can raise.
+  live decision = calls.deciding_on(Speech { id: speech.id, content: speech.content })
   var open_form: OpenForm? = none
 
   action cut() {
