@@ -173,6 +173,48 @@ test "capitals after a name's period can be more of the name, unless a colon com
   expect read("DR: I [sobbing] can't.")[0].part == "DR"
 }
 
+test "a name can end in a period if a colon follows, and is saved without it" {
+  pasted = """
+    SARAH: Are you well?
+    J.B.: I am.
+    MR. T.J.: Come in.
+    JOSEPH K. (rising): Who is it?
+    MRS. B. [aside] (low): Oh.
+    GEORGE JR.: Me.
+    J.B.
+    Good.
+    """
+
+  expect read(pasted) == [
+    Content { part: "SARAH", text: "Are you well?" },
+    Content { part: "J.B", text: "I am." },
+    Content { part: "MR. T.J", text: "Come in." },
+    Content { part: "JOSEPH K", text: "Who is it?", direction: "rising" },
+    Content { part: "MRS. B", text: "Oh.", direction: "aside; low" },
+    Content { part: "GEORGE JR", text: "Me." },
+    Content { part: "J.B", text: "Good." },
+  ]
+}
+
+test "with no colon after it or its directions, a name's period ends the heading" {
+  (line, part, text) = each(
+    ("NORA. Listen: it is late.", "NORA", "Listen: it is late."),
+    ("NORA. (aside) Oh.", "NORA", "(aside) Oh."),
+    ("NORA. (aside)\nOh: no.", "NORA", "(aside)\nOh: no."),
+    ("NORA. (aside). Oh.", "NORA", "(aside). Oh."),
+    ("JOSEPH K. Who?", "JOSEPH K", "Who?"),
+  )
+
+  expect read(line).map(it => (it.part, Text(it.text), it.direction)) == [(part, text, "")]
+}
+
+test "a line that only looks like such a heading goes on with what's before it" {
+  line = each("K.: Who?", "NO, J.B.: go.", "J.B. (rising) Who?", "J.B. (rising)", "J.B..: Who?")
+  expect read("NORA: Well?\n{line}").map(it => Text(it.text)) == ["Well?\n{line}"]
+  expect read("NORA (to\nJ.B. (who nods)): Well?")
+    == [Content { part: "NORA", text: "Well?", direction: "to J.B. (who nods)" }]
+}
+
 test "two names with a comma aren't a heading" {
   expect read("HELMER: Well?\nNORA, RANK: Oh!").map(it => Text(it.text))
     == ["Well?\nNORA, RANK: Oh!"]
