@@ -235,6 +235,8 @@ table Name          | printed: Str      | can_end_at_period: Bool {
   title_within      | "OLD MR. EKDAL"   | true
   two_titles        | "MRS. ST. JOHN"   | true
   title_and_initial | "MR. J. SMITH"    | false
+  initials          | "J.B"             | false
+  titled_initials   | "MR. T.J"         | false
   hashed            | "GUARD #1"        | true
   together          | "NORA & RANK"     | true
   slashed           | "NORA/RANK"       | true
@@ -280,11 +282,12 @@ table Body  | printed: Str                | text: Str                   | direct
   closing   | "First, a)."                | "First, a)."                | ""
 }
 
-data Printed { name: Name, aside: Aside, ending: Ending, body: Body }
+data Printed { name: Name, has_period: Bool, aside: Aside, ending: Ending, body: Body }
 
 fn Printed.text(self) -> Text {
   ending = if @can_end_as_drawn() { @ending } else { Ending.colon }
-  "{@name.printed}{@aside.printed}{ending.printed}{@body.printed}\n"
+  period = if @has_period and ending is :colon | :colon_and_line { "." } else { "" }
+  "{@name.printed}{period}{@aside.printed}{ending.printed}{@body.printed}\n"
 }
 
 // By the limits in README.md. Round brackets that end a heading's line would be a direction.
@@ -318,13 +321,33 @@ test "a printed script is read back, with each word where it belongs" (
 }
 
 test "every form of heading starts a speech, whether or not it's the first" {
+  has_period = each(false, true)
   for name in Name.all {
     for aside in Aside.all {
       for ending in Ending.all {
-        expect_read_back(Body.all.map(body => Printed { name, aside, ending, body }), true)
+        expect_read_back(
+          Body.all.map(body => Printed { name, has_period, aside, ending, body }),
+          true,
+        )
       }
     }
   }
+}
+
+const name_scraps: [Str] = ["J", "B", "MR", "Mc", "NORA", "2", ".", ". ", " ", "-", "\u{200b}"]
+
+type FewChoices = List<u8> where it.size <= 8
+
+test "whatever names a part on a line of its own names the same part before a colon" (
+  choices: FewChoices,
+  aside: Aside,
+) {
+  name = choices.map(choice => Text(name_scraps[Int(choice) % name_scraps.size])).join("")
+    + each("", ".")
+  [first, alone] = read("HELMER: Well?\n{name}\nOh.") else return
+  if alone.text != "Oh." { return }
+  expect read("HELMER: Well?\n{name}{aside.printed}: Oh.")
+    == [first, Content { ..alone, direction: Direction(aside.direction) }]
 }
 
 // The ways in which a word processor or a PDF changes text, without changing how it looks.
