@@ -30,11 +30,15 @@ A speech begins on a new line, with its part's name in capitals. The name is end
     DR. RANK [going]. Good night.
     McMURPHY: Hello.
 
+    J.B.: I am.
+    JOSEPH K. (rising): Who is it?
+
 A name has at least two capitals, and up to 40 characters. It may also have digits, spaces, hyphens, apostrophes and the signs #, & and /, but no comma. It has no small letter, except that a word may have Mc or Mac before its capitals, and the part is then saved in capitals. Any other line goes on with the speech before it. What's in square brackets is a direction wherever it stands, and a speech's directions are kept in order.
 
 There are some limits, so look over the preview before you add the speeches:
 - **Round brackets make a direction only between a name and its colon, period or end of line.** Anywhere else they're spoken, as in `HELMER: I know (and so do you) the sum.`
 - **Only the period after MR, MRS, MS, DR or ST is known to be part of a name,** and only when the rest of the name follows, in capitals and ended in one of the ways above. So `DR. Come in.` is said by DR. Any other name with a period in it, such as PROF. HIGGINS, needs a colon or a line to itself.
+- **A name can end in a period only if a colon follows,** at once or after its directions, or if it has a line to itself. That last period isn't saved, so `J.B.:` and `J.B.` both give the part J.B. Otherwise it's taken to end the heading, so `JOSEPH K. (rising) Who?` makes "rising" a spoken word, and `J.B. I am.` isn't a heading at all. And since `NORA. (aside): Oh.` has the colon, its "aside" is a direction.
 - **Capitals after a name's period can be taken for more of the name.** `NORA. NO.` is a heading for a part called NORA. NO, and `NORA. 10:30` for one called NORA. 10, since they look just like PROF. HIGGINS. A colon after NORA settles them.
 - **`NORA, RANK:` isn't a heading,** so it goes on with the speech before. Write `NORA & RANK:`, which is a part of its own.
 

@@ -1,6 +1,7 @@
 // Reads speeches from text that's laid out as scripts usually are. Each begins with a heading: a
 // part's name in capitals, perhaps a direction, and then a colon, a period or the end of the line.
-// After a direction in square brackets, it needs none of those.
+// After a direction in square brackets, it needs none of those. With a colon, the name may end in a
+// period of its own.
 import unicode
 import ./script { Content, Direction, PartName, SpeechText }
 import ./words
@@ -47,7 +48,10 @@ fn split_passages(pasted: Str) -> List<Text> {
   directions = find_directions(text)
   var passages: List<Text> = [""], at = 0
   for line in text.split('\n') {
-    may_be_heading = with_plain_heading(line) is not none or name_before_bracket(line) is not none
+    // "J.B. (" begins a heading only if a colon follows its directions, perhaps on a later line.
+    may_be_heading = with_plain_heading(line) is not none
+      or name_before_bracket(line) is not none
+      or with_directed_heading(text[at..]) is not none
     if may_be_heading and not directions.any(it => it.opening < at <= it.closing) {
       passages.push("")
     }
@@ -80,8 +84,12 @@ fn find_directions(text: Str) -> List<Brackets> {
 fn with_plain_heading(passage: Str) -> Section? {
   (first_line, more) = passage.cut('\n')
   line = unicode.trim(first_line)
+  if line.cut(':') is (name, some(rest)) and to_part_before_colon(name) is some(part) {
+    return Section { part, body: "{rest}\n{more else ""}" }
+  }
+
   whole_line: (Str, Str?) = (line.strip_suffix(".") else line, none)
-  for (name, rest) in [line.cut(':'), whole_line, cut_at_period(line)] {
+  for (name, rest) in [whole_line, cut_at_period(line)] {
     if to_part(name) is some(part) {
       return Section { part, body: "{rest else ""}\n{more else ""}" }
     }
@@ -92,7 +100,8 @@ fn with_plain_heading(passage: Str) -> Section? {
 
 // Reads a passage that begins like "NORA [aside]:" or "NORA (at the door)".
 fn with_directed_heading(passage: Str) -> Section? {
-  (part, bracketed) = try name_before_bracket(passage)
+  (name, bracketed) = try cut_at_bracket(passage)
+  part = try to_part_before_colon(name)
   var directions = List<Text>(), rest = bracketed
   while rest.starts_with("[") or rest.starts_with("(") {
     (inside, after) = try cut_at_closing_bracket(rest)
@@ -100,13 +109,11 @@ fn with_directed_heading(passage: Str) -> Section? {
     rest = unicode.split_prefix_where(after, c => c.is_space() and c != '\n').1
   }
 
+  if rest.strip_prefix(":") is some(body) { return Section { part, directions, body } }
   ending = rest.cut('\n').0
-  is_ended = unicode.trim(ending) is "" | "."
-    or ending.starts_with(":")
-    or (ending.starts_with(".") and is_all_one_name(part))
-
+  is_ended = unicode.trim(ending) is "" | "." or (ending.starts_with(".") and is_all_one_name(part))
   if not is_ended { return none }
-  Section { part, directions, body: rest.strip_prefix(":") else rest.trim_prefix(".") }
+  Section { part: try to_part(name), directions, body: rest.trim_prefix(".") }
 }
 
 // Reads a passage that begins like "NORA [aside] Oh!". The direction stays in the body for now.
@@ -121,9 +128,14 @@ fn is_all_one_name(part: Str) -> Bool { cut_at_period(part).1 is none }
 
 // Also returns the rest of the text, from the bracket on.
 fn name_before_bracket(text: Str) -> (PartName, Str)? {
+  (name, rest) = try cut_at_bracket(text)
+  (try to_part(name), rest)
+}
+
+// Cuts before the first bracket, if that's on the first line.
+fn cut_at_bracket(text: Str) -> (Str, Str)? {
   (name, rest) = unicode.split_prefix_where(text, c => c is not '[' | '(' | '\n')
-  if rest.is_empty() or rest.starts_with("\n") { return none }
-  (try to_part(unicode.trim(name)), rest)
+  if rest.is_empty() or rest.starts_with("\n") { none } else { some((unicode.trim(name), rest)) }
 }
 
 // For text that begins with a bracket, returns what's inside the pair, and what follows it.
@@ -162,6 +174,12 @@ fn ends_with_title(text: Str) -> Bool {
 fn to_part(printed: Str) -> PartName? {
   name = capitalize_macs(unicode.split_where(printed, unicode.is_default_ignorable).join(""))
   if is_name(name) { PartName.of(unicode.trim(name)) } else { none }
+}
+
+// "J.B.:" names the same part as "J.B." does on a line of its own.
+fn to_part_before_colon(printed: Str) -> PartName? {
+  name = unicode.trim(printed)
+  to_part(name.strip_suffix(".") else name) else to_part(printed)
 }
 
 // "McMURPHY" becomes "MCMURPHY", and "McDonald" becomes "MCDonald", which still isn't a name.

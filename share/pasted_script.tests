@@ -91,7 +91,6 @@ test "round brackets are spoken anywhere but in a heading" {
   text = each(
     "I know (and so do you) the sum.",
     "(And so do you.)",
-    "(Yes): the sum.",
     "Ask\nNORA (my wife) for it.",
     "Ask\nNORA (my wife) or me (later).",
     "So say\nI (and you): no.",
@@ -100,6 +99,13 @@ test "round brackets are spoken anywhere but in a heading" {
   expect read("HELMER{each(": ", ". ", "\n")}{text}")
       .map(it => (it.part, Text(it.text), it.direction))
     == [("HELMER", text, "")]
+}
+
+test "round brackets and a colon are spoken after a heading, unless that ends in a period" {
+  expect read("HELMER{each(": ", "\n", ".\n")}(Yes): the sum.")
+    == [Content { part: "HELMER", text: "(Yes): the sum." }]
+  expect read("HELMER. (Yes): the sum.")
+    == [Content { part: "HELMER", text: "the sum.", direction: "Yes" }]
 }
 
 test "a name and round brackets inside a long direction don't start a speech" {
