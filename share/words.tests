@@ -13,6 +13,21 @@ test "capitals, punctuation and spacing don't count" {
   expect are_same("«Où ça\u{a0}?» Straße", "OU\u{300} ÇA STRASSE")
 }
 
+test "a word that's broken at the end of a line can be typed as one or as two" {
+  broken = each("king-\ndom", "king\u{ad}\ndom", "king\u{2010}\r\ndom", "king- \n\t dom")
+  expect are_same("Thy {broken}.", each("thy kingdom", "thy king-dom", "thy king dom"))
+}
+
+test "a dash, two hyphens or a hyphen beside a space still parts two words" {
+  parted = each("Wait—\n", "Wait–\n", "Wait--\n", "Wait -\n", "Wait,-\n", "Wait\n-", "Wait- ")
+  expect are_same("{parted}listen.", "wait listen")
+  expect not are_same("{parted}listen.", "waitlisten")
+}
+
+test "a fraction at the end of a line isn't joined to the next word" {
+  expect not are_same("1½\n2", "1 1/22")
+}
+
 test "nobody has to type an invisible character that was pasted into the script" {
   expect are_same("My heart ❤\u{fe0f} is moon\u{ad}light", "my heart is moonlight")
   expect are_same("moon\u{feff}light", each("moonlight", "moon light"))

@@ -37,6 +37,11 @@ test "a hyphenated word that's typed as one isn't marked, whatever stands near i
     == "A will-o'-the-wisp, my [liege>lord]"
 }
 
+test "a word that's broken at the end of a line isn't marked, even beside a real mistake" {
+  typed = each("kingdom", "king-dom", "king dom")
+  expect marked("Thy king-\ndom.", "thy {typed} now") == "Thy king-\ndom.[+now]"
+}
+
 test "& is marked as any word is" {
   expect marked("Salt & pepper, please.", "salt pepper please") == "Salt [-&] pepper, please."
   expect marked("Salt&pepper, please.", "salt and pepper") == "Salt&pepper, [-please]."

@@ -1,6 +1,6 @@
 import server/scenarios
 import ./main { with_server }
-import ./troupe { jealous, staged }
+import ./troupe { jealous, staged, staged_for_runs }
 
 with scenarios
 
@@ -87,6 +87,25 @@ test "& has to be said, and may be spelled out with no reset, but not taken out"
     stage.rewrite(2, text)
     expect stage.standings(bo, 2) == [:learned, standing]
     expect stage.standings(ann, 3) == [:learned, standing]
+  })
+}
+
+test "a word that the printer broke is right typed whole, and mending it resets nothing" {
+  with_server(() => {
+    stage = staged_for_runs()
+    ann = stage.troupe.ann
+    stage.rewrite(5, "Not for thy fairy king-\ndom.")
+    expect stage.card(ann, 5).prompt_text == "Not for thy fairy king-\ndom."
+    expect stage.say(ann, 5, "not for thy fairy kingdom now").marks
+        .filter(it => it is not :right(_))
+      == [:added("now")]
+
+    typed = Attempt("not for thy fairy {each("kingdom", "king-dom", "king dom")}")
+    expect stage.say(ann, 5, typed).is_right
+    stage.start_from(ann, 5)
+    expect stage.answer(ann, typed) is :right(_)
+    stage.rewrite(5, "Not for thy fairy kingdom.")
+    expect stage.card(ann, 5).is_learned
   })
 }
 
