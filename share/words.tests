@@ -149,6 +149,55 @@ test "each word is found whole, wherever it stands" (words: List<(Sample, Filler
   expect words_in(written(words)) == words.map(((word, _)) => word.name.upper_ascii())
 }
 
+// What a printer may put between two pieces of text, with a line break after it or without.
+table Joint   | printed: Str | is_hyphen: Bool {
+  hyphen      | "-"          | true
+  true_hyphen | "\u{2010}"   | true
+  hard_hyphen | "\u{2011}"   | true
+  soft_hyphen | "\u{ad}"     | true
+  dash        | "—"          | false
+  two_hyphens | "--"         | false
+  spaced      | " -"         | false
+  comma       | ","          | false
+}
+
+table Break | printed: Str {
+  absent    | ""
+  bare      | "\n"
+  windows   | "\r\n"
+  padded    | " \u{a0}\n\t "
+  doubled   | "\n\n"
+  invisible | "\u{200b}\n\u{200b} "
+}
+
+table Piece  | printed: Str {
+  plain      | "king"
+  capital    | "O"
+  accented   | "cafe\u{301}"
+  number     | "20"
+  apostrophe | "o’"
+}
+
+table Typing | typed: Str {
+  closed     | ""
+  hyphenated | "-"
+  spaced     | " "
+}
+
+test "wherever the lines break, just the pieces that a hyphen joins can be typed as one word" (
+  pieces: List<(Piece, Joint, Break, Typing)>,
+) {
+  var script = "", attempt = "", is_right = true
+  for (piece, joint, line_break, typing) in pieces {
+    script.add("{piece.printed}{joint.printed}{line_break.printed}")
+    attempt.add("{key(piece.printed)}{typing.typed}")
+    is_parted = joint is :spaced or (line_break is not :absent and not joint.is_hyphen)
+    if is_parted and typing is :closed { is_right = false }
+  }
+
+  expect are_same("{script}end", "{attempt}end") == is_right
+}
+
 const fragments: [Str] = ["&", "&", "and", "b", "\u{301}", "½", " ", ", ", "-", "'"]
 
 pub fn from_fragments(choices: [u8]) -> Text {

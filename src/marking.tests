@@ -97,6 +97,8 @@ table Sample | text: Str {
   too        | "too"
   night      | "night"
   tonight    | "to-night"
+  broken     | "to-\nnight"
+  softly     | "no\u{ad} \n where"
   now        | "now"
   here       | "here"
   nowhere    | "nowhere"
