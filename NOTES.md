@@ -4,6 +4,7 @@
 Each says what the app does today.
 
 - **What should a run from part way do to "Run clean"?** It can't earn it, even with no miss, since he hasn't said all his speeches in one run. With no miss it doesn't take it away either: his last run of the whole scene still counts, though it's no longer shown. So a student who dried has to run the whole scene again before it's run clean.
+- **Does a hyphen after an apostrophe join two lines?** It does, as in "will-o'-" and then "the-wisp". It isn't straight after a letter, but a hyphenated word has to be typeable as one wherever the line breaks. After any other punctuation, it parts the words.
 
 ## Rules that must always hold
 
@@ -21,6 +22,7 @@ Each says what the app does today.
 - A screen that takes an attempt at "No prompt", or an answer in a run, shows none of the speech beyond what he's typing for that try.
 - Nothing typed under one prompt or wording is shown under another, or in a run. He loses it instead.
 - Capitals and punctuation never make an attempt wrong.
+- A hyphenated word can be typed as one word or as two, wherever the line breaks.
 - Each success hides more of the prompt, until there's none.
 - No attempt or choice of prompt that was made for an old wording or cue changes a student's progress with the new one. It's refused, and he's told why.
 
@@ -61,7 +63,8 @@ Each says what the app does today.
 - An attempt is refused, and isn't a miss, if his prompt has changed since he began it. That may be on another screen, or by his own choice on a slow connection.
 - Other screens quote unsent text that they can't put back in its field. The rehearsal screen and a run drop every such notice, whichever screen it came from.
 - Neither the rehearsal screen nor a run takes pasted text.
-- A hyphenated word can be typed as one word or as two. Otherwise, spaces between words count.
+- A single hyphen that ends a line, straight after a letter or a digit, counts as it does within a line. So does a soft hyphen, and spaces or blank lines beside the break make no difference. The script keeps its lines, and mending the word resets nothing.
+- Otherwise, spaces and line breaks between words count. That includes a line that ends in a dash, two hyphens, or a hyphen after a space.
 - Changing only a speech's capitals, punctuation, stage direction or part resets nothing. Nor does a new speaker for its cue.
 - A stage direction isn't learned, and isn't part of a cue.
 - A pasted heading can have several directions. Each can run over lines, but one in round brackets can't run into a line that begins like another heading.

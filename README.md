@@ -54,7 +54,7 @@ A speech is *reset* when an edit makes its students start it afresh, and it then
 - The code that fetches a student's progress and runs gives them only to him and his director. That no reply passes them on to a classmate is only tested.
 
 **Words, cues and marks**
-- Two texts have the same words just when they have the same letters and digits, and no two of those touch in one text and have a space between them in the other. Punctuation and signs never count, so "we'll" is "well", and "£1.5" is "$15". The exception is "&", which is the word "and".
+- Two texts have the same words just when they have the same letters and digits, and no two of those touch in one text and have a space between them in the other. Punctuation and signs never count, so "we'll" is "well", and "£1.5" is "$15". The exception is "&", which is the word "and". A line break is a space, unless it follows a word's hyphen, and telling those apart is only tested.
 - A cue is the last ten words of the speech before, or all of a shorter one. A scene's first speech has none.
 - Each prompt shows just the letters that its name says. After a success, either there's no prompt, or more letters are hidden and none has come back.
 - The marks leave out nothing of the speech or the attempt, and show a mistake just when the attempt is wrong. What they mark as right is right. It isn't proved that they blame only the words that were wrong.
@@ -94,7 +94,7 @@ A speech is *reset* when an edit makes its students start it afresh, and it then
 
 ### Where the proofs stop
 - "No prompt" is proved of the prompt that the server has saved, and not of what's on the student's screen. The server also takes the page's word for which wording and prompt it showed.
-- The proofs take as given which characters are letters or apostrophes, and how capitals, accents and "&" are evened out (`is_letter`, `is_spoken`, `is_apostrophe` and `folded` in share/words.stet). Tests try every letter in both cases, every numeral, every punctuation mark and "&" in drawn texts, and that a character has to be typed just when the prompts hide it.
+- The proofs take as given which characters are letters or apostrophes, and how capitals, accents, "&" and words that are broken at a line's end are evened out (`is_letter`, `is_spoken`, `is_apostrophe`, `folded` and `unbroken` in share/words.stet). Tests try every letter in both cases, every numeral, every punctuation mark, "&" and broken lines in drawn texts, and that a character has to be typed just when the prompts hide it.
 - They know speeches and runs by their ids. It's only tested that a speech keeps its id through an edit, and so its progress, and that each run gets a new one, so that an answer from an earlier run is refused.
 - They rely on Stet's store and its sign-in, and say nothing of a call that panics, which saves nothing.
 
@@ -108,7 +108,7 @@ A speech is *reset* when an edit makes its students start it afresh, and it then
 - That all that fits in the two limits is accepted, that deleting or cutting makes room, and that a play that's already too long can be rehearsed and edited.
 - That lists of scenes, lines and players leave nothing out, and their counts, names and sticking points.
 - The date, score, starting point and missed speeches that a result shows, where "Out of date" and "Changed" are shown, which speeches and students are listed or counted as rusty, and the reason that's given for a refusal. Runs, practice, edits and casting in any order are compared with a plain model.
-- That the marks blame no more words than they have to. Generated attempts test that for plain words, hyphens, apostrophes and "&", but not for fractions.
+- That the marks blame no more words than they have to. Generated attempts test that for plain words, hyphens, broken words, apostrophes and "&", but not for fractions.
 - That outsiders see nothing of a play, that only the director sees its code, and that no reply gives away a classmate's progress or result.
 - That a code to join has ten characters, each of which can be any of 31.
 - That no other call lets someone into a company, and that joining again keeps his parts.

@@ -133,7 +133,8 @@ pub fn key(text: Str) -> Text {
 // Whether the texts differ only in capitals, punctuation and the amount of space between words.
 //
 // Punctuation with no space beside it may or may not part two words, so "to-morrow" matches both
-// "tomorrow" and "to morrow". Those two don't match each other.
+// "tomorrow" and "to morrow". Those two don't match each other. A line break after that hyphen
+// changes nothing.
 pub fn are_same(a: Str, b: Str) -> Bool {
   claim result == (letters_of(a) == letters_of(b) and are_parted_alike(a, b))
   claim if a == b { result }
@@ -151,9 +152,40 @@ pub fn are_same(a: Str, b: Str) -> Bool {
   true
 }
 
-// A text's characters, with no capitals, and with each accent written in one way.
+// What the text so far ends with.
+type Tail = word | hyphen | hyphen_and_break | other
+
+// The text without the line break, or the spaces beside it, wherever a hyphen ends a line straight
+// after a word. An apostrophe may end that word, as in "will-o'-".
+pub fn unbroken(text: Str) -> Text {
+  var joined = "", blanks = "", tail = Tail.other
+  for c in text.chars {
+    if tail is :hyphen | :hyphen_and_break and is_blank(c) {
+      blanks.push_char(c)
+      if c == '\n' { tail = :hyphen_and_break }
+      continue
+    }
+
+    if tail is :hyphen { joined.add(blanks) }
+    blanks.clear()
+    joined.push_char(c)
+    tail = match tail {
+      _ if is_letter(c) => :word
+      :word if is_apostrophe(c) => :word
+      :word if is_hyphen(c) => :hyphen
+      else => :other
+    }
+  }
+
+  joined + blanks
+}
+
+fn is_hyphen(c: Char) -> Bool { c is '-' | '\u{ad}' | '\u{2010}' | '\u{2011}' }
+fn is_blank(c: Char) -> Bool { c.is_space() or unicode.is_default_ignorable(c) }
+
+// A text's characters, with no capitals or broken words, and with each accent written in one way.
 fn folded(text: Str) -> List<Char> {
-  lowered = unicode.fold_full(unicode.nfd(as_typed(text)))
+  lowered = unicode.fold_full(unicode.nfd(as_typed(unbroken(text))))
 
   // Turkish pairs I with ı and İ with i, so the dot on an i can't count.
   unicode.nfc(lowered.replace("ı", "i").replace("i\u{307}", "i")).char_list()

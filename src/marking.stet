@@ -166,14 +166,13 @@ data Token { word: Word, key: Text, opening: (u8?, u8?), follows_space: Bool, ha
 fn tokens_of(text: Str) -> List<Token> {
   var tokens = List<Token>()
   for word in words.find_all(text) {
-    gap = text[(tokens.last()?.word.end else 0)..word.start]
+    with_previous = words.unbroken(text[(tokens.last()?.word.start else 0)..word.end])
     key = words.key(word.within(text))
-    is_beside_ampersand = text[(tokens.last()?.word.start else 0)..word.end].has('&')
     tokens.push(Token {
       word,
       opening: (key.bytes.get(0), key.bytes.get(1)),
       key,
-      follows_space: is_beside_ampersand or gap.char_list().any(c => c.is_space()),
+      follows_space: with_previous.char_list().any(c => c == '&' or c.is_space()),
       has_apostrophe: word.within(text).char_list().any(words.joins_letters),
     })
   }
