@@ -4,7 +4,7 @@ import ../share/script { Content, PartName }
 import ./company
 import ./main { with_server }
 import ./plays { Tally }
-import ./troupe { Stage, oberon, run_clean, staged, staged_for_runs, titania }
+import ./troupe { Stage, Troupe, oberon, run_clean, staged, staged_for_runs, titania }
 
 with scenarios
 
@@ -94,6 +94,31 @@ test "the director's screen adds up each scene and each student" with test_tabs 
     expect tab.texts(css("tbody td, tbody th"))
       == ["Ann", "3 of 5", "2", "1", "5 minutes ago", "Bo", "2 of 3", "1", "0", "3 hours ago"]
     expect tab.texts(css(".stumbles small")) == ["Ann has missed it 3 times."]
+  })
+}
+
+test "Last rehearsed outlasts a reset and a choice of prompt" with test_tabs {
+  with_server(() => {
+    stage = staged_for_runs()
+    Troupe { dee, ann, bo, play_id } = stage.troupe
+    stage.learn(ann, 3)
+    wait(3h)
+    stage.rewrite(3, "Then I must be thy queen.")
+    stage.choose(ann, 3, :half)
+    stage.choose(bo, 0, :half)
+
+    tab = dee.open_tab("/plays/{play_id}/readiness")
+    shown = css("tbody tr > :is(:first-child, :last-child)")
+    expect tab.texts(shown) == ["Bo", "Not yet", "Ann", "3 hours ago"]
+    _ = stage.say(ann, 3, "Then I must")
+    expect becomes_true(5s, () => tab.texts(shown) == ["Bo", "Not yet", "Ann", "now"])
+
+    // An answer in a run counts too, but only while she has its speech.
+    wait(1h)
+    stage.run_from(ann, 5, [none])
+    expect becomes_true(5s, () => tab.texts(shown) == ["Bo", "Not yet", "Ann", "now"])
+    stage.cut(5)
+    expect becomes_true(5s, () => tab.texts(shown) == ["Bo", "Not yet", "Ann", "1 hour ago"])
   })
 }
 
