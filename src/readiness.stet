@@ -277,6 +277,7 @@ fn effort(db: State, director: Director, scene_id: Str, speech: Speech, student_
   spec key = (director.member.play_id, Text(scene_id), speech.id, Text(student_id))
   claim if db.speech_at(key) == speech { (result.standing is :learned) == db.has_learned(key) }
   claim if db.speech_at(key) == speech { result.is_rusty == db.is_rusty(key) }
+  claim if db.speech_at(key) == speech { result.last_attempt == db.last_attempt(key) }
 
   place = Place { play_id: director.member.play_id, scene_id, speech_id: speech.id }
   saved = director.member.progress(db, place, student_id)

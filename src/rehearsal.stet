@@ -126,7 +126,7 @@ export mutation attempt(
       }
   }
 
-  claim if succeeds { is_ordinary_practice(old db, db, key) }
+  claim if succeeds { is_ordinary_practice(old db, db, key) and db.last_attempt(key) == tx.now }
 
   own = access.own_speech(db, user, place)
   var current = current_progress(db, own)
@@ -199,6 +199,7 @@ export mutation choose_prompt(
   }
 
   claim if succeeds { is_ordinary_practice(old db, db, key) }
+  claim db.last_attempt(key) == (old db).last_attempt(key)
 
   own = access.own_speech(db, user, place)
   var current = current_progress(db, own)

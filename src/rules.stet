@@ -98,6 +98,18 @@ pub State is saved_state.Stored {
     )
     proved require kept_progress
 
+    time_is_kept = progress.all_changes(before.progress, (_, old_row, new_row) => {
+      (some(earlier), some(later)) = (old_row, new_row) else return true
+      time = unseal(later).last_attempt
+      time == unseal(earlier).last_attempt or time == tx.now
+    })
+
+    kept_time = tx.keeps_rule(
+      "the time of a student's last attempt is kept, unless it becomes the present",
+      time_is_kept,
+    )
+    proved require kept_time
+
     runs_are_fair = run_throughs.all_changes(before.run_throughs, (key, _, row) => {
       written = row else return true
       key.2 == tx.user_id and written.owner == key.2 and is_fair_step(before, after, key)

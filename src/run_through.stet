@@ -193,6 +193,7 @@ export mutation answer(
       and db.is_cast(user.id, play_id, speech.content.part)
       and is_fair(result, speech.content.text, typed)
       and has_counted(old db, db, key, if result is :right(_) { typed } else { none })
+      and db.last_attempt(key) == tx.now
   }
 
   member = access.member(db, user, play_id)

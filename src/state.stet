@@ -159,6 +159,11 @@ pub spec fn State.is_rusty(self, key: ProgressKey) -> Bool {
   @current_progress(key) is some(saved) and saved.is_rusty
 }
 
+// When he last tried the speech, in any wording.
+pub spec fn State.last_attempt(self, key: ProgressKey) -> Moment? {
+  (try @saved_progress(key)).last_attempt
+}
+
 pub spec fn State.saved_runs(self, key: RunKey) -> Runs {
   row = @run_throughs.row(key) else return Runs {}
   unseal(row)

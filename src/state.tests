@@ -192,6 +192,17 @@ test "progress is only deleted with its speech, or when its student leaves" {
   expect is_allowed("dee", before: before, current => current.remove_player("play", "ann"))
 }
 
+fn tried(time: Moment?, revision: Int = 1) -> Private<Progress> {
+  Private("ann", Progress { ..unseal(practiced(:half, revision: revision)), last_attempt: time })
+}
+
+test "the time of a student's last attempt is kept, unless it becomes the present" {
+  (now, earlier) = (Moment.epoch(), Moment.epoch() - 3h)
+  before = tried(earlier, revision: each(0, 1))
+  expect may_progress(before, tried(earlier)) and may_progress(before, tried(now))
+  expect not may_progress(before, tried(none)) and not may_progress(before, tried(now - 1h))
+}
+
 test "a deleted play leaves nothing behind" {
   (drops_company, drops_scene) = (each(false, true), each(false, true))
   is_deleted = is_allowed("dee", current => {
