@@ -65,6 +65,7 @@ A speech is *reset* when an edit makes its students start it afresh, and it then
 - He gets a speech's rehearsal screen just when he's cast in its part. It's sent the speech's cue, what his prompt shows, and whether he has learned it.
 - His attempt is accepted just when he's cast, and it was typed for the current wording, cue and prompt. It's right just when it has the speech's words. A right one moves him to the next prompt, or with no prompt makes the speech learned. A wrong one does neither.
 - His choice of prompt is accepted just when he's cast, and it was made for the current wording and cue. It saves that prompt, and leaves "learned" as it was.
+- The time at which he last tried a speech is set by each attempt at it and each answer to it in a run. A choice of prompt leaves it, even after a reset, and no change clears it while his progress is kept. His director's report has that time. Picking his latest for "Last rehearsed" is only tested.
 - An attempt or a choice of prompt abandons his open run of that scene, and leaves his result and "Rusty" as they were. The rehearsal screen is told just when he has a run open.
 
 **Runs**

@@ -10,7 +10,7 @@ pub data Progress {
   prompt: Prompt = :whole,  // His next attempt is made with this.
   recital: Text? = none,    // This is what he typed when he learned the speech, if he has.
   misses: Int = 0,
-  last_attempt: Moment? = none,
+  last_attempt: Moment? = none,  // A reset doesn't clear this.
   is_rusty: Bool = false,  // He'd learned it, and then missed it in the last run that asked for it.
 }
 

@@ -222,11 +222,13 @@ fn abandon_run(edit db: State, own: OwnSpeech) {
   db.save_runs((member.play_id, scene_id, member.user_id), Runs { ..his_runs, open: none })
 }
 
-// His progress with the speech as it now stands. Nothing carries over from an earlier revision.
+// His progress with the speech as it now stands. Only the time of his last attempt carries over
+// from an earlier revision.
 pub fn current_progress(db: State, own: OwnSpeech) -> Progress {
   spec key = own.place.key_for(own.member.user_id)
   proved require own.is_in(db)
   claim conditions_of(db, key) == Conditions { revision: result.revision, prompt: result.prompt }
+  claim result.last_attempt == db.last_attempt(key)
   claim if db.current_progress(key) is some(saved) {
     result == saved
   } else {
@@ -236,12 +238,10 @@ pub fn current_progress(db: State, own: OwnSpeech) -> Progress {
       and not result.is_rusty
   }
 
-  speech = own.speech()
-  if own.member.progress(db, own.place, own.member.user_id) is some(saved)
-      and saved.revision == speech.revision {
-    return saved
-  }
+  (speech, earlier) = (own.speech(), own.member.progress(db, own.place, own.member.user_id))
+  if earlier is some(saved) and saved.revision == speech.revision { return saved }
 
   wording = Wording { cue: script.cue(own.scene.speeches, own.position), text: speech.content.text }
-  Progress { revision: speech.revision, wording }
+  last_attempt = if earlier is some(saved) { saved.last_attempt } else { none }
+  Progress { revision: speech.revision, wording, last_attempt }
 }
