@@ -3,7 +3,6 @@
 ## Open questions
 Each says what the app does today.
 
-- **What should a run from part way do to "Run clean"?** It can't earn it, even with no miss, since he hasn't said all his speeches in one run. With no miss it doesn't take it away either: his last run of the whole scene still counts, though it's no longer shown. So a student who dried has to run the whole scene again before it's run clean.
 - **Does a hyphen after an apostrophe join two lines?** It does, as in "will-o'-" and then "the-wisp". It isn't straight after a letter, but a hyphenated word has to be typeable as one wherever the line breaks. After any other punctuation, it parts the words.
 
 ## Rules that must always hold
@@ -102,3 +101,4 @@ Each says what the app does today.
 - An open run that's out of date takes no answer, and he's told why. Such a result says "Out of date", with only its date, its score and any "From part way".
 - A scene is "Run clean" when it's ready, and everyone who is cast in it has a result that's up to date and has no miss, and isn't rusty in it. A result doesn't expire with age.
 - If that result is from part way, his last run of the whole scene also has to be up to date and have no miss. That isn't needed while cuts or casting leave him no earlier speech, since the result then has them all.
+- So a run from part way can't earn "Run clean", and with no miss doesn't take it away. It can bring it back by clearing "Rusty", if his last finished run of the whole scene had no miss and is up to date.

@@ -84,7 +84,7 @@ A speech is *reset* when an edit makes its students start it afresh, and it then
   - He isn't rusty in any of his speeches there.
   - His latest result is up to date, and has no miss.
   - He got all his speeches right, as they now stand, in one run. That run is either his latest result or his last finished run of the whole scene.
-- So a run that leaves out one of his speeches is never enough by itself. It can bring "Run clean" back, though, as long as his last finished run of the whole scene had no miss.
+- So a run that leaves out one of his speeches is never enough by itself. It can bring "Run clean" back, though, as long as his last finished run of the whole scene had no miss and is up to date.
 
 **Edits and limits**
 - An edit resets each speech whose words or cue it changes, and no other. A cue counts as unchanged if the whole speech before still has the same words.

@@ -299,6 +299,18 @@ test "a scene that was run clean stays so after a run from part way, unless that
   })
 }
 
+test "a run from part way that clears Rusty brings back Run clean, unless he finished with a miss" {
+  with_server(() => {
+    stage = run_clean()
+    (ann, has_finished) = (stage.troupe.ann, each(false, true))
+    stage.run(ann, [titania[0], none])
+    if has_finished { _ = stage.answer(ann, titania[2]) }
+    expect stage.rusty() == [3] and not stage.report().is_run_clean
+    stage.run_from(ann, 3, titania[1..])
+    expect stage.rusty() == [] and stage.report().is_run_clean == not has_finished
+  })
+}
+
 test "a result from part way counts as whole once his earlier speeches are cut" {
   with_server(() => {
     stage = staged_for_runs()
