@@ -74,7 +74,8 @@ Each says what the app does today.
 - Progress belongs to the student. He has it back if he's recast in a part, and loses it if he leaves or is removed.
 - Someone who is removed can join again until the director replaces the code.
 - A click beside a dialog that has a form does nothing. Cancel and Escape close it, and drop what was typed.
-- A cut can't be undone. It's refused, with a reason, if the speech's words, part or direction were changed elsewhere since her screen showed it, or while she confirmed. A new cue doesn't stop it, and nor does any edit that she made on that screen.
+- A cut can't be undone.
+- Cutting a speech is refused once, with a reason, if its words, part or direction were changed elsewhere while her screen was open, as when she was confirming. A new cue doesn't stop it, and nor does any edit that she made on that screen.
 - "Last rehearsed" is the time of a student's latest attempt, or answer in a run, among the speeches that he now has. Neither a reset nor a choice of prompt changes it.
 - A sticking point is a speech that a student has missed at least twice and hasn't learned. The director sees the worst five.
 - A play has up to 100 scenes, a scene up to 500 speeches, and a speech up to 4,000 characters.
