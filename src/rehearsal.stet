@@ -126,7 +126,9 @@ export mutation attempt(
       }
   }
 
-  claim if succeeds { is_ordinary_practice(old db, db, key) and db.last_attempt(key) == tx.now }
+  claim if succeeds {
+    is_ordinary_practice(old db, db, key) and db.last_attempt(key) == tx.now
+  }
 
   own = access.own_speech(db, user, place)
   var current = current_progress(db, own)
