@@ -40,6 +40,7 @@ There are some limits, so look over the preview before you add the speeches:
 - **Only the period after MR, MRS, MS, DR or ST is known to be part of a name,** and only when the rest of the name follows, in capitals and ended in one of the ways above. So `DR. Come in.` is said by DR. Any other name with a period in it, such as PROF. HIGGINS, needs a colon or a line to itself.
 - **A name can end in a period only if a colon follows,** at once or after its directions, or if it has a line to itself. That last period isn't saved, so `J.B.:` and `J.B.` both give the part J.B. Otherwise it's taken to end the heading, so `JOSEPH K. (rising) Who?` makes "rising" a spoken word, and `J.B. I am.` isn't a heading at all. And since `NORA. (aside): Oh.` has the colon, its "aside" is a direction.
 - **Capitals after a name's period can be taken for more of the name.** `NORA. NO.` is a heading for a part called NORA. NO, and `NORA. 10:30` for one called NORA. 10, since they look just like PROF. HIGGINS. A colon after NORA settles them.
+- **A square bracket that has no partner is just punctuation,** so an unclosed `[Exit.` is a word to learn.
 - **`NORA, RANK:` isn't a heading,** so it goes on with the speech before. Write `NORA & RANK:`, which is a part of its own.
 
 ## What's proved
