@@ -1,31 +1,19 @@
 // A student's two screens: the list of his lines, and the one on which he rehearses.
-import test_tabs { BrowserTab, css }
+import test_tabs { css }
 import server/scenarios { becomes_true, wait }
 import ./main { with_server }
 import ./rehearsal
 import ./speeches
-import ./troupe { Stage, jealous, staged }
+import ./tabs { open_editor, open_lines, open_rehearsal, recite }
+import ./troupe { Stage, jealous, lady, staged }
 
 with scenarios
-
-const lady = "then i must be thy lady"
-
-// Opens Ann's second speech.
-fn open_rehearsal(stage: Stage) -> BrowserTab {
-  place = stage.place(3)
-  stage.troupe.ann.open_tab("/rehearse/{place.play_id}/{place.scene_id}/{place.speech_id}")
-}
-
-fn recite(tab: BrowserTab, typed: Str) {
-  tab.type("Your speech", typed)
-  tab.press_in("Your speech", "enter")
-}
 
 test "a student works from the full text to no prompt, and goes on to his next speech"
     with test_tabs {
   with_server(() => {
     stage = staged()
-    tab = stage.troupe.ann.open_tab("/plays/{stage.troupe.play_id}/lines")
+    tab = open_lines(stage)
     tab.click("Rehearse")
     expect tab.texts(css(".cue p"))
       == ["YOUR CUE, FROM OBERON", "Ill met by moonlight, proud Titania."]
@@ -120,7 +108,7 @@ test "a rewrite that overtakes a choice of prompt is shown, and the choice is re
     expect tab.texts(css(".change del")) == ["Good night"]
     expect tab.texts(css(".change ins")) == ["Goodbye"]
 
-    dee = stage.troupe.dee.open_tab("/plays/{stage.troupe.play_id}/script/{stage.scene_id}")
+    dee = open_editor(stage)
     expect dee.texts(css(".standing"))[3] == "Ann: Changed"
     tab.set_network(:ok)
     tab.click("No prompt")
@@ -217,7 +205,7 @@ test "a student's list has his own cues and figures, and leads to his first unle
     for at in 0..3 { _ = later.say(ann, at, lady) }
     later.learn(ann, 3)
 
-    tab = ann.open_tab("/plays/{stage.troupe.play_id}/lines")
+    tab = open_lines(stage)
     expect tab.texts(css(".stats dd")) == ["2 of 6", "3", "1"]
     expect tab.texts(css("section header span")) == ["1 of 2 learned", "1 of 4 learned"]
     expect tab.texts(css(".line .speech"))[1..3] == ["“Stay!”", "You open the scene."]

@@ -4,44 +4,41 @@ import ../share/script { Content, PartName }
 import ./company
 import ./main { with_server }
 import ./plays { Tally }
+import ./tabs { open_readiness }
 import ./troupe { Stage, Troupe, oberon, run_clean, staged, staged_for_runs, titania }
 
 with scenarios
 
-fn report(stage: Stage) -> SceneReport {
-  stage.troupe.dee.send(Server.readiness.of_scene(stage.troupe.play_id, stage.scene_id))
-}
-
-fn statuses(stage: Stage) -> List<Status> { report(stage).speeches.map(speech => speech.status) }
+fn statuses(stage: Stage) -> List<Status> { stage.report().speeches.map(speech => speech.status) }
 
 test "a scene is ready once everyone in it has learned it, including an understudy" {
   with_server(() => {
     stage = staged()
-    expect not report(stage).is_ready
+    expect not stage.report().is_ready
     stage.learn_all()
-    expect report(stage).is_ready
+    expect stage.report().is_ready
 
     stage.troupe.cast("Dee", "TITANIA")
     stage.learn(stage.troupe.dee, 1)
     expect statuses(stage) == [:learned, :learned, :learned, :learning]
-      and not report(stage).is_ready
+      and not stage.report().is_ready
     stage.learn(stage.troupe.dee, 3)
-    expect report(stage).is_ready
+    expect stage.report().is_ready
   })
 }
 
 test "a scene isn't ready if it's empty, has been rewritten or has lost a player" {
   with_server(() => {
     stage = staged()
-    expect not report(stage.troupe.add_scene("Empty", [])).is_ready
+    expect not stage.troupe.add_scene("Empty", []).report().is_ready
 
     stage.learn_all()
     stage.rewrite(0, "Well met.")
-    expect statuses(stage) == [:reset, :reset, :learned, :learned] and not report(stage).is_ready
+    expect statuses(stage) == [:reset, :reset, :learned, :learned] and not stage.report().is_ready
 
     stage.learn_all()
     stage.troupe.bo.send(Server.company.leave(stage.troupe.play_id))
-    expect statuses(stage) == [:uncast, :learned, :uncast, :learned] and not report(stage).is_ready
+    expect statuses(stage) == [:uncast, :learned, :uncast, :learned] and not stage.report().is_ready
   })
 }
 
@@ -77,8 +74,7 @@ fn mid_rehearsal() -> Stage {
 
 test "the director's screen adds up each scene and each student" with test_tabs {
   with_server(() => {
-    troupe = mid_rehearsal().troupe
-    tab = troupe.dee.open_tab("/plays/{troupe.play_id}/readiness")
+    tab = open_readiness(mid_rehearsal())
     expect tab.texts(css(".stats dd")) == ["1 of 3", "0 of 3", "5 of 9", "1"]
     expect tab.texts(css(".scene .badge")) == ["Ready", "1 of 5", "0 of 0"]
     expect tab.texts(css(".scene p")) == [
@@ -100,14 +96,14 @@ test "the director's screen adds up each scene and each student" with test_tabs 
 test "Last rehearsed outlasts a reset and a choice of prompt" with test_tabs {
   with_server(() => {
     stage = staged_for_runs()
-    Troupe { dee, ann, bo, play_id } = stage.troupe
+    Troupe { ann, bo, .. } = stage.troupe
     stage.learn(ann, 3)
     wait(3h)
     stage.rewrite(3, "Then I must be thy queen.")
     stage.choose(ann, 3, :half)
     stage.choose(bo, 0, :half)
 
-    tab = dee.open_tab("/plays/{play_id}/readiness")
+    tab = open_readiness(stage)
     shown = css("tbody tr > :is(:first-child, :last-child)")
     expect tab.texts(shown) == ["Bo", "Not yet", "Ann", "3 hours ago"]
     _ = stage.say(ann, 3, "Then I must")
@@ -125,7 +121,7 @@ test "Last rehearsed outlasts a reset and a choice of prompt" with test_tabs {
 test "a scene turns ready while the director watches" with test_tabs {
   with_server(() => {
     stage = staged()
-    tab = stage.troupe.dee.open_tab("/plays/{stage.troupe.play_id}/readiness")
+    tab = open_readiness(stage)
     expect tab.texts(css(".scene .badge")) == ["0 of 4"]
     stage.learn_all()
     expect becomes_true(2s, () => tab.texts(css(".scene .badge")) == ["Ready"])
@@ -137,7 +133,7 @@ test "the worst sticking point comes first, and a single slip isn't one" with te
     stage = staged()
     for at in [0, 0, 2] { _ = stage.say(stage.troupe.bo, at, "Line!") }
     for at in [3, 3, 3] { _ = stage.say(stage.troupe.ann, at, "Line!") }
-    tab = stage.troupe.dee.open_tab("/plays/{stage.troupe.play_id}/readiness")
+    tab = open_readiness(stage)
     expect tab.texts(css(".stumbles small"))
       == ["Ann has missed it 3 times.", "Bo has missed it 2 times."]
   })
@@ -154,7 +150,7 @@ test "the director's screen has each player's result and rusty speeches, and cou
     bower.run(troupe.ann, [none])
     _ = troupe.add_scene("Epilogue", [Content { part: "PUCK", text: "Good night." }])
 
-    tab = troupe.dee.open_tab("/plays/{troupe.play_id}/readiness")
+    tab = open_readiness(quarrel)
     expect tab.texts(css(".stats dd"))[..2] == ["1 of 3", "1 of 3"]
     expect tab.texts(css(".scene .badge")) == ["Ready", "Run clean", "2 of 6", "0 of 1"]
     shown = css(".scene-runs :is(h3, strong, span)")
@@ -186,7 +182,7 @@ test "the director is told where a run from part way began, until it's out of da
   with_server(() => {
     stage = staged_for_runs()
     stage.run_from(stage.troupe.ann, 3, titania[1..])
-    tab = stage.troupe.dee.open_tab("/plays/{stage.troupe.play_id}/readiness")
+    tab = open_readiness(stage)
     shown = css(".runner > :not(.score), .score > :not(small)")
     expect tab.texts(shown)
       == ["Ann", "2 of 2 right", "From “Then I must be thy lady.”", "Bo", "Not run yet"]
@@ -203,7 +199,7 @@ test "a scene's card says who is rusty, in place of saying that everyone is off 
     stage = run_clean()
     troupe = stage.troupe
     stage.run(troupe.ann, [titania[0], none, none])
-    tab = troupe.dee.open_tab("/plays/{troupe.play_id}/readiness")
+    tab = open_readiness(stage)
     says = css(".scene :is(.badge, p)")
     expect tab.texts(says) == ["Ready", "Ann is rusty."]
     stage.run(troupe.bo, [none])

@@ -1,10 +1,8 @@
 import server/scenarios
 import ./main { with_server }
-import ./troupe { jealous, staged, staged_for_runs }
+import ./troupe { jealous, lady, staged, staged_for_runs }
 
 with scenarios
-
-const lady = "then i must be thy lady"
 
 test "each success hides more, and only the one with no prompt makes a speech learned" {
   with_server(() => {

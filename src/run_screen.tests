@@ -1,25 +1,12 @@
 // A run as a student sees it: on its own screen, and in the list of his lines.
-import test_tabs { BrowserTab, css }
+import test_tabs { css }
 import server/scenarios { becomes_true, kill, start, wait }
 import ../share/script { Content }
 import ./main { with_server }
-import ./rehearsal { Attempt }
-import ./troupe { Stage, run_clean, staged_for_runs, titania }
+import ./tabs { open_lines, open_run, recite, run_button }
+import ./troupe { run_clean, staged_for_runs, titania }
 
 with scenarios, test_tabs
-
-fn open_lines(stage: Stage) -> BrowserTab {
-  stage.troupe.ann.open_tab("/plays/{stage.troupe.play_id}/lines")
-}
-
-fn open_run(stage: Stage) -> BrowserTab {
-  stage.troupe.ann.open_tab("/run/{stage.troupe.play_id}/{stage.scene_id}")
-}
-
-fn recite(tab: BrowserTab, typed: Attempt?) {
-  tab.type("Your speech", typed else panic("it's to be typed"))
-  tab.press("enter")
-}
 
 test "Enter alone takes a student through a run, and he's sent no speech before he has said it" {
   with_server(() => {
@@ -180,11 +167,6 @@ test "starting again begins at the first cue, and each scene has its own run" {
 }
 
 // ## From part way
-
-// `row` counts his speeches from 1.
-fn run_button(row: Int) -> Text {
-  css(".list li:nth-child({row}) button", text: "Run from here")
-}
 
 test "Run from here counts his place from that speech" {
   with_server(() => {

@@ -4,10 +4,8 @@ import test_tabs { BrowserTab, css }
 import server/scenarios { becomes_true, wait }
 import ../share/script { Content }
 import ./main { with_server }
+import ./tabs { open_editor }
 import ./troupe { Stage, gather, jealous, staged, staged_for_runs }
-
-fn address(stage: Stage) -> Text { "/plays/{stage.troupe.play_id}/script/{stage.scene_id}" }
-fn open_editor(stage: Stage) -> BrowserTab { stage.troupe.dee.open_tab(address(stage)) }
 
 const ill_met = "Ill met by moonlight, proud Titania."
 const what_jealous = "What, jealous Oberon! Fairies, skip hence: I have…"
@@ -128,7 +126,8 @@ test "a cut says whose cue it changes, and a student's copy follows it" with sce
   with_server(() => {
     stage = staged()
     stage.learn_all()
-    (dee, ann) = (open_editor(stage), stage.troupe.ann.open_tab(address(stage)))
+    dee = open_editor(stage)
+    ann = stage.troupe.ann.open_tab(dee.address())
     expect ann.texts(css(".mine .speech")) == [jealous, "Then I must be thy lady."]
     dee.click("Edit {ill_met}")
     dee.click("Cut")

@@ -5,17 +5,14 @@ import server/scenarios { Reply, kill, start }
 import ../share/script { Content }
 import ./account { signed_in }
 import ./main { with_server }
-import ./readiness
 import ./rehearsal { Conditions }
 import ./company
 import ./plays
 import ./run_through
 import ./speeches
-import ./troupe { Stage, Troupe, gather, staged }
+import ./troupe { Stage, Troupe, gather, lady, staged }
 
 with scenarios
-
-const lady = "then i must be thy lady"
 
 test "whether an attempt or a rewrite arrives first, the new wording isn't learned" {
   lead = each(0..3)
@@ -324,9 +321,7 @@ test "after any run of edits and practice, just the right speeches are learned" 
     for step in steps {
       if model.is_empty() { return }
       take_step(stage, edit model, step)
-      report =
-        stage.troupe.dee.send(Server.readiness.of_scene(stage.troupe.play_id, stage.scene_id))
-      expect report.speeches.map(it => it.status is :learned)
+      expect stage.report().speeches.map(it => it.status is :learned)
         == model.map(it => it.known is not none)
     }
   })

@@ -67,6 +67,9 @@ pub fn staged() -> Stage {
 pub const jealous =
   "What, jealous Oberon! Fairies, skip hence: I have forsworn his bed and company."
 
+// Ann's second speech, as she types it.
+pub const lady = "then i must be thy lady"
+
 pub fn Stage.speeches(self) -> List<Speech> {
   @troupe.dee.send(Server.scenes.text(@troupe.play_id, @scene_id)).speeches
 }

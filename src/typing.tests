@@ -7,20 +7,10 @@ import ../share/script { SpeechText }
 import ./main { with_server }
 import ./rehearsal { Conditions }
 import ./run_through { Turn }
-import ./troupe { Stage, staged_for_runs }
+import ./tabs { open_rehearsal, practice_link, run_button }
+import ./troupe { Stage, lady, staged_for_runs }
 
 with scenarios, test_tabs
-
-const lady = "Then I must be thy lady."
-
-// These are in the row of "My lines" that's for that speech.
-fn practice_link() -> Text { css(".list li:nth-child(2) a") }
-fn run_button() -> Text { css(".list li:nth-child(2) button", text: "Run from here") }
-
-fn open_rehearsal(stage: Stage) -> BrowserTab {
-  place = stage.place(3)
-  stage.troupe.ann.open_tab("/rehearse/{place.play_id}/{place.scene_id}/{place.speech_id}")
-}
 
 fn expect_no_help(tab: BrowserTab) {
   expect tab.value("Your speech") == "" and not tab.screen().contains("must be thy lady")
@@ -39,14 +29,14 @@ test "what was typed from the full text and left isn't shown at No prompt, or in
       :other_tab => open_rehearsal(stage).click("No prompt")
     }
 
-    if each(false, true) { tab.back() } else { tab.click(practice_link()) }
+    if each(false, true) { tab.back() } else { tab.click(practice_link(2)) }
     wait(2s)
     tab.click("No prompt")
     expect tab.texts(css("[aria-pressed=true]")) == ["No prompt"]
     expect_no_help(tab)
 
     tab.click("My lines")
-    tab.click(run_button())
+    tab.click(run_button(2))
     expect tab.is_visible("1 of 2")
     expect_no_help(tab)
   })
@@ -151,7 +141,7 @@ fn Sitting.take_step(edit self, step: Step) {
     :leave => @click_if_able("My lines")
     :practice | :run_from_here => {
       @click_if_able("My lines")
-      @click_if_able(if step is :practice { practice_link() } else { run_button() })
+      @click_if_able(if step is :practice { practice_link(2) } else { run_button(2) })
     }
     :run_elsewhere => _ = @stage.start_from(ann, 3) catch _ {}
     :answer_elsewhere => if @stage.cue_card(ann) is not none { _ = @stage.answer(ann, none) }
