@@ -54,8 +54,8 @@ test "only a student and his director can tell how his run went" with scenarios 
     stage = staged()
     Troupe { ann, bo, play_id, .. } = stage.troupe
     stage.troupe.cast("Bo", "TITANIA")
-    stage.learn(ann, 3)
-    if is_from_part_way { stage.start_from(ann, 3) } else { stage.run(ann, [none]) }
+    stage.learn(ann, 5)
+    if is_from_part_way { stage.start_from(ann, 5) } else { stage.run(ann, [none, none]) }
     missing = Server.run_through.answer(play_id, stage.scene_id, stage.turn(ann), none)
     outsiders = [bo, signed_in("admin")]
     _ = worlds.secretly(owner: ann, outsiders: outsiders, () => ann.post_call(missing))
@@ -83,7 +83,7 @@ test "only the director is shown the code to join" with scenarios {
 fn pry(stage: Stage, outsiders: [TestClient]) {
   (play_id, bo_id) = (stage.troupe.play_id, stage.troupe.id_of("Bo"))
   seen = rehearsal.Conditions { revision: 1, prompt: :whole }
-  stage.run(outsiders[0], [none])
+  stage.run(outsiders[0], [none, none])
   turn = stage.turn(outsiders[0])
   for number, outsider in outsiders {
     _ = outsider.post_call(Server.scenes.text(play_id, stage.scene_id))

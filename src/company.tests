@@ -69,14 +69,14 @@ test "a director recasts a part, and its new player gets the lines" with test_ta
     dee = troupe.dee.open_tab("/plays/{troupe.play_id}/cast")
     ann = troupe.ann.open_tab("/plays/{troupe.play_id}/lines")
     expect dee.texts(css(".casting .part")) == ["OBERON", "TITANIA"]
-    expect dee.texts(css(".casting small")) == ["2 speeches, 14 words", "2 speeches, 19 words"]
+    expect dee.texts(css(".casting small")) == ["3 speeches, 18 words", "3 speeches, 14 words"]
 
     dee.type("Who plays OBERON", "an")
     dee.click(role(:option, "Ann"))
     expect dee.texts(css(".company small")) == ["TITANIA, OBERON", "OBERON", "Director"]
     dee.click(css(".chip-remove[aria-label*=Bo]"))
     expect dee.texts(css(".company small")) == ["TITANIA, OBERON", "No part yet", "Director"]
-    expect becomes_true(2s, () => ann.is_visible("0 of 4"))
+    expect becomes_true(2s, () => ann.is_visible("0 of 6"))
   })
 }
 
@@ -105,7 +105,7 @@ test "a student who is removed loses the play, and starts over if he's let back 
 
     troupe.let_in(troupe.bo)
     troupe.cast("Bo", "OBERON")
-    expect stage.standings(troupe.bo, 0) == [:unstarted, :unstarted]
-    expect stage.standings(troupe.ann, 1) == [:learned, :learned]
+    expect stage.standings(troupe.bo, 0) == [:unstarted, :unstarted, :unstarted]
+    expect stage.standings(troupe.ann, 1) == [:learned, :learned, :learned]
   })
 }

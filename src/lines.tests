@@ -5,7 +5,7 @@ import ./main { with_server }
 import ./rehearsal
 import ./speeches
 import ./tabs { open_editor, open_lines, open_rehearsal, recite }
-import ./troupe { Stage, jealous, lady, staged }
+import ./troupe { Stage, lady, long_speech, staged, titania }
 
 with scenarios
 
@@ -24,13 +24,13 @@ test "a student works from the full text to no prompt, and goes on to his next s
       "____, _______",
     ] {
       expect tab.texts(css(".prompt"))[0].starts_with(start) and tab.is_focused("Your speech")
-      recite(tab, jealous.lower_ascii())
+      recite(tab, titania[0])
       expect not tab.is_visible("Learned") and not tab.is_visible("Your speech")
       tab.press("enter")
     }
 
     expect tab.count(css(".prompt")) == 0 and tab.value("Your speech") == ""
-    recite(tab, jealous)
+    recite(tab, "What, jealous Oberon!")
     expect tab.is_visible("Word perfect, with no prompt. You've learned this speech.")
     tab.click("Next speech")
     expect tab.texts(css(".prompt")) == ["Then I must be thy lady."]
@@ -171,6 +171,7 @@ test "whatever a student presses is saved just when its wording and cue still st
 test "a new cue takes away what was typed for the old one, or the verdict on it" with test_tabs {
   with_server(() => {
     stage = staged()
+    stage.rewrite(1, long_speech)
     tab = open_rehearsal(stage)
     tab.type("Your speech", lady)
     if each(false, true) { tab.click("Check") }
@@ -201,15 +202,16 @@ test "a student's list has his own cues and figures, and leads to his first unle
     ann = stage.troupe.ann
     stage.learn_all()
     stage.rewrite(2, "Stay!")
-    later = stage.troupe.add_scene("The bower", List.filled(4, stage.speech(3).content))
-    for at in 0..3 { _ = later.say(ann, at, lady) }
-    later.learn(ann, 3)
+    later = stage.troupe.add_scene("The bower", List.filled(5, stage.speech(3).content))
+    for at in 0..4 { _ = later.say(ann, at, lady) }
+    later.learn(ann, 4)
 
     tab = open_lines(stage)
-    expect tab.texts(css(".stats dd")) == ["2 of 6", "3", "1"]
-    expect tab.texts(css("section header span")) == ["1 of 2 learned", "1 of 4 learned"]
-    expect tab.texts(css(".line .speech"))[1..3] == ["“Stay!”", "You open the scene."]
-    expect tab.texts(css(".standing"))[..3] == ["Learned", "Changed", "Step 2 of 5"]
+    expect tab.texts(css(".stats dd")) == ["3 of 8", "4", "1"]
+    expect tab.texts(css("section header span")) == ["2 of 3 learned", "1 of 5 learned"]
+    expect tab.texts(css(".line .speech"))[1..4]
+      == ["“Stay!”", "“Give me that boy.”", "You open the scene."]
+    expect tab.texts(css(".standing"))[..4] == ["Learned", "Changed", "Learned", "Step 2 of 5"]
     tab.click("Rehearse")
     expect tab.texts(css(".cue .speech")) == ["Stay!"]
   })

@@ -51,7 +51,7 @@ test "a playbill shows a student his speeches, and a director her scenes"
     stage.learn(stage.troupe.ann, 1)
     ann = stage.troupe.ann.open_tab("/")
     expect ann.texts(css(".playbill p")) == ["Directed by Dee", "TITANIA"]
-    expect ann.texts(css(".meter small")) == ["Speeches learned: 1 of 2"]
+    expect ann.texts(css(".meter small")) == ["Speeches learned: 1 of 3"]
 
     stage.learn_all()
     for title in ["Second", "Third"] { _ = stage.troupe.add_scene(title, []) }
@@ -67,7 +67,7 @@ test "a student sees scenes moved, renamed and cut, which resets nothing"
     _ = stage.troupe.add_scene("Prologue", [])
     address = "/plays/{stage.troupe.play_id}/script"
     (dee, bo) = (stage.troupe.dee.open_tab(address), stage.troupe.bo.open_tab(address))
-    expect bo.texts(css(".scenes small")) == ["4 speeches", "0 speeches"]
+    expect bo.texts(css(".scenes small")) == ["6 speeches", "0 speeches"]
     expect not bo.is_visible("Add a scene")
 
     dee.press_in("Move Prologue", "space")
@@ -83,6 +83,6 @@ test "a student sees scenes moved, renamed and cut, which resets nothing"
     dee.click("Cut the scene")
     dee.click("Cut it")
     expect becomes_true(2s, () => bo.texts(css(".scenes h2")) == ["The wood"])
-    expect stage.standings(stage.troupe.bo, 0) == [:learned, :learned]
+    expect stage.standings(stage.troupe.bo, 0) == [:learned, :learned, :learned]
   })
 }

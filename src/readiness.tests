@@ -5,7 +5,7 @@ import ./company
 import ./main { with_server }
 import ./plays { Tally }
 import ./tabs { open_readiness }
-import ./troupe { Stage, Troupe, oberon, run_clean, staged, staged_for_runs, titania }
+import ./troupe { Stage, Troupe, oberon, run_clean, staged, titania }
 
 with scenarios
 
@@ -19,8 +19,8 @@ test "a scene is ready once everyone in it has learned it, including an understu
     expect stage.report().is_ready
 
     stage.troupe.cast("Dee", "TITANIA")
-    stage.learn(stage.troupe.dee, 1)
-    expect statuses(stage) == [:learned, :learned, :learned, :learning]
+    for at in [1, 5] { stage.learn(stage.troupe.dee, at) }
+    expect statuses(stage) == [:learned, :learned, :learned, :learning, :learned, :learned]
       and not stage.report().is_ready
     stage.learn(stage.troupe.dee, 3)
     expect stage.report().is_ready
@@ -34,11 +34,13 @@ test "a scene isn't ready if it's empty, has been rewritten or has lost a player
 
     stage.learn_all()
     stage.rewrite(0, "Well met.")
-    expect statuses(stage) == [:reset, :reset, :learned, :learned] and not stage.report().is_ready
+    expect statuses(stage) == [:reset, :reset, :learned, :learned, :learned, :learned]
+      and not stage.report().is_ready
 
     stage.learn_all()
     stage.troupe.bo.send(Server.company.leave(stage.troupe.play_id))
-    expect statuses(stage) == [:uncast, :learned, :uncast, :learned] and not stage.report().is_ready
+    expect statuses(stage) == [:uncast, :learned, :uncast, :learned, :uncast, :learned]
+      and not stage.report().is_ready
   })
 }
 
@@ -47,7 +49,7 @@ test "the list of plays counts a student's speeches, and only for the director i
     stage = staged()
     stage.learn(stage.troupe.ann, 1)
     for_ann = stage.troupe.ann.send(Server.plays.mine())[0]
-    expect for_ann.speeches == Tally { done: 1, total: 2 } and for_ann.scenes is none
+    expect for_ann.speeches == Tally { done: 1, total: 3 } and for_ann.scenes is none
     expect stage.troupe.dee.send(Server.plays.mine())[0].scenes == Tally { done: 0, total: 1 }
   })
 }
@@ -75,7 +77,7 @@ fn mid_rehearsal() -> Stage {
 test "the director's screen adds up each scene and each student" with test_tabs {
   with_server(() => {
     tab = open_readiness(mid_rehearsal())
-    expect tab.texts(css(".stats dd")) == ["1 of 3", "0 of 3", "5 of 9", "1"]
+    expect tab.texts(css(".stats dd")) == ["1 of 3", "0 of 3", "7 of 11", "1"]
     expect tab.texts(css(".scene .badge")) == ["Ready", "1 of 5", "0 of 0"]
     expect tab.texts(css(".scene p")) == [
       "Everyone is off book.",
@@ -88,14 +90,14 @@ test "the director's screen adds up each scene and each student" with test_tabs 
     }
 
     expect tab.texts(css("tbody td, tbody th"))
-      == ["Ann", "3 of 5", "2", "1", "5 minutes ago", "Bo", "2 of 3", "1", "0", "3 hours ago"]
+      == ["Ann", "4 of 6", "2", "1", "5 minutes ago", "Bo", "3 of 4", "1", "0", "3 hours ago"]
     expect tab.texts(css(".stumbles small")) == ["Ann has missed it 3 times."]
   })
 }
 
 test "Last rehearsed outlasts a reset and a choice of prompt" with test_tabs {
   with_server(() => {
-    stage = staged_for_runs()
+    stage = staged()
     Troupe { ann, bo, .. } = stage.troupe
     stage.learn(ann, 3)
     wait(3h)
@@ -122,7 +124,7 @@ test "a scene turns ready while the director watches" with test_tabs {
   with_server(() => {
     stage = staged()
     tab = open_readiness(stage)
-    expect tab.texts(css(".scene .badge")) == ["0 of 4"]
+    expect tab.texts(css(".scene .badge")) == ["0 of 6"]
     stage.learn_all()
     expect becomes_true(2s, () => tab.texts(css(".scene .badge")) == ["Ready"])
   })
@@ -180,7 +182,7 @@ test "the director's screen has each player's result and rusty speeches, and cou
 
 test "the director is told where a run from part way began, until it's out of date" with test_tabs {
   with_server(() => {
-    stage = staged_for_runs()
+    stage = staged()
     stage.run_from(stage.troupe.ann, 3, titania[1..])
     tab = open_readiness(stage)
     shown = css(".runner > :not(.score), .score > :not(small)")

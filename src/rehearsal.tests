@@ -1,6 +1,6 @@
 import server/scenarios
 import ./main { with_server }
-import ./troupe { jealous, lady, staged, staged_for_runs }
+import ./troupe { lady, long_speech, staged }
 
 with scenarios
 
@@ -36,7 +36,7 @@ test "a speech that's partly typed, or has a word too many, isn't learned" {
       expect not stage.say(ann, 3, typed).is_right
     }
 
-    expect stage.standings(ann, 3) == [:unstarted, :learning(:off_book)]
+    expect stage.standings(ann, 3) == [:unstarted, :learning(:off_book), :unstarted]
   })
 }
 
@@ -55,16 +55,17 @@ test "an edit resets the speeches whose words or cues it changes, and no others"
   with_server(() => {
     stage = staged()
     (ann, bo) = (stage.troupe.ann, stage.troupe.bo)
+    stage.rewrite(1, long_speech)
     stage.learn_all()
 
-    stage.rewrite(1, jealous.replace("!", "?").upper_ascii())
-    expect stage.standings(ann, 1) == [:learned, :learned]
-    stage.rewrite(1, jealous.replace("jealous", "envious"))
-    expect stage.standings(ann, 1) == [:reset, :learned]
-    expect stage.standings(bo, 0) == [:learned, :learned]
+    stage.rewrite(1, long_speech.replace("!", "?").upper_ascii())
+    expect stage.standings(ann, 1) == [:learned, :learned, :learned]
+    stage.rewrite(1, long_speech.replace("jealous", "envious"))
+    expect stage.standings(ann, 1) == [:reset, :learned, :learned]
+    expect stage.standings(bo, 0) == [:learned, :learned, :learned]
     stage.cut(1)
-    expect stage.standings(bo, 0) == [:learned, :reset]
-    expect stage.standings(ann, 2) == [:learned]
+    expect stage.standings(bo, 0) == [:learned, :reset, :learned]
+    expect stage.standings(ann, 2) == [:learned, :learned]
   })
 }
 
@@ -83,14 +84,14 @@ test "& has to be said, and may be spelled out with no reset, but not taken out"
     )
 
     stage.rewrite(2, text)
-    expect stage.standings(bo, 2) == [:learned, standing]
-    expect stage.standings(ann, 3) == [:learned, standing]
+    expect stage.standings(bo, 2) == [:learned, standing, :learned]
+    expect stage.standings(ann, 3) == [:learned, standing, :learned]
   })
 }
 
 test "a word that the printer broke is right typed whole, and mending it resets nothing" {
   with_server(() => {
-    stage = staged_for_runs()
+    stage = staged()
     ann = stage.troupe.ann
     stage.rewrite(5, "Not for thy fairy king-\ndom.")
     expect stage.card(ann, 5).prompt_text == "Not for thy fairy king-\ndom."

@@ -4,13 +4,13 @@ import server/scenarios { becomes_true, kill, start, wait }
 import ../share/script { Content }
 import ./main { with_server }
 import ./tabs { open_lines, open_run, recite, run_button }
-import ./troupe { run_clean, staged_for_runs, titania }
+import ./troupe { run_clean, staged, titania }
 
 with scenarios, test_tabs
 
 test "Enter alone takes a student through a run, and he's sent no speech before he has said it" {
   with_server(() => {
-    stage = staged_for_runs()
+    stage = staged()
     stage.choose(stage.troupe.ann, 1, :initials)
     tab = open_lines(stage)
     expect tab.texts(css(".score")) == ["Not run yet"]
@@ -45,7 +45,7 @@ test "Enter alone takes a student through a run, and he's sent no speech before 
 
 test "a run doesn't send the cue that would give away the first of two speeches in a row" {
   with_server(() => {
-    stage = staged_for_runs()
+    stage = staged()
     stage.troupe.cast("Ann", "OBERON")
     stage.run(stage.troupe.ann, List.filled(6, none))
     stage.start_run(stage.troupe.ann)
@@ -86,7 +86,7 @@ test "a miss shows the marks or the speech, and the result leads to practicing i
 
 test "a late answer from a second tab is refused, and both tabs go on from the saved place" {
   with_server(() => {
-    stage = staged_for_runs()
+    stage = staged()
     stage.start_run(stage.troupe.ann)
     (tab, second) = (open_run(stage), open_run(stage))
     second.set_network(:late_request(2s))
@@ -108,7 +108,7 @@ test "a late answer from a second tab is refused, and both tabs go on from the s
 
 test "an answer counts once and its marks are shown, whatever the network does" {
   with_server(() => {
-    stage = staged_for_runs()
+    stage = staged()
     stage.start_run(stage.troupe.ann)
     tab = open_run(stage)
     tab.set_network(each(:lost_request(1), :lost_reply(1), :repeat(5s)))
@@ -152,7 +152,7 @@ test "a rewrite that overtakes an answer is explained, and he's sent to practice
 
 test "starting again begins at the first cue, and each scene has its own run" {
   with_server(() => {
-    stage = staged_for_runs()
+    stage = staged()
     ann = stage.troupe.ann
     stage.troupe.add_scene("The bower", [Content { part: "TITANIA", text: "Sing." }])
       .run(ann, [none])
@@ -170,7 +170,7 @@ test "starting again begins at the first cue, and each scene has its own run" {
 
 test "Run from here counts his place from that speech" {
   with_server(() => {
-    stage = staged_for_runs()
+    stage = staged()
     tab = open_lines(stage)
     tab.click(run_button(2))
     expect tab.is_visible("1 of 2") and tab.is_visible("Tarry, rash wanton: am not I thy lord?")
@@ -189,7 +189,7 @@ test "Run from here counts his place from that speech" {
 
 test "Run from here abandons the run in another tab, and outlasts a restart" {
   with_server(() => {
-    stage = staged_for_runs()
+    stage = staged()
     stage.run(stage.troupe.ann, titania[..1])
     (tab, second) = (open_run(stage), open_lines(stage))
     expect tab.is_visible("2 of 3")
@@ -211,7 +211,7 @@ test "Run from here abandons the run in another tab, and outlasts a restart" {
 
 test "he can run from after a Changed speech, and go on with that run" {
   with_server(() => {
-    stage = staged_for_runs()
+    stage = staged()
     stage.learn(stage.troupe.ann, 1)
     stage.rewrite(0, "Ill met by moonlight, proud queen.")
     tab = open_lines(stage)
@@ -232,7 +232,7 @@ test "he can run from after a Changed speech, and go on with that run" {
 
 test "he's told why if a cut overtakes Run from here" {
   with_server(() => {
-    stage = staged_for_runs()
+    stage = staged()
     tab = open_lines(stage)
     tab.set_network(:late_request(2s))
     tab.click(run_button(3))
@@ -244,7 +244,7 @@ test "he's told why if a cut overtakes Run from here" {
 
 test "a result from part way gives its first cue, until it's out of date" {
   with_server(() => {
-    stage = staged_for_runs()
+    stage = staged()
     stage.run_from(stage.troupe.ann, 3, [none, titania[2]])
     (tab, shown) = (open_lines(stage), css(".run-panel :is(strong, span, a, p:not(.score))"))
     expect tab.texts(shown) == [
@@ -265,7 +265,7 @@ test "a result from part way gives its first cue, until it's out of date" {
 
 test "from his first speech it's a run of the scene, whose result doesn't say where he began" {
   with_server(() => {
-    stage = staged_for_runs()
+    stage = staged()
     stage.run_from(stage.troupe.ann, 5, [none])
     stage.run(stage.troupe.ann, titania[..1])
     tab = open_lines(stage)

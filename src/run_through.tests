@@ -4,13 +4,13 @@ import ./company
 import ./main { with_server }
 import ./plays
 import ./scenes
-import ./troupe { Stage, Troupe, run_clean, staged_for_runs, titania }
+import ./troupe { Stage, Troupe, run_clean, staged, titania }
 
 with scenarios
 
 test "a run begins at his first cue, and one that's started again is another run" {
   with_server(() => {
-    stage = staged_for_runs()
+    stage = staged()
     Troupe { ann, bo, .. } = stage.troupe
     expect stage.cue_card(ann) is none
     stage.start_run(ann)
@@ -32,7 +32,7 @@ test "a run begins at his first cue, and one that's started again is another run
 
 test "a run has the speeches of all his parts, and nobody who has none can start one" {
   with_server(() => {
-    stage = staged_for_runs()
+    stage = staged()
     Troupe { dee, ann, bo, .. } = stage.troupe
     stage.troupe.cast("Ann", "OBERON")
     stage.start_run(ann)
@@ -47,7 +47,7 @@ test "a run has the speeches of all his parts, and nobody who has none can start
 
 test "a speech that says Changed has to be practiced before a run, but not one that he never began" {
   with_server(() => {
-    stage = staged_for_runs()
+    stage = staged()
     Troupe { ann, bo, .. } = stage.troupe
     stage.choose(ann, 3, :half)
     stage.rewrite(2, "Stay!")
@@ -60,7 +60,7 @@ test "a speech that says Changed has to be practiced before a run, but not one t
 
 test "a run goes when its student does, and doesn't stop a scene or a play from going" {
   with_server(() => {
-    stage = staged_for_runs()
+    stage = staged()
     Troupe { dee, ann, bo, play_id } = stage.troupe
     for student in [ann, bo] { stage.start_run(student) }
     dee.send(Server.company.remove(play_id, stage.troupe.id_of("Ann")))
@@ -82,7 +82,7 @@ test "a run goes when its student does, and doesn't stop a scene or a play from 
 
 test "a right answer makes a speech learned, at no prompt, whatever its prompt was" {
   with_server(() => {
-    stage = staged_for_runs()
+    stage = staged()
     ann = stage.troupe.ann
     stage.choose(ann, 3, :half)
     stage.start_run(ann)
@@ -99,7 +99,7 @@ test "a right answer makes a speech learned, at no prompt, whatever its prompt w
 
 test "a miss counts as any other, and a second answer changes nothing, even after a restart" {
   with_server(() => {
-    stage = staged_for_runs()
+    stage = staged()
     ann = stage.troupe.ann
     stage.choose(ann, 1, :initials)
     stage.start_run(ann)
@@ -185,7 +185,7 @@ test "a reset ends an open run for good, but new punctuation doesn't disturb it"
 
 test "an open run takes no answer while his parts are different, and goes on once they're back" {
   with_server(() => {
-    stage = staged_for_runs()
+    stage = staged()
     ann = stage.troupe.ann
     stage.run(ann, titania[..1])
     turn = stage.turn(ann)
@@ -200,7 +200,7 @@ test "an open run takes no answer while his parts are different, and goes on onc
 
 test "an attempt or a choice of prompt abandons his run of that scene, unless it's refused" {
   with_server(() => {
-    stage = staged_for_runs()
+    stage = staged()
     Troupe { ann, bo, .. } = stage.troupe
     other = stage.troupe.add_scene("The bower", [stage.speech(1).content])
     for (scene, student) in [(stage, ann), (stage, bo), (other, ann)] { scene.start_run(student) }
@@ -219,7 +219,7 @@ test "an attempt or a choice of prompt abandons his run of that scene, unless it
 
 test "a run from a speech asks for it and his later ones, and leaves the earlier ones alone" {
   with_server(() => {
-    stage = staged_for_runs()
+    stage = staged()
     ann = stage.troupe.ann
     if each(false, true) { stage.learn(ann, 1) }
     if each(false, true) { stage.run(ann, [none]) }
@@ -240,7 +240,7 @@ test "a run from a speech asks for it and his later ones, and leaves the earlier
 
 test "a run from a speech has his later ones in every part" {
   with_server(() => {
-    stage = staged_for_runs()
+    stage = staged()
     ann = stage.troupe.ann
     stage.troupe.cast("Ann", "OBERON")
     at = each(0..6)
@@ -255,7 +255,7 @@ test "a run from a speech has his later ones in every part" {
 
 test "only a Changed speech that would be in the run stops him from starting" {
   with_server(() => {
-    stage = staged_for_runs()
+    stage = staged()
     ann = stage.troupe.ann
     (changed, at) = (each(1, 3, 5), each(1, 3, 5))
     stage.learn(ann, changed)
@@ -273,7 +273,7 @@ test "only a Changed speech that would be in the run stops him from starting" {
 
 test "starting from a speech that's cut or isn't his is refused, and abandons nothing" {
   with_server(() => {
-    stage = staged_for_runs()
+    stage = staged()
     Troupe { dee, ann, play_id, .. } = stage.troupe
     elsewhere = stage.troupe.add_scene("The bower", [stage.speech(1).content]).speech(0).id
     cut = stage.speech(5).id
@@ -293,7 +293,7 @@ test "starting from a speech that's cut or isn't his is refused, and abandons no
 
 test "an open run from part way is disturbed only by changes from its first speech on" {
   with_server(() => {
-    stage = staged_for_runs()
+    stage = staged()
     ann = stage.troupe.ann
     stage.run_from(ann, 3, titania[1..2])
     turn = stage.turn(ann)

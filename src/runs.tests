@@ -6,7 +6,7 @@ import ./lines { SceneLines }
 import ./main { with_server }
 import ./run_through
 import ./speeches
-import ./troupe { Stage, Troupe, oberon, run_clean, staged_for_runs, titania }
+import ./troupe { Stage, Troupe, oberon, run_clean, staged, titania }
 
 with scenarios
 
@@ -37,7 +37,7 @@ const all_clean = "clean; Ann: 3 of 3; Bo: 3 of 3"
 
 test "a scene is run clean once everyone in it has run it with no miss" {
   with_server(() => {
-    stage = staged_for_runs()
+    stage = staged()
     Troupe { ann, bo, .. } = stage.troupe
     stage.run(ann, titania[..2])
     expect told(stage) == "neither; Ann: not run; Bo: not run"
@@ -138,7 +138,7 @@ test "a result is out of date just while his speeches aren't the same ones" {
 
 test "a move that resets none of his speeches still puts them out of order" {
   with_server(() => {
-    troupe = staged_for_runs().troupe
+    troupe = staged().troupe
     (cue, reply) =
       (Content { part: "OBERON", text: "Ay." }, Content { part: "TITANIA", text: "Ay." })
     stage = troupe.add_scene("Echoes", [cue, reply, reply])
@@ -216,7 +216,7 @@ test "a run of 500 speeches is scored, and leaves the runs of another scene alon
 
 test "a run from part way is his latest result, until he next runs the whole scene" {
   with_server(() => {
-    stage = staged_for_runs()
+    stage = staged()
     ann = stage.troupe.ann
     for at in [1, 3, 5] { stage.learn(ann, at) }
     stage.run(ann, [none, titania[1], none])
@@ -239,7 +239,7 @@ test "a run from part way is his latest result, until he next runs the whole sce
 
 test "a result from part way is out of date only for changes from its first speech on" {
   with_server(() => {
-    stage = staged_for_runs()
+    stage = staged()
     Troupe { dee, ann, play_id, .. } = stage.troupe
     stage.run_from(ann, 3, titania[1..])
     stands = "neither; Ann: 2 of 2 from part way; Bo: not run"
@@ -263,7 +263,7 @@ test "a result from part way is out of date only for changes from its first spee
 
 test "runs from part way never add up to a scene that's run clean" {
   with_server(() => {
-    stage = staged_for_runs()
+    stage = staged()
     Troupe { ann, bo, .. } = stage.troupe
     stage.run(bo, oberon)
     match each(0..4) {
@@ -313,7 +313,7 @@ test "a run from part way that clears Rusty brings back Run clean, unless he fin
 
 test "a result from part way counts as whole once his earlier speeches are cut" {
   with_server(() => {
-    stage = staged_for_runs()
+    stage = staged()
     Troupe { ann, bo, .. } = stage.troupe
     stage.run_from(ann, 3, titania[1..])
     stage.cut(1)

@@ -5,10 +5,10 @@ import server/scenarios { becomes_true, wait }
 import ../share/script { Content }
 import ./main { with_server }
 import ./tabs { open_editor }
-import ./troupe { Stage, gather, jealous, staged, staged_for_runs }
+import ./troupe { Stage, gather, long_speech, staged }
 
 const ill_met = "Ill met by moonlight, proud Titania."
-const what_jealous = "What, jealous Oberon! Fairies, skip hence: I have…"
+const what_jealous = "What, jealous Oberon!"
 const tarry = "Tarry, rash wanton: am not I thy lord?"
 
 test "speeches are entered in order, and once each, whatever the network does"
@@ -38,19 +38,22 @@ test "speeches are entered in order, and once each, whatever the network does"
 test "a rewrite says whose progress it will reset, and resets just that" with scenarios, test_tabs {
   with_server(() => {
     stage = staged()
+    stage.rewrite(1, long_speech)
     stage.learn_all()
     (tab, field) = (open_editor(stage), css("dialog textarea"))
-    tab.click("Edit {what_jealous}")
+    opening = "What, jealous Oberon! Fairies, skip hence: I have…"
+    tab.click("Edit {opening}")
     tab.click("Rewrite")
-    tab.type(field, jealous.replace("!", "?"))
+    tab.type(field, long_speech.replace("!", "?"))
     expect tab.is_visible("Nobody loses any progress by this.")
-    tab.type(field, jealous.replace("What", "How"))
-    expect tab.is_visible("This resets “{what_jealous}” for Ann.")
-    tab.type(field, jealous.replace("bed", "court"))
-    expect tab.is_visible("This resets “{what_jealous}” for Ann, and “{tarry}” for Bo.")
+    tab.type(field, long_speech.replace("What", "How"))
+    expect tab.is_visible("This resets “{opening}” for Ann.")
+    tab.type(field, long_speech.replace("bed", "court"))
+    expect tab.is_visible("This resets “{opening}” for Ann, and “{tarry}” for Bo.")
     tab.click("Save")
-    expect tab.texts(css(".standing"))
-      == ["Bo: Learned", "Ann: Changed", "Bo: Changed", "Ann: Learned"]
+    expect tab.texts(css(".standing")) == [
+      "Bo: Learned", "Ann: Changed", "Bo: Changed", "Ann: Learned", "Bo: Learned", "Ann: Learned",
+    ]
   })
 }
 
@@ -128,13 +131,18 @@ test "a cut says whose cue it changes, and a student's copy follows it" with sce
     stage.learn_all()
     dee = open_editor(stage)
     ann = stage.troupe.ann.open_tab(dee.address())
-    expect ann.texts(css(".mine .speech")) == [jealous, "Then I must be thy lady."]
+    expect ann.texts(css(".mine .speech"))
+      == [what_jealous, "Then I must be thy lady.", "Not for thy fairy kingdom."]
     dee.click("Edit {ill_met}")
     dee.click("Cut")
     expect dee.is_visible("This resets “{what_jealous}” for Ann.")
     dee.click("Cut it")
-    expect dee.texts(css(".standing")) == ["Ann: Changed", "Bo: Learned", "Ann: Learned"]
-    expect becomes_true(2s, () => ann.texts(css(".part")) == ["TITANIA", "OBERON", "TITANIA"])
+    expect dee.texts(css(".standing"))
+      == ["Ann: Changed", "Bo: Learned", "Ann: Learned", "Bo: Learned", "Ann: Learned"]
+    expect becomes_true(
+      2s,
+      () => ann.texts(css(".part")) == ["TITANIA", "OBERON", "TITANIA", "OBERON", "TITANIA"],
+    )
   })
 }
 
@@ -149,7 +157,7 @@ fn ask_to_cut(tab: BrowserTab, opening: Str) {
 test "a passage is cut from the top down, but not a speech that's rewritten while she confirms"
     with scenarios, test_tabs {
   with_server(() => {
-    stage = staged_for_runs()
+    stage = staged()
     (tab, texts) = (open_editor(stage), stage.speeches().map(speech => speech.content.text))
     for text in texts[1..5] {
       ask_to_cut(tab, text)
@@ -208,7 +216,7 @@ test "after any edit of her own, a cut is refused just if it's rewritten while s
     with scenarios, test_tabs {
   set_time_limit(2m)
   with_server(() => {
-    stage = staged_for_runs()
+    stage = staged()
     tab = open_editor(stage)
     var texts = saved_texts(stage)
     tab.set_network(each(Connection.all).mode(), optional: true)
@@ -273,8 +281,8 @@ test "pasted speeches are added after the others, and reset nothing" with scenar
     expect tab.has_text(css("dialog .alert"), "Begin with") and tab.is_disabled("Add 0 speeches")
     tab.type("Script to paste", "PUCK: I go.\nFAIRY: Farewell.")
     tab.click("Add 2 speeches")
-    expect tab.texts(css(".printed .speech"))[4..] == ["I go.", "Farewell."]
-    expect stage.standings(stage.troupe.ann, 1) == [:learned, :learned]
+    expect tab.texts(css(".printed .speech"))[6..] == ["I go.", "Farewell."]
+    expect stage.standings(stage.troupe.ann, 1) == [:learned, :learned, :learned]
   })
 }
 

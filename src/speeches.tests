@@ -14,7 +14,7 @@ test "speeches are added, moved and cut in place" {
     dee.send(Server.speeches.move(play_id, scene_id, stage.speech(0).id, none))
     stage.cut(2)
     expect stage.speeches().map(speech => speech.content.part)
-      == ["FIRST FAIRY", "TITANIA", "TITANIA", "OBERON"]
+      == ["FIRST FAIRY", "TITANIA", "TITANIA", "OBERON", "TITANIA", "OBERON"]
   })
 }
 
@@ -45,7 +45,7 @@ test "a scene takes 500 speeches, and no more" {
     stage = staged()
     (dee, play_id, ay) =
       (stage.troupe.dee, stage.troupe.play_id, Content { part: "PUCK", text: "Ay." })
-    dee.send(Server.speeches.add(play_id, stage.scene_id, none, List.filled(496, ay)))
+    dee.send(Server.speeches.add(play_id, stage.scene_id, none, List.filled(494, ay)))
     expect dee.send(Server.speeches.add(play_id, stage.scene_id, none, [ay])) fails e
       and e.message.starts_with("A scene can have up to 500 speeches.")
   })
@@ -54,7 +54,7 @@ test "a scene takes 500 speeches, and no more" {
 test "a part whose speeches are all cut can be cast for as long as anyone has it" {
   with_server(() => {
     stage = staged()
-    for at in [2, 0] { stage.cut(at) }
+    for at in [4, 2, 0] { stage.cut(at) }
     stage.troupe.cast("Ann", "OBERON")
     for name in ["Ann", "Bo"] { stage.troupe.cast(name, "OBERON", is_cast: false) }
     expect stage.troupe.cast("Ann", "OBERON") fails e

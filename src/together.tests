@@ -33,8 +33,8 @@ test "whether an attempt or a rewrite arrives first, the new wording isn't learn
       })
     })
 
-    expect stage.standings(ann, 3) == [:unstarted, :reset]
-    expect stage.standings(bo, 2) == [:unstarted, :learned]
+    expect stage.standings(ann, 3) == [:unstarted, :reset, :unstarted]
+    expect stage.standings(bo, 2) == [:unstarted, :learned, :unstarted]
   })
 }
 
@@ -49,7 +49,7 @@ test "one prompted attempt, sent from several screens at once, counts once" {
       expect replies.count(reply => reply.status() == 200) == 1
     })
 
-    expect stage.standings(ann, 3) == [:unstarted, :learning(:half)]
+    expect stage.standings(ann, 3) == [:unstarted, :learning(:half), :unstarted]
   })
 }
 
@@ -145,7 +145,7 @@ test "an attempt is saved once, and progress lasts, if the server crashes or its
 
     kill()
     start([])
-    expect stage.standings(ann, 3) == [:learned, :learning(:half)]
+    expect stage.standings(ann, 3) == [:learned, :learning(:half), :unstarted]
   })
 }
 

@@ -25,6 +25,15 @@ pub fn gather() -> Troupe {
   troupe
 }
 
+pub fn Troupe.named(self, name: Str) -> TestClient {
+  match name {
+    "Dee" => @dee
+    "Ann" => @ann
+    "Bo" => @bo
+    else => panic("not in the troupe")
+  }
+}
+
 pub fn Troupe.cast_list(self) -> company.CastList { @dee.send(Server.company.cast_list(@play_id)) }
 
 pub fn Troupe.let_in(self, student: TestClient) {
@@ -49,13 +58,15 @@ pub fn Troupe.add_scene(self, title: plays.Title, contents: List<Content>) -> St
   Stage { troupe: self, scene_id }
 }
 
-// Bo plays Oberon, and Ann plays Titania.
+// Bo has Oberon's speeches, at 0, 2 and 4, and Ann has Titania's, at 1, 3 and 5.
 pub fn staged() -> Stage {
   stage = gather().add_scene("The quarrel", [
     Content { part: "OBERON", text: "Ill met by moonlight, proud Titania." },
-    Content { part: "TITANIA", text: jealous },
+    Content { part: "TITANIA", text: "What, jealous Oberon!", direction: "Turning" },
     Content { part: "OBERON", text: "Tarry, rash wanton: am not I thy lord?" },
     Content { part: "TITANIA", text: "Then I must be thy lady." },
+    Content { part: "OBERON", text: "Give me that boy." },
+    Content { part: "TITANIA", text: "Not for thy fairy kingdom." },
   ])
 
   stage.troupe.cast("Bo", "OBERON")
@@ -63,12 +74,12 @@ pub fn staged() -> Stage {
   stage
 }
 
-// Its first three words aren't in the next speech's cue.
-pub const jealous =
-  "What, jealous Oberon! Fairies, skip hence: I have forsworn his bed and company."
-
 // Ann's second speech, as she types it.
 pub const lady = "then i must be thy lady"
+
+// A longer wording of her first, whose first three words wouldn't be in the next speech's cue.
+pub const long_speech =
+  "What, jealous Oberon! Fairies, skip hence: I have forsworn his bed and company."
 
 pub fn Stage.speeches(self) -> List<Speech> {
   @troupe.dee.send(Server.scenes.text(@troupe.play_id, @scene_id)).speeches
@@ -112,29 +123,14 @@ pub fn Stage.learn(self, student: TestClient, at: Int) {
   expect @say(student, at, @speech(at).content.text).is_right
 }
 
-// For the scene from `staged`.
+// Everyone learns each speech that he's cast in.
 pub fn Stage.learn_all(self) {
-  for at in [0, 2] { @learn(@troupe.bo, at) }
-  for at in [1, 3] { @learn(@troupe.ann, at) }
+  for at, speech in @report().speeches {
+    for effort in speech.efforts { @learn(@troupe.named(effort.name), at) }
+  }
 }
 
 // ## Runs
-
-// A longer quarrel, in which Bo and Ann have three speeches each. Ann's are at 1, 3 and 5.
-pub fn staged_for_runs() -> Stage {
-  stage = gather().add_scene("The quarrel", [
-    Content { part: "OBERON", text: "Ill met by moonlight, proud Titania." },
-    Content { part: "TITANIA", text: "What, jealous Oberon!", direction: "Turning" },
-    Content { part: "OBERON", text: "Tarry, rash wanton: am not I thy lord?" },
-    Content { part: "TITANIA", text: "Then I must be thy lady." },
-    Content { part: "OBERON", text: "Give me that boy." },
-    Content { part: "TITANIA", text: "Not for thy fairy kingdom." },
-  ])
-
-  stage.troupe.cast("Bo", "OBERON")
-  stage.troupe.cast("Ann", "TITANIA")
-  stage
-}
 
 pub fn Stage.start_run(self, student: TestClient) {
   student.send(Server.run_through.start(@troupe.play_id, @scene_id))
@@ -187,7 +183,7 @@ pub const oberon: List<Attempt?> = [
 
 // Both have run the scene with no miss.
 pub fn run_clean() -> Stage {
-  stage = staged_for_runs()
+  stage = staged()
   stage.run(stage.troupe.ann, titania)
   stage.run(stage.troupe.bo, oberon)
   stage

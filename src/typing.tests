@@ -8,7 +8,7 @@ import ./main { with_server }
 import ./rehearsal { Conditions }
 import ./run_through { Turn }
 import ./tabs { open_rehearsal, practice_link, run_button }
-import ./troupe { Stage, lady, staged_for_runs }
+import ./troupe { Stage, lady, staged }
 
 with scenarios, test_tabs
 
@@ -20,7 +20,7 @@ type Meanwhile = new_cue | other_tab
 
 test "what was typed from the full text and left isn't shown at No prompt, or in a run" {
   with_server(() => {
-    stage = staged_for_runs()
+    stage = staged()
     tab = open_rehearsal(stage)
     tab.type("Your speech", lady)
     tab.click("My lines")
@@ -44,7 +44,7 @@ test "what was typed from the full text and left isn't shown at No prompt, or in
 
 test "an attempt that his own choice of prompt overtakes is refused, and isn't quoted" {
   with_server(() => {
-    stage = staged_for_runs()
+    stage = staged()
     tab = open_rehearsal(stage)
     tab.set_network(each(:late_request(5s), :late_reply(5s), :offline))
     tab.click("No prompt")
@@ -173,7 +173,7 @@ test "whatever happens, his typing is shown only in the field of the try that it
 ) {
   set_time_limit(5m)
   with_server(() => {
-    stage = staged_for_runs()
+    stage = staged()
     var sitting = Sitting { stage, tab: open_rehearsal(stage) }
     for step in steps {
       sitting.take_step(step)
