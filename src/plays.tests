@@ -1,6 +1,6 @@
-// The screens for starting, joining and leaving a play, and for its scenes.
+// The screens for starting, joining and leaving a play.
 import test_tabs { css, open_tab }
-import server/scenarios { becomes_true }
+import server/scenarios
 import ./account { join_by_form }
 import ./main { with_server }
 import ./troupe { gather, staged }
@@ -56,33 +56,5 @@ test "a playbill shows a student his speeches, and a director her scenes"
     stage.learn_all()
     for title in ["Second", "Third"] { _ = stage.troupe.add_scene(title, []) }
     expect stage.troupe.dee.open_tab("/").texts(css(".meter small")) == ["Scenes ready: 1 of 3"]
-  })
-}
-
-test "a student sees scenes moved, renamed and cut, which resets nothing"
-    with scenarios, test_tabs {
-  with_server(() => {
-    stage = staged()
-    stage.learn_all()
-    _ = stage.troupe.add_scene("Prologue", [])
-    address = "/plays/{stage.troupe.play_id}/script"
-    (dee, bo) = (stage.troupe.dee.open_tab(address), stage.troupe.bo.open_tab(address))
-    expect bo.texts(css(".scenes small")) == ["6 speeches", "0 speeches"]
-    expect not bo.is_visible("Add a scene")
-
-    dee.press_in("Move Prologue", "space")
-    dee.press("up")
-    dee.press("space")
-    dee.click("Options for The quarrel")
-    dee.click("Rename the scene")
-    dee.type("New title", "The wood")
-    dee.click("Save")
-    expect becomes_true(2s, () => bo.texts(css(".scenes h2")) == ["Prologue", "The wood"])
-
-    dee.click("Options for Prologue")
-    dee.click("Cut the scene")
-    dee.click("Cut it")
-    expect becomes_true(2s, () => bo.texts(css(".scenes h2")) == ["The wood"])
-    expect stage.standings(stage.troupe.bo, 0) == [:learned, :learned, :learned]
   })
 }

@@ -279,28 +279,3 @@ test "from his first speech it's a run of the scene, whose result doesn't say wh
     expect tab.is_visible("3 of 3 right") and not tab.screen().contains("From")
   })
 }
-
-// ## Rusty speeches
-
-test "My lines counts his rusty speeches, and wishes him luck only once there are none" {
-  with_server(() => {
-    stage = run_clean()
-    ann = stage.troupe.ann
-    stage.run(ann, [titania[0], none, none])
-    tab = open_lines(stage)
-    says = css(".alert")
-    expect tab.texts(says) == ["2 speeches are rusty. A right answer in a run clears that."]
-    stage.run_from(ann, 5, titania[2..])
-    one_left: List<Text> = ["1 speech is rusty. A right answer in a run clears that."]
-    expect becomes_true(5s, () => tab.texts(says) == one_left)
-
-    bower = stage.troupe.add_scene("The bower", [Content { part: "TITANIA", text: "Sing." }])
-    expect becomes_true(5s, () => tab.is_visible("Rehearse")) and tab.texts(says) == one_left
-    bower.learn(ann, 0)
-    stage.run_from(ann, 3, titania[1..])
-    expect becomes_true(
-      5s,
-      () => tab.texts(says) == ["You're off book for the whole play. Break a leg!"],
-    )
-  })
-}

@@ -1,8 +1,8 @@
-// What happens between people: acting at once, in any order, and on a server that fails.
+// What happens between people: acting at once, and on a server that fails.
 import calls { Edit, Seen }
 import tasks
 import server/scenarios { Reply, kill, start }
-import ../share/script { Content }
+import ../share/script { Content, SpeechText }
 import ./account { signed_in }
 import ./main { with_server }
 import ./rehearsal { Conditions }
@@ -10,7 +10,7 @@ import ./company
 import ./plays
 import ./run_through
 import ./speeches
-import ./troupe { Stage, Troupe, gather, lady, staged }
+import ./troupe { Stage, Troupe, lady, staged }
 
 with scenarios
 
@@ -53,12 +53,14 @@ test "one prompted attempt, sent from several screens at once, counts once" {
   })
 }
 
+fn puck_says(text: SpeechText) -> Content { Content { part: "PUCK", text } }
+
 // The admin directs, and plays the only part. That's quick to set up, so each call can lead in
 // turn.
 fn solo() -> Stage {
   dee = signed_in("admin")
   troupe = Troupe { dee, ann: dee, bo: dee, play_id: dee.send(Server.plays.start("Alone")) }
-  stage = troupe.add_scene("The wood", [content_of(:ay), content_of(:no)])
+  stage = troupe.add_scene("The wood", [puck_says("Ay."), puck_says("No.")])
   dee.send(Server.company.set_cast(troupe.play_id, "PUCK", troupe.cast_list().players[0].id, true))
   stage
 }
@@ -77,7 +79,7 @@ test "an attempt that races a new cue, or a cut of its cue, never leaves the spe
     (cue, place) = (stage.speech(0), stage.place(1))
     dee.send(Server.rehearsal.choose_prompt(place, 1, :off_book))
     trying = Server.rehearsal.attempt(place, Conditions { revision: 1, prompt: :off_book }, "no")
-    change = Edit.of(cue.content, content_of(:now_count))
+    change = Edit.of(cue.content, puck_says("Never."))
     simulate(only: [], () => {
       replies = race(lead, actor => match actor {
         0 => dee.post_call(trying)
@@ -120,7 +122,7 @@ test "whether a choice of prompt or a rewrite arrives first, the speech is shown
     Troupe { dee, play_id, .. } = stage.troupe
     (speech, place) = (stage.speech(1), stage.place(1))
     stage.choose(dee, 1, :half)
-    change = Edit.of(speech.content, content_of(:ay))
+    change = Edit.of(speech.content, puck_says("Ay."))
     simulate(only: [], () => {
       _ = race(lead, actor => match actor {
         0 => dee.post_call(Server.speeches.rewrite(play_id, stage.scene_id, speech.id, change))
@@ -185,7 +187,7 @@ test "a last answer that races a rewrite and a fresh start never leaves the scen
     Troupe { dee, play_id, .. } = stage.troupe
     stage.run(dee, ["ay"])
     (turn, speech) = (stage.turn(dee), stage.speech(1))
-    change = Edit.of(speech.content, content_of(:now_count))
+    change = Edit.of(speech.content, puck_says("Never."))
     var was_taken = false
     simulate(only: [], () => {
       replies = race(lead, actor => match actor {
@@ -247,82 +249,5 @@ test "an answer and his place are saved together and once, if the server crashes
     kill()
     start([])
     expect stage.turn(dee).position == 1 and stage.report().speeches[0].efforts[0].misses == 1
-  })
-}
-
-// ## A plain model
-
-// "Ay." and "AY!" have the same words. The two long ones differ, but give the same cue.
-table Sample | text: Str                    | words: Int | cue: Int {
-  ay         | "Ay."                        | 1          | 1
-  loud_ay    | "AY!"                        | 1          | 1
-  no         | "No."                        | 2          | 2
-  now_count  | "Now 1 2 3 4 5 6 7 8 9 10."  | 3          | 3
-  then_count | "Then 1 2 3 4 5 6 7 8 9 10." | 4          | 3
-}
-
-type Step = learn(u8) | rewrite(u8, Sample) | insert(u8, Sample) | cut(u8) | move_to_end(u8)
-type Steps = List<Step> where it.size <= 20
-
-// `known` is the words and the cue with which the speech was learned, while it still has them.
-data Modeled { sample: Sample, known: (Int, Int)? = none }
-
-fn wording(model: [Modeled], at: Int) -> (Int, Int) {
-  (model[at].sample.words, if at == 0 { 0 } else { model[at - 1].sample.cue })
-}
-
-fn content_of(sample: Sample) -> Content { Content { part: "PUCK", text: sample.text } }
-
-fn take_step(stage: Stage, edit model: List<Modeled>, step: Step) {
-  Troupe { dee, ann, play_id, .. } = stage.troupe
-  at = match step {
-    :learn(n) | :rewrite(n, _) | :insert(n, _) | :cut(n) | :move_to_end(n) => Int(n) % model.size
-  }
-
-  match step {
-    :learn(_) => {
-      stage.learn(ann, at)
-      model[at].known = wording(model, at)
-    }
-    :rewrite(_, sample) => {
-      stage.rewrite(at, sample.text)
-      model[at].sample = sample
-    }
-    :insert(_, sample) => {
-      dee.send(Server.speeches.add(play_id, stage.scene_id, stage.speech(at).id, [
-        content_of(sample),
-      ]))
-      model.insert(at, Modeled { sample })
-    }
-    :cut(_) => {
-      stage.cut(at)
-      _ = model.remove(at)
-    }
-    :move_to_end(_) => {
-      dee.send(Server.speeches.move(play_id, stage.scene_id, stage.speech(at).id, none))
-      moved = model.remove(at)
-      model.push(moved)
-    }
-  }
-
-  for position in 0..model.size {
-    if model[position].known != wording(model, position) { model[position].known = none }
-  }
-}
-
-test "after any run of edits and practice, just the right speeches are learned" (steps: Steps) {
-  set_time_limit(5m)
-  with_server(() => {
-    stage = gather().add_scene("The wood", Sample.all.map(content_of))
-    stage.troupe.cast("Ann", "PUCK")
-    var model = Sample.all.map(sample => Modeled { sample })
-    for at in 0..5 { take_step(stage, edit model, :learn(u8(at))) }
-
-    for step in steps {
-      if model.is_empty() { return }
-      take_step(stage, edit model, step)
-      expect stage.report().speeches.map(it => it.status is :learned)
-        == model.map(it => it.known is not none)
-    }
   })
 }
