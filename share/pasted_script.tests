@@ -135,6 +135,21 @@ test "a bracket that's left open doesn't swallow the next speech" {
   expect read(pasted).map(it => Text(it.text)) == [unclosed, "Oh :)"]
 }
 
+test "an unclosed direction is spoken, and capitals that begin a wrapped line start a part" {
+  expect read("OBERON: Give me that boy. [Exit.\nNORA: I rang the\nBBC. They said no.") == [
+    Content { part: "OBERON", text: "Give me that boy. [Exit." },
+    Content { part: "NORA", text: "I rang the" },
+    Content { part: "BBC", text: "They said no." },
+  ]
+}
+
+test "a speech's directions have 200 characters in all, with what joins them" {
+  letters = "a".repeat(99)
+  expect read("NORA: [{letters}] Oh! [{letters}]")[0].direction == "{letters}; {letters}"
+  expect read("NORA: [{letters}] Oh! [{letters}a]") fails e
+    and e.reason == "NORA has a direction of over 200 characters. Shorten it."
+}
+
 test "a heading's direction counts toward the 200 characters" {
   expect read("NORA ({"a".repeat(197)}): Oh! [b]")[0].direction.size == 200
   expect read("NORA ({"a".repeat(198)}): Oh! [b]") fails e and e.reason.contains("over 200")
@@ -200,6 +215,11 @@ test "a name can end in a period if a colon follows, and is saved without it" {
     Content { part: "GEORGE JR", text: "Me." },
     Content { part: "J.B", text: "Good." },
   ]
+}
+
+test "a name can end in several periods only if a space parts them from its colon" {
+  expect read("NORA... : Oh.") == [Content { part: "NORA...", text: "Oh." }]
+  expect read("NORA...: Oh.") == [Content { part: "NORA", text: "..: Oh." }]
 }
 
 test "with no colon after it or its directions, a name's period ends the heading" {

@@ -141,6 +141,24 @@ test "the worst sticking point comes first, and a single slip isn't one" with te
   })
 }
 
+test "only the five worst sticking points are shown" with test_tabs {
+  with_server(() => {
+    stage = staged()
+    for at in 0..6 {
+      student = if at % 2 == 0 { stage.troupe.bo } else { stage.troupe.ann }
+      for _ in 0..at + 2 { _ = stage.say(student, at, "Line!") }
+    }
+
+    expect open_readiness(stage).texts(css(".stumbles small")) == [
+      "Ann has missed it 7 times.",
+      "Bo has missed it 6 times.",
+      "Ann has missed it 5 times.",
+      "Bo has missed it 4 times.",
+      "Ann has missed it 3 times.",
+    ]
+  })
+}
+
 test "the director's screen has each player's result and rusty speeches, and counts clean scenes"
     with test_tabs {
   with_server(() => {
@@ -211,5 +229,17 @@ test "a scene's card says who is rusty, in place of saying that everyone is off 
       5s,
       () => tab.texts(says) == ["3 of 6", "Waiting for someone to play TITANIA. Bo is rusty."],
     )
+  })
+}
+
+test "a scene's card names three who are rusty, and the director may be one" with test_tabs {
+  with_server(() => {
+    stage = run_clean()
+    Troupe { dee, ann, bo, .. } = stage.troupe
+    stage.troupe.cast("Dee", "TITANIA")
+    stage.run(dee, titania)
+    for player in [dee, ann, bo] { stage.run(player, [none]) }
+    expect open_readiness(stage).texts(css(".scene :is(.badge, p)"))
+      == ["Ready", "Ann, Bo and Dee are rusty."]
   })
 }

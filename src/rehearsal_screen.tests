@@ -38,6 +38,22 @@ test "a student works from the full text to no prompt, and goes on to his next s
   })
 }
 
+test "his last speech leads back to My lines, once he has learned it" with test_tabs {
+  with_server(() => {
+    stage = staged()
+    tab = open_rehearsal(stage, at: 5)
+    tab.click("Blanks")
+    recite(tab, titania[2])
+    expect tab.is_visible("Word perfect. Now try it with no prompt at all.")
+    tab.click("Go again")
+    recite(tab, titania[2])
+    expect tab.texts(css(".card :is(button, a)")) == ["Once more", "Finish the scene"]
+    expect tab.is_focused("Finish the scene")
+    tab.press("enter")
+    expect tab.address() == "/plays/{stage.troupe.play_id}/lines"
+  })
+}
+
 test "mistakes are counted and marked, and the prompt stays as it was" with test_tabs {
   with_server(() => {
     tab = open_rehearsal(staged())

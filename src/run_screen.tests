@@ -230,6 +230,19 @@ test "he can run from after a Changed speech, and go on with that run" {
   })
 }
 
+test "an open run that's out of date offers Start again, unless it's from part way" {
+  with_server(() => {
+    stage = staged()
+    (at, button) = each((1, "Start again"), (3, "Run the scene"))
+    stage.start_from(stage.troupe.ann, at)
+    stage.cut(5)
+    expect open_lines(stage).texts(css(".run-panel :is(.alert, a, button)")) == [
+      "Your open run is out of date, since your speeches in the scene are no longer the same.",
+      button,
+    ]
+  })
+}
+
 test "he's told why if a cut overtakes Run from here" {
   with_server(() => {
     stage = staged()

@@ -4,8 +4,8 @@ import test_tabs { BrowserTab, css }
 import server/scenarios { becomes_true, wait }
 import ../share/script { Content }
 import ./main { with_server }
-import ./tabs { open_editor }
-import ./troupe { Stage, gather, long_speech, staged }
+import ./tabs { open_editor, open_lines, open_readiness }
+import ./troupe { Stage, gather, long_speech, run_clean, staged }
 
 const ill_met = "Ill met by moonlight, proud Titania."
 const what_jealous = "What, jealous Oberon!"
@@ -54,6 +54,23 @@ test "a rewrite says whose progress it will reset, and resets just that" with sc
     expect tab.texts(css(".standing")) == [
       "Bo: Learned", "Ann: Changed", "Bo: Changed", "Ann: Learned", "Bo: Learned", "Ann: Learned",
     ]
+  })
+}
+
+test "a rewrite's warning leaves out a student who is no longer cast, though it resets her"
+    with scenarios, test_tabs {
+  with_server(() => {
+    stage = staged()
+    stage.learn(stage.troupe.ann, 5)
+    stage.troupe.cast("Ann", "TITANIA", is_cast: false)
+    tab = open_editor(stage)
+    tab.click("Edit Not for thy fairy kingdom.")
+    tab.click("Rewrite")
+    tab.type(css("dialog textarea"), "Never.")
+    expect tab.is_visible("Nobody loses any progress by this.")
+    tab.click("Save")
+    stage.troupe.cast("Ann", "TITANIA")
+    expect open_lines(stage).texts(css(".standing")) == ["Not started", "Not started", "Changed"]
   })
 }
 
@@ -152,6 +169,22 @@ const refusal = "because this has changed since you"
 fn ask_to_cut(tab: BrowserTab, opening: Str) {
   tab.click("Edit {opening}")
   tab.click("Cut")
+}
+
+test "a cut's warning says nothing of Run clean, though the scene loses it"
+    with scenarios, test_tabs {
+  with_server(() => {
+    stage = run_clean()
+    tab = open_editor(stage)
+    ask_to_cut(tab, "Not for thy fairy kingdom.")
+    expect tab.is_visible("Nobody loses progress with any other speech.")
+    tab.click("Cut it")
+
+    report = open_readiness(stage)
+    expect report.texts(css(".scene .badge")) == ["Ready"]
+    expect report.texts(css(".runner :is(strong, .badge)"))
+      == ["Ann", "3 of 3 right", "Out of date", "Bo", "3 of 3 right"]
+  })
 }
 
 test "a passage is cut from the top down, but not a speech that's rewritten while she confirms"
@@ -283,6 +316,18 @@ test "pasted speeches are added after the others, and reset nothing" with scenar
     tab.click("Add 2 speeches")
     expect tab.texts(css(".printed .speech"))[6..] == ["I go.", "Farewell."]
     expect stage.standings(stage.troupe.ann, 1) == [:learned, :learned, :learned]
+  })
+}
+
+test "the example is four speeches, and a cue keeps its line break" with scenarios, test_tabs {
+  with_server(() => {
+    stage = staged().troupe.add_scene("The wood", [])
+    tab = open_editor(stage)
+    for button in ["Paste several", "Show an example", "Add 4 speeches"] { tab.click(button) }
+    expect stage.speeches().map(it => (it.content.part, it.content.direction))
+      == [("OBERON", ""), ("TITANIA", "To her train"), ("OBERON", ""), ("TITANIA", "")]
+    expect stage.card(stage.troupe.bo, 2).cue
+      == "Fairies, skip hence:\nI have forsworn his bed and company."
   })
 }
 

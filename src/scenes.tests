@@ -31,3 +31,13 @@ test "a student sees scenes moved, renamed and cut, which resets nothing"
     expect stage.standings(stage.troupe.bo, 0) == [:learned, :learned, :learned]
   })
 }
+
+test "a play takes 100 scenes, and no more" with scenarios {
+  with_server(() => {
+    troupe = staged().troupe
+    adding = Server.scenes.add(troupe.play_id, "More")
+    for _ in 0..99 { _ = troupe.dee.send(adding) }
+    expect troupe.dee.send(adding) fails e and e.message == "A play can have up to 100 scenes."
+    expect troupe.dee.send(Server.scenes.list(troupe.play_id)).size == 100
+  })
+}
