@@ -15,7 +15,6 @@ pub data SceneLines {
   title: Text,
   lines: List<Line>,
   open_run: OpenRun?,
-  open_stretch_size: Int?,  // If his open run is from part way, it has this many speeches.
   result: RunResult?,
 }
 
@@ -36,10 +35,6 @@ pub fn SceneLines.new(db: State, member: Member, scene_id: Str, scene: Scene) ->
     title: scene.title,
     lines: in_scene(db, member, scene_id, scene),
     open_run: his_runs.open.map(run => run.while_open(scene.speeches, parts)),
-    open_stretch_size: match his_runs.open {
-      some(run) if run.is_from_part_way => run.speeches.size
-      else => none
-    },
     result: his_runs.latest().map(run => run.result(scene.speeches, parts)),
   }
 }

@@ -113,7 +113,7 @@ spec fn has_clean_result(db: State, key: RunKey) -> Bool {
   saved.latest() is some(run)
     and db.is_up_to_date(key, run)
     and (every is_right in run.answers { is_right })
-    and (is_perfect(db, key, run) or saved.finished is some(whole) and is_perfect(db, key, whole))
+    and (is_perfect(db, key, run) or saved.last_whole is some(whole) and is_perfect(db, key, whole))
 }
 
 spec fn is_perfect(db: State, key: RunKey, run: Run) -> Bool {
@@ -134,7 +134,11 @@ pub proof fn clean_means_said(db: State, play_id: Text, scene_id: Text, speech: 
 // This is one run, whichever speech is asked about.
 spec fn fullest_run(db: State, key: RunKey) -> Run? {
   saved = db.saved_runs(key)
-  if saved.stretch is some(run) and db.is_whole(key, run) { saved.stretch } else { saved.finished }
+  if saved.last_from_part_way is some(run) and db.is_whole(key, run) {
+    saved.last_from_part_way
+  } else {
+    saved.last_whole
+  }
 }
 
 pub fn report_play(db: State, director: Director) -> List<SceneReport> {

@@ -33,12 +33,12 @@ pub data Card {
   conditions: Conditions,
   prompt_text: Text,
   is_learned: Bool,
-  earlier_wording: Wording?,  // After a reset, this is what he'd been working on.
-  run: List<Step>,            // These are all of his speeches in the scene.
-  has_open_run: Bool,         // Practicing here would abandon it.
+  earlier_wording: Wording?,         // After a reset, this is what he'd been working on.
+  own_speeches: List<ListedSpeech>,  // These are all that he has in the scene.
+  has_open_run: Bool,                // Practicing here would abandon it.
 }
 
-pub data Step { key speech_id: Text, standing: Standing }
+pub data ListedSpeech { key speech_id: Text, standing: Standing }
 
 pub data Verdict { is_right: Bool, marks: List<Mark>, prompt: Prompt, next_prompt: Prompt }
 
@@ -75,7 +75,7 @@ export query card(user: User, db: State, place: Place) -> Card {
       some(saved) if saved.revision != speech.revision => saved.wording
       else => none
     },
-    run: run_of(db, own),
+    own_speeches: list_speeches(db, own),
     has_open_run: own.member.runs(db, place.scene_id, user.id).open is not none,
   }
 }
@@ -93,9 +93,9 @@ spec fn is_cue_for(cue: Str, db: State, place: Place) -> Bool {
 }
 
 // The cues are left out, since one of them may be the end of the speech that he's being tested on.
-fn run_of(db: State, own: OwnSpeech) -> List<Step> {
+fn list_speeches(db: State, own: OwnSpeech) -> List<ListedSpeech> {
   in_scene = lines.in_scene(db, own.member, own.place.scene_id, own.scene)
-  in_scene.map(line => Step { speech_id: line.speech_id, standing: line.standing })
+  in_scene.map(line => ListedSpeech { speech_id: line.speech_id, standing: line.standing })
 }
 
 export mutation attempt(

@@ -177,7 +177,7 @@ test "whatever a student presses is saved just when its wording and cue still st
 
     card = ann.send(Server.rehearsal.card(place))
     if revising.resets {
-      expect card.run[1].standing is :reset and card.earlier_wording is not none
+      expect card.own_speeches[1].standing is :reset and card.earlier_wording is not none
     } else {
       expect card.conditions.prompt.label == if pressed == "Check" { "Initials" } else { pressed }
     }

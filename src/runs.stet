@@ -1,4 +1,5 @@
 // A student's runs of one scene, in which he says his speeches in order, up to its end.
+import server/store
 import ../share/script { Speech }
 
 // A speech as it stood when a run began.
@@ -13,17 +14,23 @@ pub data Run {
   is_from_part_way: Bool = false,  // He began it at a later speech than his first.
 }
 
-// He has at most one run under way. `finished` is his last run of the whole scene, and `stretch` is
-// his last from part way, if he has finished one since.
-pub data Runs { open: Run? = none, finished: Run? = none, stretch: Run? = none }
+pub data Runs {
+  open: Run? = none,                // He has at most one under way.
+  last_whole: Run? = none,          // This is his last finished run of the whole scene.
+  last_from_part_way: Run? = none,  // This is kept only if he has finished it since that one.
+}
   where (open is none or open is some(run) and run.answers.size < run.speeches.size)
-    and (finished is none or finished is some(last) and last.answers.size == last.speeches.size)
-    and (stretch is none or stretch is some(later) and later.answers.size == later.speeches.size)
+    and (last_whole is none or last_whole is some(last) and last.answers.size == last.speeches.size)
+    and (last_from_part_way is none
+      or last_from_part_way is some(later) and later.answers.size == later.speeches.size)
+
+// Saved rows have these fields under their earlier names.
+pub Runs is store.Row { last_whole as "finished", last_from_part_way as "stretch" }
 
 // The run that's shown as his result.
 pub fn Runs.latest(self) -> read Run? {
-  if @stretch is some(run) { return run }
-  try @finished
+  if @last_from_part_way is some(run) { return run }
+  try @last_whole
 }
 
 // What a run of the whole scene would have if he began it now.
@@ -98,9 +105,9 @@ pub fn Runs.after_answer(self, is_right: Bool) -> Runs {
     and is_next_step(asking, is_right, result)
     and (result.open is none or result.has_results_of(self))
     and if asking.is_from_part_way {
-      result.finished == @finished
+      result.last_whole == @last_whole
     } else {
-      result.open is not none or result.stretch is none
+      result.open is not none or result.last_from_part_way is none
     }
 
   earlier = @open else panic("only an open run is answered")
@@ -108,14 +115,14 @@ pub fn Runs.after_answer(self, is_right: Bool) -> Runs {
   if run.answers.size < run.speeches.size {
     Runs { ..self, open: run }
   } else if run.is_from_part_way {
-    Runs { finished: @finished, stretch: run }
+    Runs { last_whole: @last_whole, last_from_part_way: run }
   } else {
-    Runs { finished: run }
+    Runs { last_whole: run }
   }
 }
 
 pub fn Runs.has_results_of(self, other: Runs) -> Bool {
-  @finished == other.finished and @stretch == other.stretch
+  @last_whole == other.last_whole and @last_from_part_way == other.last_from_part_way
 }
 
 spec fn is_next_step(earlier: Run, is_right: Bool, later: Runs) -> Bool {
@@ -171,18 +178,24 @@ pub fn Run.result(self, speeches: [Speech], parts: [Text]) -> RunResult {
 // has. A result from part way has them all only if he has since lost the earlier ones.
 pub fn Runs.has_said_all(self, speeches: [Speech], parts: [Text]) -> Bool {
   own = versions(speeches, parts)
-  (@finished is some(whole) and whole.speeches == own and whole.has_no_miss())
-    or (@stretch is some(later) and later.speeches == own and later.has_no_miss())
+  (@last_whole is some(whole) and whole.speeches == own and whole.has_no_miss())
+    or (@last_from_part_way is some(later) and later.speeches == own and later.has_no_miss())
 }
 
 fn Run.has_no_miss(self) -> Bool { @answers.all(it => it) }
 
-pub type OpenRun = under_way(answered: Int) | out_of_date(why: Text)
+// `why_out_of_date` is none while the run takes answers.
+pub data OpenRun { answered: Int, total: Int, is_from_part_way: Bool, why_out_of_date: Text? }
 
 pub fn Run.while_open(self, speeches: [Speech], parts: [Text]) -> OpenRun {
-  if @is_up_to_date(speeches, parts) {
-    :under_way(@answers.size)
-  } else {
-    :out_of_date(@why_out_of_date(speeches))
+  OpenRun {
+    answered: @answers.size,
+    total: @speeches.size,
+    is_from_part_way: @is_from_part_way,
+    why_out_of_date: if @is_up_to_date(speeches, parts) {
+      none
+    } else {
+      @why_out_of_date(speeches)
+    },
   }
 }

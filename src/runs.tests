@@ -41,7 +41,8 @@ test "a scene is run clean once everyone in it has run it with no miss" {
     Troupe { ann, bo, .. } = stage.troupe
     stage.run(ann, titania[..2])
     expect told(stage) == "neither; Ann: not run; Bo: not run"
-    expect own_view(stage, ann).open_run == some(:under_way(2))
+    expect own_view(stage, ann).open_run
+      == OpenRun { answered: 2, total: 3, is_from_part_way: false, why_out_of_date: none }
     _ = stage.answer(ann, titania[2])
     expect told(stage) == "neither; Ann: 3 of 3; Bo: not run"
     expect describe(own_view(stage, ann).result) == "3 of 3" and own_view(stage, bo).result is none

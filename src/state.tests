@@ -262,7 +262,7 @@ test "only its own student begins or abandons a run, and it has his speeches as 
 
 test "a result is made only by answering an open run, and is right only with the speech's words" {
   (begun, learned) = (Runs { open: run_of([]) }, practiced(:off_book, "i will"))
-  (clean, missed) = (Runs { finished: run_of([true]) }, Runs { finished: run_of([false]) })
+  (clean, missed) = (Runs { last_whole: run_of([true]) }, Runs { last_whole: run_of([false]) })
   expect may_run(begun, clean, learned) and may_run(begun, missed, practiced(:whole))
   expect not may_run(begun, clean, each(none, some(practiced(:off_book, "i"))))
   expect not may_run(each(Runs {}, missed), clean, learned)
@@ -270,7 +270,7 @@ test "a result is made only by answering an open run, and is right only with the
   expect not may_run(begun, each(begun, missed), learned)
 
   stale = Runs { open: run_of([], revision: 0) }
-  expect not may_run(stale, Runs { finished: run_of([false], revision: 0) })
+  expect not may_run(stale, Runs { last_whole: run_of([false], revision: 0) })
 }
 
 // Ann is the ghost too, and begins a run from part way that has these speeches.
@@ -290,11 +290,15 @@ test "only a run from part way leaves out speeches, and only those before its fi
 
 test "a result from part way is made only by its run, and leaves the whole run before it" {
   open = Run { ..run_of([]), is_from_part_way: true }
-  (whole, stretch) = (run_of([true]), Run { ..open, answers: [false] })
-  begun = Runs { open, finished: whole }
-  expect may_run(begun, Runs { finished: whole, stretch })
-  expect not may_run(begun, each(Runs { stretch }, Runs { finished: stretch }))
-  expect not may_run(Runs {}, Runs { stretch }) and not may_run(Runs { stretch }, Runs {})
+  (whole, part_way) = (run_of([true]), Run { ..open, answers: [false] })
+  begun = Runs { open, last_whole: whole }
+  expect may_run(begun, Runs { last_whole: whole, last_from_part_way: part_way })
+  expect not may_run(
+    begun,
+    each(Runs { last_from_part_way: part_way }, Runs { last_whole: part_way }),
+  )
+  expect not may_run(Runs {}, Runs { last_from_part_way: part_way })
+    and not may_run(Runs { last_from_part_way: part_way }, Runs {})
 }
 
 test "a result is only deleted with its scene, or when its student leaves" {

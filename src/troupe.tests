@@ -107,7 +107,7 @@ pub fn Stage.card(self, student: TestClient, at: Int) -> Card {
 
 // How he stands with each of his speeches in the scene. `at` is any one of them.
 pub fn Stage.standings(self, student: TestClient, at: Int) -> List<Standing> {
-  @card(student, at).run.map(step => step.standing)
+  @card(student, at).own_speeches.map(speech => speech.standing)
 }
 
 pub fn Stage.say(self, student: TestClient, at: Int, typed: Attempt) -> Verdict {

@@ -34,7 +34,7 @@ view RehearsalScreen(
 
   <title>"Rehearsing {@card.scene_title}"</title>
   <Booth play_id={play_id} title={@card.scene_title}>
-    <SceneRun place={@place} card={@card}/>
+    <SpeechLinks place={@place} card={@card}/>
     if @card.has_open_run {
       <p class="alert warning" role="status">
         "You have a run of this scene open. Checking a speech or choosing a prompt will abandon it."
@@ -51,7 +51,12 @@ view RehearsalScreen(
         }
       </div>
       if @verdict is some(verdict) and not @has_just_changed {
-        <VerdictPanel verdict={verdict} place={@place} run={@card.run} on.again={@verdict = none}/>
+        <VerdictPanel
+          verdict={verdict}
+          place={@place}
+          speeches={@card.own_speeches}
+          on.again={@verdict = none}
+        />
       } else {
         <PromptBox place={@place} card={@card}/>
 
@@ -89,14 +94,14 @@ pub view Booth(play_id: Str, title: Str, children: view()) {
   </div>
 }
 
-view SceneRun(place: Place, card: Card) {
+view SpeechLinks(place: Place, card: Card) {
   <nav aria-label="Your speeches in this scene">
-    for position, step in card.run {
+    for position, speech in card.own_speeches {
       <a
-        class={standings.tone(step.standing)}
-        href="/rehearse/{place.play_id}/{place.scene_id}/{step.speech_id}"
-        aria-label="Speech {position + 1}: {standings.describe(step.standing)}"
-        aria-current={if step.speech_id == place.speech_id { "page" }}
+        class={standings.tone(speech.standing)}
+        href="/rehearse/{place.play_id}/{place.scene_id}/{speech.speech_id}"
+        aria-label="Speech {position + 1}: {standings.describe(speech.standing)}"
+        aria-current={if speech.speech_id == place.speech_id { "page" }}
       >
         "{position + 1}"
       </a>

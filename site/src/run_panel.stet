@@ -7,7 +7,7 @@ import ../../src/runs { RunResult }
 
 pub view RunPanel(play_id: Text, scene: SceneLines, on.start) {
   <div class="card stack run-panel">
-    if scene.open_run is some(:out_of_date(why)) {
+    if scene.open_run?.why_out_of_date is some(why) {
       <p class="alert warning" role="status">{why}</p>
     }
     <Score result={scene.result}/>
@@ -36,10 +36,9 @@ pub view RunPanel(play_id: Text, scene: SceneLines, on.start) {
     if not scene.lines.is_empty() {
       <div class="row">
         // A run from part way can be under way while an earlier speech says "Changed".
-        if scene.open_run is some(:under_way(answered)) {
-          total = scene.open_stretch_size else scene.lines.size
+        if scene.open_run is some(run) and run.why_out_of_date is none {
           <a class="button" href="/run/{play_id}/{scene.scene_id}">
-            <Icon name={icons.play}/>"Go on from {answered + 1} of {total}"
+            <Icon name={icons.play}/>"Go on from {run.answered + 1} of {run.total}"
           </a>
         }
         if scene.lines.first_where(line => line.standing is :reset) is some(changed) {
@@ -54,10 +53,10 @@ pub view RunPanel(play_id: Text, scene: SceneLines, on.start) {
               await on.start()
             }
           >
-            if scene.open_run is none or scene.open_stretch_size is not none {
-              "Run the scene"
-            } else {
+            if scene.open_run is some(run) and not run.is_from_part_way {
               "Start again"
+            } else {
+              "Run the scene"
             }
           </button>
         }

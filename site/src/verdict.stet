@@ -1,9 +1,9 @@
 // What a student is told about an attempt.
 import icons { Icon }
 import ../../src/marking { Mark }
-import ../../src/rehearsal { Place, Step, Verdict }
+import ../../src/rehearsal { ListedSpeech, Place, Verdict }
 
-pub view VerdictPanel(verdict: Verdict, place: Place, run: List<Step>, on.again) {
+pub view VerdictPanel(verdict: Verdict, place: Place, speeches: List<ListedSpeech>, on.again) {
   live is_finished = verdict.is_right and verdict.prompt is :off_book
 
   <p
@@ -31,7 +31,7 @@ pub view VerdictPanel(verdict: Verdict, place: Place, run: List<Step>, on.again)
     >
       if @is_finished { "Once more" } else if verdict.is_right { "Go again" } else { "Try again" }
     </button>
-    if next_after(run, place.speech_id) is some(id) {
+    if next_after(speeches, place.speech_id) is some(id) {
       <a
         class="button end"
         class.primary={@is_finished}
@@ -54,9 +54,9 @@ pub view VerdictPanel(verdict: Verdict, place: Place, run: List<Step>, on.again)
   </div>
 }
 
-fn next_after(run: [Step], speech_id: Str) -> Text? {
-  position = try run.find_where(step => step.speech_id == speech_id)
-  run.get(position + 1)?.speech_id
+fn next_after(speeches: [ListedSpeech], speech_id: Str) -> Text? {
+  position = try speeches.find_where(speech => speech.speech_id == speech_id)
+  speeches.get(position + 1)?.speech_id
 }
 
 pub fn count_mistakes(marks: [Mark]) -> Text {
