@@ -1,5 +1,5 @@
 // What the server saves. rules.stet has the rules that every change to it has to follow.
-part rules
+part rules, rules/plays, rules/scripts, rules/progress, rules/runs
 
 import server/members
 import server/private_rows
