@@ -7,7 +7,7 @@ import ./account
 import ./progress
 import ./progress { Standing }
 import ./runs { Run, RunResult }
-import ./state { Membership, Place, RunKey, Scene, State }
+import ./state { Membership, Place, RunKey, Scene, State, scene_key_of }
 
 // One student's work on one speech.
 pub data Effort {
@@ -222,7 +222,9 @@ fn Runner.is_clean(self) -> Bool {
 
 fn runner(db: State, director: Director, scene_id: Str, scene: Scene, student_id: Str) -> Runner {
   spec key = (director.member.play_id, Text(scene_id), Text(student_id))
-  claim if db.scenes.row((key.0, key.1)) == scene { result.is_clean() == has_clean_result(db, key) }
+  claim if db.scenes.row(scene_key_of(key)) == scene {
+    result.is_clean() == has_clean_result(db, key)
+  }
 
   parts = db.parts_of(student_id, director.member.play_id)
   his_runs = director.member.runs(db, scene_id, student_id)

@@ -89,7 +89,7 @@ spec fn State.has_no_stray_runs(self) -> Bool {
 }
 
 fn State.has_place_for(self, key: RunKey) -> Bool {
-  @scenes.has((key.0, key.1)) and @company.has((key.0, key.2))
+  @scenes.has(scene_key_of(key)) and @company.has(company_key_of(key))
 }
 
 pub proof fn new_state_is_valid() { claim State {}.is_valid() and State {}.has_no_stray_runs() }

@@ -14,7 +14,9 @@ import ./rehearsal
 import ./rehearsal { Attempt }
 import ./runs
 import ./runs { Run, Runs, Version }
-import ./state { Place, ProgressKey, RunKey, Scene, State }
+import ./state {
+  Place, ProgressKey, RunKey, Scene, State, company_key_of, progress_key_of, scene_key_of,
+}
 
 // Which speech of which run is on the student's screen. The first is at position 0.
 pub data Turn { run_id: Text, position: Int }
@@ -129,8 +131,8 @@ spec fn may_start(db: State, key: RunKey, speech_id: Text?) -> Bool {
 // The run has the chosen speech and his later ones. It's from part way unless that's all of his.
 spec fn begins_at(db: State, key: RunKey, speech_id: Text?, run: Run) -> Bool {
   id = speech_id else return not run.is_from_part_way
-  parts = db.company.row((key.0, key.2))?.parts else []
-  db.scenes.row((key.0, key.1)) is some(scene)
+  parts = db.company.row(company_key_of(key))?.parts else []
+  db.scenes.row(scene_key_of(key)) is some(scene)
     and scene.speeches.find_where(speech => speech.id == id) is some(at)
     and run.speeches == runs.versions(scene.speeches[at..], parts)
     and run.speeches[0].speech_id == id
@@ -225,17 +227,18 @@ pub proof fn earlier_speeches_are_spared(
   scene: Scene,
   first: Size,
 ) {
-  require before.is_valid() and before.scenes.row((key.0, key.1)) == scene
+  require before.is_valid() and before.scenes.row(scene_key_of(key)) == scene
   require before.saved_runs(key).open == run and before.is_up_to_date(key, run)
   require first < scene.speeches.size and scene.speeches[first].id == run.speeches[0].speech_id
-  require after.has_only_saved(before, (key.0, key.1, run.next_id(), key.2))
+  require after.has_only_saved(before, progress_key_of(key, run.next_id()))
 
   claim every speech in scene.speeches[..first] {
-    earlier = (key.0, key.1, speech.id, key.2)
+    earlier = progress_key_of(key, speech.id)
     after.saved_progress(earlier) == before.saved_progress(earlier)
   }
 
-  runs.runs_to_end(run, scene.speeches, before.parts_of(key.2, key.0), first)
+  (play_id, _, student_id) = key
+  runs.runs_to_end(run, scene.speeches, before.parts_of(student_id, play_id), first)
 }
 
 spec fn is_due(db: State, key: RunKey, turn: Turn) -> Bool {

@@ -41,7 +41,10 @@ pub data Membership { parts: List<Text> = [] }
 pub data CompanyIndexes { user: store.Index<Text> }
 
 pub CompanyIndexes is store.Indexes<(Text, Text), Membership> {
-  fn add_keys(edit self, key: (Text, Text), _membership: Membership) { @user.add(key.1) }
+  fn add_keys(edit self, key: (Text, Text), _membership: Membership) {
+    (_, user_id) = key
+    @user.add(user_id)
+  }
 }
 
 // A cue never crosses scenes, so all that an edit can reset is in this one row.
@@ -60,14 +63,16 @@ pub data SceneIndexes { play: store.Index<Text> }
 
 pub SceneIndexes is store.Indexes<(Text, Text), Scene> {
   fn add_keys(edit self, key: (Text, Text), scene: Scene) {
-    @play.add_amount(key.0, scene.length())
+    (play_id, _) = key
+    @play.add_amount(play_id, scene.length())
   }
 }
 
 // Where to find a speech.
 pub data Place { play_id: Text, scene_id: Text, speech_id: Text }
 
-// The ids of a play, a scene, a speech and a student.
+// The ids of a play, a scene, a speech and a student. Keys are tuples so that the store can find
+// all the rows of a play or a scene. Take one apart by name, and not by number.
 pub type ProgressKey = (Text, Text, Text, Text)
 
 pub fn Place.key_for(self, student_id: Str) -> ProgressKey {
@@ -77,7 +82,25 @@ pub fn Place.key_for(self, student_id: Str) -> ProgressKey {
 // The ids of a play, a scene and a student.
 pub type RunKey = (Text, Text, Text)
 
-pub fn run_key_of(key: ProgressKey) -> RunKey { (key.0, key.1, key.3) }
+pub fn run_key_of(key: ProgressKey) -> RunKey {
+  (play_id, scene_id, _, student_id) = key
+  (play_id, scene_id, student_id)
+}
+
+pub fn progress_key_of(key: RunKey, speech_id: Str) -> ProgressKey {
+  (play_id, scene_id, student_id) = key
+  (play_id, scene_id, Text(speech_id), student_id)
+}
+
+pub fn scene_key_of(key: RunKey) -> (Text, Text) {
+  (play_id, scene_id, _) = key
+  (play_id, scene_id)
+}
+
+pub fn company_key_of(key: RunKey) -> (Text, Text) {
+  (play_id, _, student_id) = key
+  (play_id, student_id)
+}
 
 pub type State {
   // By user id. Show these to others, and not email addresses.
@@ -137,8 +160,9 @@ pub fn State.parts_of(self, user_id: Str, play_id: Str) -> List<Text> {
 
 // The saved speech that a student's progress is about.
 pub spec fn State.speech_at(self, key: ProgressKey) -> Speech? {
-  speeches = (try @scenes.row((key.0, key.1))).speeches
-  speeches[try speeches.find_where(speech => speech.id == key.2)]
+  (play_id, scene_id, speech_id, _) = key
+  speeches = (try @scenes.row((play_id, scene_id))).speeches
+  speeches[try speeches.find_where(speech => speech.id == speech_id)]
 }
 
 pub spec fn State.saved_progress(self, key: ProgressKey) -> Progress? {
@@ -171,15 +195,16 @@ pub spec fn State.saved_runs(self, key: RunKey) -> Runs {
 
 // Whether a run has all of its student's speeches in the scene, in order, as they now stand.
 pub spec fn State.is_whole(self, key: RunKey, run: Run) -> Bool {
-  @scenes.row((key.0, key.1)) is some(scene)
-    and run.speeches == runs.versions(scene.speeches, @company.row((key.0, key.2))?.parts else [])
+  @scenes.row(scene_key_of(key)) is some(scene)
+    and run.speeches
+      == runs.versions(scene.speeches, @company.row(company_key_of(key))?.parts else [])
 }
 
 // The same, except that a run from part way needs only those from its first to the scene's end.
 pub spec fn State.is_up_to_date(self, key: RunKey, run: Run) -> Bool {
   if not run.is_from_part_way { return @is_whole(key, run) }
-  scene = @scenes.row((key.0, key.1)) else return false
-  own = runs.versions(scene.speeches, @company.row((key.0, key.2))?.parts else [])
+  scene = @scenes.row(scene_key_of(key)) else return false
+  own = runs.versions(scene.speeches, @company.row(company_key_of(key))?.parts else [])
   run.speeches.size <= own.size and run.speeches == own[own.size - run.speeches.size..]
 }
 
@@ -205,18 +230,20 @@ pub fn State.save_progress(edit self, place: Place, student_id: Str, take saved:
 // Whether this is `before` with one student's progress at one speech saved, and no other change
 // but to his runs of its scene.
 pub spec fn State.has_only_saved(self, before: State, key: ProgressKey) -> Bool {
+  (_, _, _, student_id) = key
   identical(self, State { ..before, progress: @progress, run_throughs: @run_throughs })
     and @has_only_run(before, run_key_of(key))
     and @progress.differs_only_at(before.progress, key)
-    and @progress.row(key)?.owner == key.3
+    and @progress.row(key)?.owner == student_id
     and @current_progress(key) is not none
 }
 
 // Whether no row of runs has changed but this one, which is then its student's.
 pub spec fn State.has_only_run(self, before: State, key: RunKey) -> Bool {
+  (_, _, student_id) = key
   @run_throughs.differs_only_at(before.run_throughs, key)
     and (@run_throughs.row(key) == before.run_throughs.row(key)
-      or @run_throughs.row(key)?.owner == key.2)
+      or @run_throughs.row(key)?.owner == student_id)
 }
 
 // For a play, a scene or a speech that has gone.
@@ -227,7 +254,8 @@ pub fn State.remove_progress(edit self, range: store.Range<ProgressKey>) {
 pub fn State.runs_row(self, key: RunKey) -> Private<Runs>? { @run_throughs.get(key) }
 
 pub fn State.save_runs(edit self, key: RunKey, take saved: Runs) {
-  @run_throughs.put(key, Private(key.2, saved))
+  (_, _, student_id) = key
+  @run_throughs.put(key, Private(student_id, saved))
 }
 
 // For a play or a scene that has gone.
@@ -238,7 +266,8 @@ pub fn State.remove_runs(edit self, range: store.Range<RunKey>) {
 pub fn State.remove_player(edit self, play_id: Str, user_id: Str) {
   @company.remove((play_id, user_id))
   for key in @progress.keys_in(:under(play_id)) {
-    if key.3 == user_id { @progress.remove(key) }
+    (_, _, _, student_id) = key
+    if student_id == user_id { @progress.remove(key) }
   }
 
   remove_runs_by(edit @run_throughs, play_id, user_id)
@@ -246,16 +275,24 @@ pub fn State.remove_player(edit self, play_id: Str, user_id: Str) {
 
 fn remove_runs_by(edit rows: store.Table<RunKey, Private<Runs>>, play_id: Str, user_id: Str) {
   claim every key: RunKey {
-    rows.row(key) == if key.0 == play_id and key.2 == user_id { none } else { (old rows).row(key) }
+    (in_play, _, student_id) = key
+    rows.row(key)
+      == if in_play == play_id and student_id == user_id { none } else { (old rows).row(key) }
   }
 
   keys = rows.keys_in(:under(play_id))
   for done, key in keys {
     invariant every other: RunKey {
+      (_, _, other_id) = other
       rows.row(other)
-        == if other.2 == user_id and keys[..done].has(other) { none } else { (old rows).row(other) }
+        == if other_id == user_id and keys[..done].has(other) {
+          none
+        } else {
+          (old rows).row(other)
+        }
     }
 
-    if key.2 == user_id { rows.remove(key) }
+    (_, _, student_id) = key
+    if student_id == user_id { rows.remove(key) }
   }
 }

@@ -3,8 +3,9 @@ part of state
 
 fn check_practice(before: State, after: State, edit tx: saved_state.Tx) {
   only_own_practice = after.progress.all_changes(before.progress, (key, _, row) => {
+    (_, _, _, student_id) = key
     written = row else return true
-    key.3 == tx.user_id and is_own_practice(before, key, written)
+    student_id == tx.user_id and is_own_practice(before, key, written)
   })
 
   kept_practice =
@@ -56,7 +57,10 @@ fn is_recital(db: State, key: ProgressKey, saved: Progress) -> Bool {
 
 fn check_progress_is_kept(before: State, after: State, edit tx: saved_state.Tx) {
   progress_is_kept = after.progress.all_changes(before.progress, (key, _, row) => {
-    row is not none or after.find_speech(key) is none or not after.company.has((key.0, key.3))
+    (play_id, _, _, student_id) = key
+    row is not none
+      or after.find_speech(key) is none
+      or not after.company.has((play_id, student_id))
   })
 
   kept_progress = tx.keeps_rule(
@@ -83,17 +87,19 @@ fn check_progress_is_kept(before: State, after: State, edit tx: saved_state.Tx) 
 // No edit, recasting or reset makes a speech count as learned. Only its student does, by typing it.
 spec fn nothing_is_learned_unfairly(before: State, after: State, user_id: Str) -> Bool {
   every key: ProgressKey {
+    (_, _, _, student_id) = key
     if after.has_learned(key) {
       is_not_reset(before, after, key)
-        and (before.has_learned(key) or (key.3 == user_id and has_recited(before, after, key)))
+        and (before.has_learned(key) or (student_id == user_id and has_recited(before, after, key)))
     }
   }
 }
 
 spec fn nothing_is_lost_unfairly(before: State, after: State) -> Bool {
   every key: ProgressKey {
+    (play_id, _, _, student_id) = key
     if before.has_learned(key) and is_not_reset(before, after, key) {
-      after.has_learned(key) or not after.company.has((key.0, key.3))
+      after.has_learned(key) or not after.company.has((play_id, student_id))
     }
   }
 }

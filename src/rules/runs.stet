@@ -3,8 +3,9 @@ part of state
 
 fn check_runs(before: State, after: State, edit tx: saved_state.Tx) {
   runs_are_fair = after.run_throughs.all_changes(before.run_throughs, (key, _, row) => {
+    (_, _, student_id) = key
     written = row else return true
-    key.2 == tx.user_id and written.owner == key.2 and is_fair_step(before, after, key)
+    student_id == tx.user_id and written.owner == student_id and is_fair_step(before, after, key)
   })
 
   kept_order = tx.keeps_rule(
@@ -14,7 +15,7 @@ fn check_runs(before: State, after: State, edit tx: saved_state.Tx) {
   proved require kept_order
 
   runs_are_kept = after.run_throughs.all_changes(before.run_throughs, (key, _, row) => {
-    row is not none or not after.scenes.has((key.0, key.1)) or not after.company.has((key.0, key.2))
+    row is not none or not after.has_place_for(key)
   })
 
   kept_runs = tx.keeps_rule(
@@ -26,10 +27,11 @@ fn check_runs(before: State, after: State, edit tx: saved_state.Tx) {
 
 // Whether his open run asked for this speech, and the change moves it on with this answer.
 fn is_answered(before: State, after: State, key: ProgressKey, is_right: Bool) -> Bool {
+  (_, _, speech_id, _) = key
   run_key = run_key_of(key)
   earlier = before.runs_at(run_key)
   earlier.open is some(run)
-    and run.next_id() == key.2
+    and run.next_id() == speech_id
     and before.has_speeches_of(run_key, run)
     and after.runs_at(run_key) == earlier.after_answer(is_right)
 }
@@ -42,7 +44,7 @@ fn is_fair_step(before: State, after: State, key: RunKey) -> Bool {
     if begun.answers.is_empty() { return before.has_speeches_of(key, begun) }
   }
 
-  asked = (key.0, key.1, (earlier.open else return false).next_id(), key.2)
+  asked = progress_key_of(key, (earlier.open else return false).next_id())
   is_answered(before, after, asked, false)
     or (is_answered(before, after, asked, true)
       and after.progress.get(asked) is some(row)
@@ -52,8 +54,9 @@ fn is_fair_step(before: State, after: State, key: RunKey) -> Bool {
 fn State.has_speeches_of(self, key: RunKey, run: Run) -> Bool {
   claim result == @is_up_to_date(key, run)
 
-  parts = @parts_of(key.2, key.0)
-  @scenes.read((key.0, key.1), scene => run.is_up_to_date(scene.speeches, parts)) else false
+  (play_id, scene_id, student_id) = key
+  parts = @parts_of(student_id, play_id)
+  @scenes.read((play_id, scene_id), scene => run.is_up_to_date(scene.speeches, parts)) else false
 }
 
 fn State.runs_at(self, key: RunKey) -> Runs {
