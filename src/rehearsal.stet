@@ -7,6 +7,7 @@ import ../share/script
 import ../share/words
 import ./access
 import ./access { OwnSpeech }
+import ./briefing { Briefing }
 import ./lines
 import ./marking
 import ./marking { Mark }
@@ -26,10 +27,7 @@ pub data Conditions { revision: Int, prompt: Prompt }
 
 pub data Card {
   scene_title: Text,
-  part: Text,
-  direction: Text,
-  cue: Text,
-  cue_part: Text?,  // This is none if the speech opens its scene.
+  briefing: Briefing,
   conditions: Conditions,
   prompt_text: Text,
   is_learned: Bool,
@@ -55,19 +53,16 @@ export query card(user: User, db: State, place: Place) -> Card {
       and (result.earlier_wording is none or result.conditions.prompt is :whole)
   }
 
-  claim if succeeds { is_cue_for(result.cue, db, place) }
+  claim if succeeds { is_cue_for(result.briefing.cue, db, place) }
   claim if succeeds {
     result.has_open_run == (db.saved_runs(run_key_of(key)).open is not none)
   }
 
   own = access.own_speech(db, user, place)
-  (speeches, speech, current) = (own.scene.speeches, own.speech(), current_progress(db, own))
+  (speech, current) = (own.speech(), current_progress(db, own))
   Card {
     scene_title: own.scene.title,
-    part: speech.content.part,
-    direction: speech.content.direction,
-    cue: script.cue(speeches, own.position),
-    cue_part: speeches.get(own.position - 1)?.content.part,
+    briefing: Briefing(own.scene.speeches, own.position),
     conditions: Conditions { revision: speech.revision, prompt: current.prompt },
     prompt_text: current.prompt.show(speech.content.text),
     is_learned: current.is_learned(),

@@ -67,6 +67,19 @@ test "mistakes are counted and marked, and the prompt stays as it was" with test
   })
 }
 
+test "an attempt that's blank or too long is refused with the limit, and isn't a miss"
+    with test_tabs {
+  set_time_limit(2m)  // It has to be typed, since the field takes no pasted text.
+  with_server(() => {
+    stage = staged()
+    tab = open_rehearsal(stage)
+    tab.type("Your speech", each(" ", "a".repeat(6_001)))
+    tab.click("Check")
+    expect tab.is_visible("Type your speech, in up to 6,000 characters.")
+    expect stage.report().speeches[3].efforts[0].misses == 0
+  })
+}
+
 test "words that were copied from a prompt can't be carried off book" with test_tabs {
   with_server(() => {
     tab = open_rehearsal(staged())

@@ -6,6 +6,7 @@ import ../share/script { Speech }
 import ../share/words
 import ./access
 import ./access { Member }
+import ./briefing { Briefing }
 import ./lines { SceneLines }
 import ./marking
 import ./marking { Mark }
@@ -22,14 +23,7 @@ import ./state {
 pub data Turn { run_id: Text, position: Int }
 
 // All that he's given to say a speech by.
-pub data CueCard {
-  turn: Turn,
-  total: Int,
-  part: Text,
-  direction: Text,
-  cue: Text,
-  cue_part: Text?,  // This is none if the speech opens its scene.
-}
+pub data CueCard { turn: Turn, total: Int, briefing: Briefing }
 
 // It has one or the other, since a list of his cues could give away the speech that he's asked for.
 pub data RunScreen { scene_title: Text, card: CueCard? = none, stopped: SceneLines? = none }
@@ -62,25 +56,22 @@ export query screen(user: User, db: State, play_id: Text, scene_id: Text) -> Run
 }
 
 spec fn is_card_for(card: CueCard, run: Run, speeches: [Speech]) -> Bool {
+  told = card.briefing
   card.turn == Turn { run_id: run.id, position: run.answers.size }
     and card.total == run.speeches.size
     and any at, speech in speeches {
       speech.id == run.speeches[card.turn.position].speech_id
-        and (card.part, card.direction) == (speech.content.part, speech.content.direction)
-        and card.cue == script.cue(speeches, at)
-        and card.cue_part == if at == 0 { none } else { some(speeches[at - 1].content.part) }
+        and (told.part, told.direction) == (speech.content.part, speech.content.direction)
+        and told.cue == script.cue(speeches, at)
+        and told.cue_part == if at == 0 { none } else { some(speeches[at - 1].content.part) }
     }
 }
 
 fn next_card(run: Run, speeches: [Speech]) -> CueCard {
-  at = access.position_of(speeches, run.next_id())
   CueCard {
     turn: Turn { run_id: run.id, position: run.answers.size },
     total: run.speeches.size,
-    part: speeches[at].content.part,
-    direction: speeches[at].content.direction,
-    cue: script.cue(speeches, at),
-    cue_part: speeches.get(at - 1)?.content.part,
+    briefing: Briefing(speeches, access.position_of(speeches, run.next_id())),
   }
 }
 

@@ -18,10 +18,12 @@ test "a run begins at his first cue, and one that's started again is another run
     expect first == CueCard {
       turn: Turn { ..first.turn, position: 0 },
       total: 3,
-      part: "TITANIA",
-      direction: "Turning",
-      cue: "Ill met by moonlight, proud Titania.",
-      cue_part: "OBERON",
+      briefing: Briefing {
+        part: "TITANIA",
+        direction: "Turning",
+        cue: "Ill met by moonlight, proud Titania.",
+        cue_part: "OBERON",
+      },
     }
 
     expect stage.cue_card(bo) is none
@@ -36,7 +38,7 @@ test "a run has the speeches of all his parts, and nobody who has none can start
     Troupe { dee, ann, bo, .. } = stage.troupe
     stage.troupe.cast("Ann", "OBERON")
     stage.start_run(ann)
-    expect stage.cue_card(ann) is some(card) and card.total == 6 and card.cue_part is none
+    expect stage.cue_card(ann) is some(card) and card.total == 6 and card.briefing.cue_part is none
 
     stage.troupe.cast("Bo", "OBERON", is_cast: false)
     for someone in [dee, bo] {
@@ -228,7 +230,7 @@ test "a run from a speech asks for it and his later ones, and leaves the earlier
     for position, cue in ["Tarry, rash wanton: am not I thy lord?", "Give me that boy."] {
       expect stage.cue_card(ann) is some(card)
         and (card.turn.position, card.total) == (position, 2)
-        and card.cue == cue
+        and card.briefing.cue == cue
       expect stage.answer(ann, titania[position + 1]) is :right(_)
       practice = stage.card(ann, 2 * position + 3)
       expect practice.is_learned and practice.conditions.prompt is :off_book

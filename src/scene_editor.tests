@@ -326,7 +326,7 @@ test "the example is four speeches, and a cue keeps its line break" with scenari
     for button in ["Paste several", "Show an example", "Add 4 speeches"] { tab.click(button) }
     expect stage.speeches().map(it => (it.content.part, it.content.direction))
       == [("OBERON", ""), ("TITANIA", "To her train"), ("OBERON", ""), ("TITANIA", "")]
-    expect stage.card(stage.troupe.bo, 2).cue
+    expect stage.card(stage.troupe.bo, 2).briefing.cue
       == "Fairies, skip hence:\nI have forsworn his bed and company."
   })
 }

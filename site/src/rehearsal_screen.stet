@@ -1,12 +1,9 @@
 // Where a student is given his cue, and types his speech.
-import calls
-import icons { Icon }
-import notices
 import extra/diff_view
 import extra/prose_diff
-import widgets/toasts
 import ../../share/prompts { Prompt }
-import ../../src/rehearsal { Attempt, Card, Conditions, Place, Verdict }
+import ../../src/rehearsal { Card, Conditions, Place, Verdict }
+import ./booth { AttemptForm, Booth, SpeechCard, read_attempt }
 import ./layout { Shell }
 import ./standings
 import ./verdict { VerdictPanel }
@@ -41,15 +38,7 @@ view RehearsalScreen(
       </p>
     }
     if @has_news { <ChangeNotice card={@card}/> }
-    <Cue cue={@card.cue} speaker={@card.cue_part}/>
-    <div class="card stack">
-      <div class="row">
-        <p class="part">"YOU, AS {@card.part}"</p>
-        if not @card.direction.is_blank() { <p class="direction">"[{@card.direction}]"</p> }
-        if @card.is_learned {
-          <span class="end"><standings.StandingBadge standing={:learned}/></span>
-        }
-      </div>
+    <SpeechCard briefing={@card.briefing} is_learned={@card.is_learned}>
       if @verdict is some(verdict) and not @has_just_changed {
         <VerdictPanel
           verdict={verdict}
@@ -67,31 +56,8 @@ view RehearsalScreen(
           on.check={check(@card.conditions, value)}
         />
       }
-    </div>
+    </SpeechCard>
   </Booth>
-}
-
-pub fn read_attempt(typed: Str) -> Attempt {
-  Attempt.of(typed) else fail calls.invalid("Type your speech, in up to 6,000 characters.")
-}
-
-// The frame of this screen, and of a run.
-pub view Booth(play_id: Str, title: Str, children: view()) {
-  // When a field goes with unsent text in it, Stet quotes that in a notice, which follows him from
-  // screen to screen. It may be the whole speech, copied from a prompt that he no longer has.
-  live quoting = notices.all.filter(notice => not notice.quote.is_empty())
-
-  task drop_quotes {
-    restart on @quoting
-
-    for notice in @quoting { notice.choose(:dismiss) }
-  }
-
-  <div class="rehearsal">
-    <a class="back" href="/plays/{play_id}/lines"><Icon name={icons.arrow_left}/>"My lines"</a>
-    <h1>{title}</h1>
-    children()
-  </div>
 }
 
 view SpeechLinks(place: Place, card: Card) {
@@ -114,7 +80,7 @@ view ChangeNotice(card: Card) {
   <div class="change stack" role="status">
     <strong>"Your director has changed this speech or its cue, so it starts afresh."</strong>
     if card.earlier_wording is some(earlier) {
-      <Change label="The cue" before={earlier.cue} after={card.cue}/>
+      <Change label="The cue" before={earlier.cue} after={card.briefing.cue}/>
       <Change label="Your words" before={earlier.text} after={card.prompt_text}/>
     }
   </div>
@@ -127,18 +93,6 @@ view Change(label: Str, before: Str, after: Str) {
       <diff_view.Prose before={prose_diff.from_text(before)} after={prose_diff.from_text(after)}/>
     </div>
   }
-}
-
-pub view Cue(cue: Str, speaker: Text?) {
-  <div class="cue">
-    if speaker is some(part) {
-      <p class="part">"YOUR CUE, FROM {part}"</p>
-      <p class="speech">{cue}</p>
-    } else {
-      <p class="part">"LIGHTS UP"</p>
-      <p class="speech"><i>"You open the scene."</i></p>
-    }
-  </div>
 }
 
 view PromptBox(place: Place, card: Card) {
@@ -157,32 +111,4 @@ view PromptBox(place: Place, card: Card) {
   } else {
     <p class="speech prompt">{card.prompt_text}</p>
   }
-}
-
-// Taking the focus scrolls to the field, which could leave a notice unread.
-pub view AttemptForm(takes_focus: Bool, on.check: Text, children: view()) {
-  var typed = ""
-
-  <form data-never-store="" on.submit={on.check(@typed)}>
-    <textarea
-      class="speech"
-      aria-label="Your speech"
-      placeholder="Type your speech"
-      rows="3"
-      autofocus={takes_focus}
-      autocomplete="off"
-      spellcheck="false"
-      value={edit @typed}
-      on.keydown.enter.prevent={if not @typed.is_blank() { on.check(@typed) }}
-      on.paste.prevent={toasts.show("A speech has to be typed, not pasted.")}
-      on.drop.prevent={toasts.show("A speech has to be typed, not pasted.")}
-    ></textarea>
-    <div class="row">
-      children()
-      <small class="muted">
-        "Capitals, punctuation and line breaks don't count. Enter checks it."
-      </small>
-      <button class="primary end">"Check"</button>
-    </div>
-  </form>
 }

@@ -2,8 +2,8 @@
 import icons { Icon }
 import ../../src/rehearsal { Attempt }
 import ../../src/run_through { CueCard, Outcome }
+import ./booth { AttemptForm, Booth, SpeechCard, read_attempt }
 import ./layout { Shell }
-import ./rehearsal_screen { AttemptForm, Booth, Cue, read_attempt }
 import ./run_panel { RunPanel }
 import ./verdict { MarkedSpeech, count_mistakes }
 
@@ -32,12 +32,7 @@ view RunScreen(play_id: Text, scene_id: Text) at "/run/{play_id}/{scene_id}" in 
         <strong>"{card.turn.position + 1} of {card.total}"</strong>
         <progress aria-hidden="true" value={card.turn.position} max={card.total}></progress>
       </p>
-      <Cue cue={card.cue} speaker={card.cue_part}/>
-      <div class="card stack">
-        <div class="row">
-          <p class="part">"YOU, AS {card.part}"</p>
-          if not card.direction.is_blank() { <p class="direction">"[{card.direction}]"</p> }
-        </div>
+      <SpeechCard briefing={card.briefing}>
         if @outcome is some(outcome) {
           <OutcomePanel
             outcome={outcome}
@@ -57,7 +52,7 @@ view RunScreen(play_id: Text, scene_id: Text) at "/run/{play_id}/{scene_id}" in 
             <button type="button" on.click={answer(card, none)}>"Line!"</button>
           </AttemptForm>
         }
-      </div>
+      </SpeechCard>
     } else if @shown.stopped is some(scene) {
       if scene.open_run is none and not @has_finished {
         <p class="alert" role="status">"You have no run of this scene open."</p>
