@@ -187,6 +187,6 @@ fn may_be_in_name(c: Char) -> Bool {
   unicode.is_upper(c)
     or unicode.mark_category(c) is not none
     or c.is_space()
-    or words.joins_letters(c)
+    or words.is_apostrophe(c)
     or c is '0'..='9' | '.' | '-' | '\u{2010}' | '\u{2011}' | '#' | '&' | '/'
 }

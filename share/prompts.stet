@@ -30,7 +30,7 @@ pub fn Prompt.show(self, speech: Str) -> Text {
     if is_initial { word_number += 1 }
     next = if words.is_spoken(c) and @hides(word_number, is_initial) { '_' } else { c }
     shown.push_char(next)
-    is_in_word = is_letter or (is_in_word and words.joins_letters(c))
+    is_in_word = is_letter or (is_in_word and words.is_apostrophe(c))
   }
 
   shown

@@ -33,9 +33,7 @@ fn is_numeral(c: Char) -> Bool {
   c >= '¼' and (c is '¼'..='¾' | '⅐'..='⅟' | '↉' or unicode.category(c) is :letter_number)
 }
 
-fn is_apostrophe(c: Char) -> Bool { c is '\'' | '’' | '‘' | 'ʼ' }
-
-pub fn joins_letters(c: Char) -> Bool { is_apostrophe(c) }
+pub fn is_apostrophe(c: Char) -> Bool { c is '\'' | '’' | '‘' | 'ʼ' }
 
 pub fn has_any(text: Str) -> Bool {
   for c in text.chars {

@@ -16,7 +16,7 @@ pub fn mark(speech: Str, attempt: Str) -> List<Mark> {
   compare(speech, attempt).map(piece => piece.mark)
 }
 
-// A mark, beside the stretch of the attempt that it's about.
+// A mark, beside the span of the attempt that it's about.
 data Piece { mark: Mark, typed: Text }
 
 fn compare(speech: Str, attempt: Str) -> List<Piece> {
@@ -87,8 +87,17 @@ fn judge(scripted: Str, typed: Str) -> Piece {
 // ## Lining the texts up
 // This only suggests where to cut them. A poor choice marks more than it has to, but never falsely.
 
-// A stretch of each text. One of them is empty if the other was dropped or added.
-data Pair { scripted: Word, typed: Word }
+// A place in a text, in bytes. It may have several words, or none.
+data Span { start: Size, end: Size }
+
+fn Span.within(self, text: Str) -> Str {
+  from text
+
+  text[@start..@end]
+}
+
+// A span of each text. One of them is empty if the other was dropped or added.
+data Pair { scripted: Span, typed: Span }
 
 // Pairs the words so that as few as possible are blamed. A diff wouldn't do, since one word may
 // match several, as "tomorrow" does "to-morrow".
@@ -109,8 +118,8 @@ fn line_up(speech: Str, attempt: Str) -> List<Pair> {
   var pairs = List<Pair>(), i = 0, j = 0
   while best_step(script[i..], typed[j..], costs[i * width + j..], width) is some(step) {
     pairs.push(Pair {
-      scripted: stretch(script[i..], step.scripted, speech),
-      typed: stretch(typed[j..], step.typed, attempt),
+      scripted: span_of(script[i..], step.scripted, speech),
+      typed: span_of(typed[j..], step.typed, attempt),
     })
 
     (i, j) = (i + step.scripted, j + step.typed)
@@ -173,7 +182,7 @@ fn tokens_of(text: Str) -> List<Token> {
       opening: (key.bytes.get(0), key.bytes.get(1)),
       key,
       follows_space: with_previous.char_list().any(c => c == '&' or c.is_space()),
-      has_apostrophe: word.within(text).char_list().any(words.joins_letters),
+      has_apostrophe: word.within(text).char_list().any(words.is_apostrophe),
     })
   }
 
@@ -194,7 +203,7 @@ inline fn count_pieces(pieces: [Token], whole: Token) -> Int? {
 }
 
 // The first `count` of a text's remaining words, or for none, the place just before them.
-fn stretch(remaining: [Token], count: Int, text: Str) -> Word {
+fn span_of(remaining: [Token], count: Int, text: Str) -> Span {
   start = remaining.first()?.word.start else text.size
-  Word { start, end: if count == 0 { start } else { remaining[count - 1].word.end } }
+  Span { start, end: if count == 0 { start } else { remaining[count - 1].word.end } }
 }

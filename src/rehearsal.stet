@@ -59,7 +59,7 @@ export query card(user: User, db: State, place: Place) -> Card {
   }
 
   own = access.own_speech(db, user, place)
-  (speech, current) = (own.speech(), current_progress(db, own))
+  (speech, current) = (own.speech(), progress_or_fresh(db, own))
   Card {
     scene_title: own.scene.title,
     briefing: Briefing(own.scene.speeches, own.position),
@@ -126,7 +126,7 @@ export mutation attempt(
   }
 
   own = access.own_speech(db, user, place)
-  var current = current_progress(db, own)
+  var current = progress_or_fresh(db, own)
   check_conditions(seen, current)
 
   text = own.speech().content.text
@@ -199,7 +199,7 @@ export mutation choose_prompt(
   claim db.last_attempt(key) == (old db).last_attempt(key)
 
   own = access.own_speech(db, user, place)
-  var current = current_progress(db, own)
+  var current = progress_or_fresh(db, own)
   if revision != current.revision {
     fail calls.invalid(
       "Your director has just changed this speech or its cue. Read it, and then choose a prompt."
@@ -219,9 +219,9 @@ fn abandon_run(edit db: State, own: OwnSpeech) {
   db.save_runs((member.play_id, scene_id, member.user_id), Runs { ..his_runs, open: none })
 }
 
-// His progress with the speech as it now stands. Only the time of his last attempt carries over
-// from an earlier revision.
-pub fn current_progress(db: State, own: OwnSpeech) -> Progress {
+// His progress with the speech as it now stands, or a fresh start if he has none, as after a reset.
+// Only the time of his last attempt carries over from an earlier revision.
+pub fn progress_or_fresh(db: State, own: OwnSpeech) -> Progress {
   spec key = own.place.key_for(own.member.user_id)
   proved require own.is_in(db)
   claim conditions_of(db, key) == Conditions { revision: result.revision, prompt: result.prompt }

@@ -200,7 +200,7 @@ export mutation answer(
   place = Place { play_id, scene_id, speech_id: run.next_id() }
   own = access.own_speech(db, user, place)
   text = own.speech().content.text
-  var current = rehearsal.current_progress(db, own)
+  var current = rehearsal.progress_or_fresh(db, own)
   is_right = current.record_in_run(text, typed, tx.now)
   db.save_progress(place, user.id, current)
   db.save_runs((play_id, scene_id, user.id), his_runs.after_answer(is_right))
