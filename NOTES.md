@@ -26,7 +26,7 @@ SPEC.md and README.md give the rules that aren't here. There are no open questio
 - It's "Run clean" just when it's ready, nobody in it is rusty, and everyone in it has a result that's up to date and has no miss. Each of them must also have got all his speeches right, as they now stand, in one run, which is either that result or his last finished run of the whole scene. So a run that leaves out one of his speeches can't earn "Run clean", but can bring it back by clearing "Rusty".
 
 ### Limits and pasting
-- No change takes an account over 50 plays directed, or a play over 1,000,000 characters, or takes either further over.
+- No change takes an account over 50 plays directed, or a play over 1,000,000 characters, or takes either further over. Apart from that, one that's over its limit works as any other.
 - A refused call saves nothing, and abandons no run.
 - A pasted speech that's headed in one of the ways in README.md goes to the part that it names, and none of its heading is among anyone's words.
 - Pasting loses no word: each ends up in a part's name, a speech or a direction, or the paste is refused with a reason.
@@ -36,6 +36,7 @@ SPEC.md and README.md give the rules that aren't here. There are no open questio
 ### Words and cues
 - A cue is the last ten words of the speech before, so rewriting the start of a long speech doesn't reset the next one. A scene's first speech has no cue, so moving or cutting a scene resets nothing in the others.
 - A stage direction isn't learned, and isn't part of a cue.
+- Spaces between words count, so "now here" isn't "nowhere".
 - Accents count, so "beloved" isn't "belovèd". The dot on an i doesn't, since capitals lose or add it in Turkish.
 - A Roman numeral or a fraction is a word, and can be typed with ordinary keys, as in "VIII" or "1 1/2".
 - "&" is the word "and", in a speech or an attempt. It's a word by itself whatever it touches, so "R&D" is "R and D", and "b&" isn't "band". Cues count it, and prompts hide it as they would a word of one letter. It's enough for a speech, but not for a part's name.
