@@ -1,7 +1,7 @@
 // What the two screens on which a student types share: the rehearsal screen, and a run.
 import calls
+import fields
 import icons { Icon }
-import json
 import notices
 import widgets/toasts
 import ../../src/briefing { Briefing }
@@ -87,7 +87,16 @@ pub view AttemptForm(takes_focus: Bool, on.check: Text, children: view()) {
   </form>
 }
 
-// This reads it as the server would, so that a refusal has the message that's written on `Attempt`.
-pub fn read_attempt(typed: Text) -> Attempt {
-  json.decode<Attempt>(json.encode(typed)) catch e { fail calls.invalid("{e}") }
+data Typed { attempt: Attempt }
+
+Typed is fields.Fields
+
+// This reads it as a form's field, so that a refusal has the message that's written on `Attempt`.
+pub fn read_attempt(typed: Str) -> Attempt {
+  field = fields.Sent { name: "attempt", value: :borrowed(typed) }
+  found = fields.read_sent([field], :written, input => Typed.get_whole(edit input)) catch problem {
+    fail calls.invalid("{problem.reason}")
+  }
+
+  found.attempt
 }
