@@ -202,8 +202,15 @@ export mutation answer(
   text = own.speech().content.text
   var current = rehearsal.progress_or_fresh(db, own)
   is_right = current.record_in_run(text, typed, tx.now)
+  spec recorded = current
   db.save_progress(place, user.id, current)
   db.save_runs((play_id, scene_id, user.id), his_runs.after_answer(is_right))
+
+  // These steps save a long search.
+  spec answered = place.key_for(user.id)
+  prove earlier.open is some(asking) and answered == (play_id, scene_id, asking.next_id(), user.id)
+  prove db.saved_progress(answered) == recorded and db.current_progress(answered) == recorded
+  prove has_counted(old db, db, answered, if is_right { typed } else { none })
 
   marks = marking.mark(text, typed else return :prompted(text))
   if is_right { :right(marks) } else { :wrong(marks) }
